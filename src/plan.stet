@@ -1,0 +1,33 @@
+// An audit's plan: how its claims are split into bands, and how many to sample from each.
+import json { Json }
+
+// These sizes are generous for an office, and keep every sum well inside an Int.
+pub const max_cents = 100_000_000
+pub const max_sample = 10_000
+pub const max_bands = 20
+
+pub type Cents = Int where 0 <= it <= max_cents
+pub type Period = Text where not it.is_blank() and it.size <= 100, "must be 1 to 100 bytes of text"
+
+// It takes two reviews to measure how much a band's errors vary.
+pub type SampleSize = Int where 2 <= it <= max_sample
+
+// A band has the payments from `from_cents` up to where the next band begins.
+pub data Band is Json { from_cents: Cents, sample: SampleSize }
+
+pub type Bands = List<Band>
+  where 2 <= it.size <= max_bands, "must have 2 to 20 bands",
+    it[0].from_cents == 0 and it[1].from_cents == 1,
+    "must begin with a band from 0, for denials, and then one from 1",
+    every i in 1..it.size { it[i - 1].from_cents < it[i].from_cents }, "must be in rising order",
+    it.sum(band => band.sample) <= max_sample, "may sample 10,000 claims in all"
+
+pub type Margin = Int where it >= 0
+pub type TypicalError = Int where 1 <= it <= max_cents
+
+pub data Plan is Json {
+  period: Period,
+  bands: Bands,
+  target_margin_cents: Margin,
+  typical_error_cents: TypicalError = 10_000,
+}
