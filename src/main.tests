@@ -1,5 +1,6 @@
 // These tests run the real server on a simulated network, disk and clock.
-import server/scenarios { Reply, TestClient, anonymous, as_user }
+import json
+import server/scenarios { Reply, TestClient, anonymous, as_user, day, wait }
 
 fn with_server(scene: fn()) {
   scenarios.run(main, settings: ["SUPERVISOR_NAME=sue", "SUPERVISOR_PASSWORD=sue password"], scene)
@@ -8,6 +9,69 @@ fn with_server(scene: fn()) {
 fn log_in(name: Str) -> TestClient {
   as_user(name)
     .with_login(anonymous().post("/login", "name={name}&password={name}+password", :form))
+}
+
+// ## People
+
+fn invite(supervisor: TestClient, name: Str) -> Reply {
+  supervisor.post("/people", json.object().put("name", name).finish())
+}
+
+fn accept(invitation: Reply, name: Str) -> Reply {
+  form = "invitation={invitation.text_at("invitation")}&password={name}+password"
+  anonymous().post("/join", form, :form)
+}
+
+fn hire(supervisor: TestClient, name: Str) -> TestClient {
+  expect accept(invite(supervisor, name), name).status() == 204
+  log_in(name)
+}
+
+test "an invitation works once, and makes a reviewer" with scenarios {
+  with_server(() => {
+    sue = log_in("sue")
+    invitation = invite(sue, "ann")
+    expect sue.get("/people").contains(`{"name":"ann","role":"reviewer","status":"invited"}`)
+    expect accept(invitation, "ann").status() == 204
+    expect accept(invitation, "thief").status() == 403
+    expect invite(log_in("ann"), "bo").status() == 403
+
+    // Nobody gets a second account by spelling their name another way.
+    expect invite(sue, "ANN").status() == 409 and invite(sue, "ann ").status() == 400
+    expect invite(sue, "sue").status() == 409
+  })
+}
+
+test "an invitation lasts a week, and can be made again" with scenarios {
+  with_server(() => {
+    sue = log_in("sue")
+    expired = invite(sue, "ann")
+    wait(day * 8)
+    expect accept(expired, "ann").status() == 403
+    expect accept(invite(sue, "ann"), "ann").status() == 204
+  })
+}
+
+test "someone who is disabled is shut out at once" with scenarios {
+  with_server(() => {
+    sue = log_in("sue")
+    (ann, invitation) = (hire(sue, "ann"), invite(sue, "bo"))
+    expect sue.delete("/people/ann").status() == 204 and sue.delete("/people/bo").status() == 204
+    expect ann.post("/logout", "").status() == 401
+    expect accept(invitation, "bo").status() == 403
+    expect sue.delete("/people/sue").status() == 409 and sue.delete("/people/cy").status() == 404
+  })
+}
+
+test "changing a password takes the current one" with scenarios {
+  with_server(() => {
+    sue = log_in("sue")
+    expect sue.post("/password", "password=a+guess&new_password=something+new", :form).status()
+      == 403
+    expect sue.post("/password", "password=sue+password&new_password=something+new", :form).status()
+      == 200
+    expect anonymous().post("/login", "name=sue&password=something+new", :form).status() == 200
+  })
 }
 
 // ## Plans
