@@ -1,6 +1,7 @@
 // These tests run the real server on a simulated network, disk and clock.
 import json
 import server/scenarios { Reply, TestClient, anonymous, as_user, day, wait }
+import ./listing { NewClaim }
 
 fn with_server(scene: fn()) {
   scenarios.run(main, settings: ["SUPERVISOR_NAME=sue", "SUPERVISOR_PASSWORD=sue password"], scene)
@@ -79,7 +80,7 @@ test "changing a password takes the current one" with scenarios {
 // Each band is its lowest payment and its sample size.
 fn plan_json(bands: [(Int, Int)], target: Int = 0) -> Text {
   items = bands.map(((from, sample)) => "\{\"from_cents\":{from},\"sample\":{sample}}").join(",")
-  "\{\"period\":\"2026-Q4\",\"bands\":[{items}],\"target_margin_cents\":{target}}"
+  "\{\"period\":\"2026-Q4\",\"bands\":[{items}],\"target_margin_cents\":{target},\"seed\":\"demo\"}"
 }
 
 test "a supervisor starts an audit" with scenarios {
@@ -107,5 +108,58 @@ test "a plan's bands have to rise from the denials, and each has to be sampled" 
     ]
 
     for bands in bad_bands { expect sue.post("/audits", plan_json(bands)).status() == 400 }
+  })
+}
+
+// ## Lists
+
+fn decided(id: Str, decided_by: Str, paid_cents: Int) -> NewClaim {
+  NewClaim { id, decided_by, paid_cents, facts: "The file of {id}" }
+}
+
+fn batch_json(claims: [NewClaim]) -> Text { json.object().put("claims", copy claims).finish() }
+
+// Returns the new audit's path.
+fn draft(supervisor: TestClient, plan: Str, claims: [NewClaim]) -> Text {
+  audit = "/audits/{supervisor.post("/audits", plan).text_at("id")}"
+  expect supervisor.post("{audit}/claims", batch_json(claims)).status() == 200
+  audit
+}
+
+test "a list comes in batches, and one bad claim refuses its whole batch" with scenarios {
+  with_server(() => {
+    sue = log_in("sue")
+    _ = invite(sue, "ann")
+    audit = draft(sue, plan_json([(0, 2), (1, 2)]), [decided("a", "ann", 0)])
+    good = decided("b", "ANN", 500)
+
+    misspelled = sue.post("{audit}/claims", batch_json([good, decided("c", "anne", 500)]))
+    expect misspelled.status() == 400 and misspelled.text_at("field") == "claims[1].decided_by"
+
+    // A duplicate is found in any band, and in the same batch or an earlier one.
+    for again in [decided("a", "ann", 0), decided("a", "ann", 500), good] {
+      duplicate = sue.post("{audit}/claims", batch_json([good, again]))
+      expect duplicate.status() == 409 and duplicate.text_at("field") == "claims[1].id"
+    }
+
+    for amount in ["-1", "100000001", "5.5", "null"] {
+      expect sue.post("{audit}/claims", batch_json([good]).replace("500", amount)).status() == 400
+    }
+
+    expect sue.get(audit).int_at("claims") == 1
+    expect sue.post("{audit}/claims", batch_json([good])).int_at("claims") == 2
+    expect sue.post("/audits/unknown/claims", batch_json([good])).status() == 404
+  })
+}
+
+test "audits are listed newest first, with who chose the seed but not the seed" with scenarios {
+  with_server(() => {
+    (sue, plan) = (log_in("sue"), plan_json([(0, 2), (1, 2)]))
+    _ = draft(sue, plan, [])
+    _ = draft(sue, plan.replace(`,"seed":"demo"`, ""), [])
+    first = sue.get("/audits?limit=1")
+    second = sue.get("/audits?limit=1&from={first.text_at("next")}")
+    expect first.text_at("audits.0.seed_chosen_by") == "service"
+    expect second.text_at("audits.0.seed_chosen_by") == "supervisor" and not second.contains("demo")
   })
 }

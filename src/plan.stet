@@ -6,6 +6,8 @@ pub const max_cents = 100_000_000
 pub const max_sample = 10_000
 pub const max_bands = 20
 
+pub const denials = 0  // the position of their band
+
 pub type Cents = Int where 0 <= it <= max_cents
 pub type Period = Text where not it.is_blank() and it.size <= 100, "must be 1 to 100 bytes of text"
 
@@ -30,4 +32,13 @@ pub data Plan is Json {
   bands: Bands,
   target_margin_cents: Margin,
   typical_error_cents: TypicalError = 10_000,
+}
+
+// Returns the position of the band that a payment belongs to.
+pub fn Plan.band_of(self, paid: Cents) -> Size {
+  claim result < @bands.size and @bands[result].from_cents <= paid
+  claim result + 1 == @bands.size or paid < @bands[result + 1].from_cents
+  claim (result == denials) == (paid == 0)
+
+  @bands.find_last_where(band => band.from_cents <= paid) else panic("the first band begins at 0")
 }

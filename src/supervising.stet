@@ -1,18 +1,78 @@
 // The routes by which a supervisor runs an audit.
+import error
+import format
 import json { Json }
-import server/http { Created, Reply, Request, Response, Staff }
+import server/http { Request, Response, Staff }
 import server/verbs { Verbs }
+import ./identifier { Identifier }
+import ./listing { NewClaim }
+import ./lottery { Chooser, Seed }
 import ./plan { Plan }
-import ./state { Audit, database }
+import ./state { Audit, database, State }
 
-pub fn add_routes(edit router: http.Router<Text>) { router.write("POST /audits", create) }
+pub fn add_routes(edit router: http.Router<Text>) {
+  router.write("POST /audits", create)
+  router.read("GET /audits", list)
+  router.read("GET /audits/:id", show)
+  router.with(http.Options { max_body: 8 << 20, cpu: 2s }, group => {
+    group.write("POST /audits/:id/claims", add_claims)
+  })
+}
 
-data AuditView is Json { id: Text, plan: Plan, created_at: Moment }
+// This leaves out the seed, which would tell a band's claims apart by their tickets.
+data AuditView is Json {
+  id: Text,
+  plan: Plan,
+  seed_chosen_by: Chooser,
+  created_at: Moment,
+  claims: Int,
+}
 
-fn create(caller: Staff<Text>, request: Request, plan: Plan) -> Response {
+fn view(state: State, id: Str) -> AuditView {
+  audit = error.found(state.audits.get(id))
+  AuditView {
+    id,
+    plan: audit.plan,
+    seed_chosen_by: audit.seed.chosen_by,
+    created_at: audit.created_at,
+    claims: state.claims.count_under(id),
+  }
+}
+
+data NewAudit is Json { plan: format.Flat<Plan>, seed: Identifier? }
+
+fn create(caller: Staff<Text>, request: Request, new: NewAudit) -> Response {
+  seed = new.seed.map(text => Seed { text, chosen_by: :supervisor }) else lottery.random_seed()
   database.write(request, caller, (state, tx) => {
     id = tx.new_id()
-    state.audits.insert(id, Audit { plan, created_by: tx.user_id, created_at: tx.now })
-    Created(AuditView { id, plan, created_at: tx.now }).respond()
+    audit = Audit { plan: new.plan.value, seed, created_by: tx.user_id, created_at: tx.now }
+    state.audits.insert(id, audit)
+    http.json_of(201, view(state, id))
+  })
+}
+
+pub type PageSize = Int where 1 <= it <= 1_000
+pub data Paging is http.Query { from: Text = "", limit: PageSize = 100 }
+data AuditPage is Json { audits: List<AuditView>, next: Text? }
+
+fn list(_: Staff<Text>, request: Request, paging: Paging) -> AuditPage {
+  database.read(request, state => {
+    page = state.audits.all().reversed().page(paging.from, paging.limit, (id, _) => view(state, id))
+    AuditPage { audits: page.items, next: page.next }
+  })
+}
+
+fn show(_: Staff<Text>, request: Request, id: Str) -> AuditView {
+  database.read(request, state => view(state, id))
+}
+
+// Other writers wait while a batch is saved, so a long list comes in several.
+type BatchOfClaims = List<NewClaim> where it.size <= 10_000, "may have at most 10,000 claims"
+data Batch is Json { claims: BatchOfClaims }
+
+fn add_claims(caller: Staff<Text>, request: Request, id: Str, batch: Batch) -> Response {
+  database.write(request, caller, (state, tx) => {
+    listing.add_claims(edit state, tx.members, id, batch.claims)
+    http.json_of(200, view(state, id))
   })
 }

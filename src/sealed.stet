@@ -1,0 +1,8 @@
+// An original decision's amount. It can be stored and copied, but not printed or sent.
+import server/store
+import ./plan { Cents }
+
+pub type Sealed { cents: Cents }
+pub Sealed is store.Row
+
+pub fn Sealed.new(cents: Cents) -> Sealed { Sealed { cents } }
