@@ -3,6 +3,7 @@ import error
 import json { Json }
 import server/members { Members }
 import ./identifier { Identifier }
+import ./people
 import ./plan { Cents }
 import ./sealed { Sealed }
 import ./state { Claim, Decision, Facts, State }
@@ -12,27 +13,23 @@ pub const max_claims = 1_000_000
 // `decided_by` is an account's name, and a denial is a payment of 0.
 pub data NewClaim is Json { id: Identifier, decided_by: Text, paid_cents: Cents, facts: Facts }
 
-pub fn add_claims(edit state: State, people: Members, audit_id: Str, batch: [NewClaim]) {
+pub fn add_claims(edit state: State, accounts: Members, audit_id: Str, batch: [NewClaim]) {
   audit = error.found(state.audits.get(audit_id))
+  if audit.stage() is not :draft { fail error.conflict("the list is frozen", code: "frozen") }
   if batch.size > max_claims - state.claims.count_under(audit_id) {
     fail error.conflict("an audit may have at most {max_claims} claims", code: "too_many_claims")
   }
 
   for at, new in batch {
-    // A misspelled name would let its owner review their own decision, so it has to be known. The
-    // only unconfirmed names are supervisors' own, which come from the settings.
-    decider = people.any_by_name(new.decided_by) else {
-      unknown = error.bad_request("has no account", code: "unknown_person")
-      fail error.with_field(unknown, "claims[{at}].decided_by")
-    }
-
+    // A misspelled name would let its owner review their own decision, so it has to be known.
+    decided_by = people.id_of(accounts, new.decided_by, "claims[{at}].decided_by")
     if state.claims.count_by(it => it.id, (audit_id, new.id)) > 0 {
       duplicate = error.conflict("is already on the list", code: "duplicate_claim")
       fail error.with_field(duplicate, "claims[{at}].id")
     }
 
     key = (audit_id, audit.plan.band_of(new.paid_cents), audit.seed.ticket(new.id))
-    decision = Decision { decided_by: decider.id, facts: new.facts, paid: Sealed(new.paid_cents) }
+    decision = Decision { decided_by, facts: new.facts, paid: Sealed(new.paid_cents) }
     state.claims.insert(key, Claim { id: new.id, decision })
   }
 }

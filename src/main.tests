@@ -163,3 +163,74 @@ test "audits are listed newest first, with who chose the seed but not the seed" 
     expect second.text_at("audits.0.seed_chosen_by") == "supervisor" and not second.contains("demo")
   })
 }
+
+// ## The draw
+
+fn freeze(supervisor: TestClient, audit: Str, claims: Int, reviewers: [Text]) -> Reply {
+  body = json.object().put("claims", claims).put("reviewers", copy reviewers).finish()
+  supervisor.post("{audit}/freeze", body)
+}
+
+// Returns one field of each item in a reply's list.
+fn column(reply: Reply, list: Str, field: Str) -> List<Text> {
+  List.filled_by(reply.int_at("{list}.size"), at => reply.text_at("{list}.{at}.{field}"))
+}
+
+// Six denials by Ann, ten small payments by Bo and two large ones by Sue.
+fn quarter() -> List<NewClaim> {
+  List.filled_by(6, i => decided("d{i}", "ann", 0))
+    + List.filled_by(10, i => decided("s{i}", "bo", 12_345))
+    + List.filled_by(2, i => decided("x{i}", "sue", 67_890))
+}
+
+fn quarter_plan(target: Int = 0) -> Text { plan_json([(0, 2), (1, 3), (50_000, 5)], target) }
+
+// By sha256sum, these have the lowest tickets of their bands.
+const first_sample: List<Text> = ["d0", "d3", "s5", "s8", "s9", "x0", "x1"]
+
+test "the seed decides the sample, whatever order the list came in" with scenarios {
+  with_server(() => {
+    sue = log_in("sue")
+    for name in ["ann", "bo"] { _ = invite(sue, name) }
+    for claims in [quarter(), quarter().reversed()] {
+      audit = draft(sue, quarter_plan(), claims)
+      expect freeze(sue, audit, 18, ["ann", "bo"]).int_at("sampled") == 7
+      cases = sue.get("{audit}/cases")
+      expect column(cases, "cases", "claim_id") == first_sample
+      expect column(cases, "cases", "reviewer") == ["bo", "bo", "ann", "ann", "ann", "bo", "ann"]
+    }
+  })
+}
+
+test "a list is frozen once, and only when it's whole" with scenarios {
+  with_server(() => {
+    sue = log_in("sue")
+    for name in ["ann", "bo", "gone"] { _ = invite(sue, name) }
+    _ = sue.delete("/people/gone")
+    expect freeze(sue, draft(sue, quarter_plan(), []), 0, ["ann"]).text_at("error") == "empty_list"
+
+    audit = draft(sue, quarter_plan(), quarter())
+    expect freeze(sue, audit, 19, ["ann"]).text_at("error") == "wrong_count"
+    for name in ["sue", "gone", "nobody"] {
+      expect freeze(sue, audit, 18, ["ann", name]).text_at("field") == "reviewers[1]"
+    }
+
+    expect freeze(sue, audit, 18, ["ann"]).text_at("status") == "open"
+    expect freeze(sue, audit, 18, ["bo"]).text_at("error") == "frozen"
+    late = batch_json([decided("late", "bo", 5)])
+    expect sue.post("{audit}/claims", late).text_at("error") == "frozen"
+  })
+}
+
+test "a claim stays in the sample though the only reviewer decided it" with scenarios {
+  with_server(() => {
+    sue = log_in("sue")
+    for name in ["ann", "bo"] { _ = invite(sue, name) }
+    audit = draft(sue, quarter_plan(), quarter())
+    _ = freeze(sue, audit, 18, ["ann", "ANN"])
+    cases = sue.get("{audit}/cases")
+    expect column(cases, "cases", "claim_id") == first_sample
+    expect cases.json_at("cases.0.reviewer") == "null"
+      and cases.text_at("cases.2.reviewer") == "ann"
+  })
+}

@@ -8,7 +8,20 @@ import ./sealed { Sealed }
 
 pub const supervisor_role = 1
 
-pub data Audit { plan: Plan, seed: Seed, created_by: Text, created_at: Moment }
+// The first round is drawn when the list is frozen, and each extension is another.
+pub data Audit {
+  plan: Plan,
+  seed: Seed,
+  created_by: Text,
+  created_at: Moment,
+  rounds_drawn: Size = 0,
+}
+
+pub type Stage = draft | open
+
+pub fn Audit.stage(self) -> Stage {
+  if @rounds_drawn == 0 { :draft } else { :open }
+}
 
 // What a reviewer works from.
 pub type Facts = Text where it.size <= 4_000, "may have at most 4,000 bytes"
@@ -26,9 +39,16 @@ pub ClaimIndexes is store.Indexes<ClaimKey, Claim> {
   fn add_keys(edit self, key: ClaimKey, listed: Claim) { @id.add_unique((key.0, listed.id)) }
 }
 
+// A sampled claim. It has no reviewer if the only one on offer made the decision.
+pub data Case { round: Size, decision: Decision, reviewer: Text? }
+
+// An audit and a claim's id.
+pub type CaseKey = (Text, Text)
+
 pub type State {
   pub audits: store.Table<Text, Audit> = store.Table(),
   pub claims: store.Table<ClaimKey, Claim, store.InMemory, ClaimIndexes> = store.Table(),
+  pub cases: store.Table<CaseKey, Case> = store.Table(),
 }
 
 pub State is store.Tables
@@ -39,12 +59,41 @@ pub State is saved_state.Stored {
   keeps_members = true
 
   fn rules(before: State, after: State, edit tx: Tx) {
-    State { audits, claims } = after  // A new table won't compile until it's listed here.
+    State { audits, claims, cases } = after  // A new table won't compile until it's listed here.
 
-    plan_is_fixed = audits.all_old_rows(before.audits, _ => false)
-    tx.guard_rule("an audit is never removed, and its plan never changes", plan_is_fixed)
+    plan_is_fixed = audits.all_changes(before.audits, (_, was, is_now) => match (was, is_now) {
+      (some(old_audit), some(audit)) => old_audit.leads_to(audit)
+      (none, some(audit)) => audit.stage() is :draft
+      (_, none) => false
+    })
 
-    list_is_fixed = claims.all_old_rows(before.claims, _ => false)
-    tx.guard_rule("a listed claim never changes", list_is_fixed)
+    tx.guard_rule("an audit only moves forward, with the same plan and seed", plan_is_fixed)
+
+    list_is_fixed = claims.all_changes(before.claims, (key, was, _) => {
+      was is none and after.audits.get(key.0) is some(audit) and audit.stage() is :draft
+    })
+
+    tx.guard_rule("a list only grows, and only until it's frozen", list_is_fixed)
+
+    sample_is_fixed = cases.all_changes(before.cases, (key, was, is_now) => match (was, is_now) {
+      (some(old_case), some(case)) =>
+        case.round == old_case.round and case.decision == old_case.decision
+      (none, some(case)) => before.rounds_drawn(key.0) < case.round <= after.rounds_drawn(key.0)
+      (_, none) => false
+    })
+
+    tx.guard_rule("a case comes from its round's draw, and is never swapped", sample_is_fixed)
+
+    is_independent = cases.all_changes(before.cases, (_, _, is_now) => {
+      if is_now is some(case) { case.reviewer != some(case.decision.decided_by) } else { true }
+    })
+
+    tx.guard_rule("nobody reviews their own decision", is_independent)
   }
 }
+
+fn Audit.leads_to(self, next: Audit) -> Bool {
+  next == Audit { ..self, rounds_drawn: next.rounds_drawn } and next.rounds_drawn >= @rounds_drawn
+}
+
+fn State.rounds_drawn(self, audit_id: Str) -> Size { @audits.get(audit_id)?.rounds_drawn else 0 }

@@ -3,19 +3,24 @@ import error
 import format
 import json { Json }
 import server/http { Request, Response, Staff }
+import server/members { Members }
 import server/verbs { Verbs }
 import ./identifier { Identifier }
 import ./listing { NewClaim }
 import ./lottery { Chooser, Seed }
+import ./people
 import ./plan { Plan }
-import ./state { Audit, database, State }
+import ./sampling
+import ./state { Audit, Case, database, Stage, State }
 
 pub fn add_routes(edit router: http.Router<Text>) {
   router.write("POST /audits", create)
   router.read("GET /audits", list)
   router.read("GET /audits/:id", show)
+  router.read("GET /audits/:id/cases", list_cases)
   router.with(http.Options { max_body: 8 << 20, cpu: 2s }, group => {
     group.write("POST /audits/:id/claims", add_claims)
+    group.write("POST /audits/:id/freeze", freeze)
   })
 }
 
@@ -25,7 +30,10 @@ data AuditView is Json {
   plan: Plan,
   seed_chosen_by: Chooser,
   created_at: Moment,
+  status: Stage,
+  round: Int,
   claims: Int,
+  sampled: Int,
 }
 
 fn view(state: State, id: Str) -> AuditView {
@@ -35,7 +43,10 @@ fn view(state: State, id: Str) -> AuditView {
     plan: audit.plan,
     seed_chosen_by: audit.seed.chosen_by,
     created_at: audit.created_at,
+    status: audit.stage(),
+    round: audit.rounds_drawn,
     claims: state.claims.count_under(id),
+    sampled: state.cases.count_under(id),
   }
 }
 
@@ -75,4 +86,38 @@ fn add_claims(caller: Staff<Text>, request: Request, id: Str, batch: Batch) -> R
     listing.add_claims(edit state, tx.members, id, batch.claims)
     http.json_of(200, view(state, id))
   })
+}
+
+type Reviewers = List<Text> where 1 <= it.size <= 1_000, "must have 1 to 1,000 names"
+data Freezing is Json { claims: Int, reviewers: Reviewers }
+
+fn freeze(caller: Staff<Text>, request: Request, id: Str, freezing: Freezing) -> Response {
+  database.write(request, caller, (state, tx) => {
+    reviewers = people.reviewer_ids(tx.members, freezing.reviewers)
+    sampling.freeze(edit state, id, freezing.claims, reviewers)
+    http.json_of(200, view(state, id))
+  })
+}
+
+// This leaves out the band, since a denial's band is its amount.
+data CaseView { claim_id: Text, round: Int, reviewer: Text? }
+CaseView is Json { writes_null = true }
+data CasePage is Json { cases: List<CaseView>, next: Text? }
+
+fn case_view(accounts: Members, claim_id: Str, case: Case) -> CaseView {
+  reviewer = case.reviewer.map(id => people.name_of(accounts, id))
+  CaseView { claim_id, round: case.round, reviewer }
+}
+
+fn list_cases(_: Staff<Text>, request: Request, id: Str, paging: Paging) -> CasePage {
+  page = database.read(request, state => {
+    if not state.audits.has(id) { fail error.not_found() }
+    state.cases.all()
+      .under(id)
+      .page(paging.from, paging.limit, (key, case) => (copy key.1, copy case))
+  })
+
+  accounts = database.members()  // These are read last, so that they include every reviewer.
+  cases = page.items.map(((claim_id, case)) => case_view(accounts, claim_id, case))
+  CasePage { cases, next: page.next }
 }
