@@ -10,12 +10,14 @@ import server/http
 import server/members
 import server/saved_state
 import ./accounts
+import ./reviewing
 import ./state { database, supervisor_role }
 import ./supervising
 
 fn add_routes(edit router: http.Router<Text>) {
   accounts.add_routes(edit router)
   supervising.add_routes(edit router)
+  reviewing.add_routes(edit router)
   router.health("/healthz", () => true)
 }
 

@@ -234,3 +234,90 @@ test "a claim stays in the sample though the only reviewer decided it" with scen
       and cases.text_at("cases.2.reviewer") == "ann"
   })
 }
+
+// ## Reviews
+
+data Office { sue: TestClient, ann: TestClient, bo: TestClient, audit: Text }
+
+// Ann has s5, s8, s9 and x1 to review, and Bo has d0, d3 and x0.
+fn open_office(target: Int = 0) -> Office {
+  sue = log_in("sue")
+  (ann, bo) = (hire(sue, "ann"), hire(sue, "bo"))
+  audit = draft(sue, quarter_plan(target), quarter())
+  expect freeze(sue, audit, 18, ["ann", "bo"]).status() == 200
+  Office { sue, ann, bo, audit }
+}
+
+fn review_path(audit: Str, claim_id: Str) -> Text {
+  "{audit.replace("/audits/", "/reviews/")}/{claim_id}"
+}
+
+fn rework(reviewer: TestClient, audit: Str, claim_id: Str, cents: Int) -> Reply {
+  reviewer.put(review_path(audit, claim_id), json.object().put("amount_cents", cents).finish())
+}
+
+fn give_up(reviewer: TestClient, audit: Str, claim_id: Str) -> Reply {
+  reviewer.put(review_path(audit, claim_id), `{"missing_reason":"The file is lost"}`)
+}
+
+fn reassign(supervisor: TestClient, audit: Str, claim_id: Str, name: Str) -> Reply {
+  supervisor.put("{audit}/cases/{claim_id}/reviewer", json.object().put("name", name).finish())
+}
+
+test "a reviewer is shown the facts of their own cases, and nothing more" with scenarios {
+  with_server(() => {
+    Office { sue, ann, bo, audit } = open_office()
+    expect column(ann.get("/reviews"), "reviews", "claim_id") == ["s5", "s8", "s9", "x1"]
+    expect bo.get("/reviews").json_at("reviews.2")
+      == json.object()
+        .put("audit_id", audit.trim_prefix("/audits/"))
+        .put("claim_id", "x0")
+        .put("facts", "The file of x0")
+        .put("status", "pending")
+        .finish()
+    expect sue.get("/reviews").int_at("reviews.size") == 0
+    for path in ["/audits", audit, "{audit}/cases"] { expect ann.get(path).status() == 403 }
+  })
+}
+
+test "only a case's reviewer answers it, and they may correct an amount but not drop it"
+    with scenarios {
+  with_server(() => {
+    Office { sue, ann, bo, audit } = open_office()
+    for other in [sue, bo] { expect rework(other, audit, "s5", 1).status() == 404 }
+    expect rework(ann, audit, "s0", 1).status() == 404  // It wasn't drawn.
+    bad_answers = [
+      `{}`,
+      `{"amount_cents":1,"missing_reason":"a"}`,
+      `{"amount_cents":-1}`,
+      `{"missing_reason":" "}`,
+    ]
+    for bad in bad_answers {
+      expect ann.put(review_path(audit, "s5"), bad).status() == 400
+    }
+
+    expect give_up(ann, audit, "s5").text_at("status") == "missing"
+    expect rework(ann, audit, "s5", 100).text_at("status") == "completed"
+    expect rework(ann, audit, "s5", 0).status() == 200
+    expect give_up(ann, audit, "s5").status() == 409
+    expect ann.get("/reviews").int_at("reviews.0.amount_cents") == 0
+    expect sue.get("{audit}/cases").json_at("cases.2")
+      == `{"claim_id":"s5","round":1,"reviewer":"ann","status":"completed"}`
+  })
+}
+
+test "an unfinished case can go to any reviewer but the one who decided it" with scenarios {
+  with_server(() => {
+    Office { sue, ann, bo, audit } = open_office()
+    expect reassign(sue, audit, "s5", "Bo").text_at("error") == "own_decision"
+    expect reassign(sue, audit, "s5", "sue").text_at("error") == "not_a_reviewer"
+    expect reassign(ann, audit, "x1", "bo").status() == 403
+
+    _ = give_up(ann, audit, "x1")
+    expect reassign(sue, audit, "x1", "ann").text_at("status") == "missing"
+    expect reassign(sue, audit, "x1", "bo").text_at("status") == "pending"
+    expect rework(ann, audit, "x1", 1).status() == 404
+      and rework(bo, audit, "x1", 1).status() == 200
+    expect reassign(sue, audit, "x1", "ann").text_at("error") == "completed"
+  })
+}

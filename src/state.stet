@@ -3,7 +3,7 @@ import server/saved_state { Tx }
 import server/store
 import ./identifier { Identifier }
 import ./lottery { Seed, Ticket }
-import ./plan { Plan }
+import ./plan { Cents, Plan }
 import ./sealed { Sealed }
 
 pub const supervisor_role = 1
@@ -39,19 +39,43 @@ pub ClaimIndexes is store.Indexes<ClaimKey, Claim> {
   fn add_keys(edit self, key: ClaimKey, listed: Claim) { @id.add_unique((key.0, listed.id)) }
 }
 
+pub type Reason = Text where not it.is_blank() and it.size <= 500, "must be 1 to 500 bytes of text"
+
+// A completed case has the amount that its reviewer worked out.
+pub type Outcome = pending | completed(Cents) | missing(Reason)
+pub type Progress = pending | completed | missing
+
+pub table Outcome.progress(self) -> Progress {
+  :pending      => :pending
+  :completed(_) => :completed
+  :missing(_)   => :missing
+}
+
 // A sampled claim. It has no reviewer if the only one on offer made the decision.
-pub data Case { round: Size, decision: Decision, reviewer: Text? }
+pub data Case { round: Size, decision: Decision, reviewer: Text?, outcome: Outcome = :pending }
 
 // An audit and a claim's id.
 pub type CaseKey = (Text, Text)
 
+pub data CaseIndexes { reviewer: store.Index<Text> }
+
+pub CaseIndexes is store.Indexes<CaseKey, Case> {
+  fn add_keys(edit self, _key: CaseKey, case: Case) {
+    if case.reviewer is some(id) { @reviewer.add(id) }
+  }
+}
+
 pub type State {
   pub audits: store.Table<Text, Audit> = store.Table(),
   pub claims: store.Table<ClaimKey, Claim, store.InMemory, ClaimIndexes> = store.Table(),
-  pub cases: store.Table<CaseKey, Case> = store.Table(),
+  pub cases: store.Table<CaseKey, Case, store.InMemory, CaseIndexes> = store.Table(),
 }
 
 pub State is store.Tables
+
+pub fn State.is_open(self, audit_id: Str, round: Size) -> Bool {
+  @audits.get(audit_id) is some(audit) and audit.stage() is :open and round == audit.rounds_drawn
+}
 
 pub const database = saved_state.Database<State>.new()
 
@@ -89,6 +113,17 @@ pub State is saved_state.Stored {
     })
 
     tx.guard_rule("nobody reviews their own decision", is_independent)
+
+    answers_are_own = cases.all_changes(before.cases, (_, was, is_now) => match (was, is_now) {
+      (some(old_case), some(case)) if old_case.reviewer == case.reviewer =>
+        case.reviewer == some(tx.user_id)
+      (some(old_case), some(case)) =>
+        old_case.outcome is not :completed(_) and case.outcome is :pending
+      (none, some(case)) => case.outcome is :pending
+      (_, none) => true
+    })
+
+    tx.guard_rule("only a case's reviewer answers it, and an amount stays theirs", answers_are_own)
   }
 }
 

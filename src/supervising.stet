@@ -5,19 +5,22 @@ import json { Json }
 import server/http { Request, Response, Staff }
 import server/members { Members }
 import server/verbs { Verbs }
+import ./casework
 import ./identifier { Identifier }
 import ./listing { NewClaim }
 import ./lottery { Chooser, Seed }
+import ./paging { Paging }
 import ./people
 import ./plan { Plan }
 import ./sampling
-import ./state { Audit, Case, database, Stage, State }
+import ./state { Audit, Case, database, Progress, Stage, State }
 
 pub fn add_routes(edit router: http.Router<Text>) {
   router.write("POST /audits", create)
   router.read("GET /audits", list)
   router.read("GET /audits/:id", show)
   router.read("GET /audits/:id/cases", list_cases)
+  router.write("PUT /audits/:id/cases/:claim_id/reviewer", reassign)
   router.with(http.Options { max_body: 8 << 20, cpu: 2s }, group => {
     group.write("POST /audits/:id/claims", add_claims)
     group.write("POST /audits/:id/freeze", freeze)
@@ -62,8 +65,6 @@ fn create(caller: Staff<Text>, request: Request, new: NewAudit) -> Response {
   })
 }
 
-pub type PageSize = Int where 1 <= it <= 1_000
-pub data Paging is http.Query { from: Text = "", limit: PageSize = 100 }
 data AuditPage is Json { audits: List<AuditView>, next: Text? }
 
 fn list(_: Staff<Text>, request: Request, paging: Paging) -> AuditPage {
@@ -99,14 +100,15 @@ fn freeze(caller: Staff<Text>, request: Request, id: Str, freezing: Freezing) ->
   })
 }
 
-// This leaves out the band, since a denial's band is its amount.
-data CaseView { claim_id: Text, round: Int, reviewer: Text? }
+// This leaves out the band, since a denial's band is its amount. It also leaves out the
+// reviewer's amount, so that a supervisor who knows the list can't time the closing by the result.
+data CaseView { claim_id: Text, round: Int, reviewer: Text?, status: Progress }
 CaseView is Json { writes_null = true }
 data CasePage is Json { cases: List<CaseView>, next: Text? }
 
 fn case_view(accounts: Members, claim_id: Str, case: Case) -> CaseView {
   reviewer = case.reviewer.map(id => people.name_of(accounts, id))
-  CaseView { claim_id, round: case.round, reviewer }
+  CaseView { claim_id, round: case.round, reviewer, status: case.outcome.progress() }
 }
 
 fn list_cases(_: Staff<Text>, request: Request, id: Str, paging: Paging) -> CasePage {
@@ -120,4 +122,20 @@ fn list_cases(_: Staff<Text>, request: Request, id: Str, paging: Paging) -> Case
   accounts = database.members()  // These are read last, so that they include every reviewer.
   cases = page.items.map(((claim_id, case)) => case_view(accounts, claim_id, case))
   CasePage { cases, next: page.next }
+}
+
+data Assignee is Json { name: Text }
+
+fn reassign(
+  caller: Staff<Text>,
+  request: Request,
+  id: Str,
+  claim_id: Str,
+  to: Assignee,
+) -> Response {
+  database.write(request, caller, (state, tx) => {
+    reviewer = people.reviewer_id(tx.members, to.name, "name")
+    case = casework.reassign(edit state, (id, claim_id), reviewer)
+    http.json_of(200, case_view(tx.members, claim_id, case))
+  })
 }

@@ -1,0 +1,43 @@
+// What can happen to a case while its round is open.
+import error
+import ./state { Case, CaseKey, Outcome, State }
+
+// Saves a reviewer's answer, which may correct their earlier one. Someone else's case gets 404, as
+// if it weren't in the sample.
+pub fn record(edit state: State, reviewer: Text, key: CaseKey, outcome: Outcome) -> Case {
+  var case = error.found(state.cases.get(key))
+  if case.reviewer != some(reviewer) { fail error.not_found() }
+  check_open(state, key, case)
+  if case.outcome is :completed(_) and outcome is not :completed(_) { fail already_completed() }
+
+  case.outcome = outcome
+  state.cases.put(key, case)
+  case
+}
+
+// Gives a case to another reviewer, who starts afresh. A completed case stays where it is, so that
+// nobody can ask around for an answer that they prefer.
+pub fn reassign(edit state: State, key: CaseKey, reviewer: Text) -> Case {
+  var case = error.found(state.cases.get(key))
+  check_open(state, key, case)
+  if case.reviewer == some(reviewer) { return case }
+  if case.outcome is :completed(_) { fail already_completed() }
+  if reviewer == case.decision.decided_by {
+    fail error.conflict("nobody reviews their own decision", code: "own_decision")
+  }
+
+  case.reviewer = reviewer
+  case.outcome = :pending
+  state.cases.put(key, case)
+  case
+}
+
+fn check_open(state: State, key: CaseKey, case: Case) {
+  if not state.is_open(key.0, case.round) {
+    fail error.conflict("this case's round is closed", code: "closed")
+  }
+}
+
+fn already_completed() -> error.Error {
+  error.conflict("this case has been completed", code: "completed")
+}

@@ -1,0 +1,72 @@
+// The routes by which a reviewer reworks their cases.
+import error
+import json { Json }
+import server/http { Request, Response, SignedIn }
+import server/verbs { Verbs }
+import ./casework
+import ./paging { Paging }
+import ./plan { Cents }
+import ./state { Case, CaseKey, database, Outcome, Progress, Reason, State }
+
+pub fn add_routes(edit router: http.Router<Text>) {
+  router.read("GET /reviews", list)
+  router.write("PUT /reviews/:id/:claim_id", answer)
+}
+
+// All that a reviewer is told about a case. `amount_cents` is their own answer.
+data Review is Json {
+  audit_id: Text,
+  claim_id: Text,
+  facts: Text,
+  status: Progress,
+  amount_cents: Cents?,
+  missing_reason: Text?,
+}
+
+fn review(key: CaseKey, case: Case) -> Review {
+  Review {
+    audit_id: key.0,
+    claim_id: key.1,
+    facts: case.decision.facts,
+    status: case.outcome.progress(),
+    amount_cents: if case.outcome is :completed(cents) { cents } else { none },
+    missing_reason: if case.outcome is :missing(reason) { copy reason } else { none },
+  }
+}
+
+data ReviewPage is Json { reviews: List<Review>, next: Text? }
+
+fn list(caller: SignedIn<Text>, request: Request, paging: Paging) -> ReviewPage {
+  database.read(request, state => {
+    mine = state.cases.all_with_key(it => it.reviewer, caller.id)
+    page = mine.page(paging.from, paging.limit, (key, case) => {
+      if state.is_open(key.0, case.round) { some(review(key, case)) } else { none }
+    })
+
+    ReviewPage { reviews: page.items, next: page.next }
+  })
+}
+
+data Answer is Json { amount_cents: Cents?, missing_reason: Reason? }
+
+fn Answer.outcome(self) -> Outcome {
+  match (@amount_cents, @missing_reason) {
+    (some(cents), none) => :completed(cents)
+    (none, some(reason)) => :missing(reason)
+    else => fail error.bad_request("send either amount_cents or missing_reason")
+  }
+}
+
+fn answer(
+  caller: SignedIn<Text>,
+  request: Request,
+  id: Str,
+  claim_id: Str,
+  sent: Answer,
+) -> Response {
+  outcome = sent.outcome()
+  database.write(request, caller, (state, tx) => {
+    case = casework.record(edit state, tx.user_id, (id, claim_id), outcome)
+    http.json_of(200, review((id, claim_id), case))
+  })
+}
