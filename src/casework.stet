@@ -1,4 +1,4 @@
-// What can happen to a case while its round is open.
+// What can happen while a round is open: answering a case, reassigning it, and closing the round.
 import error
 import ./state { Case, CaseKey, Outcome, State }
 
@@ -30,6 +30,20 @@ pub fn reassign(edit state: State, key: CaseKey, reviewer: Text) -> Case {
   case.outcome = :pending
   state.cases.put(key, case)
   case
+}
+
+// Closing can't be undone, so the supervisor has to say so if unanswered cases are to go missing.
+pub fn close_round(edit state: State, audit_id: Str, count_pending_as_missing: Bool) {
+  var audit = error.found(state.audits.get(audit_id))
+  if audit.stage() is not :open { fail error.conflict("no round is open", code: "not_open") }
+  cases = state.cases.all().under(audit_id).values()
+  pending = cases.count(case => case.round == audit.rounds_drawn and case.outcome is :pending)
+  if pending > 0 and not count_pending_as_missing {
+    fail error.conflict("not every case is answered: {pending} pending", code: "cases_pending")
+  }
+
+  audit.rounds_closed = audit.rounds_drawn
+  state.audits.put(audit_id, audit)
 }
 
 fn check_open(state: State, key: CaseKey, case: Case) {

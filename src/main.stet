@@ -10,9 +10,14 @@ import server/http
 import server/members
 import server/saved_state
 import ./accounts
+import ./findings
 import ./reviewing
+import ./sealed
 import ./state { database, supervisor_role }
 import ./supervising
+
+// An original amount is only read by `finding`, which claims that its round is closed.
+claim never uses sealed.Sealed.open except [findings.finding]
 
 fn add_routes(edit router: http.Router<Text>) {
   accounts.add_routes(edit router)

@@ -321,3 +321,67 @@ test "an unfinished case can go to any reviewer but the one who decided it" with
     expect reassign(sue, audit, "x1", "ann").text_at("error") == "completed"
   })
 }
+
+// ## Closing
+
+fn close(supervisor: TestClient, audit: Str) -> Reply {
+  supervisor.post("{audit}/close", `{"count_pending_as_missing":true}`)
+}
+
+// One denial was wrong, and the small payments' errors would cancel out. The rest are right.
+fn Office.rework_first_round(self) {
+  for (claim_id, cents) in [("s5", 12_344), ("s8", 12_346), ("s9", 12_345), ("x1", 67_890)] {
+    expect rework(@ann, @audit, claim_id, cents).status() == 200
+  }
+
+  for (claim_id, cents) in [("d0", 20_000), ("d3", 0), ("x0", 67_890)] {
+    expect rework(@bo, @audit, claim_id, cents).status() == 200
+  }
+}
+
+test "closing reveals each difference, and totals the two directions apart" with scenarios {
+  with_server(() => {
+    office = open_office()
+    Office { sue, ann, audit, .. } = office
+    office.rework_first_round()
+    for query in ["", "?round=0", "?round=1"] {
+      expect sue.get("{audit}/report{query}").text_at("error") == "not_closed"
+    }
+
+    expect close(ann, audit).status() == 403
+    closed = sue.post("{audit}/close", `{}`)
+    expect closed.json_at("seed") == `{"text":"demo","chosen_by":"supervisor"}`
+    expect closed.json_at("sample")
+      == `{"drawn":7,"completed":7,"missing":0,"missing_paid_cents":0,"overpaid_cents":1,"underpaid_cents":20001}`
+    expect column(closed, "bands", "claims") == ["6", "10", "2"]
+    expect column(closed, "bands", "sample.underpaid_cents") == ["20000", "1", "0"]
+    expect closed.json_at("cases.2")
+      == `{"claim_id":"s5","round":1,"decided_by":"bo","reviewer":"ann","status":"completed",`
+        + `"paid_cents":12345,"reworked_cents":12344,"overpaid_cents":1,"underpaid_cents":0}`
+    expect sue.get("{audit}/report").body == closed.body
+    expect ann.get("{audit}/report").status() == 403
+  })
+}
+
+test "a claim that isn't completed is reported as missing, for good" with scenarios {
+  with_server(() => {
+    Office { sue, ann, bo, audit } = open_office()
+    _ = rework(bo, audit, "d0", 0)
+    _ = give_up(ann, audit, "s5")
+    expect sue.post("{audit}/close", `{}`).text_at("error") == "cases_pending"
+
+    closed = close(sue, audit)
+    expect column(closed, "cases", "claim_id") == first_sample
+    expect column(closed, "cases", "status") == ["completed"] + List.filled<Text>(6, "missing")
+    expect closed.text_at("cases.1.missing_reason") == "Not reviewed before closing"
+    expect closed.text_at("cases.2.missing_reason") == "The file is lost"
+    expect closed.int_at("sample.missing_paid_cents") == 3 * 12_345 + 2 * 67_890
+
+    expect rework(bo, audit, "d0", 5).text_at("error") == "closed"
+    expect rework(ann, audit, "s8", 5).text_at("error") == "closed"
+    expect reassign(sue, audit, "x1", "bo").text_at("error") == "closed"
+    expect close(sue, audit).text_at("error") == "not_open"
+    expect ann.get("/reviews").int_at("reviews.size") == 0
+    expect column(sue.get("{audit}/cases"), "cases", "status") == column(closed, "cases", "status")
+  })
+}

@@ -6,3 +6,6 @@ pub type Sealed { cents: Cents }
 pub Sealed is store.Row
 
 pub fn Sealed.new(cents: Cents) -> Sealed { Sealed { cents } }
+
+// A claim in main.stet says who may call this.
+pub fn Sealed.open(self) -> Cents { @cents }

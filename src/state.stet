@@ -15,12 +15,13 @@ pub data Audit {
   created_by: Text,
   created_at: Moment,
   rounds_drawn: Size = 0,
-}
+  rounds_closed: Size = 0,
+} where rounds_closed <= rounds_drawn <= rounds_closed + 1
 
-pub type Stage = draft | open
+pub type Stage = draft | open | closed
 
 pub fn Audit.stage(self) -> Stage {
-  if @rounds_drawn == 0 { :draft } else { :open }
+  if @rounds_drawn == 0 { :draft } else if @rounds_closed < @rounds_drawn { :open } else { :closed }
 }
 
 // What a reviewer works from.
@@ -124,11 +125,19 @@ pub State is saved_state.Stored {
     })
 
     tx.guard_rule("only a case's reviewer answers it, and an amount stays theirs", answers_are_own)
+
+    closed_is_final = cases.all_changes(before.cases, (key, was, _) => {
+      if was is some(old_case) { before.is_open(key.0, old_case.round) } else { true }
+    })
+
+    tx.guard_rule("a case never changes once its round is closed", closed_is_final)
   }
 }
 
 fn Audit.leads_to(self, next: Audit) -> Bool {
-  next == Audit { ..self, rounds_drawn: next.rounds_drawn } and next.rounds_drawn >= @rounds_drawn
+  next == Audit { ..self, rounds_drawn: next.rounds_drawn, rounds_closed: next.rounds_closed }
+    and next.rounds_drawn >= @rounds_drawn
+    and @rounds_closed <= next.rounds_closed <= @rounds_drawn
 }
 
 fn State.rounds_drawn(self, audit_id: Str) -> Size { @audits.get(audit_id)?.rounds_drawn else 0 }

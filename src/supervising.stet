@@ -12,6 +12,7 @@ import ./lottery { Chooser, Seed }
 import ./paging { Paging }
 import ./people
 import ./plan { Plan }
+import ./report { Report }
 import ./sampling
 import ./state { Audit, Case, database, Progress, Stage, State }
 
@@ -24,6 +25,8 @@ pub fn add_routes(edit router: http.Router<Text>) {
   router.with(http.Options { max_body: 8 << 20, cpu: 2s }, group => {
     group.write("POST /audits/:id/claims", add_claims)
     group.write("POST /audits/:id/freeze", freeze)
+    group.write("POST /audits/:id/close", close)
+    group.read("GET /audits/:id/report", show_report)
   })
 }
 
@@ -106,9 +109,15 @@ data CaseView { claim_id: Text, round: Int, reviewer: Text?, status: Progress }
 CaseView is Json { writes_null = true }
 data CasePage is Json { cases: List<CaseView>, next: Text? }
 
-fn case_view(accounts: Members, claim_id: Str, case: Case) -> CaseView {
+fn case_view(accounts: Members, claim_id: Str, case: Case, is_open: Bool) -> CaseView {
   reviewer = case.reviewer.map(id => people.name_of(accounts, id))
-  CaseView { claim_id, round: case.round, reviewer, status: case.outcome.progress() }
+  status: Progress = if case.outcome is :pending and not is_open {
+    :missing
+  } else {
+    case.outcome.progress()
+  }
+
+  CaseView { claim_id, round: case.round, reviewer, status }
 }
 
 fn list_cases(_: Staff<Text>, request: Request, id: Str, paging: Paging) -> CasePage {
@@ -116,11 +125,16 @@ fn list_cases(_: Staff<Text>, request: Request, id: Str, paging: Paging) -> Case
     if not state.audits.has(id) { fail error.not_found() }
     state.cases.all()
       .under(id)
-      .page(paging.from, paging.limit, (key, case) => (copy key.1, copy case))
+      .page(
+        paging.from,
+        paging.limit,
+        (key, case) => (copy key.1, copy case, state.is_open(id, case.round)),
+      )
   })
 
   accounts = database.members()  // These are read last, so that they include every reviewer.
-  cases = page.items.map(((claim_id, case)) => case_view(accounts, claim_id, case))
+  cases =
+    page.items.map(((claim_id, case, is_open)) => case_view(accounts, claim_id, case, is_open))
   CasePage { cases, next: page.next }
 }
 
@@ -136,6 +150,24 @@ fn reassign(
   database.write(request, caller, (state, tx) => {
     reviewer = people.reviewer_id(tx.members, to.name, "name")
     case = casework.reassign(edit state, (id, claim_id), reviewer)
-    http.json_of(200, case_view(tx.members, claim_id, case))
+    http.json_of(200, case_view(tx.members, claim_id, case, is_open: true))
   })
+}
+
+data Closing is Json { count_pending_as_missing: Bool = false }
+
+fn close(caller: Staff<Text>, request: Request, id: Str, closing: Closing) -> Response {
+  database.write(request, caller, (state, tx) => {
+    casework.close_round(edit state, id, closing.count_pending_as_missing)
+    http.json_of(200, report.report(report.closed_round(state, id), tx.members))
+  })
+}
+
+data WhichRound is http.Query { round: Int? }
+
+fn show_report(_: Staff<Text>, request: Request, id: Str, which: WhichRound) -> Report {
+  closed = database.read(request, state => report.closed_round(state, id, which.round))
+
+  // The accounts are read last, so that they include everyone who is named.
+  report.report(closed, database.members())
 }
