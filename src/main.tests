@@ -385,3 +385,26 @@ test "a claim that isn't completed is reported as missing, for good" with scenar
     expect column(sue.get("{audit}/cases"), "cases", "status") == column(closed, "cases", "status")
   })
 }
+
+test "the report scales each band up by its own size" with scenarios {
+  with_server(() => {
+    office = open_office()
+    office.rework_first_round()
+    closed = close(office.sue, office.audit)
+    expect column(closed, "bands", "overpaid.estimate_cents") == ["0", "3", "0"]
+    expect column(closed, "bands", "underpaid.estimate_cents") == ["60000", "3", "0"]
+    expect column(closed, "bands", "underpaid.margin_cents") == ["762360", "169713", "0"]
+    expect closed.json_at("overpaid") == `{"estimate_cents":3,"margin_cents":169713}`
+    expect closed.json_at("underpaid") == `{"estimate_cents":60003,"margin_cents":781022}`
+  })
+}
+
+test "a missing claim isn't counted as a right one" with scenarios {
+  with_server(() => {
+    Office { sue, ann, audit, .. } = open_office()
+    for claim_id in ["s5", "x1"] { _ = rework(ann, audit, claim_id, 0) }
+    closed = close(sue, audit)
+    expect closed.int_at("overpaid.estimate_cents") == 10 * 12_345 + 2 * 67_890
+    expect closed.json_at("underpaid") == `{"estimate_cents":null,"margin_cents":null}`
+  })
+}

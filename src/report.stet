@@ -3,13 +3,20 @@
 import error
 import json { Json }
 import server/members { Members }
-import ./findings { Finding, Tally }
+import ./estimate { Estimate, Stratum }
+import ./findings { Direction, Finding, Tally }
 import ./lottery { Seed }
 import ./people
-import ./plan { Cents }
+import ./plan { Cents, denials }
 import ./state { Audit, State }
 
-pub data BandReport is Json { from_cents: Int, claims: Int, sample: Tally }
+pub data BandReport is Json {
+  from_cents: Int,
+  claims: Int,
+  sample: Tally,
+  overpaid: Estimate,
+  underpaid: Estimate,
+}
 
 pub data Report is Json {
   period: Text,
@@ -17,6 +24,8 @@ pub data Report is Json {
   seed: Seed,
   claims: Int,
   sample: Tally,
+  overpaid: Estimate,
+  underpaid: Estimate,
   bands: List<BandReport>,
   cases: List<Line>,
 }
@@ -37,20 +46,44 @@ pub fn closed_round(state: State, audit_id: Str, wanted: Int? = none) -> ClosedR
   ClosedRound { audit, round, band_sizes, found: findings.through_round(state, audit_id, round) }
 }
 
-pub fn report(closed: ClosedRound, accounts: Members) -> Report {
-  plan = closed.audit.plan
-  bands = List.filled_by(plan.bands.size, band => BandReport {
-    from_cents: plan.bands[band].from_cents,
-    claims: closed.band_sizes[band],
-    sample: findings.tally(closed.found.filter(one => plan.band_of(one.paid) == band)),
-  })
+fn ClosedRound.found_in(self, band: Int) -> List<Finding> {
+  @found.filter(one => @audit.plan.band_of(one.paid) == band)
+}
 
+// A missing claim adds no error here, not even a 0, so the completed ones stand for it.
+fn ClosedRound.stratum(self, band: Int, direction: Direction) -> Stratum {
+  plan = @audit.plan
+  typical_error = max(plan.typical_error_cents, plan.bands[band].from_cents)
+
+  // A denial can't have been overpaid, so there's nothing to estimate.
+  if band == denials and direction is :overpaid {
+    return Stratum { claims: 0, errors: [], typical_error }
+  }
+
+  errors = @found_in(band).filter_map(one => one.error(direction))
+  Stratum { claims: @band_sizes[band], errors, typical_error }
+}
+
+fn ClosedRound.band_report(self, band: Int) -> BandReport {
+  BandReport {
+    from_cents: @audit.plan.bands[band].from_cents,
+    claims: @band_sizes[band],
+    sample: findings.tally(@found_in(band)),
+    overpaid: @stratum(band, :overpaid).estimate(),
+    underpaid: @stratum(band, :underpaid).estimate(),
+  }
+}
+
+pub fn report(closed: ClosedRound, accounts: Members) -> Report {
+  bands = List.filled_by(closed.band_sizes.size, band => closed.band_report(band))
   Report {
-    period: plan.period,
+    period: closed.audit.plan.period,
     round: closed.round,
     seed: closed.audit.seed,
     claims: closed.band_sizes.sum(),
     sample: findings.tally(closed.found),
+    overpaid: estimate.combine(bands.map(band => band.overpaid)),
+    underpaid: estimate.combine(bands.map(band => band.underpaid)),
     bands,
     cases: closed.found.map(one => line(accounts, one)),
   }
