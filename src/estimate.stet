@@ -12,7 +12,7 @@ pub data Estimate { estimate_cents: Int?, margin_cents: Int? }
 pub Estimate is Json { writes_null = true }
 
 pub fn Stratum.estimate(self) -> Estimate {
-  margin = @margin_with(@errors.size, @variance())
+  margin = @margin_after(0, @variance())
   Estimate { estimate_cents: @scaled_up(), margin_cents: margin.map(exact => cents_up(exact)) }
 }
 
@@ -40,11 +40,10 @@ pub fn Stratum.variance(self) -> F64 {
   @errors.sum(cents => (F64(cents) - mean).powi(2)) / F64(@errors.size - 1)
 }
 
-// The margin in cents, if this many reviews were completed and their errors had this variance.
-pub fn Stratum.margin_with(self, completed: Int, variance: F64) -> F64? {
-  require 0 <= completed <= @claims
-
-  if completed == @claims { return 0.0 }
+// The margin in cents, if `more` reviews were completed and all the errors had this variance.
+pub fn Stratum.margin_after(self, more: Size, variance: F64) -> F64? {
+  completed = @errors.size + more
+  if completed >= @claims { return 0.0 }
   if completed < 2 { return none }
 
   // Errors are rare, so a sample can find none by luck, and its own variance would then promise

@@ -408,3 +408,20 @@ test "a missing claim isn't counted as a right one" with scenarios {
     expect closed.json_at("underpaid") == `{"estimate_cents":null,"margin_cents":null}`
   })
 }
+
+// ## Extending
+
+test "the report says whether to extend the sample, and in which bands" with scenarios {
+  with_server(() => {
+    office = open_office(target: each(781_022, 781_021))
+    office.rework_first_round()
+    closed = close(office.sue, office.audit)
+    if closed.int_at("underpaid.margin_cents") == closed.int_at("target_margin_cents") {
+      expect closed.text_at("verdict") == "sufficient" and not closed.contains("extension")
+    } else {
+      expect closed.text_at("verdict") == "extend"
+      expect closed.json_at("extension")
+        == `{"bands":[{"from_cents":0,"draw":1}],"is_expected_to_suffice":true}`
+    }
+  })
+}

@@ -4,10 +4,11 @@ import error
 import json { Json }
 import server/members { Members }
 import ./estimate { Estimate, Stratum }
+import ./extension { BandResult, Extension, Verdict }
 import ./findings { Direction, Finding, Tally }
 import ./lottery { Seed }
 import ./people
-import ./plan { Cents, denials }
+import ./plan { Cents, denials, max_sample, Plan }
 import ./state { Audit, State }
 
 pub data BandReport is Json {
@@ -18,6 +19,10 @@ pub data BandReport is Json {
   underpaid: Estimate,
 }
 
+pub type Conclusion = sufficient | extend | inconclusive
+pub data BandToExtend is Json { from_cents: Int, draw: Int }
+pub data Advice is Json { bands: List<BandToExtend>, is_expected_to_suffice: Bool }
+
 pub data Report is Json {
   period: Text,
   round: Int,
@@ -26,6 +31,9 @@ pub data Report is Json {
   sample: Tally,
   overpaid: Estimate,
   underpaid: Estimate,
+  target_margin_cents: Int,
+  verdict: Conclusion,
+  extension: Advice?,
   bands: List<BandReport>,
   cases: List<Line>,
 }
@@ -74,17 +82,51 @@ fn ClosedRound.band_report(self, band: Int) -> BandReport {
   }
 }
 
+fn ClosedRound.total(self, direction: Direction) -> Estimate {
+  estimate.combine(List.filled_by(@band_sizes.size, band => @stratum(band, direction).estimate()))
+}
+
+pub fn ClosedRound.verdict(self) -> Verdict {
+  bands = List.filled_by(@band_sizes.size, band => BandResult {
+    overpaid: @stratum(band, :overpaid),
+    underpaid: @stratum(band, :underpaid),
+    undrawn: @band_sizes[band] - @found_in(band).size,
+  })
+
+  target = @audit.plan.target_margin_cents
+  extension.verdict(@total(:overpaid), @total(:underpaid), target, bands, max_sample - @found.size)
+}
+
+fn advice(plan: Plan, proposed: Extension) -> Advice {
+  bands = List.filled_by(plan.bands.size, band => {
+    BandToExtend { from_cents: plan.bands[band].from_cents, draw: proposed.draws[band] }
+  })
+
+  Advice {
+    bands: bands.filter(band => band.draw > 0),
+    is_expected_to_suffice: proposed.is_expected_to_suffice,
+  }
+}
+
 pub fn report(closed: ClosedRound, accounts: Members) -> Report {
-  bands = List.filled_by(closed.band_sizes.size, band => closed.band_report(band))
+  plan = closed.audit.plan
+  verdict = closed.verdict()
   Report {
-    period: closed.audit.plan.period,
+    period: plan.period,
     round: closed.round,
     seed: closed.audit.seed,
     claims: closed.band_sizes.sum(),
     sample: findings.tally(closed.found),
-    overpaid: estimate.combine(bands.map(band => band.overpaid)),
-    underpaid: estimate.combine(bands.map(band => band.underpaid)),
-    bands,
+    overpaid: closed.total(:overpaid),
+    underpaid: closed.total(:underpaid),
+    target_margin_cents: plan.target_margin_cents,
+    verdict: match verdict {
+      :sufficient => :sufficient
+      :extend(_) => :extend
+      :inconclusive => :inconclusive
+    },
+    extension: if verdict is :extend(proposed) { advice(plan, proposed) } else { none },
+    bands: List.filled_by(closed.band_sizes.size, band => closed.band_report(band)),
     cases: closed.found.map(one => line(accounts, one)),
   }
 }

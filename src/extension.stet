@@ -1,0 +1,110 @@
+// Whether a sample is large enough, and if it isn't, how many more to draw from each band.
+import ./estimate { Estimate, Stratum }
+import ./findings { Direction }
+
+// `undrawn` is how many of the band's claims aren't in the sample yet.
+pub data BandResult { overpaid: Stratum, underpaid: Stratum, undrawn: Size }
+
+// `draws` has a number for each band. It's expected to suffice if every new case is completed, and
+// their errors vary as the earlier ones did.
+pub data Extension { draws: List<Size>, is_expected_to_suffice: Bool }
+
+// A sample is inconclusive if it misses the target, and nothing that could be drawn would help.
+pub type Verdict = sufficient | extend(Extension) | inconclusive
+
+// `room` is how many more cases the audit may have.
+pub fn verdict(
+  overpaid: Estimate,
+  underpaid: Estimate,
+  target: Int,
+  bands: [BandResult],
+  room: Size,
+) -> Verdict {
+  if meets(overpaid, target) and meets(underpaid, target) { return :sufficient }
+  extension = propose(bands, target, room)
+  if extension.draws.any(count => count > 0) { :extend(extension) } else { :inconclusive }
+}
+
+fn meets(total: Estimate, target: Int) -> Bool {
+  total.margin_cents is some(margin) and margin <= target
+}
+
+// Adds one claim at a time, wherever it helps most, until both margins should meet the target.
+fn propose(bands: [BandResult], target: Int, room: Size) -> Extension {
+  forecasts = bands.map(band => Forecast(band))
+  var draws = List.filled(bands.size, Size(0))
+  for _ in 0..room {
+    band = most_useful(forecasts, draws, target) else break
+    draws[band] += 1
+  }
+
+  is_known = Direction.all.all(direction => margins(forecasts, draws, direction).size == bands.size)
+  is_expected_to_suffice = is_known and too_wide(forecasts, draws, target).is_empty()
+  Extension { draws, is_expected_to_suffice }
+}
+
+// Returns the band to draw from next, or none if no draw is needed or none would help. One whose
+// margin is unknown comes first.
+fn most_useful(forecasts: [Forecast], draws: [Size], target: Int) -> Size? {
+  directions = too_wide(forecasts, draws, target)
+  var best: Size? = none, best_gain = 0.0
+  for band, forecast in forecasts {
+    if draws[band] >= forecast.band.undrawn { continue }
+    if Direction.all.any(direction => forecast.margin(direction, draws[band]) is none) {
+      return band
+    }
+
+    gain = directions.sum(direction => forecast.gain(direction, draws[band]))
+    if gain > best_gain {
+      best = band
+      best_gain = gain
+    }
+  }
+
+  best
+}
+
+// The directions in which the known margins alone would be over the target.
+fn too_wide(forecasts: [Forecast], draws: [Size], target: Int) -> List<Direction> {
+  Direction.all.filter(
+    direction => estimate.combined_margin(margins(forecasts, draws, direction)) > target
+  )
+}
+
+// The margins of those bands that would have one.
+fn margins(forecasts: [Forecast], draws: [Size], direction: Direction) -> List<Int> {
+  var known = List<Int>()
+  for band, forecast in forecasts {
+    if forecast.margin(direction, draws[band]) is some(margin) {
+      known.push(estimate.cents_up(margin))
+    }
+  }
+
+  known
+}
+
+// A band with its variances, which are too slow to work out again for each draw.
+type Forecast { band: BandResult, overpaid_variance: F64, underpaid_variance: F64 }
+
+fn Forecast.new(band: BandResult) -> Forecast {
+  Forecast {
+    band,
+    overpaid_variance: band.overpaid.variance(),
+    underpaid_variance: band.underpaid.variance(),
+  }
+}
+
+// The band's margin after `more` reviews.
+fn Forecast.margin(self, direction: Direction, more: Size) -> F64? {
+  match direction {
+    :overpaid => @band.overpaid.margin_after(more, @overpaid_variance)
+    :underpaid => @band.underpaid.margin_after(more, @underpaid_variance)
+  }
+}
+
+// How much the review after `more` takes off the square of the total's margin.
+fn Forecast.gain(self, direction: Direction, more: Size) -> F64 {
+  (some(margin), some(next)) = (@margin(direction, more), @margin(direction, more + 1))
+    else panic("a margin that's known stays known")
+  margin.powi(2) - next.powi(2)
+}

@@ -1,0 +1,87 @@
+import ./plan { Cents }
+
+// A band in which `errors` were overpaid, `missing` more were drawn, and nothing was underpaid.
+fn band(claims: Size, errors: [Cents], missing: Size = 0) -> BandResult {
+  BandResult {
+    overpaid: Stratum { claims, errors: copy errors, typical_error: 100 },
+    underpaid: Stratum { claims, errors: List.filled(errors.size, 0), typical_error: 100 },
+    undrawn: claims - errors.size - missing,
+  }
+}
+
+fn judge(bands: [BandResult], target: Int, room: Size = 10_000) -> Verdict {
+  overpaid = estimate.combine(bands.map(one => one.overpaid.estimate()))
+  underpaid = estimate.combine(bands.map(one => one.underpaid.estimate()))
+  verdict(overpaid, underpaid, target, bands, room)
+}
+
+fn drawing(draws: [Size], is_expected_to_suffice: Bool) -> Verdict {
+  :extend(Extension { draws: copy draws, is_expected_to_suffice })
+}
+
+// Half of these reviews found $100 overpaid.
+fn noisy(reviews: Size) -> List<Cents> { List.filled_by(reviews, i => Cents(i % 2 * 10_000)) }
+
+test "a margin that equals the target is enough, and a cent more isn't" {
+  bands = [band(1_000, noisy(30))]
+  margin = bands[0].overpaid.estimate().margin_cents else panic("it's known")
+  expect judge(bands, margin) == :sufficient
+  expect judge(bands, margin - 1) == drawing([1], true)
+}
+
+test "either direction can call for an extension" {
+  one = band(1_000, noisy(30))
+  flipped = BandResult { ..one, overpaid: one.underpaid, underpaid: one.overpaid }
+  expect judge([flipped], 1_000_000) is :extend(_)
+  expect judge([flipped], 1_000_000) == judge([one], 1_000_000)
+}
+
+test "only the band whose errors vary is extended, by about enough" {
+  quiet = band(1_000, List.filled(30, 0))
+  :extend(Extension { draws, .. }) = judge([quiet, band(1_000, noisy(30))], 1_000_000) else {
+    panic("the margin is nearly twice the target")
+  }
+
+  expect draws[0] == 0
+  expect judge([quiet, band(1_000, noisy(30 + draws[1]))], 1_000_000) == :sufficient
+  expect judge([quiet, band(1_000, noisy(25 + draws[1]))], 1_000_000) is :extend(_)
+}
+
+test "a band with no margin is extended, however loose the target" {
+  bands = [band(50, [], missing: 2), band(50, [0], missing: 1), band(50, [0, 0]), band(0, [])]
+  expect judge(bands, Int.max_value()) == drawing([2, 1, 0, 0], true)
+}
+
+test "a target of 0 takes every claim, which isn't enough if one is missing" {
+  expect judge([band(9, [0, 0]), band(5, [0, 7])], 0) == drawing([7, 3], true)
+  expect judge([band(9, [0, 0], missing: 1)], 0) == drawing([6], false)
+}
+
+test "with nothing left to draw, a sample that misses the target is inconclusive" {
+  expect judge([band(3, [0, 0], missing: 1)], 0) == :inconclusive
+  expect judge([band(1, [], missing: 1), band(50, [0, 0])], 1_000_000) == :inconclusive
+  expect judge([band(1_000, noisy(30))], 0, room: 0) == :inconclusive
+}
+
+data Drawn { errors: List<Cents>, missing: u8, undrawn: u8 }
+
+test "an extension fits, and none is withheld while a band has claims left" (
+  drawn: List<Drawn>,
+  target: u32,
+  room: u8,
+) {
+  bands =
+    drawn.map(one => band(one.errors.size + one.missing + one.undrawn, one.errors, one.missing))
+  match judge(bands, target, room) {
+    :extend(Extension { draws, .. }) => {
+      expect 1 <= draws.sum() <= room
+      for at, one in bands { expect draws[at] <= one.undrawn }
+    }
+    :inconclusive => expect room == 0
+      or bands.all(one => one.undrawn == 0)
+      or bands.any(one => one.undrawn == 0 and one.overpaid.estimate().margin_cents is none)
+    :sufficient => expect bands.all(
+      one => one.overpaid.estimate().margin_cents is some(cents) and cents <= target
+    )
+  }
+}
