@@ -425,3 +425,52 @@ test "the report says whether to extend the sample, and in which bands" with sce
     }
   })
 }
+
+fn extend(supervisor: TestClient, audit: Str) -> Reply {
+  supervisor.post("{audit}/extend", `{"reviewers":["ann","bo"]}`)
+}
+
+test "an extension draws the next ticket, and stays blind until it's closed too" with scenarios {
+  with_server(() => {
+    office = open_office(target: 781_021)
+    Office { sue, ann, bo, audit } = office
+    office.rework_first_round()
+    expect extend(sue, audit).text_at("error") == "not_closed"
+    first = close(sue, audit)
+    expect extend(sue, audit).int_at("round") == 2
+    expect extend(sue, audit).text_at("error") == "not_closed"
+
+    expect column(bo.get("/reviews"), "reviews", "claim_id") == ["d4"]
+    expect ann.get("/reviews").int_at("reviews.size") == 0
+    expect rework(bo, audit, "d0", 0).text_at("error") == "closed"
+    expect rework(bo, audit, "d4", 0).status() == 200
+    expect sue.get("{audit}/report").body == first.body
+    expect sue.get("{audit}/report?round=2").text_at("error") == "not_closed"
+
+    second = close(sue, audit)
+    expect second.int_at("sample.drawn") == 8
+      and second.int_at("underpaid.estimate_cents") == 40_003
+    expect second.text_at("verdict") == "sufficient"
+    expect sue.get("{audit}/report?round=1").body == first.body
+    expect extend(sue, audit).text_at("error") == "no_extension"
+  })
+}
+
+test "no extension takes the place of a missing claim" with scenarios {
+  with_server(() => {
+    Office { sue, ann, bo, audit } = open_office(target: 0)
+    expect close(sue, audit).text_at("verdict") == "extend"
+    expect extend(sue, audit).int_at("sampled") == 18
+    for reviewer in [ann, bo] {
+      for claim_id in column(reviewer.get("/reviews"), "reviews", "claim_id") {
+        expect not first_sample.has(claim_id)
+          and rework(reviewer, audit, claim_id, 0).status() == 200
+      }
+    }
+
+    last = sue.post("{audit}/close", `{}`)
+    expect last.int_at("sample.completed") == 11 and last.int_at("sample.missing") == 7
+    expect last.text_at("verdict") == "inconclusive"
+    expect extend(sue, audit).text_at("error") == "no_extension"
+  })
+}

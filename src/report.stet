@@ -97,6 +97,11 @@ pub fn ClosedRound.verdict(self) -> Verdict {
   extension.verdict(@total(:overpaid), @total(:underpaid), target, bands, max_sample - @found.size)
 }
 
+// How many claims each band's sample has once these are drawn too.
+pub fn ClosedRound.sizes_after(self, extended: Extension) -> List<Int> {
+  List.filled_by(@band_sizes.size, band => @found_in(band).size + extended.draws[band])
+}
+
 fn advice(plan: Plan, proposed: Extension) -> Advice {
   bands = List.filled_by(plan.bands.size, band => {
     BandToExtend { from_cents: plan.bands[band].from_cents, draw: proposed.draws[band] }

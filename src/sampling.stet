@@ -1,5 +1,6 @@
 // Drawing a round of the sample, and sharing its cases among the reviewers.
 import error
+import ./report
 import ./state { Case, Claim, State }
 
 // Freezes the list and draws the first round. The supervisor says how many claims they sent, so
@@ -14,6 +15,20 @@ pub fn freeze(edit state: State, audit_id: Str, claims_sent: Int, reviewers: [Te
   }
 
   draw_round(edit state, audit_id, audit.plan.bands.map(band => Int(band.sample)), reviewers)
+}
+
+// Draws just what the last report asked for, so that nobody can keep drawing until they like the
+// result.
+pub fn extend(edit state: State, audit_id: Str, reviewers: [Text]) {
+  audit = error.found(state.audits.get(audit_id))
+  if audit.stage() is not :closed {
+    fail error.conflict("an extension follows a closed round", code: "not_closed")
+  }
+
+  closed = report.closed_round(state, audit_id)
+  :extend(extension) = closed.verdict()
+    else fail error.conflict("the report doesn't call for an extension", code: "no_extension")
+  draw_round(edit state, audit_id, closed.sizes_after(extension), reviewers)
 }
 
 // Brings each band's sample up to its size in `sizes`, or to the whole band if that's smaller.

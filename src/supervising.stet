@@ -27,6 +27,7 @@ pub fn add_routes(edit router: http.Router<Text>) {
     group.write("POST /audits/:id/freeze", freeze)
     group.write("POST /audits/:id/close", close)
     group.read("GET /audits/:id/report", show_report)
+    group.write("POST /audits/:id/extend", extend)
   })
 }
 
@@ -170,4 +171,13 @@ fn show_report(_: Staff<Text>, request: Request, id: Str, which: WhichRound) -> 
 
   // The accounts are read last, so that they include everyone who is named.
   report.report(closed, database.members())
+}
+
+data Extending is Json { reviewers: Reviewers }
+
+fn extend(caller: Staff<Text>, request: Request, id: Str, extending: Extending) -> Response {
+  database.write(request, caller, (state, tx) => {
+    sampling.extend(edit state, id, people.reviewer_ids(tx.members, extending.reviewers))
+    http.json_of(200, view(state, id))
+  })
 }
