@@ -116,8 +116,9 @@ pub State is saved_state.Stored {
     tx.guard_rule("nobody reviews their own decision", is_independent)
 
     answers_are_own = cases.all_changes(before.cases, (_, was, is_now) => match (was, is_now) {
-      (some(old_case), some(case)) if old_case.reviewer == case.reviewer =>
-        case.reviewer == some(tx.user_id)
+      (some(old_case), some(case)) if old_case.reviewer == case.reviewer => case.reviewer
+          == some(tx.user_id)
+        and (old_case.outcome is not :completed(_) or case.outcome is :completed(_))
       (some(old_case), some(case)) =>
         old_case.outcome is not :completed(_) and case.outcome is :pending
       (none, some(case)) => case.outcome is :pending
