@@ -1,6 +1,10 @@
 // These tests run the real server on a simulated network, disk and clock.
 import json
-import server/scenarios { Reply, TestClient, anonymous, as_user, day, wait }
+import tasks
+import server/access_test { Customer }
+import server/request_search
+import server/scenarios { Reply, TestClient, anonymous, as_user, day, kill, start, wait }
+import server/two_worlds
 import ./listing { NewClaim }
 
 fn with_server(scene: fn()) {
@@ -399,6 +403,27 @@ test "the report scales each band up by its own size" with scenarios {
   })
 }
 
+fn with_typical_error(plan: Str, cents: Int) -> Text {
+  plan.replace(`"seed"`, "\"typical_error_cents\":{cents},\"seed\"")
+}
+
+test "a clean band's margin allows for a typical error, or its lowest payment if that's more"
+    with scenarios {
+  with_server(() => {
+    sue = log_in("sue")
+    ann = hire(sue, "ann")
+    plan = with_typical_error(plan_json([(0, 2), (1, 2), (4_000, 2)]), 1_000)
+    audit = draft(sue, plan, List.filled_by(9, i => decided("c{i}", "sue", i % 3 * 2_000)))
+    _ = freeze(sue, audit, 9, ["ann"])
+    for i in 0..9 { _ = rework(ann, audit, "c{i}", i % 3 * 2_000) }  // Six of these were drawn.
+
+    // 12.706 * sqrt(3 * 1 * 1,000^2 / 2) is 15,561.6.
+    closed = sue.post("{audit}/close", `{}`)
+    expect column(closed, "bands", "underpaid.margin_cents") == ["15562", "15562", "62247"]
+    expect column(closed, "bands", "overpaid.margin_cents") == ["0", "15562", "62247"]
+  })
+}
+
 test "a missing claim isn't counted as a right one" with scenarios {
   with_server(() => {
     Office { sue, ann, audit, .. } = open_office()
@@ -473,4 +498,162 @@ test "no extension takes the place of a missing claim" with scenarios {
     expect last.text_at("verdict") == "inconclusive"
     expect extend(sue, audit).text_at("error") == "no_extension"
   })
+}
+
+// ## Races and failures
+
+test "an answer that races the closing is either in the report or refused" with scenarios {
+  with_server(() => {
+    Office { sue, ann, audit, .. } = open_office()
+    replies = simulate(only: [], () => tasks.map_index(3, i => {
+      if i == 0 { rework(ann, audit, "s5", 0) } else { close(sue, audit) }
+    }))
+
+    expect [replies[1].status(), replies[2].status()].sorted() == [200, 409]
+    report = sue.get("{audit}/report")
+    expect replies[1..].any(reply => reply.body == report.body)
+    expect (replies[0].status(), report.int_at("sample.completed")) is (200, 1) | (409, 0)
+  })
+}
+
+test "of an answer and a reassignment that race, just one is saved" with scenarios {
+  with_server(() => {
+    Office { sue, ann, audit, .. } = open_office()
+    statuses = simulate(only: [], () => tasks.map_index(2, i => {
+      if i == 0 {
+        rework(ann, audit, "x1", 0).status()
+      } else {
+        reassign(sue, audit, "x1", "bo").status()
+      }
+    }))
+
+    expect statuses == [200, 409] or statuses == [404, 200]
+  })
+}
+
+test "whatever fails, the sample is drawn whole and only once" with scenarios {
+  with_server(() => {
+    sue = log_in("sue")
+    for name in ["ann", "bo"] { _ = invite(sue, name) }
+    audit = draft(sue, quarter_plan(), quarter())
+    replies = simulate(() => tasks.map_index(2, _ => freeze(sue, audit, 18, ["ann", "bo"])))
+
+    acknowledged = replies.count(reply => reply.end is :status(200))
+    retry = freeze(sue, audit, 18, ["ann", "bo"])
+    expect (acknowledged, retry.status()) is (0, 200) | (0, 409) | (1, 409)
+    expect sue.get(audit).int_at("round") == 1
+    expect column(sue.get("{audit}/cases"), "cases", "claim_id") == first_sample
+  })
+}
+
+test "whatever fails, an acknowledged answer is in the report" with scenarios {
+  with_server(() => {
+    Office { sue, ann, audit, .. } = open_office()
+    claim_ids = ["s5", "s8"]
+    replies = simulate(() => tasks.map_index(2, i => rework(ann, audit, claim_ids[i], 100 + i)))
+
+    closed = close(sue, audit)
+    for i, reply in replies {
+      if reply.end is :status(200) {
+        expect closed.int_at("cases.{2 + i}.reworked_cents") == 100 + i
+      }
+    }
+
+    kill()
+    start([])
+    expect sue.get("{audit}/report").body == closed.body
+  })
+}
+
+// ## Every route
+
+// Sends the same claims to each audit, and returns the last reply.
+fn send_amounts(supervisor: TestClient, audits: [Text], amounts: [Int]) -> Reply {
+  claims = List.filled_by(amounts.size, i => decided("c{i}", "sue", amounts[i]))
+  audits.map(audit => supervisor.post("{audit}/claims", batch_json(claims)))[audits.size - 1]
+}
+
+// This runs in two worlds, where the same claims were paid different amounts, in different bands.
+// The reviewers then try every route, and the test fails if they're sent anything different.
+test "reviewers can't tell what a claim was paid, before closing or after" with scenarios {
+  set_time_limit(2m)
+  two_worlds.run(with_server, worlds => {
+    sue = log_in("sue")
+    (ann, bo) = (hire(sue, "ann"), hire(sue, "bo"))
+    (earlier, later) = (draft(sue, quarter_plan(), []), draft(sue, quarter_plan(), []))
+    _ = worlds.secretly_either(
+      owner: sue,
+      outsiders: [ann, bo, anonymous()],
+      () => send_amounts(sue, [earlier, later], [0, 12_345, 67_890]),
+      () => send_amounts(sue, [earlier, later], [54_321, 0, 500]),
+    )
+
+    for audit in [earlier, later] {
+      expect freeze(sue, audit, 3, ["ann", "bo"]).status() == 200
+      expect rework(ann, audit, "c0", 0).status() == 200
+    }
+
+    expect close(sue, earlier).status() == 200
+    expect extend(ann, earlier).status() == 403
+  })
+}
+
+test "a supervisor can't tell what a claim was paid before closing" with scenarios {
+  with_server(() => {
+    sue = log_in("sue")
+    _ = invite(sue, "ann")
+    shown = [[0, 12_345, 67_890], [54_321, 0, 500]].map(amounts => {
+      audit = draft(sue, quarter_plan(), [])
+      _ = send_amounts(sue, [audit], amounts)
+      _ = freeze(sue, audit, 3, ["ann"])
+      created_at = sue.get(audit).text_at("created_at")
+      bodies = ["", "/cases", "/report"].map(path => sue.get("{audit}{path}").body).join(" ")
+      bodies.replace(audit.trim_prefix("/audits/"), "").replace(created_at, "")
+    })
+
+    expect shown[0] == shown[1]
+  })
+}
+
+// The "customers" that are kept apart are reviewers. This takes one of their audits through every
+// stage, and leaves a case open.
+fn set_up_reviewer(name: Str) -> Customer {
+  sue = log_in("sue")
+  _ = hire(sue, name)
+    .post("/password", "password={name}+password&new_password={name}+password", :form)
+  (reviewer, spare) = (log_in(name), hire(sue, "{name}-spare"))
+  plan = with_typical_error(plan_json([(0, 2), (1, 2)]), 500)
+  audit = draft(sue, plan, List.filled_by(5, i => decided("{name}-{i}", "sue", 500)))
+  expect freeze(sue, audit, 5, [name]).status() == 200
+  for claim_id in column(reviewer.get("/reviews"), "reviews", "claim_id") {
+    expect give_up(reviewer, audit, claim_id).status() == 200
+  }
+
+  expect sue.post("{audit}/close", `{"count_pending_as_missing":false}`).status() == 200
+  extending = json.object().put("reviewers", ["{name}-spare"]).finish()
+  expect sue.post("{audit}/extend", extending).status() == 200
+  claim_ids = column(spare.get("/reviews"), "reviews", "claim_id")
+  for claim_id in claim_ids[..2] { expect reassign(sue, audit, claim_id, name).status() == 200 }
+  expect rework(reviewer, audit, claim_ids[0], 400).status() == 200
+  expect rework(spare, audit, claim_ids[2], 400).status() == 200
+  Customer {
+    people: [reviewer],
+    staff: [sue],
+    staff_only: ["/audits/*", "/people/*"],
+    leavers: [(spare, sue.new_request("DELETE", "/people/{name}-spare", ""))],
+  }
+}
+
+test "each route keeps reviewers apart, and out of the supervisors' work" with scenarios {
+  set_time_limit(5m)
+
+  // An invitation is meant to work for whoever holds it.
+  access_test.run(with_server, set_up_reviewer, [:shared_input("POST /join", "invitation")])
+}
+
+// This sends thousands of generated requests, and fails if one breaks a rule in state.stet, causes
+// a panic or gets a 500.
+test "no sequence of requests breaks a rule" (seed: request_search.Seed) with scenarios {
+  set_time_limit(2m)
+  request_search.run(with_server, seed, set_up_reviewer)
 }
