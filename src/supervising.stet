@@ -83,7 +83,7 @@ fn show(_: Staff<Text>, request: Request, id: Str) -> AuditView {
 }
 
 // Other writers wait while a batch is saved, so a long list comes in several.
-type BatchOfClaims = List<NewClaim> where it.size <= 10_000, "may have at most 10,000 claims"
+type BatchOfClaims = List<NewClaim> where it.size <= 5_000, "may have at most 5,000 claims"
 data Batch is Json { claims: BatchOfClaims }
 
 fn add_claims(caller: Staff<Text>, request: Request, id: Str, batch: Batch) -> Response {

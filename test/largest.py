@@ -1,0 +1,168 @@
+#!/usr/bin/env python3
+"""Runs the largest audits through the built server, and kills it on the way.
+
+The draw and the estimates are worked out again here, from README.md's words.
+"""
+import hashlib
+import http.client
+import json
+import math
+import os
+import random
+import statistics
+import subprocess
+import time
+from concurrent.futures import ThreadPoolExecutor
+from fractions import Fraction
+
+PASSWORD = "a long password"
+FLOORS = [0, 1] + [5_000_000 * n for n in range(1, 19)]
+slowest = {}
+
+
+def start():
+    settings = {**os.environ, "SUPERVISOR_NAME": "sue", "SUPERVISOR_PASSWORD": PASSWORD}
+    with open("server.log", "a") as log:
+        started = subprocess.Popen(os.environ["PROGRAM"], env=settings, stdout=subprocess.PIPE, stderr=log)
+    assert started.stdout.readline(), "the server didn't start"
+    return started
+
+
+def call(token, method, path, body=None, status=None):
+    headers = {"content-type": "application/json"}
+    if token:
+        headers["authorization"] = f"Bearer {token}"
+    sent = None if body is None else json.dumps(body)
+    began = time.monotonic()
+    connection = http.client.HTTPConnection("127.0.0.1", int(os.environ["PORT"]), timeout=60)
+    connection.request(method, path, sent, headers)
+    response = connection.getresponse()
+    reply = response.read()
+    connection.close()
+    if path.startswith("/audits/"):
+        route = path.split("?")[0].split("/")[-1]
+        slowest[route] = max(slowest.get(route, 0), round(time.monotonic() - began, 2))
+    assert response.status == status if status else response.status < 300, (path, response.status, reply)
+    return json.loads(reply) if reply else None
+
+
+def log_in(name):
+    return call(None, "POST", "/login", {"name": name, "password": PASSWORD})["token"]
+
+
+def pages(token, path, field):
+    cursor = ""
+    while cursor is not None:
+        page = call(token, "GET", f"{path}?limit=1000&from={cursor}")
+        yield from page[field]
+        cursor = page.get("next")
+
+
+def draft(sue, paid, sample, facts, batch_size):
+    bands = [{"from_cents": floor, "sample": sample} for floor in FLOORS]
+    plan = {"period": "2026", "bands": bands, "target_margin_cents": 0}
+    audit = "/audits/" + call(sue, "POST", "/audits", plan)["id"]
+    claims = [{"id": id, "decided_by": "r0", "paid_cents": cents, "facts": facts} for id, cents in paid.items()]
+    for at in range(0, len(claims), batch_size):
+        call(sue, "POST", f"{audit}/claims", {"claims": claims[at:at + batch_size]})
+    return audit
+
+
+def answer_all(reviewer, answer):
+    def send(review):
+        path = f"/reviews/{review['audit_id']}/{review['claim_id']}"
+        call(reviewer, "PUT", path, answer(review["claim_id"]))
+
+    with ThreadPoolExecutor(8) as pool:
+        list(pool.map(send, list(pages(reviewer, "/reviews", "reviews"))))
+
+
+def student_t(degrees):
+    """Finds the two-sided 95% point by integrating the density."""
+    scale = math.exp(math.lgamma((degrees + 1) / 2) - math.lgamma(degrees / 2)) / math.sqrt(degrees * math.pi)
+    t, area, step = 0.0, 0.0, 0.0001
+    while area < 0.475:
+        area += step * scale * (1 + (t + step / 2) ** 2 / degrees) ** (-(degrees + 1) / 2)
+        t += step
+    return t
+
+
+def check_report(report, paid, right):
+    """`right` has each claim's right amount, or None if its file is lost."""
+    seed, drawn = report["seed"]["text"], []
+    for floor, ceiling, band in zip(FLOORS, FLOORS[1:] + [math.inf], report["bands"]):
+        ids = [id for id, cents in paid.items() if floor <= cents < ceiling]
+        ids.sort(key=lambda id: hashlib.sha256(f"{seed}:{id}".encode()).digest())
+        sample = ids[:band["sample"]["drawn"]]
+        drawn += sample
+        done = [id for id in sample if right[id] is not None]
+        assert (band["claims"], band["sample"]["missing"]) == (len(ids), len(sample) - len(done))
+        for direction, sign in ("overpaid", 1), ("underpaid", -1):
+            errors = [max(sign * (paid[id] - right[id]), 0) for id in done]
+            size, count = len(ids), len(done)
+            estimate = math.floor(Fraction(size * sum(errors), count) + Fraction(1, 2))
+            variance = statistics.variance(errors) + 2 * max(10_000, floor) ** 2 / count
+            margin = student_t(count - 1) * math.sqrt(size * (size - count) * variance / count)
+            if (floor, direction) == (0, "overpaid"):
+                margin = 0
+            assert band["sample"][f"{direction}_cents"] == sum(errors)
+            assert band[direction]["estimate_cents"] == estimate
+            # The server's t has three decimal places.
+            assert math.isclose(band[direction]["margin_cents"], margin, rel_tol=0.0005)
+
+    assert [case["claim_id"] for case in report["cases"]] == sorted(drawn)
+    for direction in "overpaid", "underpaid":
+        bands = [band[direction] for band in report["bands"]]
+        assert report[direction]["estimate_cents"] == sum(band["estimate_cents"] for band in bands)
+        assert abs(report[direction]["margin_cents"] - math.hypot(*(band["margin_cents"] for band in bands))) <= 1
+
+
+def longest_list(sue, ann):
+    """A million claims, and a small sample that's extended to the limit."""
+    rng = random.Random(1)
+    paid = {f"C-{n}": rng.randint(1, 100_000_000) if n % 10 else 0 for n in range(1_000_000)}
+    right = {id: rng.randint(0, 100_000_000) if rng.random() < 0.2 else cents for id, cents in paid.items()}
+    right.update({f"C-{n}": None for n in range(0, 1_000_000, 97)})
+    audit = draft(sue, paid, sample=10, facts="Wages and weeks", batch_size=5_000)
+    one_more = {"id": "extra", "decided_by": "r0", "paid_cents": 0, "facts": ""}
+    call(sue, "POST", f"{audit}/claims", {"claims": [one_more]}, status=409)
+
+    for step, body in ("freeze", {"claims": len(paid)}), ("extend", {}):
+        call(sue, "POST", f"{audit}/{step}", {**body, "reviewers": ["ann", "r0"]})
+        answer_all(ann, lambda id: {"missing_reason": "Lost"} if right[id] is None else {"amount_cents": right[id]})
+        report = call(sue, "POST", f"{audit}/close", {})
+        check_report(report, paid, right)
+
+    assert (report["sample"]["drawn"], report["verdict"]) == (10_000, "inconclusive")
+    return audit, report
+
+
+def largest_sample(sue, reviewers):
+    """The most cases at once, with the longest ids and facts, among the most reviewers."""
+    paid = {f"{n:064}": FLOORS[n % 20] for n in range(10_000)}
+    audit = draft(sue, paid, sample=500, facts="x" * 4_000, batch_size=2_000)
+    call(sue, "POST", f"{audit}/freeze", {"claims": len(paid), "reviewers": reviewers})
+    assigned = [case["reviewer"] for case in pages(sue, f"{audit}/cases", "cases")]
+    assert len(assigned) == 10_000 and set(assigned) == set(reviewers) - {"r0"}
+    report = call(sue, "POST", f"{audit}/close", {"count_pending_as_missing": True})
+    assert report["sample"]["missing"] == 10_000 and report == call(sue, "GET", f"{audit}/report")
+
+
+server = start()
+try:
+    sue = log_in("sue")
+    reviewers = [f"r{n}" for n in range(999)] + ["ann"]
+    invitations = [call(sue, "POST", "/people", {"name": name})["invitation"] for name in reviewers]
+    call(None, "POST", "/join", {"invitation": invitations[-1], "password": PASSWORD})
+    audit, report = longest_list(sue, log_in("ann"))
+    largest_sample(sue, reviewers)
+
+    server.kill()
+    server.wait()
+    server = start()
+    assert call(sue, "GET", f"{audit}/report") == report
+    server.terminate()
+    assert server.wait(30) == 0
+    print("The slowest calls, in seconds:", slowest)
+finally:
+    server.kill()
