@@ -7,6 +7,7 @@ import ./state { Case, CaseKey, Outcome, State }
 pub fn record(edit state: State, reviewer: Text, key: CaseKey, outcome: Outcome) -> Case {
   var case = error.found(state.cases.get(key))
   if case.reviewer != some(reviewer) { fail error.not_found() }
+  if reviewer == case.decision.decided_by { panic("nobody is assigned their own decision") }
   check_open(state, key, case)
   if case.outcome is :completed(_) and outcome is not :completed(_) { fail already_completed() }
 

@@ -92,13 +92,17 @@ pub State is saved_state.Stored {
       (_, none) => false
     })
 
-    tx.guard_rule("an audit only moves forward, with the same plan and seed", plan_is_fixed)
+    kept_plan_is_fixed =
+      tx.keeps_rule("an audit only moves forward, with the same plan and seed", plan_is_fixed)
+    proved require kept_plan_is_fixed
 
     list_is_fixed = claims.all_changes(before.claims, (key, was, _) => {
       was is none and after.audits.get(key.0) is some(audit) and audit.stage() is :draft
     })
 
-    tx.guard_rule("a list only grows, and only until it's frozen", list_is_fixed)
+    kept_list_is_fixed =
+      tx.keeps_rule("a list only grows, and only until it's frozen", list_is_fixed)
+    proved require kept_list_is_fixed
 
     sample_is_fixed = cases.all_changes(before.cases, (key, was, is_now) => match (was, is_now) {
       (some(old_case), some(case)) =>
@@ -107,13 +111,16 @@ pub State is saved_state.Stored {
       (_, none) => false
     })
 
-    tx.guard_rule("a case comes from its round's draw, and is never swapped", sample_is_fixed)
+    kept_sample_is_fixed =
+      tx.keeps_rule("a case comes from its round's draw, and is never swapped", sample_is_fixed)
+    proved require kept_sample_is_fixed
 
     is_independent = cases.all_changes(before.cases, (_, _, is_now) => {
       if is_now is some(case) { case.reviewer != some(case.decision.decided_by) } else { true }
     })
 
-    tx.guard_rule("nobody reviews their own decision", is_independent)
+    kept_is_independent = tx.keeps_rule("nobody reviews their own decision", is_independent)
+    proved require kept_is_independent
 
     answers_are_own = cases.all_changes(before.cases, (_, was, is_now) => match (was, is_now) {
       (some(old_case), some(case)) if old_case.reviewer == case.reviewer => case.reviewer
@@ -125,13 +132,19 @@ pub State is saved_state.Stored {
       (_, none) => true
     })
 
-    tx.guard_rule("only a case's reviewer answers it, and an amount stays theirs", answers_are_own)
+    kept_answers_are_own = tx.keeps_rule(
+      "only a case's reviewer answers it, and an amount stays theirs",
+      answers_are_own,
+    )
+    proved require kept_answers_are_own
 
     closed_is_final = cases.all_changes(before.cases, (key, was, _) => {
       if was is some(old_case) { before.is_open(key.0, old_case.round) } else { true }
     })
 
-    tx.guard_rule("a case never changes once its round is closed", closed_is_final)
+    kept_closed_is_final =
+      tx.keeps_rule("a case never changes once its round is closed", closed_is_final)
+    proved require kept_closed_is_final
   }
 }
 
