@@ -12,6 +12,10 @@ pub fn finding(state: State, key: CaseKey) -> Finding? {
       and state.audits.row(key.0) is some(audit)
       and case.round <= audit.rounds_closed)
 
+  claim if result is some(found) {
+    found.claim_id == key.1 and state.cases.row(key) == some(found.case)
+  }
+
   case = try state.cases.get(key)
   audit = try state.audits.get(key.0)
   if case.round > audit.rounds_closed { return none }
@@ -20,6 +24,15 @@ pub fn finding(state: State, key: CaseKey) -> Finding? {
 
 // Returns the findings of every closed round up to `round`, in the order of their claims' ids.
 pub fn through_round(state: State, audit_id: Str, round: Int) -> List<Finding> {
+  // No case of those rounds is left out.
+  claim every claim_id: Text {
+    if state.cases.row((audit_id, claim_id)) is some(case)
+        and state.audits.row(audit_id) is some(audit)
+        and case.round <= min(round, audit.rounds_closed) {
+      any found in result { found.claim_id == claim_id and found.case == case }
+    }
+  }
+
   keys = state.cases.keys_in(:under(audit_id))
   keys.filter_map(key => finding(state, key)).filter(found => found.case.round <= round)
 }

@@ -114,6 +114,16 @@ fn advice(plan: Plan, proposed: Extension) -> Advice {
 }
 
 pub fn report(closed: ClosedRound, accounts: Members) -> Report {
+  claim result.cases.size == closed.found.size
+  claim every at, found in closed.found { result.cases[at].claim_id == found.claim_id }
+  claim result.sample.completed + result.sample.missing == closed.found.size
+  claim result.sample.overpaid_cents == closed.found.sum(found => max(findings.excess(found), 0))
+  claim result.sample.underpaid_cents == closed.found.sum(found => max(-findings.excess(found), 0))
+  claim (result.verdict is :sufficient)
+    == (result.overpaid.margin_cents is some(over)
+      and result.underpaid.margin_cents is some(under)
+      and max(over, under) <= closed.audit.plan.target_margin_cents)
+
   plan = closed.audit.plan
   verdict = closed.verdict()
   Report {
@@ -153,6 +163,19 @@ pub data Line is Json {
 }
 
 fn line(accounts: Members, found: Finding) -> Line {
+  claim result.claim_id == found.claim_id and result.paid_cents == found.paid
+  claim (result.status is :completed) == (found.case.outcome is :completed(_))
+  claim (result.status is :missing) == (result.missing_reason is not none)
+
+  // Putting the difference right gives the reviewer's amount, and it goes only one way.
+  claim if found.case.outcome is :completed(right) {
+    result.reworked_cents == some(right)
+      and result.overpaid_cents is some(over)
+      and result.underpaid_cents is some(under)
+      and found.paid - over + under == right
+      and min(over, under) == 0
+  }
+
   Line {
     claim_id: found.claim_id,
     round: found.case.round,
