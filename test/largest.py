@@ -3,6 +3,8 @@
 
 The draw and the estimates are worked out again here, from README.md's words.
 """
+import bisect
+import functools
 import hashlib
 import http.client
 import json
@@ -77,6 +79,7 @@ def answer_all(reviewer, answer):
         list(pool.map(send, list(pages(reviewer, "/reviews", "reviews"))))
 
 
+@functools.cache
 def student_t(degrees):
     """Finds the two-sided 95% point by integrating the density."""
     scale = math.exp(math.lgamma((degrees + 1) / 2) - math.lgamma(degrees / 2)) / math.sqrt(degrees * math.pi)
@@ -90,8 +93,11 @@ def student_t(degrees):
 def check_report(report, paid, right):
     """`right` has each claim's right amount, or None if its file is lost."""
     seed, drawn = report["seed"]["text"], []
-    for floor, ceiling, band in zip(FLOORS, FLOORS[1:] + [math.inf], report["bands"]):
-        ids = [id for id, cents in paid.items() if floor <= cents < ceiling]
+    ids_by_band = [[] for _ in FLOORS]
+    for id, cents in paid.items():
+        ids_by_band[bisect.bisect_right(FLOORS, cents) - 1].append(id)
+
+    for floor, ids, band in zip(FLOORS, ids_by_band, report["bands"]):
         ids.sort(key=lambda id: hashlib.sha256(f"{seed}:{id}".encode()).digest())
         sample = ids[:band["sample"]["drawn"]]
         drawn += sample
