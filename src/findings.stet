@@ -1,6 +1,7 @@
 // What closing a round reveals. This is the only way to an original amount.
 import json { Json }
 import ./plan { Cents }
+import ./sealed { Sealed }
 import ./state { Case, CaseKey, State }
 
 pub data Finding { claim_id: Text, paid: Cents, case: Case }
@@ -13,7 +14,9 @@ pub fn finding(state: State, key: CaseKey) -> Finding? {
       and case.round <= audit.rounds_closed)
 
   claim if result is some(found) {
-    found.claim_id == key.1 and state.cases.row(key) == some(found.case)
+    found.claim_id == key.1
+      and state.cases.row(key) == some(found.case)
+      and Sealed(found.paid) == found.case.decision.paid
   }
 
   case = try state.cases.get(key)
