@@ -3,14 +3,18 @@
 ## Open questions
 - **Who may see the amounts after closing?** Only supervisors, and they never review. A report shows
   which bands are to be extended, so a reviewer who read it could tell that their next case is a denial.
-- **What stands in for a missing claim?** Nothing is drawn in its place. The estimates assume that it
-  is like the completed claims of its band, which flatters the result if the hard cases are the ones
-  that go missing. So each report also says how many are missing, and what they were paid.
+  A supervisor can tell that much, as they could from the list itself.
+- **What stands in for a missing claim?** It stays in every report as missing, even after an
+  extension. The estimates and margins assume that it is like the completed claims of its band, which
+  flatters the result if the hard cases are the ones that go missing. So each report also says how
+  many are missing, and what they were paid. Should too many missing rule out "sufficient"?
 - **When must the sample be extended?** When the 95% margin of error of either total is wider than a
   target that the supervisor sets before the draw.
 - **May the supervisor choose the seed?** Yes, as when an outside body supplies it. But they could
   then try seeds until they like the sample, so by default the service picks it, and the report says
-  who did.
+  who did. They can also audit a period twice, but no audit can be deleted or hidden.
+- **How does someone recover a lost password?** They can't. A supervisor who could reset it could
+  answer as them, and a second account wouldn't be known as the one that made their decisions.
 
 ## What must always hold
 1. Nobody reviews their own decision.
@@ -20,3 +24,20 @@
 5. Overpayments and underpayments are totaled separately, to the cent, and never cancel out.
 6. Only a claim's reviewer gives its amount, and nobody changes it after closing.
 7. A sample is never called sufficient while a margin of error is unknown or wider than the target.
+
+## Other rules
+- All supervisors share all audits. One can disable another, but not themselves, and nothing undoes it.
+- An invitation works once, for a week. Inviting the same name again makes a new one until it's used.
+- People's names ignore case, and claims' ids don't. An id, an invited name or a seed has 1 to 64
+  ASCII letters, digits, `-`, `_` or `.`, and doesn't begin with a dot.
+- One bad claim refuses its whole batch. A claim can't be taken off a draft, so start a new audit.
+- An empty list can't be frozen. An empty band counts as 0, with no margin.
+- Reviewers take turns in the order of the claims' ids. If the only reviewer named made a decision,
+  its case has no reviewer until a supervisor gives it one.
+- A disabled reviewer's cases stay theirs until they're reassigned.
+- Until closing, a reviewer may correct their amount, or complete a case that they called missing.
+  A completed case can't become missing or be reassigned. Reassigning a missing one makes it pending.
+- Before closing, supervisors see which claims were drawn and each one's status, but no band, seed or
+  reviewer's amount.
+- An extension is exactly what the last report asked for. It first brings each band up to two
+  completed reviews, and then adds one claim at a time where that narrows the margins most.

@@ -1,4 +1,118 @@
 # Blind Claim Audit Sample
 
 An HTTP service that draws a seeded sample of benefit decisions for blind rework, then estimates how
-much was overpaid and underpaid across the whole period.
+much was overpaid and underpaid across the whole period. Use made-up or anonymized claims only.
+
+## Running it
+
+    stet build
+    SUPERVISOR_NAME=sue SUPERVISOR_PASSWORD='a long password' tmp/main
+
+It listens on 127.0.0.1:8080 (`HOST`, `PORT`), and saves its data in data/ (`DATA`). To add another
+supervisor, start it with a new name. Supervisors invite the reviewers, and never review.
+
+## An audit from start to finish
+
+This needs curl and jq. All money is in cents, and a denial is a payment of 0.
+
+```sh
+api() { curl -s -X "$2" "127.0.0.1:8080$3" ${1:+-H} ${1:+"Authorization: Bearer $1"} ${4:+--json} ${4:+"$4"}; }
+sue=$(api "" POST /login '{"name":"sue","password":"a long password"}' | jq -r .token)
+
+# Everyone who decided a claim needs an account, though they needn't accept the invitation.
+api $sue POST /people '{"name":"bo"}'
+code=$(api $sue POST /people '{"name":"ann"}' | jq -r .invitation)
+api "" POST /join '{"invitation":"'$code'","password":"only ann knows"}'
+ann=$(api "" POST /login '{"name":"ann","password":"only ann knows"}' | jq -r .token)
+
+# Plan the audit, send its claims, and freeze the list, which draws the sample.
+id=$(api $sue POST /audits '{"period":"2026-Q4","seed":"demo","target_margin_cents":50000,
+  "bands":[{"from_cents":0,"sample":2},{"from_cents":1,"sample":2}]}' | jq -r .id)
+api $sue POST /audits/$id/claims '{"claims":[
+  {"id":"C-1","decided_by":"bo","paid_cents":0,"facts":"Laid off. Weekly wage $500."},
+  {"id":"C-2","decided_by":"bo","paid_cents":30000,"facts":"Laid off. Weekly wage $600."},
+  {"id":"C-3","decided_by":"bo","paid_cents":32000,"facts":"Laid off. Weekly wage $600."},
+  {"id":"C-4","decided_by":"bo","paid_cents":35000,"facts":"Laid off. Weekly wage $600."}]}'
+api $sue POST /audits/$id/freeze '{"claims":4,"reviewers":["ann"]}'
+
+# Ann works out each amount from the facts alone.
+api $ann GET /reviews
+api $ann PUT /reviews/$id/C-1 '{"amount_cents":25000}'
+api $ann PUT /reviews/$id/C-2 '{"amount_cents":30000}'
+api $ann PUT /reviews/$id/C-3 '{"amount_cents":30000}'
+
+# The report says to extend the band of payments, so there's a second round.
+api $sue POST /audits/$id/close '{}' | jq '{overpaid, underpaid, verdict, extension}'
+api $sue POST /audits/$id/extend '{"reviewers":["ann"]}'
+api $ann PUT /reviews/$id/C-4 '{"amount_cents":30000}'
+api $sue POST /audits/$id/close '{}' | jq
+```
+
+## Routes
+
+| Route | Who | Body, or what it shows |
+|-|-|-|
+| `POST /login`, `/join` | anyone | `name` or `invitation`, and `password` |
+| `POST /logout`, `/password` | signed in | to change it, `password` and `new_password` |
+| `POST /people`, `GET /people` | supervisor | `name`, to invite a reviewer |
+| `DELETE /people/:name` | supervisor | disables the account |
+| `POST /audits` | supervisor | `period`, `bands`, `target_margin_cents`; optional `seed` and `typical_error_cents` |
+| `GET /audits`, `/audits/:id` | supervisor | the plan, the counts, and a status of `draft`, `open` or `closed` |
+| `POST /audits/:id/claims` | supervisor | `claims`, each with `id`, `decided_by`, `paid_cents` and `facts` |
+| `POST /audits/:id/freeze` | supervisor | `claims`, which is how many were sent, and `reviewers` |
+| `GET /audits/:id/cases` | supervisor | each sampled claim's round, reviewer and status |
+| `PUT /audits/:id/cases/:claim/reviewer` | supervisor | `name`, to reassign an unfinished case |
+| `GET /reviews` | reviewer | their own cases in open rounds |
+| `PUT /reviews/:id/:claim` | reviewer | `amount_cents`, or `missing_reason` |
+| `POST /audits/:id/close` | supervisor | optional `count_pending_as_missing`; replies with the report |
+| `GET /audits/:id/report` | supervisor | the latest closed round's report, or that of `?round=1` |
+| `POST /audits/:id/extend` | supervisor | `reviewers` |
+
+The lists of audits, cases and reviews take `?limit=` (100, or up to 1,000) and `?from=`, which is
+the previous page's `next`. A write to an audit may carry an `Idempotency-Key` header.
+
+An audit has up to 1,000,000 claims of up to $1,000,000, with 4,000 bytes of facts each. A batch has
+up to 5,000 claims and 8 MiB. There are 2 to 20 bands, and up to 10,000 cases in all rounds together.
+The data is held in memory: a million claims with short facts took about 500 MB.
+
+## The method
+
+- **Bands** begin at 0, for denials, then at 1, and then wherever the plan says.
+- **The draw** takes each band's claims with the lowest SHA-256 of `SEED:ID`, or all of a small band.
+  An extension takes the next lowest. The report gives the seed, so anyone with the list can check.
+- **A band's estimate** is N × the mean error of its m completed reviews, to the nearest cent, where
+  N is its number of claims. Overpayments and underpayments each get their own.
+- **Its 95% margin** is t × √(N × (N − m) × v / m), rounded up, with Student's t for m − 1 degrees of
+  freedom. v is the errors' sample variance plus 2X² / m, so that a sample which finds no errors by
+  luck doesn't claim certainty. X is `typical_error_cents` ($100 unless it's set), or the band's
+  lowest payment if that's more. The margin is too narrow if rare errors are much larger than X.
+- **The totals** add the bands' estimates, and add their margins as squares. An estimate is `null`
+  if a band has no completed review, and a margin if it has under two and isn't wholly reworked.
+  Denials are never overpaid.
+- **The verdict** is `sufficient` if both margins are within the target. Otherwise it's `extend`, with
+  how many to draw from which bands, or `inconclusive` if nothing that could be drawn would help.
+
+## What's proved, and what isn't
+
+Proved, trusting the library's store:
+- No route gives a case to the account that made its decision. When an answer comes in, that's also
+  checked at run time.
+- No route changes an audit's plan or seed, or a frozen list. None removes a case, changes the
+  decision in it, or adds one except when a round is drawn.
+- Only a case's reviewer answers it, a completed case stays completed and theirs, and nothing changes
+  a case once its round is closed.
+- A stored amount is only read once its case's round is closed.
+- The step that gathers a closed round's cases leaves none out. The report has a line for each case
+  that it's given, as completed or missing, and its sample's two totals are those cases' exact sums.
+- A payment's band is the right one. Given a band's errors, its estimate is the scaled mean to the
+  nearest cent, never under what was found, and exact if every claim was reworked.
+- The verdict is `sufficient` just when the two margins in the report are known and within the target.
+
+Only tested: which claims are drawn, matching names to accounts, who may call each route, that no
+reply gives an amount away by other means, feeding each band's errors to its estimate, the margins
+(against a second calculation, and by how often they cover a known total), the size of an extension,
+and races, crashes and disk faults.
+
+Left to the office: that each person has one account and gets their own invitation, that a list is
+complete and its `decided_by` true, and that ids and facts don't state the amount. The supervisor who
+sends a list has seen its amounts, and the files in data/ aren't encrypted.
