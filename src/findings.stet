@@ -27,17 +27,56 @@ pub fn finding(state: State, key: CaseKey) -> Finding? {
 
 // Returns the findings of every closed round up to `round`, in the order of their claims' ids.
 pub fn through_round(state: State, audit_id: Str, round: Int) -> List<Finding> {
-  // No case of those rounds is left out.
-  claim every claim_id: Text {
+  claim has_each_case_once(result, state, audit_id, round)
+
+  keys = state.cases.keys_in(:under(audit_id))
+  var findings = List<Finding>()
+  for at, key in keys {
+    invariant every found in findings { is_from(found, state, audit_id, round) }
+    invariant every found in findings {
+      every i in at..keys.size { found.claim_id != keys[i].1 }
+    }
+
+    invariant findings.all_distinct(found => found.claim_id)
+    invariant every i in 0..at {
+      if state.cases.row(keys[i]) is some(case) and is_revealed(case, state, audit_id, round) {
+        any found in findings { found.claim_id == keys[i].1 }
+      }
+    }
+
+    if finding(state, key) is some(found) and found.case.round <= round { findings.push(found) }
+  }
+
+  findings
+}
+
+// The findings are this audit's cases, from the closed rounds up to `round`, and none is repeated.
+pub spec fn has_each_case_once(
+  findings: [Finding],
+  state: State,
+  audit_id: Str,
+  round: Int,
+) -> Bool {
+  leaves_none_out = every claim_id: Text {
     if state.cases.row((audit_id, claim_id)) is some(case)
-        and state.audits.row(audit_id) is some(audit)
-        and case.round <= min(round, audit.rounds_closed) {
-      any found in result { found.claim_id == claim_id and found.case == case }
+        and is_revealed(case, state, audit_id, round) {
+      any found in findings { found.claim_id == claim_id }
     }
   }
 
-  keys = state.cases.keys_in(:under(audit_id))
-  keys.filter_map(key => finding(state, key)).filter(found => found.case.round <= round)
+  leaves_none_out
+    and every found in findings { is_from(found, state, audit_id, round) }
+    and findings.all_distinct(found => found.claim_id)
+}
+
+spec fn is_from(found: Finding, state: State, audit_id: Str, round: Int) -> Bool {
+  state.cases.row((audit_id, found.claim_id)) == some(found.case)
+    and is_revealed(found.case, state, audit_id, round)
+    and Sealed(found.paid) == found.case.decision.paid
+}
+
+spec fn is_revealed(case: Case, state: State, audit_id: Str, round: Int) -> Bool {
+  state.audits.row(audit_id) is some(audit) and case.round <= min(round, audit.rounds_closed)
 }
 
 // Returns none if the claim is missing, which includes one that was unanswered at closing.

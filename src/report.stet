@@ -43,6 +43,23 @@ pub data ClosedRound { audit: Audit, round: Int, band_sizes: List<Size>, found: 
 
 // Reads the latest closed round, unless `wanted` names another.
 pub fn closed_round(state: State, audit_id: Str, wanted: Int? = none) -> ClosedRound {
+  claim succeeds
+    == (state.audits.row(audit_id) is some(audit)
+      and 1 <= (wanted else audit.rounds_closed) <= audit.rounds_closed)
+
+  claim if succeeds {
+    state.audits.row(audit_id) == some(result.audit)
+      and result.round == (wanted else result.audit.rounds_closed)
+      and findings.has_each_case_once(result.found, state, audit_id, result.round)
+  }
+
+  claim if succeeds {
+    result.band_sizes.size == result.audit.plan.bands.size
+      and every band, size in result.band_sizes {
+        size == state.claims.count_in(:under((audit_id, band)))
+      }
+  }
+
   audit = error.found(state.audits.get(audit_id))
   round = wanted else audit.rounds_closed
   if not (1 <= round <= audit.rounds_closed) {
