@@ -12,6 +12,9 @@ pub data Estimate { estimate_cents: Int?, margin_cents: Int? }
 pub Estimate is Json { writes_null = true }
 
 pub fn Stratum.estimate(self) -> Estimate {
+  claim (result.margin_cents is none) == (@errors.size < min(@claims, 2))
+  claim if @errors.size == @claims { result.margin_cents == some(0) }
+
   margin = @margin_after(0, @variance())
   Estimate { estimate_cents: @scaled_up(), margin_cents: margin.map(exact => cents_up(exact)) }
 }

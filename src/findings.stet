@@ -108,6 +108,8 @@ pub data Tally is Json {
 pub fn tally(findings: [Finding]) -> Tally {
   claim result.drawn == findings.size and result.completed + result.missing == findings.size
   claim result.completed == findings.count(found => found.case.outcome is :completed(_))
+  claim result.missing_paid_cents
+    == findings.sum(found => if found.case.outcome is :completed(_) { 0 } else { found.paid })
   claim result.overpaid_cents == findings.sum(found => max(excess(found), 0))
   claim result.underpaid_cents == findings.sum(found => max(-excess(found), 0))
 

@@ -39,6 +39,13 @@ pub fn Plan.band_of(self, paid: Cents) -> Size {
   claim result < @bands.size and @bands[result].from_cents <= paid
   claim result + 1 == @bands.size or paid < @bands[result + 1].from_cents
   claim (result == denials) == (paid == 0)
+  claim every band: Int { @band_holds(band, paid) == (band == result) }
 
   @bands.find_last_where(band => band.from_cents <= paid) else panic("the first band begins at 0")
+}
+
+pub spec fn Plan.band_holds(self, band: Int, paid: Int) -> Bool {
+  0 <= band < @bands.size
+    and @bands[band].from_cents <= paid
+    and (band + 1 == @bands.size or paid < @bands[band + 1].from_cents)
 }

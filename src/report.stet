@@ -1,5 +1,7 @@
 // A closed round's report, which covers the earlier rounds too. It's worked out from rows that can
 // no longer change, so it reads the same whenever it's asked for.
+part report_spec
+
 import error
 import json { Json }
 import server/members { Members }
@@ -72,11 +74,21 @@ pub fn closed_round(state: State, audit_id: Str, wanted: Int? = none) -> ClosedR
 }
 
 fn ClosedRound.found_in(self, band: Int) -> List<Finding> {
+  claim result == @cases_in(band)
+
   @found.filter(one => @audit.plan.band_of(one.paid) == band)
 }
 
 // A missing claim adds no error here, not even a 0, so the completed ones stand for it.
 fn ClosedRound.stratum(self, band: Int, direction: Direction) -> Stratum {
+  claim if band == denials and direction is :overpaid {
+    result.claims == 0 and result.errors.is_empty()
+  } else {
+    result.claims == @band_sizes[band]
+      and result.errors.size == completed_of(@cases_in(band))
+      and result.errors.sum() == errors_of(@cases_in(band), direction)
+  }
+
   plan = @audit.plan
   typical_error = max(plan.typical_error_cents, plan.bands[band].from_cents)
 
@@ -90,6 +102,8 @@ fn ClosedRound.stratum(self, band: Int, direction: Direction) -> Stratum {
 }
 
 fn ClosedRound.band_report(self, band: Int) -> BandReport {
+  claim @is_band_report(band, result)
+
   BandReport {
     from_cents: @audit.plan.bands[band].from_cents,
     claims: @band_sizes[band],
@@ -99,8 +113,12 @@ fn ClosedRound.band_report(self, band: Int) -> BandReport {
   }
 }
 
+fn ClosedRound.estimates(self, direction: Direction) -> List<Estimate> {
+  List.filled_by(@band_sizes.size, band => @stratum(band, direction).estimate())
+}
+
 fn ClosedRound.total(self, direction: Direction) -> Estimate {
-  estimate.combine(List.filled_by(@band_sizes.size, band => @stratum(band, direction).estimate()))
+  estimate.combine(@estimates(direction))
 }
 
 pub fn ClosedRound.verdict(self) -> Verdict {
@@ -132,7 +150,7 @@ fn advice(plan: Plan, proposed: Extension) -> Advice {
 
 pub fn report(closed: ClosedRound, accounts: Members) -> Report {
   claim result.cases.size == closed.found.size
-  claim every at, found in closed.found { result.cases[at].claim_id == found.claim_id }
+  claim every at, found in closed.found { is_line_for(found, result.cases[at]) }
   claim result.sample.completed + result.sample.missing == closed.found.size
   claim result.sample.overpaid_cents == closed.found.sum(found => max(findings.excess(found), 0))
   claim result.sample.underpaid_cents == closed.found.sum(found => max(-findings.excess(found), 0))
@@ -141,8 +159,17 @@ pub fn report(closed: ClosedRound, accounts: Members) -> Report {
       and result.underpaid.margin_cents is some(under)
       and max(over, under) <= closed.audit.plan.target_margin_cents)
 
+  // Each band's estimates come from its own size and cases, and the totals from those.
+  claim result.bands.size == closed.band_sizes.size and result.claims == closed.band_sizes.sum()
+  claim every band, shown in result.bands { closed.is_band_report(band, shown) }
+  claim is_total(result.overpaid, result.bands.map(band => band.overpaid))
+  claim is_total(result.underpaid, result.bands.map(band => band.underpaid))
+
   plan = closed.audit.plan
   verdict = closed.verdict()
+  bands = List.filled_by(closed.band_sizes.size, band => closed.band_report(band))
+  prove bands.map(band => band.overpaid) == closed.estimates(:overpaid)
+  prove bands.map(band => band.underpaid) == closed.estimates(:underpaid)
   Report {
     period: plan.period,
     round: closed.round,
@@ -158,7 +185,7 @@ pub fn report(closed: ClosedRound, accounts: Members) -> Report {
       :inconclusive => :inconclusive
     },
     extension: if verdict is :extend(proposed) { advice(plan, proposed) } else { none },
-    bands: List.filled_by(closed.band_sizes.size, band => closed.band_report(band)),
+    bands,
     cases: closed.found.map(one => line(accounts, one)),
   }
 }
@@ -180,18 +207,7 @@ pub data Line is Json {
 }
 
 fn line(accounts: Members, found: Finding) -> Line {
-  claim result.claim_id == found.claim_id and result.paid_cents == found.paid
-  claim (result.status is :completed) == (found.case.outcome is :completed(_))
-  claim (result.status is :missing) == (result.missing_reason is not none)
-
-  // Putting the difference right gives the reviewer's amount, and it goes only one way.
-  claim if found.case.outcome is :completed(right) {
-    result.reworked_cents == some(right)
-      and result.overpaid_cents is some(over)
-      and result.underpaid_cents is some(under)
-      and found.paid - over + under == right
-      and min(over, under) == 0
-  }
+  claim is_line_for(found, result)
 
   Line {
     claim_id: found.claim_id,

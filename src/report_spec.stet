@@ -1,0 +1,82 @@
+// What a report's figures have to be, for the claims in report.stet. This is written from
+// README.md's method, and calls none of the code that it judges.
+part of report
+
+spec fn is_line_for(found: Finding, shown: Line) -> Bool {
+  is_right = match found.case.outcome {
+    // Putting the difference right gives the reviewer's amount, and it goes only one way.
+    :completed(right) => shown.status is :completed
+      and shown.missing_reason is none
+      and shown.reworked_cents == some(right)
+      and shown.overpaid_cents is some(over)
+      and shown.underpaid_cents is some(under)
+      and found.paid - over + under == right
+      and min(over, under) == 0
+    :pending | :missing(_) => shown.status is :missing
+      and shown.missing_reason is not none
+      and (shown.reworked_cents, shown.overpaid_cents, shown.underpaid_cents) is (none, none, none)
+  }
+
+  shown.claim_id == found.claim_id and shown.paid_cents == found.paid and is_right
+}
+
+spec fn ClosedRound.is_band_report(self, band: Int, shown: BandReport) -> Bool {
+  cases = @cases_in(band)
+  (claims, completed) = (@band_sizes.get(band) else 0, completed_of(cases))
+  (overpaid, underpaid) = (errors_of(cases, :overpaid), errors_of(cases, :underpaid))
+
+  // No denial was overpaid, whether it was sampled or not.
+  overpaid_is_right = if band == 0 {
+    shown.overpaid.estimate_cents == some(0) and shown.overpaid.margin_cents == some(0)
+  } else {
+    is_scaled_up(shown.overpaid, claims, completed, overpaid)
+  }
+
+  @audit.plan.bands.get(band) is some(planned)
+    and shown.from_cents == planned.from_cents
+    and shown.claims == claims
+    and shown.sample.drawn == cases.size
+    and shown.sample.completed == completed
+    and shown.sample.missing == shown.sample.drawn - completed
+    and shown.sample.overpaid_cents == overpaid
+    and shown.sample.underpaid_cents == underpaid
+    and overpaid_is_right
+    and is_scaled_up(shown.underpaid, claims, completed, underpaid)
+}
+
+// The estimate is `claims` times the mean error of the completed reviews, to the nearest cent. It
+// takes one review to have an estimate, and two to have a margin, unless the band has no more.
+spec fn is_scaled_up(shown: Estimate, claims: Int, completed: Int, errors: Int) -> Bool {
+  is_nearest = match shown.estimate_cents {
+    none => claims > 0 and completed == 0
+    some(cents) if claims == 0 => cents == 0
+    some(cents) => completed > 0 and 2 * (cents * completed - claims * errors).abs() <= completed
+  }
+
+  is_nearest and (shown.margin_cents is none) == (completed < min(claims, 2))
+}
+
+spec fn is_total(total: Estimate, bands: [Estimate]) -> Bool {
+  adds_up = match total.estimate_cents {
+    none => bands.any(band => band.estimate_cents is none)
+    some(cents) => bands.all(band => band.estimate_cents is not none)
+      and cents == bands.sum(band => band.estimate_cents else 0)
+  }
+
+  adds_up and (total.margin_cents is none) == bands.any(band => band.margin_cents is none)
+}
+
+spec fn ClosedRound.cases_in(self, band: Int) -> [Finding] {
+  @found.filter(found => @audit.plan.band_holds(band, found.paid))
+}
+
+spec fn completed_of(cases: [Finding]) -> Int {
+  cases.count(found => found.case.outcome is :completed(_))
+}
+
+spec fn errors_of(cases: [Finding], direction: Direction) -> Int {
+  match direction {
+    :overpaid => cases.sum(found => max(findings.excess(found), 0))
+    :underpaid => cases.sum(found => max(-findings.excess(found), 0))
+  }
+}
