@@ -10,7 +10,7 @@ import ./extension { BandResult, Extension, Verdict }
 import ./findings { Direction, Finding, Tally }
 import ./lottery { Seed }
 import ./people
-import ./plan { Cents, denials, max_sample, Plan }
+import ./plan { Band, Cents, denials, max_sample, Plan }
 import ./state { Audit, State }
 
 pub data BandReport is Json {
@@ -42,6 +42,7 @@ pub data Report is Json {
 
 // All that a report is made from. `band_sizes` has how many claims each band has on the list.
 pub data ClosedRound { audit: Audit, round: Int, band_sizes: List<Size>, found: List<Finding> }
+  where band_sizes.size == audit.plan.bands.size
 
 // Reads the latest closed round, unless `wanted` names another.
 pub fn closed_round(state: State, audit_id: Str, wanted: Int? = none) -> ClosedRound {
@@ -122,6 +123,11 @@ fn ClosedRound.total(self, direction: Direction) -> Estimate {
 }
 
 pub fn ClosedRound.verdict(self) -> Verdict {
+  claim (result is :sufficient)
+    == (@total(:overpaid).margin_cents is some(over)
+      and @total(:underpaid).margin_cents is some(under)
+      and max(over, under) <= @audit.plan.target_margin_cents)
+
   bands = List.filled_by(@band_sizes.size, band => BandResult {
     overpaid: @stratum(band, :overpaid),
     underpaid: @stratum(band, :underpaid),
@@ -134,10 +140,15 @@ pub fn ClosedRound.verdict(self) -> Verdict {
 
 // How many claims each band's sample has once these are drawn too.
 pub fn ClosedRound.sizes_after(self, extended: Extension) -> List<Int> {
+  claim result.size == @band_sizes.size
+  claim every band, size in result { size == @cases_in(band).size + extended.draws[band] }
+
   List.filled_by(@band_sizes.size, band => @found_in(band).size + extended.draws[band])
 }
 
 fn advice(plan: Plan, proposed: Extension) -> Advice {
+  claim shows_draws(result, plan, proposed.draws)
+
   bands = List.filled_by(plan.bands.size, band => {
     BandToExtend { from_cents: plan.bands[band].from_cents, draw: proposed.draws[band] }
   })
@@ -164,6 +175,15 @@ pub fn report(closed: ClosedRound, accounts: Members) -> Report {
   claim every band, shown in result.bands { closed.is_band_report(band, shown) }
   claim is_total(result.overpaid, result.bands.map(band => band.overpaid))
   claim is_total(result.underpaid, result.bands.map(band => band.underpaid))
+
+  // The next round is drawn by `verdict` too, so it's just what the report asks for.
+  claim if closed.verdict() is :extend(proposed) {
+    result.verdict is :extend
+      and result.extension is some(shown)
+      and shows_draws(shown, closed.audit.plan, proposed.draws)
+  } else {
+    result.verdict is not :extend and result.extension is none
+  }
 
   plan = closed.audit.plan
   verdict = closed.verdict()

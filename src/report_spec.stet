@@ -66,6 +66,26 @@ spec fn is_total(total: Estimate, bands: [Estimate]) -> Bool {
   adds_up and (total.margin_cents is none) == bands.any(band => band.margin_cents is none)
 }
 
+// The advice lists just the bands that are to be drawn from, each with its own number.
+spec fn shows_draws(shown: Advice, plan: Plan, draws: [Size]) -> Bool {
+  lists_each = every at, band in plan.bands {
+    draws.get(at) == some(0) or any listed in shown.bands { is_draw(listed, band, draws.get(at)) }
+  }
+
+  lists_no_others = every listed in shown.bands {
+    any at, band in plan.bands { is_draw(listed, band, draws.get(at)) }
+  }
+
+  lists_each and lists_no_others
+}
+
+spec fn is_draw(listed: BandToExtend, band: Band, draw: Size?) -> Bool {
+  listed.from_cents == band.from_cents
+    and draw is some(count)
+    and count > 0
+    and listed.draw == count
+}
+
 spec fn ClosedRound.cases_in(self, band: Int) -> [Finding] {
   @found.filter(found => @audit.plan.band_holds(band, found.paid))
 }

@@ -1,7 +1,8 @@
 // Drawing a round of the sample, and sharing its cases among the reviewers.
 import error
+import ./plan { max_sample }
 import ./report
-import ./state { Case, Claim, State }
+import ./state { Case, CaseKey, Claim, ClaimKey, State }
 
 // Freezes the list and draws the first round. The supervisor says how many claims they sent, so
 // that a lost batch can't shrink the period unnoticed.
@@ -14,7 +15,8 @@ pub fn freeze(edit state: State, audit_id: Str, claims_sent: Int, reviewers: [Te
     fail error.conflict("the list has {listed} claims", code: "wrong_count")
   }
 
-  draw_round(edit state, audit_id, audit.plan.bands.map(band => Int(band.sample)), reviewers)
+  due = claims_due(state, audit_id) else panic("a draft is due its first round")
+  draw_round(edit state, audit_id, due, reviewers)
 }
 
 // Draws just what the last report asked for, so that nobody can keep drawing until they like the
@@ -25,36 +27,123 @@ pub fn extend(edit state: State, audit_id: Str, reviewers: [Text]) {
     fail error.conflict("an extension follows a closed round", code: "not_closed")
   }
 
-  closed = report.closed_round(state, audit_id)
-  :extend(extension) = closed.verdict()
+  due = claims_due(state, audit_id)
     else fail error.conflict("the report doesn't call for an extension", code: "no_extension")
-  draw_round(edit state, audit_id, closed.sizes_after(extension), reviewers)
+  draw_round(edit state, audit_id, due, reviewers)
 }
 
-// Brings each band's sample up to its size in `sizes`, or to the whole band if that's smaller.
-fn draw_round(edit state: State, audit_id: Str, sizes: [Int], reviewers: [Text]) {
+fn draw_round(edit state: State, audit_id: Str, due: [Claim], reviewers: [Text]) {
   var audit = state.audits.get(audit_id) else panic("the caller has found the audit")
   audit.rounds_drawn += 1
   round = audit.rounds_drawn
   state.audits.put(audit_id, audit)
 
   var queue = copy reviewers
-  for drawn in lowest_tickets(state, audit_id, sizes) {
-    if state.cases.has((audit_id, drawn.id)) { continue }  // An earlier round drew it.
+  spec before = state.cases
+  for done, drawn in due {
+    invariant state.cases.count_in(:under(audit_id)) == before.count_in(:under(audit_id)) + done
+    invariant every i in 0..done {
+      state.cases.row((audit_id, due[i].id)) is some(case) and case.decision == due[i].decision
+    }
+
+    invariant every key: CaseKey {
+      state.cases.row(key) == before.row(key)
+        or (key.0 == audit_id and any i in 0..done { due[i].id == key.1 })
+    }
+
     reviewer = next_reviewer(edit queue, drawn.decision.decided_by)
     state.cases.insert((audit_id, drawn.id), Case { round, decision: drawn.decision, reviewer })
   }
 }
 
-// The result is in the order of the ids, so that who gets a case says nothing of its band.
-fn lowest_tickets(state: State, audit_id: Str, sizes: [Int]) -> List<Claim> {
-  var drawn = List<Claim>()
-  for band, size in sizes {
-    drawn.append(state.claims.all().under((audit_id, band)).limit(size).values())
+// The claims that the next round has to draw, or none if no round is due. They're in the order of
+// their ids, so that who gets a case says nothing of its band.
+pub fn claims_due(state: State, audit_id: Str) -> List<Claim>? {
+  claim (result is none) == (sizes_due(state, audit_id) is none)
+
+  // They're each band's lowest tickets, but for those that an earlier round drew.
+  claim if result is some(due) and sizes_due(state, audit_id) is some(sizes) {
+    every listed in due {
+      state.cases.row((audit_id, listed.id)) is none and any band, size in sizes {
+        any (_, drawn) in lowest_tickets(state, audit_id, band, size) { drawn == listed }
+      }
+    }
   }
 
-  drawn.sort_by(listed => listed.id[..])
-  drawn
+  claim if result is some(due) and sizes_due(state, audit_id) is some(sizes) {
+    every band, size in sizes {
+      every (_, listed) in lowest_tickets(state, audit_id, band, size) {
+        state.cases.row((audit_id, listed.id)) is not none or due.has(listed)
+      }
+    }
+  }
+
+  sizes = try sizes_due(state, audit_id)
+  bands = List.filled_by(sizes.size, band => lowest_tickets(state, audit_id, band, sizes[band]))
+  sample = bands.flat_map(rows => rows.map(row => copy row.1))
+  prove every rows in bands {
+    every at, row in rows { rows.map(one => one.1)[at] == row.1 }
+  }
+
+  prove every rows in bands {
+    every row in rows { sample.has(row.1) }
+  }
+
+  new = sample.filter(listed => not state.cases.has((audit_id, listed.id)))
+  prove every listed in sample {
+    state.cases.row((audit_id, listed.id)) is not none or new.has(listed)
+  }
+
+  spec unsorted = new
+  due = new.sorted_by(listed => listed.id[..])
+  prove every listed in unsorted { due.has(listed) }
+  due
+}
+
+// How large each band's sample has to be after the next round, or none if no round is due.
+fn sizes_due(state: State, audit_id: Str) -> List<Int>? {
+  claim match state.audits.row(audit_id) {
+    some(audit) if audit.rounds_drawn == 0 =>
+      result is some(sizes) and sizes == audit.plan.bands.map(band => Int(band.sample))
+    some(audit) if audit.rounds_drawn == audit.rounds_closed => {
+      closed = report.closed_round(state, audit_id)
+      if closed.verdict() is :extend(asked) {
+        result == some(closed.sizes_after(asked))
+      } else {
+        result is none
+      }
+    }
+    else => result is none
+  }
+
+  audit = try state.audits.get(audit_id)
+  match audit.stage() {
+    :draft => audit.plan.bands.map(band => Int(band.sample))
+    :open => none
+    :closed => {
+      closed = report.closed_round(state, audit_id) catch _ { panic("its last round is closed") }
+      if closed.verdict() is :extend(asked) { closed.sizes_after(asked) } else { none }
+    }
+  }
+}
+
+// Returns `size` of a band's claims, or the whole band if that's smaller.
+fn lowest_tickets(state: State, audit_id: Str, band: Int, size: Int) -> List<(ClaimKey, Claim)> {
+  require 0 <= size <= max_sample
+  claim result.size == min(size, state.claims.count_in(:under((audit_id, band))))
+  claim result.all_distinct(row => row.0)
+  claim every (key, listed) in result {
+    key.0 == audit_id and key.1 == band and state.claims.row(key) == some(listed)
+  }
+
+  // No claim is passed over for one with a higher ticket.
+  claim every key: ClaimKey {
+    if key.0 == audit_id and key.1 == band and state.claims.row(key) is not none {
+      result.any(row => row.0 == key) or result.all(row => row.0 < key)
+    }
+  }
+
+  state.claims.all().under((audit_id, band)).limit(size).to_list()
 }
 
 // Returns the first in the queue who didn't make the decision, and sends them to its back.

@@ -4,6 +4,7 @@ import server/store
 import ./identifier { Identifier }
 import ./lottery { Seed, Ticket }
 import ./plan { Cents, Plan }
+import ./sampling
 import ./sealed { Sealed }
 
 pub const supervisor_role = 1
@@ -115,6 +116,14 @@ pub State is saved_state.Stored {
       tx.keeps_rule("a case comes from its round's draw, and is never swapped", sample_is_fixed)
     proved require kept_sample_is_fixed
 
+    draw_is_fair = audits.all_changes(before.audits, (id, _, _) => {
+      after.rounds_drawn(id) == before.rounds_drawn(id) or after.has_drawn_what_was_due(before, id)
+    })
+
+    kept_draw_is_fair =
+      tx.keeps_rule("a round draws the claims that are due, and no others", draw_is_fair)
+    proved require kept_draw_is_fair
+
     is_independent = cases.all_changes(before.cases, (_, _, is_now) => {
       if is_now is some(case) { case.reviewer != some(case.decision.decided_by) } else { true }
     })
@@ -152,6 +161,15 @@ fn Audit.leads_to(self, next: Audit) -> Bool {
   next == Audit { ..self, rounds_drawn: next.rounds_drawn, rounds_closed: next.rounds_closed }
     and next.rounds_drawn >= @rounds_drawn
     and @rounds_closed <= next.rounds_closed <= @rounds_drawn
+}
+
+// `claims_due` has claims of its own, which say that these are the frozen list's lowest tickets.
+fn State.has_drawn_what_was_due(self, before: State, audit_id: Str) -> Bool {
+  due = sampling.claims_due(before, audit_id) else return false
+  @cases.count_under(audit_id) == before.cases.count_under(audit_id) + due.size
+    and due.all(listed => {
+      @cases.get((audit_id, listed.id)) is some(case) and case.decision == listed.decision
+    })
 }
 
 fn State.rounds_drawn(self, audit_id: Str) -> Size { @audits.get(audit_id)?.rounds_drawn else 0 }

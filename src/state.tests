@@ -18,77 +18,126 @@ fn by_cy(paid: Cents) -> Decision { Decision { decided_by: "cy", facts: "", paid
 fn for_ann(round: Size) -> Case { Case { round, decision: by_cy(5), reviewer: "ann" } }
 fn claim_key(audit_id: Str, number: u8) -> ClaimKey { (audit_id, 1, [number; 32]) }
 
-// One audit is a draft, and the other is in its second round.
+// A draft and a closed audit each have the claims a to d, in the order of their tickets, and plan
+// to sample two. The frozen audit is in its second round.
 fn office() -> State {
   var state = State {}
   state.audits.put("draft", audit_at(0, 0))
   state.audits.put("frozen", audit_at(2, 1))
-  state.claims.put(claim_key("draft", 0), Claim { id: "a", decision: by_cy(5) })
+  state.audits.put("closed", audit_at(1, 1))
+  for audit_id in ["draft", "closed"] {
+    for at, id in ["a", "b", "c", "d"] {
+      state.claims.put(claim_key(audit_id, u8(at)), Claim { id, decision: by_cy(5) })
+    }
+  }
+
+  for id in ["a", "b"] {
+    state.cases.put(("closed", id), Case { ..for_ann(round: 1), outcome: :completed(5) })
+  }
+
   state.cases.put(("frozen", "closed"), for_ann(round: 1))
   state.cases.put(("frozen", "pending"), for_ann(round: 2))
   state.cases.put(("frozen", "completed"), Case { ..for_ann(round: 2), outcome: :completed(5) })
   state
 }
 
-fn is_allowed(user_id: Str, make_edit: fn(edit State)) -> Bool {
+// Returns the first rule that the edit breaks. Tests name it, so that one rule can't cover for
+// another that has been weakened.
+fn broken_by(user_id: Str, make_edit: fn(edit State)) -> Text? {
   before = office()
   var after = copy before, tx = saved_state.fake_tx(user_id, Moment.epoch())
   make_edit(edit after)
   saved_state.run_rules(before, after, edit tx)
-  tx.broken_rule is none
+  tx.broken_rule.map(broken => copy Str(broken.text()))
 }
 
-fn may_edit_audit(id: Str, make_edit: fn(edit Audit)) -> Bool {
-  is_allowed("sue", state => { expect state.audits.update(id, make_edit) })
+fn broken_by_audit(id: Str, make_edit: fn(edit Audit)) -> Text? {
+  broken_by("sue", state => { expect state.audits.update(id, make_edit) })
 }
 
-fn may_edit_case(user_id: Str, claim_id: Str, make_edit: fn(edit Case)) -> Bool {
-  is_allowed(user_id, state => { expect state.cases.update(("frozen", claim_id), make_edit) })
+fn broken_by_case(user_id: Str, claim_id: Str, make_edit: fn(edit Case)) -> Text? {
+  broken_by(user_id, state => { expect state.cases.update(("frozen", claim_id), make_edit) })
+}
+
+// Opens the audit's next round with these cases.
+fn broken_by_draw(audit_id: Str, claim_ids: [Str], decision: Decision = by_cy(5)) -> Text? {
+  broken_by("sue", state => {
+    expect state.audits.update(audit_id, audit => audit.rounds_drawn += 1)
+    round = state.rounds_drawn(audit_id)
+    for id in claim_ids {
+      state.cases.put((audit_id, id), Case { ..for_ann(round), decision })
+    }
+  })
 }
 
 test "an audit only moves forward, with the same plan and seed" {
-  expect may_edit_audit("frozen", audit => audit.rounds_closed = 2)
-  expect not may_edit_audit("frozen", audit => audit.rounds_drawn = 1)
-  expect not may_edit_audit("frozen", audit => audit.seed.text = "luckier")
-  expect not may_edit_audit("frozen", audit => audit.plan.target_margin_cents = 9)
-  expect not is_allowed("sue", state => state.audits.put("draft", audit_at(1, 1)))
-  expect not is_allowed("sue", state => state.audits.put("new", audit_at(1, 1)))
-  expect not is_allowed("sue", state => state.audits.remove("frozen"))
+  rule = "an audit only moves forward, with the same plan and seed"
+  expect broken_by_audit("frozen", audit => audit.rounds_closed = 2) is none
+  expect broken_by_audit("frozen", audit => audit.rounds_drawn = 1) == rule
+  expect broken_by_audit("frozen", audit => audit.seed.text = "luckier") == rule
+  expect broken_by_audit("frozen", audit => audit.plan.target_margin_cents = 9) == rule
+  expect broken_by("sue", state => state.audits.put("draft", audit_at(1, 1))) == rule
+  expect broken_by("sue", state => state.audits.put("new", audit_at(1, 1))) == rule
+  expect broken_by("sue", state => state.audits.remove("frozen")) == rule
 }
 
 test "a list only grows, and only until it's frozen" {
-  other = Claim { id: "b", decision: by_cy(5) }
-  expect is_allowed("sue", state => state.claims.put(claim_key("draft", 1), other))
-  expect not is_allowed("sue", state => state.claims.put(claim_key("frozen", 1), other))
-  expect not is_allowed("sue", state => state.claims.put(claim_key("draft", 0), other))
-  expect not is_allowed("sue", state => state.claims.remove(claim_key("draft", 0)))
+  rule = "a list only grows, and only until it's frozen"
+  other = Claim { id: "e", decision: by_cy(5) }
+  expect broken_by("sue", state => state.claims.put(claim_key("draft", 4), other)) is none
+  expect broken_by("sue", state => state.claims.put(claim_key("frozen", 4), other)) == rule
+  expect broken_by("sue", state => state.claims.put(claim_key("draft", 0), other)) == rule
+  expect broken_by("sue", state => state.claims.remove(claim_key("draft", 0))) == rule
 }
 
 test "a case comes from its round's draw, and is never swapped" {
-  expect is_allowed("sue", state => {
-    state.audits.put("draft", audit_at(1, 0))
-    state.cases.put(("draft", "a"), for_ann(round: 1))
-  })
+  rule = "a case comes from its round's draw, and is never swapped"
+  expect broken_by_draw("draft", ["a", "b"]) is none
+  expect broken_by("sue", state => state.cases.put(("frozen", "easy"), for_ann(round: 2))) == rule
+  expect broken_by("ann", state => state.cases.remove(("frozen", "pending"))) == rule
+  expect broken_by_case("ann", "pending", case => case.decision = by_cy(6)) == rule
+  expect broken_by_case("ann", "pending", case => case.round = 1) == rule
+}
 
-  expect not is_allowed("sue", state => state.cases.put(("frozen", "easy"), for_ann(round: 2)))
-  expect not is_allowed("ann", state => state.cases.remove(("frozen", "pending")))
-  expect not may_edit_case("ann", "pending", case => case.decision = by_cy(6))
-  expect not may_edit_case("ann", "pending", case => case.round = 1)
+test "a round draws the claims that are due, and no others" {
+  rule = "a round draws the claims that are due, and no others"
+  expect broken_by_draw("draft", ["a", "b"]) is none
+  expect broken_by_draw("draft", ["a", "c"]) == rule
+  expect broken_by_draw("draft", ["a", "unlisted"]) == rule
+  expect broken_by_draw("draft", ["a"]) == rule
+  expect broken_by_draw("draft", ["a", "b", "c"]) == rule
+
+  for decision in [
+    by_cy(6),
+    Decision { ..by_cy(5), decided_by: "di" },
+    Decision { ..by_cy(5), facts: "easy" },
+  ] {
+    expect broken_by_draw("draft", ["a", "b"], decision) == rule
+  }
+
+  // The target is 0, so the closed audit's report asks for all the rest.
+  expect broken_by_draw("closed", ["c", "d"]) is none
+  expect broken_by_draw("closed", ["c"]) == rule
+  expect broken_by_draw("closed", []) == rule
 }
 
 test "nobody reviews their own decision" {
-  expect may_edit_case("sue", "pending", case => case.reviewer = "bo")
-  expect not may_edit_case("sue", "pending", case => case.reviewer = "cy")
+  rule = "nobody reviews their own decision"
+  expect broken_by_case("sue", "pending", case => case.reviewer = "bo") is none
+  expect broken_by_case("sue", "pending", case => case.reviewer = "cy") == rule
 }
 
 test "only a case's reviewer answers it, and an amount stays theirs" {
-  expect may_edit_case("ann", "completed", case => case.outcome = :completed(6))
-  expect not may_edit_case("sue", "pending", case => case.outcome = :completed(6))
-  expect not may_edit_case("ann", "completed", case => case.outcome = :missing("lost"))
-  expect not may_edit_case("sue", "completed", case => case = Case { ..for_ann(2), reviewer: "bo" })
+  rule = "only a case's reviewer answers it, and an amount stays theirs"
+  expect broken_by_case("ann", "completed", case => case.outcome = :completed(6)) is none
+  expect broken_by_case("sue", "pending", case => case.outcome = :completed(6)) == rule
+  expect broken_by_case("ann", "completed", case => case.outcome = :missing("lost")) == rule
+  expect broken_by_case("sue", "completed", case => case = Case { ..for_ann(2), reviewer: "bo" })
+    == rule
 }
 
 test "a case never changes once its round is closed" {
-  expect not may_edit_case("ann", "closed", case => case.outcome = :completed(6))
-  expect not may_edit_case("sue", "closed", case => case.reviewer = "bo")
+  rule = "a case never changes once its round is closed"
+  expect broken_by_case("ann", "closed", case => case.outcome = :completed(6)) == rule
+  expect broken_by_case("sue", "closed", case => case.reviewer = "bo") == rule
 }
