@@ -9,3 +9,6 @@ pub fn Sealed.new(cents: Cents) -> Sealed { Sealed { cents } }
 
 // A claim in main.stet says who may call this.
 pub fn Sealed.open(self) -> Cents { @cents }
+
+// This is only for claims. It's never compiled, so it can't give an amount away.
+pub spec fn Sealed.amount(self) -> Int { @cents }

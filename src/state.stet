@@ -105,6 +105,11 @@ pub State is saved_state.Stored {
       tx.keeps_rule("a list only grows, and only until it's frozen", list_is_fixed)
     proved require kept_list_is_fixed
 
+    // This one is proved but never run, since running it would have to open each amount.
+    if not tx.skips_proof {
+      proved require after.files_new_claims_fairly(before)
+    }
+
     sample_is_fixed = cases.all_changes(before.cases, (key, was, is_now) => match (was, is_now) {
       (some(old_case), some(case)) =>
         case.round == old_case.round and case.decision == old_case.decision
@@ -161,6 +166,18 @@ fn Audit.leads_to(self, next: Audit) -> Bool {
   next == Audit { ..self, rounds_drawn: next.rounds_drawn, rounds_closed: next.rounds_closed }
     and next.rounds_drawn >= @rounds_drawn
     and @rounds_closed <= next.rounds_closed <= @rounds_drawn
+}
+
+// The draw and the bands' sizes go by the keys alone, so each has to have its claim's own band and
+// ticket.
+spec fn State.files_new_claims_fairly(self, before: State) -> Bool {
+  every key: ClaimKey {
+    if before.claims.row(key) is none and @claims.row(key) is some(listed) {
+      @audits.row(key.0) is some(audit)
+        and audit.plan.band_holds(key.1, listed.decision.paid.amount())
+        and key.2 == audit.seed.ticket(listed.id)
+    }
+  }
 }
 
 // `claims_due` has claims of its own, which say that these are the frozen list's lowest tickets.
