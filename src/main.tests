@@ -32,6 +32,11 @@ fn hire(supervisor: TestClient, name: Str) -> TestClient {
   log_in(name)
 }
 
+fn restart_with_supervisor(name: Str) {
+  kill()
+  start(["SUPERVISOR_NAME={name}", "SUPERVISOR_PASSWORD={name} password"])
+}
+
 test "an invitation works once, and makes a reviewer" with scenarios {
   with_server(() => {
     sue = log_in("sue")
@@ -65,6 +70,18 @@ test "someone who is disabled is shut out at once" with scenarios {
     expect ann.post("/logout", "").status() == 401
     expect accept(invitation, "bo").status() == 403
     expect sue.delete("/people/sue").status() == 409 and sue.delete("/people/cy").status() == 404
+  })
+}
+
+test "no reviewer is made a supervisor by the server's settings" with scenarios {
+  with_server(() => {
+    sue = log_in("sue")
+    (ann, invitation) = (hire(sue, "ann"), invite(sue, "bo"))
+    for name in ["ann", "BO", "sam"] { restart_with_supervisor(name) }
+
+    expect accept(invitation, "bo").status() == 204
+    for reviewer in [ann, log_in("bo")] { expect reviewer.get("/audits").status() == 403 }
+    expect log_in("sam").get("/audits").status() == 200
   })
 }
 

@@ -11,16 +11,22 @@ fn may_review(member: Member) -> Bool { member.role < supervisor_role and not me
 pub fn id_of(accounts: Members, name: Str, field: Str) -> Text { find(accounts, name, field).id }
 
 pub fn reviewer_id(accounts: Members, name: Str, field: Str) -> Text {
-  member = find(accounts, name, field)
-  if not may_review(member) {
+  claim if succeeds { is_reviewer(accounts, result) }
+
+  id = id_of(accounts, name, field)
+  if not may_review(account(accounts, id)) {
     fail error.with_field(error.bad_request("isn't a reviewer", code: "not_a_reviewer"), field)
   }
 
-  member.id
+  id
 }
 
 // Someone who is named twice is returned once.
 pub fn reviewer_ids(accounts: Members, names: [Text]) -> List<Text> {
+  claim if succeeds {
+    every id in result { is_reviewer(accounts, id) }
+  }
+
   var ids = List<Text>()
   for at, name in names {
     ids.push_unique(reviewer_id(accounts, name, "reviewers[{at}]"))
@@ -29,8 +35,14 @@ pub fn reviewer_ids(accounts: Members, names: [Text]) -> List<Text> {
   ids
 }
 
-pub fn name_of(accounts: Members, id: Str) -> Text {
-  accounts.get(id)?.name else panic("an account is never removed")
+pub spec fn is_reviewer(accounts: Members, id: Str) -> Bool {
+  accounts.get(id) is some(member) and member.role < supervisor_role
+}
+
+pub fn name_of(accounts: Members, id: Str) -> Text { account(accounts, id).name }
+
+fn account(accounts: Members, id: Str) -> Member {
+  accounts.get(id) else panic("an account is never removed")
 }
 
 fn find(accounts: Members, name: Str, field: Str) -> Member {

@@ -41,6 +41,13 @@ fn draw_round(edit state: State, audit_id: Str, due: [Claim], reviewers: [Text])
   var queue = copy reviewers
   spec before = state.cases
   for done, drawn in due {
+    invariant every id in queue { reviewers.has(id) }
+    invariant every key: CaseKey {
+      state.cases.row(key) == before.row(key)
+        or (state.cases.row(key) is some(case)
+          and (case.reviewer is none or any id in reviewers { case.reviewer == some(id) }))
+    }
+
     invariant state.cases.count_in(:under(audit_id)) == before.count_in(:under(audit_id)) + done
     invariant every i in 0..done {
       state.cases.row((audit_id, due[i].id)) is some(case) and case.decision == due[i].decision
@@ -150,6 +157,7 @@ fn lowest_tickets(state: State, audit_id: Str, band: Int, size: Int) -> List<(Cl
 fn next_reviewer(edit queue: List<Text>, decided_by: Str) -> Text? {
   claim if result is some(reviewer) { reviewer != decided_by and (old queue).has(reviewer) }
   claim (result is none) == (old queue).all(reviewer => reviewer == decided_by)
+  claim every id in queue { (old queue).has(id) }
 
   reviewer = queue.remove(try queue.find_where(id => id != decided_by))
   queue.push(reviewer)

@@ -136,6 +136,20 @@ pub State is saved_state.Stored {
     kept_is_independent = tx.keeps_rule("nobody reviews their own decision", is_independent)
     proved require kept_is_independent
 
+    // Supervisors send the lists and read the reports, so their reviews wouldn't be blind.
+    // package.stet keeps any route from changing a role afterward.
+    reviewers_are_blind = cases.all_new_values(
+      before.cases,
+      case => copy case.reviewer,
+      reviewer => {
+        id = reviewer else return true
+        tx.members.get(id) is some(member) and member.role < supervisor_role
+      },
+    )
+
+    kept_reviewers_are_blind = tx.keeps_rule("supervisors never review", reviewers_are_blind)
+    proved require kept_reviewers_are_blind
+
     answers_are_own = cases.all_changes(before.cases, (_, was, is_now) => match (was, is_now) {
       (some(old_case), some(case)) if old_case.reviewer == case.reviewer => case.reviewer
           == some(tx.user_id)

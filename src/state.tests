@@ -1,6 +1,25 @@
 // These tests break each rule in `State.rules` on purpose. The routes never do, so nothing else
 // would notice if a rule were weakened or removed.
+import clock { FakeRandom }
+import server/members
+import ./people
 import ./plan { Band }
+
+// Sue is a supervisor, and the rest are reviewers. A new FakeRandom gives them the same ids each
+// time.
+fn tx_with_accounts() -> Tx {
+  with Random = FakeRandom.new() {
+    var tx = saved_state.fake_tx("", Moment.epoch())
+    for (name, role) in [("sue", supervisor_role), ("ann", 0), ("bo", 0), ("cy", 0), ("di", 0)] {
+      member = members.add_account(edit tx, name, members.no_password(), database)
+      members.set_role(edit tx, member.id, role, members.allowed_by_app(), database)
+    }
+
+    tx
+  }
+}
+
+fn id_of(name: Str) -> Text { people.id_of(tx_with_accounts().members, name, "name") }
 
 fn audit_at(rounds_drawn: Size, rounds_closed: Size) -> Audit {
   bands = [0, 1].map(from_cents => Band { from_cents, sample: 2 })
@@ -14,8 +33,11 @@ fn audit_at(rounds_drawn: Size, rounds_closed: Size) -> Audit {
   }
 }
 
-fn by_cy(paid: Cents) -> Decision { Decision { decided_by: "cy", facts: "", paid: Sealed(paid) } }
-fn for_ann(round: Size) -> Case { Case { round, decision: by_cy(5), reviewer: "ann" } }
+fn by_cy(paid: Cents) -> Decision {
+  Decision { decided_by: id_of("cy"), facts: "", paid: Sealed(paid) }
+}
+
+fn for_ann(round: Size) -> Case { Case { round, decision: by_cy(5), reviewer: id_of("ann") } }
 fn claim_key(audit_id: Str, number: u8) -> ClaimKey { (audit_id, 1, [number; 32]) }
 
 // A draft and a closed audit each have the claims a to d, in the order of their tickets, and plan
@@ -43,9 +65,10 @@ fn office() -> State {
 
 // Returns the first rule that the edit breaks. Tests name it, so that one rule can't cover for
 // another that has been weakened.
-fn broken_by(user_id: Str, make_edit: fn(edit State)) -> Text? {
+fn broken_by(name: Str, make_edit: fn(edit State)) -> Text? {
   before = office()
-  var after = copy before, tx = saved_state.fake_tx(user_id, Moment.epoch())
+  var after = copy before, tx = tx_with_accounts()
+  saved_state.act_as(edit tx, id_of(name))
   make_edit(edit after)
   saved_state.run_rules(before, after, edit tx)
   tx.broken_rule.map(broken => copy Str(broken.text()))
@@ -55,12 +78,13 @@ fn broken_by_audit(id: Str, make_edit: fn(edit Audit)) -> Text? {
   broken_by("sue", state => { expect state.audits.update(id, make_edit) })
 }
 
-fn broken_by_case(user_id: Str, claim_id: Str, make_edit: fn(edit Case)) -> Text? {
-  broken_by(user_id, state => { expect state.cases.update(("frozen", claim_id), make_edit) })
+fn broken_by_case(name: Str, claim_id: Str, make_edit: fn(edit Case)) -> Text? {
+  broken_by(name, state => { expect state.cases.update(("frozen", claim_id), make_edit) })
 }
 
 // Opens the audit's next round with these cases.
-fn broken_by_draw(audit_id: Str, claim_ids: [Str], decision: Decision = by_cy(5)) -> Text? {
+fn broken_by_draw(audit_id: Str, claim_ids: [Str], swapped: Decision? = none) -> Text? {
+  decision = swapped else by_cy(5)
   broken_by("sue", state => {
     expect state.audits.update(audit_id, audit => audit.rounds_drawn += 1)
     round = state.rounds_drawn(audit_id)
@@ -109,7 +133,7 @@ test "a round draws the claims that are due, and no others" {
 
   for decision in [
     by_cy(6),
-    Decision { ..by_cy(5), decided_by: "di" },
+    Decision { ..by_cy(5), decided_by: id_of("di") },
     Decision { ..by_cy(5), facts: "easy" },
   ] {
     expect broken_by_draw("draft", ["a", "b"], decision) == rule
@@ -123,8 +147,21 @@ test "a round draws the claims that are due, and no others" {
 
 test "nobody reviews their own decision" {
   rule = "nobody reviews their own decision"
-  expect broken_by_case("sue", "pending", case => case.reviewer = "bo") is none
-  expect broken_by_case("sue", "pending", case => case.reviewer = "cy") == rule
+  expect broken_by_case("sue", "pending", case => case.reviewer = id_of("bo")) is none
+  expect broken_by_case("sue", "pending", case => case.reviewer = id_of("cy")) == rule
+}
+
+test "supervisors never review" {
+  rule = "supervisors never review"
+  expect broken_by_case("sue", "pending", case => case.reviewer = id_of("bo")) is none
+  expect broken_by_case("sue", "pending", case => case.reviewer = id_of("sue")) == rule
+  expect broken_by_case("sue", "pending", case => case.reviewer = "no account") == rule
+  expect broken_by("sue", state => {
+    state.audits.put("draft", audit_at(1, 0))
+    for id in ["a", "b"] {
+      state.cases.put(("draft", id), Case { ..for_ann(1), reviewer: id_of("sue") })
+    }
+  }) == rule
 }
 
 test "only a case's reviewer answers it, and an amount stays theirs" {
@@ -132,12 +169,14 @@ test "only a case's reviewer answers it, and an amount stays theirs" {
   expect broken_by_case("ann", "completed", case => case.outcome = :completed(6)) is none
   expect broken_by_case("sue", "pending", case => case.outcome = :completed(6)) == rule
   expect broken_by_case("ann", "completed", case => case.outcome = :missing("lost")) == rule
-  expect broken_by_case("sue", "completed", case => case = Case { ..for_ann(2), reviewer: "bo" })
-    == rule
+  expect broken_by_case("sue", "completed", case => case = Case {
+    ..for_ann(2),
+    reviewer: id_of("bo"),
+  }) == rule
 }
 
 test "a case never changes once its round is closed" {
   rule = "a case never changes once its round is closed"
   expect broken_by_case("ann", "closed", case => case.outcome = :completed(6)) == rule
-  expect broken_by_case("sue", "closed", case => case.reviewer = "bo") == rule
+  expect broken_by_case("sue", "closed", case => case.reviewer = id_of("bo")) == rule
 }
