@@ -8,3 +8,8 @@ limits src/main.stet
   may edit ($DATA or data) including $MORE_DATA
   nobody may use saved_state.Tx.skip_proof
   nobody may use members.set_role
+  // Code that could seal a guess could compare it with a stored amount.
+  only src/listing may use src/sealed.Sealed.new
+  // So an opened amount reaches no route but the supervisors'.
+  only src/report may use src/findings.finding, src/findings.through_round
+  only src/supervising, src/sampling may use src/report.closed_round

@@ -1,7 +1,6 @@
 // What closing a round reveals. This is the only way to an original amount.
 import json { Json }
 import ./plan { Cents }
-import ./sealed { Sealed }
 import ./state { Case, CaseKey, State }
 
 pub data Finding { claim_id: Text, paid: Cents, case: Case }
@@ -16,7 +15,7 @@ pub fn finding(state: State, key: CaseKey) -> Finding? {
   claim if result is some(found) {
     found.claim_id == key.1
       and state.cases.row(key) == some(found.case)
-      and Sealed(found.paid) == found.case.decision.paid
+      and found.paid == found.case.decision.paid.amount()
   }
 
   case = try state.cases.get(key)
@@ -72,7 +71,7 @@ pub spec fn has_each_case_once(
 spec fn is_from(found: Finding, state: State, audit_id: Str, round: Int) -> Bool {
   state.cases.row((audit_id, found.claim_id)) == some(found.case)
     and is_revealed(found.case, state, audit_id, round)
-    and Sealed(found.paid) == found.case.decision.paid
+    and found.paid == found.case.decision.paid.amount()
 }
 
 spec fn is_revealed(case: Case, state: State, audit_id: Str, round: Int) -> Bool {

@@ -14,7 +14,7 @@ pub fn add_routes(edit router: http.Router<Text>) {
 }
 
 // All that a reviewer is told about a case. `amount_cents` is their own answer.
-data Review is Json {
+pub data Review is Json {
   audit_id: Text,
   claim_id: Text,
   facts: Text,
@@ -34,14 +34,16 @@ fn review(key: CaseKey, case: Case) -> Review {
   }
 }
 
+pub fn open_review(state: State, key: CaseKey, case: Case) -> Review? {
+  if state.is_open(key.0, case.round) { review(key, case) } else { none }
+}
+
 data ReviewPage is Json { reviews: List<Review>, next: Text? }
 
 fn list(caller: SignedIn<Text>, request: Request, paging: Paging) -> ReviewPage {
   database.read(request, state => {
     mine = state.cases.all_with_key(it => it.reviewer, caller.id)
-    page = mine.page(paging.from, paging.limit, (key, case) => {
-      if state.is_open(key.0, case.round) { some(review(key, case)) } else { none }
-    })
+    page = mine.page(paging.from, paging.limit, (key, case) => open_review(state, key, case))
 
     ReviewPage { reviews: page.items, next: page.next }
   })
@@ -66,7 +68,10 @@ fn answer(
 ) -> Response {
   outcome = sent.outcome()
   database.write(request, caller, (state, tx) => {
-    case = casework.record(edit state, tx.user_id, (id, claim_id), outcome)
-    http.json_of(200, review((id, claim_id), case))
+    http.json_of(200, answered(edit state, tx.user_id, (id, claim_id), outcome))
   })
+}
+
+pub fn answered(edit state: State, reviewer: Text, key: CaseKey, outcome: Outcome) -> Review {
+  review(key, casework.record(edit state, reviewer, key, outcome))
 }

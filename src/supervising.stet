@@ -14,9 +14,11 @@ import ./people
 import ./plan { Plan }
 import ./report { Report }
 import ./sampling
-import ./state { Audit, Case, database, Progress, Stage, State }
+import ./state { Audit, Case, CaseKey, database, Progress, Stage, State }
 
 pub fn add_routes(edit router: http.Router<Text>) {
+  claim before http.Router.adds(_, route, _) { route.entry is :staff }
+
   router.write("POST /audits", create)
   router.read("GET /audits", list)
   router.read("GET /audits/:id", show)
@@ -32,7 +34,7 @@ pub fn add_routes(edit router: http.Router<Text>) {
 }
 
 // This leaves out the seed, which would tell a band's claims apart by their tickets.
-data AuditView is Json {
+pub data AuditView is Json {
   id: Text,
   plan: Plan,
   seed_chosen_by: Chooser,
@@ -43,7 +45,7 @@ data AuditView is Json {
   sampled: Int,
 }
 
-fn view(state: State, id: Str) -> AuditView {
+pub fn view(state: State, id: Str) -> AuditView {
   audit = error.found(state.audits.get(id))
   AuditView {
     id,
@@ -106,11 +108,11 @@ fn freeze(caller: Staff<Text>, request: Request, id: Str, freezing: Freezing) ->
 
 // This leaves out the band, since a denial's band is its amount. It also leaves out the
 // reviewer's amount, so that a supervisor who knows the list can't time the closing by the result.
-data CaseView { claim_id: Text, round: Int, reviewer: Text?, status: Progress }
-CaseView is Json { writes_null = true }
+pub data CaseView { claim_id: Text, round: Int, reviewer: Text?, status: Progress }
+pub CaseView is Json { writes_null = true }
 data CasePage is Json { cases: List<CaseView>, next: Text? }
 
-fn case_view(accounts: Members, claim_id: Str, case: Case, is_open: Bool) -> CaseView {
+pub fn case_view(accounts: Members, claim_id: Str, case: Case, is_open: Bool) -> CaseView {
   reviewer = case.reviewer.map(id => people.name_of(accounts, id))
   status: Progress = if case.outcome is :pending and not is_open {
     :missing
@@ -150,9 +152,12 @@ fn reassign(
 ) -> Response {
   database.write(request, caller, (state, tx) => {
     reviewer = people.reviewer_id(tx.members, to.name, "name")
-    case = casework.reassign(edit state, (id, claim_id), reviewer)
-    http.json_of(200, case_view(tx.members, claim_id, case, is_open: true))
+    http.json_of(200, reassigned(edit state, tx.members, (id, claim_id), reviewer))
   })
+}
+
+pub fn reassigned(edit state: State, accounts: Members, key: CaseKey, reviewer: Text) -> CaseView {
+  case_view(accounts, key.1, casework.reassign(edit state, key, reviewer), is_open: true)
 }
 
 data Closing is Json { count_pending_as_missing: Bool = false }

@@ -1,0 +1,106 @@
+// Proves that what's shown about a case doesn't depend on its amounts, and nor do the refusals.
+// Each function makes a reply, changes the secret, and makes the reply again. Nothing calls them.
+import error
+import server/members { Members }
+import ./plan { Cents }
+import ./reviewing
+import ./sealed { Sealed }
+import ./state { Case, CaseKey, Decision, Outcome, State }
+import ./supervising
+
+type Reply<T> = sent(T) | refused(error.Error)
+
+fn reply<T>(make: fn() -> T fails error.Error) -> Reply<T> {
+  :sent(make() catch refusal { return :refused(refusal) })
+}
+
+fn with_payment(case: Case, paid: Sealed) -> Case {
+  Case { ..case, decision: Decision { ..case.decision, paid } }
+}
+
+// A supervisor isn't told the reviewer's amount either.
+fn with_amounts(case: Case, paid: Sealed, reworked: Cents) -> Case {
+  outcome: Outcome = if case.outcome is :completed(_) { :completed(reworked) } else { case.outcome }
+  Case { ..with_payment(case, paid), outcome }
+}
+
+fn with_case(state: State, key: CaseKey, case: Case) -> State {
+  var changed = copy state
+  changed.cases.put(key, case)
+  changed
+}
+
+pub fn listed_review_is_blind(state: State, key: CaseKey, case: Case, paid: Sealed) -> Bool {
+  claim result
+
+  other = with_payment(case, paid)
+  reviewing.open_review(state, key, case)
+    == reviewing.open_review(with_case(state, key, other), key, other)
+}
+
+pub fn answering_is_blind(
+  edit state: State,
+  reviewer: Text,
+  key: CaseKey,
+  answer: Outcome,
+  secret: CaseKey,
+  paid: Sealed,
+) -> ProofOnly<Bool> fails nothing {
+  claim result
+
+  case = state.cases.get(secret) else return proof_only(true)
+  other = with_case(state, secret, with_payment(case, paid))
+  first = reply(() => reviewing.answered(edit state, reviewer, key, answer))
+  state = other
+  second = reply(() => reviewing.answered(edit state, reviewer, key, answer))
+  proof_only(identical(first, second))
+}
+
+pub fn listed_case_is_blind(
+  accounts: Members,
+  claim_id: Str,
+  case: Case,
+  is_open: Bool,
+  paid: Sealed,
+  reworked: Cents,
+) -> Bool {
+  claim result
+
+  supervising.case_view(accounts, claim_id, case, is_open)
+    == supervising.case_view(accounts, claim_id, with_amounts(case, paid, reworked), is_open)
+}
+
+pub fn reassigning_is_blind(
+  edit state: State,
+  accounts: Members,
+  key: CaseKey,
+  reviewer: Text,
+  secret: CaseKey,
+  paid: Sealed,
+  reworked: Cents,
+) -> ProofOnly<Bool> fails nothing {
+  claim result
+
+  case = state.cases.get(secret) else return proof_only(true)
+  other = with_case(state, secret, with_amounts(case, paid, reworked))
+  first = reply(() => supervising.reassigned(edit state, accounts, key, reviewer))
+  state = other
+  second = reply(() => supervising.reassigned(edit state, accounts, key, reviewer))
+  proof_only(identical(first, second))
+}
+
+pub fn audit_view_is_blind(
+  state: State,
+  audit_id: Str,
+  secret: CaseKey,
+  paid: Sealed,
+  reworked: Cents,
+) -> ProofOnly<Bool> fails nothing {
+  claim result
+
+  case = state.cases.get(secret) else return proof_only(true)
+  other = with_case(state, secret, with_amounts(case, paid, reworked))
+  first = reply(() => supervising.view(state, audit_id))
+  second = reply(() => supervising.view(other, audit_id))
+  proof_only(identical(first, second))
+}
