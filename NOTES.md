@@ -1,13 +1,18 @@
 # Notes
 
 ## Open questions
+- **Should the default typical error change?** At $100, a `sufficient` report's "95%" margin covered
+  the true underpaid total in as few as 65% of simulated audits (README.md has the table). The
+  formula is kept for now. Requiring `typical_error_cents`, or taking it from the list's payments,
+  would mend the cases that were tried, at the cost of larger samples.
 - **Who may see the amounts after closing?** Only supervisors, and they never review. A report shows
   which bands are to be extended, so a reviewer who read it could tell that their next case is a denial.
   A supervisor can tell that much, as they could from the list itself.
 - **What stands in for a missing claim?** It stays in every report as missing, even after an
   extension. The estimates and margins assume that it is like the completed claims of its band, which
   flatters the result if the hard cases are the ones that go missing. So each report also says how
-  many are missing, and what they were paid. Should too many missing rule out "sufficient"?
+  many are missing, and what they were paid. Should too many missing rule out "sufficient"? When half
+  of the wrong decisions went missing, only 32% of simulated audits covered the overpaid total.
 - **When must the sample be extended?** When the 95% margin of error of either total is wider than a
   target that the supervisor sets before the draw.
 - **May the supervisor choose the seed?** Yes, as when an outside body supplies it. But they could

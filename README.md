@@ -85,12 +85,41 @@ The data is held in memory: a million claims with short facts took about 500 MB.
 - **Its 95% margin** is t × √(N × (N − m) × v / m), rounded up, with Student's t for m − 1 degrees of
   freedom. v is the errors' sample variance plus 2X² / m, so that a sample which finds no errors by
   luck doesn't claim certainty. X is `typical_error_cents` ($100 unless it's set), or the band's
-  lowest payment if that's more. The margin is too narrow if rare errors are much larger than X.
+  lowest payment if that's more. The next section says when that really covers 95%.
 - **The totals** add the bands' estimates, and add their margins as squares. An estimate is `null`
   if a band has no completed review, and a margin if it has under two and isn't wholly reworked.
   Denials are never overpaid.
 - **The verdict** is `sufficient` if both margins are within the target. Otherwise it's `extend`, with
   how many to draw from which bands, or `inconclusive` if nothing that could be drawn would help.
+
+## Where the 95% holds
+
+**With the default X, a `sufficient` report's margins are often too narrow. Set
+`typical_error_cents` to the largest amount that a claim could be paid.** A first round that misses
+the large errors by luck gets a narrow margin, so its bands aren't extended and the audit stops too
+soon. That's worst for underpayments, since a wrong denial costs a whole payment.
+
+src/report.tests runs 1,000 whole audits for each row, extending each until it's `sufficient`, and
+counts how often that report's margin covers the true total. Chance can move a figure by about 2
+points. Each list has 20,000 claims in four bands, and the target is 3% of all payments. A fifth are
+denials, 8% of them wrong. 6% of payments are wholly wrong, and 10% are out by up to half.
+
+| A claim is | First round, per band | X | Overpaid covered | Underpaid covered | Mean cases |
+|-|-:|-|-:|-:|-:|
+| one week of $80 to $600 | 40 | $100, the default | 95% | **92%** | 381 |
+| | 40 | $340, the mean | 97% | 99% | 457 |
+| | 40 | $600, the largest | 99% | 100% | 588 |
+| 1 to 26 such weeks | 15 | $100, the default | **90%** | **65%** | 389 |
+| | 200 | $100, the default | **94%** | 96% | 800 |
+| | 15 | $4,600, the mean | 95% | 97% | 543 |
+| | 15 | $15,600, the largest | 99% | 100% | 1,001 |
+| one week, and half of the wrong decisions go missing | 40 | $600, the largest | **32%** | 98% | 523 |
+
+So the 95% held where X was at least the mean payment and no case was missing, and nearly held with
+a large first round. No X is a cure for cases that go missing because they're wrong. These are
+measurements and not a guarantee: a separate trial of the first and fourth rows, with its own lists
+and bands, found 90% and 86%, and 87% and 60%. Each margin is also for its own total, and not for
+both at once.
 
 ## What's proved, and what isn't
 

@@ -1,0 +1,132 @@
+// These tests run whole audits, extending each as its reports ask, and count how often the margins
+// that are finally called sufficient cover the true totals. README.md has a table of the results.
+import random { Rng }
+import ./sealed { Sealed }
+import ./state { Case, Decision, Outcome }
+
+// `sample` is each band's in the first round, and `lost` is the share of wrong decisions whose
+// files can't be found.
+data Office { max_weeks: Int, sample: Int, typical_error_dollars: Int, lost: F64 = 0.0 }
+data Decided { paid: Cents, right: Cents, is_lost: Bool }
+
+// A claim is for 1 to `max_weeks` weeks of $80 to $600. A fifth are denials, and 8% of those are
+// wrong. 6% of the payments are wholly wrong, and 10% are out by up to half, either way.
+fn Office.decide(self, edit rng: Rng) -> Decided {
+  amount = rng.between(8_000, 60_000) * rng.between(1, @max_weeks)
+  paid = if rng.chance(0.2) { 0 } else { amount }
+  luck = rng.below(100)
+  right = match (paid, luck) {
+    (0, 0..=7) => amount
+    (0, _) | (_, 0..=5) => 0
+    (_, 6..=15) => paid + rng.between(-paid / 2, paid / 2)
+    else => paid
+  }
+
+  Decided { paid, right, is_lost: rng.chance(@lost) and paid != right }
+}
+
+// Three bands split the payments into thirds, and the target is 3% of all that was paid.
+fn Office.audit(self, list: [Decided]) -> Audit {
+  payments = list.map(one => one.paid).filter(paid => paid > 0).sorted()
+  floors = [0, 1, payments[payments.size / 3], payments[payments.size * 2 / 3]]
+  plan = Plan {
+    period: "2026",
+    bands: floors.map(from_cents => Band { from_cents, sample: @sample }),
+    target_margin_cents: payments.sum(paid => Int(paid)) * 3 / 100,
+    typical_error_cents: @typical_error_dollars * 100,
+  }
+
+  seed = Seed { text: "unused", chosen_by: :service }
+  Audit { plan, seed, created_by: "sue", created_at: Moment.epoch() }
+}
+
+fn reviewed(decided: Decided) -> Finding {
+  decision = Decision { decided_by: "bo", facts: "", paid: Sealed(decided.paid) }
+  outcome: Outcome = if decided.is_lost { :missing("lost") } else { :completed(decided.right) }
+  case = Case { round: 1, decision, reviewer: none, outcome }
+  Finding { claim_id: "", paid: decided.paid, case }
+}
+
+// Each band's claims are in the order of the draw.
+fn run_until_sufficient(audit: Audit, bands: [List<Decided>]) -> ClosedRound {
+  band_sizes = bands.map(claims => Size(claims.size))
+  var sizes = audit.plan.bands.map(band => Int(band.sample))
+  loop {
+    var found = List<Finding>()
+    for band, claims in bands { found.append(claims.first_items(sizes[band]).map(reviewed)) }
+    closed = ClosedRound { audit, round: 1, band_sizes, found }
+    match closed.verdict() {
+      :sufficient => return closed
+      :extend(asked) => sizes = closed.sizes_after(asked)
+      :inconclusive => panic("the target can be met")
+    }
+  }
+}
+
+fn covers(total: Estimate, truth: Int) -> Bool {
+  total.estimate_cents is some(cents)
+    and total.margin_cents is some(margin)
+    and (cents - truth).abs() <= margin
+}
+
+// The percentage of audits that covered each total, and their mean number of cases, rounded down.
+data Coverage { overpaid: Int, underpaid: Int, cases: Int }
+
+fn Office.coverage(self) -> Coverage {
+  var rng = random.new(1)
+  list = List.filled_by(20_000, _ => @decide(edit rng))
+  audit = @audit(list)
+  overpaid = list.sum(one => max(one.paid - one.right, 0))
+  underpaid = list.sum(one => max(one.right - one.paid, 0))
+
+  var bands = List.filled_by(4, band => list.filter(one => audit.plan.band_of(one.paid) == band))
+  results = List.filled_by(1_000, _ => {
+    for edit claims in bands { rng.shuffle(edit claims) }
+    last = run_until_sufficient(audit, bands)
+    (
+      covers(last.total(:overpaid), overpaid),
+      covers(last.total(:underpaid), underpaid),
+      last.found.size,
+    )
+  })
+
+  Coverage {
+    overpaid: 100 * results.count(one => one.0) / results.size,
+    underpaid: 100 * results.count(one => one.1) / results.size,
+    cases: results.sum(one => one.2) / results.size,
+  }
+}
+
+// The figures are exact, so that README.md's table can't go stale when the method changes.
+test "the margins cover 95% of whole audits if the typical error is the largest payment" {
+  set_time_limit(2m)
+  expect Office { max_weeks: 1, sample: 40, typical_error_dollars: 600 }.coverage()
+    == Coverage { overpaid: 99, underpaid: 100, cases: 588 }
+  expect Office { max_weeks: 26, sample: 15, typical_error_dollars: 15_600 }.coverage()
+    == Coverage { overpaid: 99, underpaid: 100, cases: 1_001 }
+}
+
+test "the margins just about cover 95% if it's the mean payment, or the first round is large" {
+  set_time_limit(2m)
+  expect Office { max_weeks: 1, sample: 40, typical_error_dollars: 340 }.coverage()
+    == Coverage { overpaid: 97, underpaid: 99, cases: 457 }
+  expect Office { max_weeks: 26, sample: 15, typical_error_dollars: 4_600 }.coverage()
+    == Coverage { overpaid: 95, underpaid: 97, cases: 543 }
+  expect Office { max_weeks: 26, sample: 200, typical_error_dollars: 100 }.coverage()
+    == Coverage { overpaid: 94, underpaid: 96, cases: 800 }
+}
+
+// These two record known weaknesses, which are open questions in NOTES.md.
+test "the margins fall short of 95% with the default typical error and a small first round" {
+  set_time_limit(2m)
+  expect Office { max_weeks: 1, sample: 40, typical_error_dollars: 100 }.coverage()
+    == Coverage { overpaid: 95, underpaid: 92, cases: 381 }
+  expect Office { max_weeks: 26, sample: 15, typical_error_dollars: 100 }.coverage()
+    == Coverage { overpaid: 90, underpaid: 65, cases: 389 }
+}
+
+test "the margins fall far short of 95% if it's wrong decisions that go missing" {
+  set_time_limit(2m)
+  expect Office { max_weeks: 1, sample: 40, typical_error_dollars: 600, lost: 0.5 }.coverage()
+    == Coverage { overpaid: 32, underpaid: 98, cases: 523 }
+}
