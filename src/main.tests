@@ -1,5 +1,7 @@
 // These tests run the real server on a simulated network, disk and clock.
+import codec
 import json
+import sha256
 import tasks
 import server/access_test { Customer }
 import server/request_search
@@ -514,6 +516,98 @@ test "no extension takes the place of a missing claim" with scenarios {
     expect last.int_at("sample.completed") == 11 and last.int_at("sample.missing") == 7
     expect last.text_at("verdict") == "inconclusive"
     expect extend(sue, audit).text_at("error") == "no_extension"
+  })
+}
+
+// ## Whole audits, against a plain list
+
+// The amounts are on both sides of each band's edge. A claim with no right amount goes missing.
+table Amount | cents: Int {
+  denied     | 0
+  least      | 1
+  under_edge | 499
+  on_edge    | 500
+  most       | 100_000_000
+}
+
+data ModelClaim { paid: Amount, right: Amount? }
+type ModelClaims = List<ModelClaim> where 1 <= it.size <= 24
+
+// Returns the positions of a band's claims, in the order of README.md's draw.
+fn draw_order(claims: [ModelClaim], band: Int) -> List<Int> {
+  (low, high) = [(0, 0), (1, 499), (500, 100_000_000)][band]
+  List
+    .filled_by(claims.size, at => at)
+    .filter(at => low <= claims[at].paid.cents <= high)
+    .sorted_by(at => codec.hex(sha256.sha256("demo:c{at}")))
+}
+
+fn model_estimate(band_size: Int, errors: [Int]) -> Text {
+  if band_size == 0 { return "0" }
+  if errors.is_empty() { return "null" }
+  "{(F64(band_size * errors.sum()) / F64(errors.size)).round()}"
+}
+
+// `sizes` is how many claims each band's sample should have.
+fn expect_report(report: Reply, claims: [ModelClaim], sizes: [Int]) {
+  var drawn = List<Text>()
+  for band, size in sizes {
+    order = draw_order(claims, band)
+    sample = order.first_items(size)
+    drawn.append(sample.map(at => "c{at}"))
+    expect report.int_at("bands.{band}.claims") == order.size
+    expect report.int_at("bands.{band}.sample.drawn") == size
+
+    excesses =
+      sample.filter_map(at => claims[at].right.map(right => claims[at].paid.cents - right.cents))
+    overpaid = model_estimate(order.size, excesses.map(excess => max(excess, 0)))
+    underpaid = model_estimate(order.size, excesses.map(excess => max(-excess, 0)))
+    expect report.json_at("bands.{band}.overpaid.estimate_cents")
+      == if band == 0 { "0" } else { overpaid }
+    expect report.json_at("bands.{band}.underpaid.estimate_cents") == underpaid
+  }
+
+  expect column(report, "cases", "claim_id") == drawn.sorted()
+}
+
+// Answers and closes each round, and extends the audit until its report stops asking.
+fn expect_whole_audit(sue: TestClient, ann: TestClient, claims: [ModelClaim], target: Int) {
+  listed = List.filled_by(claims.size, at => decided("c{at}", "bo", claims[at].paid.cents))
+  audit = draft(sue, plan_json([(0, 2), (1, 3), (500, 2)], target), listed)
+  expect freeze(sue, audit, claims.size, ["ann"]).status() == 200
+  var sizes = List.filled_by(3, band => min([2, 3, 2][band], draw_order(claims, band).size))
+  var reports = List<Text>()
+  loop {
+    for at, one in claims {
+      if one.right is some(right) { _ = rework(ann, audit, "c{at}", right.cents) }
+    }
+
+    report = close(sue, audit)
+    expect_report(report, claims, sizes)
+    reports.push(report.body)
+    if report.text_at("verdict") != "extend" { break }
+    for at, from_cents in column(report, "extension.bands", "from_cents") {
+      band = ["0", "1", "500"].find(from_cents[..]) else panic("it's one of the plan's bands")
+      sizes[band] += report.int_at("extension.bands.{at}.draw")
+    }
+
+    expect extend(sue, audit).int_at("sampled") == sizes.sum()
+  }
+
+  expect extend(sue, audit).text_at("error") == "no_extension"
+  for at, body in reports { expect sue.get("{audit}/report?round={at + 1}").body == body }
+}
+
+// The two audits use the same ids, so either would notice the other's cases.
+test "each round draws and estimates as a plain list does" (first: ModelClaims, second: ModelClaims)
+    with scenarios {
+  set_time_limit(2m)
+  with_server(() => {
+    sue = log_in("sue")
+    ann = hire(sue, "ann")
+    _ = invite(sue, "bo")
+    expect_whole_audit(sue, ann, first, target: 50_000)
+    expect_whole_audit(sue, ann, second, target: 1_000_000_000)
   })
 }
 
