@@ -17,18 +17,23 @@
   target that the supervisor sets before the draw.
 - **May the supervisor choose the seed?** Yes, as when an outside body supplies it. But they could
   then try seeds until they like the sample, so by default the service picks it, and the report says
-  who did. They can also audit a period twice, but no audit can be deleted or hidden.
+  who did. They can also audit a period twice, but no audit can be deleted or hidden. A seed that
+  reviewers know weakens the blinding: a small band is drawn to higher tickets than a large one, so
+  a case's ticket can show that it's a denial.
 - **How does someone recover a lost password?** They can't. A supervisor who could reset it could
   answer as them, and a second account wouldn't be known as the one that made their decisions.
 
 ## What must always hold
 1. Nobody reviews their own decision.
 2. Nobody is shown a decision's amount before its round is closed, and reviewers never are.
-3. A frozen list never changes, and no sampled claim is dropped or swapped for another.
-4. Every sampled claim is reported as completed or missing.
+3. A frozen list never changes, and no sampled claim is dropped or swapped for another. A round draws
+   each band's lowest tickets, as many as the plan or the last report asked for.
+4. Every sampled claim is reported once, as completed or missing.
 5. Overpayments and underpayments are totaled separately, to the cent, and never cancel out.
 6. Only a claim's reviewer gives its amount, and nobody changes it after closing.
 7. A sample is never called sufficient while a margin of error is unknown or wider than the target.
+8. Supervisors never review, and nobody's role changes.
+9. A band's estimates come from its own size and its own completed cases.
 
 ## Other rules
 - All supervisors share all audits. One can disable another, but not themselves, and nothing undoes it.

@@ -123,25 +123,65 @@ both at once.
 
 ## What's proved, and what isn't
 
-Proved, trusting the library's store:
-- No route gives a case to the account that made its decision. When an answer comes in, that's also
-  checked at run time.
+The proofs trust the library's store, accounts, router and SHA-256, and say nothing of a call that
+panics. The rules about stored data are proved for every route, and are also checked as each change
+is saved, but for the one that's marked. They cover new changes, and not rows that were already saved.
+
+**The list and the draw.** Proved:
+- A batch that's accepted adds just its own claims, each with the amount, facts and decider sent.
+- No route lists a claim under any band or ticket but its own. This isn't checked at run time.
 - No route changes an audit's plan or seed, or a frozen list. None removes a case, changes the
   decision in it, or adds one except when a round is drawn.
+- A round adds just the claims with each band's lowest tickets that aren't cases yet, each with the
+  decider, facts and amount that it has on the frozen list.
+- The first round takes the plan's number from each band, or all of a small band. An extension is
+  only drawn if the last report asks for one, and goes as far down each band's tickets as that
+  report's `drawn` plus its `draw`.
+
+Only tested: that this comes to exactly `draw` new cases, that `draw` is a sensible number, that a
+ticket is the hash of `SEED:ID`, and that no id is listed twice, which the store checks at run time.
+
+**The reviews.** Proved:
+- No route gives a case to the account that made its decision, or to a supervisor. The compiler
+  refuses code that calls the library to change a role.
 - Only a case's reviewer answers it, a completed case stays completed and theirs, and nothing changes
   a case once its round is closed.
-- A stored amount is only read once its case's round is closed.
-- The step that gathers a closed round's cases leaves none out. The report has a line for each case
-  that it's given, as completed or missing, and its sample's two totals are those cases' exact sums.
-- A payment's band is the right one. Given a band's errors, its estimate is the scaled mean to the
-  nearest cent, never under what was found, and exact if every claim was reworked.
+
+Only tested: how names are matched to accounts, that the settings can't make a reviewer a supervisor,
+that the amount saved is the one that the reviewer sent, and how cases are shared out.
+
+**Blindness.** Proved:
+- A stored amount is only opened once its case's round is closed. Every route under /audits needs a
+  supervisor, and the compiler lets no other routes' modules ask for an opened amount.
+- The payment that's stored in a case makes no difference to its entry in a reviewer's list, or to
+  the reply to an answer, even a refusal.
+- Neither that nor the reviewer's amount makes a difference to its entry in the list of cases, to an
+  audit's summary, or to the reply to a reassignment, even a refusal.
+
+Those last two proofs cover the functions that make each reply, and not the handlers around them, the
+order or paging of a list, or the amounts and bands on the frozen list. For those, tests run the whole
+server twice with different amounts, and compare what reviewers and supervisors get from each route,
+in the first round and with an extension open. Timing isn't compared. Some things do depend on the
+bands: which claims are drawn, how many, and whether there's an extension. So a report that extends
+only the denials tells supervisors what the new cases were paid.
+
+**The report.** Proved:
+- It's made from each of that audit's cases up to that round, once, and from no others. Each gets a
+  line, as completed with its exact difference, or as missing.
+- The sample's overpaid and underpaid sums are exact and separate, in each band and in all.
+- A band's two estimates are its number of claims on the list times the mean overpayment, and the
+  mean underpayment, of its own completed cases, to the nearest cent. A missing case counts as no
+  review at all, and denials are never overpaid. Each total is the sum of its bands.
+- An estimate or a margin is `null` just when a band has too few completed reviews for it.
 - The verdict is `sufficient` just when the two margins in the report are known and within the target.
 
-Only tested: which claims are drawn, matching names to accounts, who may call each route, that no
-reply gives an amount away by other means, feeding each band's errors to its estimate, the margins
-(against a second calculation, and by how often they cover a known total), the size of an extension,
-and races, crashes and disk faults.
+Only tested: the size of each margin (against a second calculation, and by the coverage above), the
+choice between `extend` and `inconclusive`, and the JSON that's sent.
+
+Also only tested: that valid requests are accepted, who may call the routes for accounts, and races,
+crashes and disk faults.
 
 Left to the office: that each person has one account and gets their own invitation, that a list is
-complete and its `decided_by` true, and that ids and facts don't state the amount. The supervisor who
-sends a list has seen its amounts, and the files in data/ aren't encrypted.
+complete and its `decided_by` true, that ids and facts don't state the amount, and that reviewers
+can't learn or guess a seed that a supervisor chose. The supervisor who sends a list has seen its
+amounts, and the files in data/ aren't encrypted.
