@@ -151,8 +151,8 @@ Only tested: how names are matched to accounts, that the settings can't make a r
 that the amount saved is the one that the reviewer sent, and how cases are shared out.
 
 **Blindness.** Proved:
-- A stored amount is only opened once its case's round is closed. Every route under /audits needs a
-  supervisor, and the compiler lets no other routes' modules ask for an opened amount.
+- A stored amount is only opened once its case's round is closed. Of the modules that have routes,
+  the compiler lets only src/supervising.stet ask for one, and each of its routes is for staff.
 - The payment that's stored in a case makes no difference to its entry in a reviewer's list, or to
   the reply to an answer, even a refusal.
 - Neither that nor the reviewer's amount makes a difference to its entry in the list of cases, to an
@@ -178,8 +178,9 @@ only the denials tells supervisors what the new cases were paid.
 Only tested: the size of each margin (against a second calculation, and by the coverage above), the
 choice between `extend` and `inconclusive`, and the JSON that's sent.
 
-Also only tested: that valid requests are accepted, who may call the routes for accounts, and races,
-crashes and disk faults.
+Also only tested: that valid requests are accepted, that each handler passes on what its request
+said, that "staff" means supervisors, who may call the routes for accounts, and races, crashes and
+disk faults.
 
 Left to the office: that each person has one account and gets their own invitation, that a list is
 complete and its `decided_by` true, that ids and facts don't state the amount, and that reviewers
