@@ -75,6 +75,20 @@ test "someone who is disabled is shut out at once" with scenarios {
   })
 }
 
+test "a disabled supervisor can't come back by an invitation that they kept" with scenarios {
+  with_server(() => {
+    sue = log_in("sue")
+    restart_with_supervisor("sam")
+    kept = invite(log_in("sam"), "ann")
+    expect sue.delete("/people/sam").status() == 204
+    expect accept(kept, "ann").status() == 403
+    expect anonymous().post("/login", "name=ann&password=ann+password", :form).status() == 401
+
+    // The real Ann can still be invited by someone else.
+    expect hire(sue, "ann").get("/reviews").status() == 200
+  })
+}
+
 test "no reviewer is made a supervisor by the server's settings" with scenarios {
   with_server(() => {
     sue = log_in("sue")
