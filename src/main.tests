@@ -89,6 +89,49 @@ test "a disabled supervisor can't come back by an invitation that they kept" wit
   })
 }
 
+type Inviter = sam | tom
+type Newcomer = ann | bo
+type Staffing = invite(Inviter, Newcomer) | disable_inviter(Inviter) | disable(Newcomer) | restart
+type StaffingSteps = List<Staffing> where it.size <= 10
+data Invitation { by: Inviter, to: Newcomer, reply: Reply }
+
+test "an invitation works just if it's the latest, and neither side has been disabled" (
+  steps: StaffingSteps,
+) with scenarios {
+  set_time_limit(2m)
+  with_server(() => {
+    sue = log_in("sue")
+    for inviter in Inviter.all { restart_with_supervisor(inviter.name) }
+    inviters = Inviter.all.map(inviter => log_in(inviter.name))
+
+    var made = List<Invitation>(), disabled = Set<Text>()
+    opening: List<Staffing> = [:invite(:sam, :ann), :invite(:tom, :bo)]
+    for step in opening + steps {
+      match step {
+        :invite(by, to) => {
+          reply = invite(inviters[Int(by)], to.name)
+          expect (reply.status() == 201) == not (disabled.has(by.name) or disabled.has(to.name))
+          if reply.status() == 201 { made.push(Invitation { by, to, reply }) }
+        }
+        :disable_inviter(who) => {
+          expect sue.delete("/people/{who.name}").status() == 204
+          disabled.add(who.name)
+        }
+        :disable(who) => if sue.delete("/people/{who.name}").status() == 204 {
+          disabled.add(who.name)
+        }
+        :restart => restart_with_supervisor("sue")
+      }
+    }
+
+    for at, one in made {
+      is_latest = made[at + 1..].all(later => later.to != one.to)
+      works = is_latest and not disabled.has(one.by.name) and not disabled.has(one.to.name)
+      expect accept(one.reply, one.to.name).status() == if works { 204 } else { 403 }
+    }
+  })
+}
+
 test "no reviewer is made a supervisor by the server's settings" with scenarios {
   with_server(() => {
     sue = log_in("sue")
