@@ -37,7 +37,8 @@
 
 ## Other rules
 - All supervisors share all audits. One can disable another, but not themselves, and nothing undoes it.
-- An invitation works once, for a week. Inviting the same name again makes a new one until it's used.
+- An invitation works once, for a week, and not once the supervisor who made it is disabled. Inviting
+  the same name again replaces it, until it's used.
 - People's names ignore case, and claims' ids don't. An id, an invited name or a seed has 1 to 64
   ASCII letters, digits, `-`, `_` or `.`, and doesn't begin with a dot.
 - One bad claim refuses its whole batch. A claim can't be taken off a draft, so start a new audit.

@@ -7,8 +7,10 @@ import server/auth
 import server/http { Anyone, NoLimit, Request, Response, SignedIn, Staff }
 import server/members
 import server/password_reset
+import server/saved_state { Draft }
 import server/verbs { Verbs }
 import ./identifier { Identifier }
+import ./people
 import ./state { database, supervisor_role }
 
 pub fn add_routes(edit router: http.Router<Text>) {
@@ -46,9 +48,10 @@ data Invitee is Json { name: Identifier }
 
 fn invite(caller: Staff<Text>, request: Request, invitee: Invitee) -> Response {
   code = auth.new_token()
-  response = database.write(request, caller, (_, tx) => {
+  response = database.write(request, caller, (state, tx) => {
     permission = members.as_staff(caller)
     member = password_reset.invite_by_hand(edit tx, invitee.name, code, permission, database)
+    state.inviters.put(member.id, tx.user_id)
     http.json_of(201, person(member))
   })
 
@@ -72,7 +75,15 @@ fn disable(caller: Staff<Text>, request: Request, name: Str) -> Response {
 // The library limits the guessing of invitations and passwords itself.
 fn join(_: Anyone<NoLimit>, request: Request) -> Response {
   (code, password) = (account.text_in(request, "invitation"), account.password_in(request))
-  password_reset.finish(request, code, password, database, (_, _) => http.empty(204))
+  password_reset.finish(request, code, password, database, (Draft { state, tx }, member) => {
+    // A supervisor who has been shut out may have kept the code, and could come back by it.
+    inviter = state.inviters.get(member.id).map(id => people.account(tx.members, id))
+    if inviter?.disabled != some(false) {
+      fail error.forbidden("ask a supervisor for a new invitation", code: "bad_code")
+    }
+
+    http.empty(204)
+  })
 }
 
 fn log_in(_: Anyone<NoLimit>, request: Request) -> Response {

@@ -41,7 +41,7 @@ pub spec fn is_reviewer(accounts: Members, id: Str) -> Bool {
 
 pub fn name_of(accounts: Members, id: Str) -> Text { account(accounts, id).name }
 
-fn account(accounts: Members, id: Str) -> Member {
+pub fn account(accounts: Members, id: Str) -> Member {
   accounts.get(id) else panic("an account is never removed")
 }
 

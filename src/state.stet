@@ -71,6 +71,9 @@ pub type State {
   pub audits: store.Table<Text, Audit> = store.Table(),
   pub claims: store.Table<ClaimKey, Claim, store.InMemory, ClaimIndexes> = store.Table(),
   pub cases: store.Table<CaseKey, Case, store.InMemory, CaseIndexes> = store.Table(),
+
+  // For each account that was invited, the id of the supervisor who last invited it.
+  pub inviters: store.Table<Text, Text> = store.Table(),
 }
 
 pub State is store.Tables
@@ -85,7 +88,8 @@ pub State is saved_state.Stored {
   keeps_members = true
 
   fn rules(before: State, after: State, edit tx: Tx) {
-    State { audits, claims, cases } = after  // A new table won't compile until it's listed here.
+    // A new table won't compile until it's listed here. Invitations are checked as they're used.
+    State { audits, claims, cases, inviters: _ } = after
 
     plan_is_fixed = audits.all_changes(before.audits, (_, was, is_now) => match (was, is_now) {
       (some(old_audit), some(audit)) => old_audit.leads_to(audit)
