@@ -576,6 +576,23 @@ test "no extension takes the place of a missing claim" with scenarios {
   })
 }
 
+test "no extension is asked for when neither total could ever have a margin" with scenarios {
+  with_server(() => {
+    Office { sue, ann, bo, audit } = open_office(target: 0)
+    for claim_id in ["s5", "s8", "s9"] { _ = rework(ann, audit, claim_id, 12_345) }
+    for claim_id in ["d0", "d3"] { _ = rework(bo, audit, claim_id, 0) }
+
+    // Both of the large payments go missing, and their band has no others.
+    closed = close(sue, audit)
+    for total in ["overpaid", "underpaid"] {
+      expect closed.json_at(total) == `{"estimate_cents":null,"margin_cents":null}`
+    }
+
+    expect closed.text_at("verdict") == "inconclusive"
+    expect extend(sue, audit).text_at("error") == "no_extension"
+  })
+}
+
 // ## Whole audits, against a plain list
 
 // The amounts are on both sides of each band's edge. A claim with no right amount goes missing.
