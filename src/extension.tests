@@ -65,13 +65,14 @@ test "with nothing left to draw, a sample that misses the target is inconclusive
 
 data Drawn { errors: List<Cents>, missing: u8, undrawn: u8 }
 
+fn Drawn.claims(self) -> Size { @errors.size + @missing + @undrawn }
+
 test "an extension fits, and none is withheld while a band has claims left" (
   drawn: List<Drawn>,
   target: u32,
   room: u8,
 ) {
-  bands =
-    drawn.map(one => band(one.errors.size + one.missing + one.undrawn, one.errors, one.missing))
+  bands = drawn.map(one => band(one.claims(), one.errors, one.missing))
   match judge(bands, target, room) {
     :extend(Extension { draws, .. }) => {
       expect 1 <= draws.sum() <= room
@@ -83,5 +84,45 @@ test "an extension fits, and none is withheld while a band has claims left" (
     :sufficient => expect bands.all(
       one => one.overpaid.estimate().margin_cents is some(cents) and cents <= target
     )
+  }
+}
+
+// A denial can't be overpaid, so missing ones leave just the underpaid total unknown.
+fn denials(claims: Size, errors: [Cents], missing: Size = 0) -> BandResult {
+  BandResult {
+    overpaid: Stratum { claims: 0, errors: [], typical_error: 100 },
+    underpaid: Stratum { claims, errors: copy errors, typical_error: 100 },
+    undrawn: claims - errors.size - missing,
+  }
+}
+
+// The total's margin once these draws are completed, and find no errors.
+fn margin_with(bands: [BandResult], draws: [Size], direction: Direction) -> Int? {
+  estimates = List.filled_by(bands.size, at => {
+    var stratum = if direction is :overpaid { bands[at].overpaid } else { bands[at].underpaid }
+    stratum.errors.grow_to(min(stratum.errors.size + draws[at], stratum.claims), 0)
+    stratum.estimate()
+  })
+
+  estimate.combine(estimates).margin_cents
+}
+
+test "a band goes past two reviews only for a total that misses the target, and will have a margin" (
+  denied: Drawn,
+  paid: List<Drawn>,
+  target: u32,
+  room: u8,
+) {
+  bands = [denials(denied.claims(), denied.errors, denied.missing)]
+    + paid.map(one => band(one.claims(), one.errors, one.missing))
+  :extend(Extension { draws, .. }) = judge(bands, target, room) else return
+  helps_a_total = Direction.all.any(direction => {
+    now = margin_with(bands, List.filled(bands.size, 0), direction)
+    not (now is some(cents) and cents <= target)
+      and margin_with(bands, draws, direction) is not none
+  })
+
+  for at, one in bands {
+    expect helps_a_total or draws[at] <= max(2 - one.underpaid.errors.size, 0)
   }
 }
