@@ -91,6 +91,8 @@ The data is held in memory: a million claims with short facts took about 500 MB.
   Denials are never overpaid.
 - **The verdict** is `sufficient` if both margins are within the target. Otherwise it's `extend`, with
   how many to draw from which bands, or `inconclusive` if nothing that could be drawn would help.
+  If a band's missing cases leave a total with no margin for good, no band is taken past two completed
+  reviews for that total. `is_expected_to_suffice` says whether an extension should meet the target.
 
 ## Where the 95% holds
 

@@ -38,8 +38,10 @@ fn propose(bands: [BandResult], target: Int, room: Size) -> Extension {
     draws[band] += 1
   }
 
-  is_known = Direction.all.all(direction => margins(forecasts, draws, direction).size == bands.size)
-  is_expected_to_suffice = is_known and too_wide(forecasts, draws, target).is_empty()
+  is_expected_to_suffice = Direction.all.all(direction => {
+    total_margin(forecasts, draws, direction) is some(margin) and margin <= target
+  })
+
   Extension { draws, is_expected_to_suffice }
 }
 
@@ -64,23 +66,22 @@ fn most_useful(forecasts: [Forecast], draws: [Size], target: Int) -> Size? {
   best
 }
 
-// The directions in which the known margins alone would be over the target.
+// The directions whose total would have a margin that's over the target. A total that has no margin
+// isn't one, since narrowing its other bands wouldn't give it one.
 fn too_wide(forecasts: [Forecast], draws: [Size], target: Int) -> List<Direction> {
-  Direction.all.filter(
-    direction => estimate.combined_margin(margins(forecasts, draws, direction)) > target
-  )
+  Direction.all.filter(direction => {
+    total_margin(forecasts, draws, direction) is some(margin) and margin > target
+  })
 }
 
-// The margins of those bands that would have one.
-fn margins(forecasts: [Forecast], draws: [Size], direction: Direction) -> List<Int> {
-  var known = List<Int>()
+// Returns none if any band would have no margin.
+fn total_margin(forecasts: [Forecast], draws: [Size], direction: Direction) -> Int? {
+  var margins = List<Int>()
   for band, forecast in forecasts {
-    if forecast.margin(direction, draws[band]) is some(margin) {
-      known.push(estimate.cents_up(margin))
-    }
+    margins.push(estimate.cents_up(try forecast.margin(direction, draws[band])))
   }
 
-  known
+  estimate.combined_margin(margins)
 }
 
 // A band with its variances, which are too slow to work out again for each draw.

@@ -96,6 +96,12 @@ fn denials(claims: Size, errors: [Cents], missing: Size = 0) -> BandResult {
   }
 }
 
+test "a total that can still have a margin is extended for, though the other can't" {
+  payments = band(1_000, noisy(30))
+  :extend(Extension { draws, .. }) = judge([payments], 1_000_000) else panic("its margin is wide")
+  expect judge([denials(1, [], missing: 1), payments], 1_000_000) == drawing([0, draws[0]], false)
+}
+
 // The total's margin once these draws are completed, and find no errors.
 fn margin_with(bands: [BandResult], draws: [Size], direction: Direction) -> Int? {
   estimates = List.filled_by(bands.size, at => {

@@ -560,8 +560,16 @@ test "an extension draws the next ticket, and stays blind until it's closed too"
 test "no extension takes the place of a missing claim" with scenarios {
   with_server(() => {
     Office { sue, ann, bo, audit } = open_office(target: 0)
+
+    // Without the large payments no total can have a margin, so a band only gets two more.
+    (has_large, sampled, missing) = each((true, 18, 5), (false, 11, 7))
+    if has_large {
+      expect rework(bo, audit, "x0", 0).status() == 200
+        and rework(ann, audit, "x1", 0).status() == 200
+    }
+
     expect close(sue, audit).text_at("verdict") == "extend"
-    expect extend(sue, audit).int_at("sampled") == 18
+    expect extend(sue, audit).int_at("sampled") == sampled
     for reviewer in [ann, bo] {
       for claim_id in column(reviewer.get("/reviews"), "reviews", "claim_id") {
         expect not first_sample.has(claim_id)
@@ -570,7 +578,8 @@ test "no extension takes the place of a missing claim" with scenarios {
     }
 
     last = sue.post("{audit}/close", `{}`)
-    expect last.int_at("sample.completed") == 11 and last.int_at("sample.missing") == 7
+    expect last.int_at("sample.completed") == sampled - missing
+    expect last.int_at("sample.missing") == missing
     expect last.text_at("verdict") == "inconclusive"
     expect extend(sue, audit).text_at("error") == "no_extension"
   })
