@@ -34,6 +34,7 @@
 7. A sample is never called sufficient while a margin of error is unknown or wider than the target.
 8. Supervisors never review, and nobody's role changes.
 9. A band's estimates come from its own size and its own completed cases.
+10. Only a supervisor invites people, runs an audit or reassigns a case.
 
 ## Other rules
 - All supervisors share all audits. One can disable another, but not themselves, and nothing undoes it.

@@ -148,6 +148,7 @@ ticket is the hash of `SEED:ID`, and that no id is listed twice, which the store
   refuses code that calls the library to change a role.
 - Only a case's reviewer answers it, a completed case stays completed and theirs, and nothing changes
   a case once its round is closed.
+- Only a supervisor starts an audit, adds to its list, draws or closes a round, or reassigns a case.
 
 Only tested: how names are matched to accounts, that the settings can't make a reviewer a supervisor,
 that the amount saved is the one that the reviewer sent, and how cases are shared out.

@@ -88,8 +88,8 @@ pub State is saved_state.Stored {
   keeps_members = true
 
   fn rules(before: State, after: State, edit tx: Tx) {
-    // A new table won't compile until it's listed here. Invitations are checked as they're used.
-    State { audits, claims, cases, inviters: _ } = after
+    // A new table won't compile until it's listed here.
+    State { audits, claims, cases, inviters } = after
 
     plan_is_fixed = audits.all_changes(before.audits, (_, was, is_now) => match (was, is_now) {
       (some(old_audit), some(audit)) => old_audit.leads_to(audit)
@@ -177,6 +177,16 @@ pub State is saved_state.Stored {
     kept_closed_is_final =
       tx.keeps_rule("a case never changes once its round is closed", closed_is_final)
     proved require kept_closed_is_final
+
+    is_within_role = tx.role >= supervisor_role
+      or (audits.all_changes(before.audits, (_, _, _) => false)
+        and claims.all_changes(before.claims, (_, _, _) => false)
+        and inviters.all_changes(before.inviters, (_, _, _) => false)
+        and cases.all_changes(before.cases, (_, was, is_now) => was?.reviewer == is_now?.reviewer))
+
+    kept_is_within_role =
+      tx.keeps_rule("only a supervisor invites, runs an audit or reassigns a case", is_within_role)
+    proved require kept_is_within_role
   }
 }
 

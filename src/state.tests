@@ -7,9 +7,9 @@ import ./plan { Band }
 
 // Sue is a supervisor, and the rest are reviewers. A new FakeRandom gives them the same ids each
 // time.
-fn tx_with_accounts() -> Tx {
+fn tx_with_accounts(callers_role: Int = 0) -> Tx {
   with Random = FakeRandom.new() {
-    var tx = saved_state.fake_tx("", Moment.epoch())
+    var tx = saved_state.fake_tx("", Moment.epoch(), callers_role)
     for (name, role) in [("sue", supervisor_role), ("ann", 0), ("bo", 0), ("cy", 0), ("di", 0)] {
       member = members.add_account(edit tx, name, members.no_password(), database)
       members.set_role(edit tx, member.id, role, members.allowed_by_app(), database)
@@ -67,7 +67,7 @@ fn office() -> State {
 // another that has been weakened.
 fn broken_by(name: Str, make_edit: fn(edit State)) -> Text? {
   before = office()
-  var after = copy before, tx = tx_with_accounts()
+  var after = copy before, tx = tx_with_accounts(if name == "sue" { supervisor_role } else { 0 })
   saved_state.act_as(edit tx, id_of(name))
   make_edit(edit after)
   saved_state.run_rules(before, after, edit tx)
@@ -179,4 +179,16 @@ test "a case never changes once its round is closed" {
   rule = "a case never changes once its round is closed"
   expect broken_by_case("ann", "closed", case => case.outcome = :completed(6)) == rule
   expect broken_by_case("sue", "closed", case => case.reviewer = id_of("bo")) == rule
+}
+
+test "only a supervisor invites, runs an audit or reassigns a case" {
+  (name, rule) = each(
+    ("sue", none),
+    ("ann", some("only a supervisor invites, runs an audit or reassigns a case")),
+  )
+  other = Claim { id: "e", decision: by_cy(5) }
+  expect broken_by(name, state => state.inviters.put(id_of("di"), id_of(name))) == rule
+  expect broken_by(name, state => state.claims.put(claim_key("draft", 4), other)) == rule
+  expect broken_by(name, state => state.audits.put("frozen", audit_at(2, 2))) == rule
+  expect broken_by_case(name, "pending", case => case.reviewer = id_of("bo")) == rule
 }
