@@ -170,7 +170,8 @@ only the denials tells supervisors what the new cases were paid.
 
 **The report.** Proved:
 - It's made from each of that audit's cases up to that round, once, and from no others. Each gets a
-  line, as completed with its exact difference, or as missing.
+  line with its round, as completed with its exact difference, or as missing.
+- It gives the audit's own period, seed and target, and the round that it covers.
 - The sample's overpaid and underpaid sums are exact and separate, in each band and in all.
 - A band's two estimates are its number of claims on the list times the mean overpayment, and the
   mean underpayment, of its own completed cases, to the nearest cent. A missing case counts as no
@@ -179,7 +180,8 @@ only the denials tells supervisors what the new cases were paid.
 - The verdict is `sufficient` just when the two margins in the report are known and within the target.
 
 Only tested: the size of each margin (against a second calculation, and by the coverage above), the
-choice between `extend` and `inconclusive`, and the JSON that's sent.
+choice between `extend` and `inconclusive`, the names and reasons on its lines, and the JSON that's
+sent.
 
 Also only tested: that valid requests are accepted, that each handler passes on what its request
 said, that "staff" means supervisors, who may call the routes for accounts, and races, crashes and

@@ -552,6 +552,11 @@ test "an extension draws the next ticket, and stays blind until it's closed too"
     expect second.int_at("sample.drawn") == 8
       and second.int_at("underpaid.estimate_cents") == 40_003
     expect second.text_at("verdict") == "sufficient"
+    rounds: List<Text> = ["1", "1", "2", "1", "1", "1", "1", "1"]  // d4 is the third.
+    for reply in [second, sue.get("{audit}/cases")] {
+      expect column(reply, "cases", "round") == rounds
+    }
+
     expect sue.get("{audit}/report?round=1").body == first.body
     expect extend(sue, audit).text_at("error") == "no_extension"
   })

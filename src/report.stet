@@ -160,8 +160,13 @@ fn advice(plan: Plan, proposed: Extension) -> Advice {
 }
 
 pub fn report(closed: ClosedRound, accounts: Members) -> Report {
+  claim result.period == closed.audit.plan.period and result.round == closed.round
+  claim result.seed == closed.audit.seed
+  claim result.target_margin_cents == closed.audit.plan.target_margin_cents
   claim result.cases.size == closed.found.size
   claim every at, found in closed.found { is_line_for(found, result.cases[at]) }
+  claim result.sample.drawn == closed.found.size
+  claim result.sample.completed == completed_of(closed.found)
   claim result.sample.completed + result.sample.missing == closed.found.size
   claim result.sample.overpaid_cents == closed.found.sum(found => max(findings.excess(found), 0))
   claim result.sample.underpaid_cents == closed.found.sum(found => max(-findings.excess(found), 0))

@@ -17,7 +17,10 @@ spec fn is_line_for(found: Finding, shown: Line) -> Bool {
       and (shown.reworked_cents, shown.overpaid_cents, shown.underpaid_cents) is (none, none, none)
   }
 
-  shown.claim_id == found.claim_id and shown.paid_cents == found.paid and is_right
+  shown.claim_id == found.claim_id
+    and shown.round == found.case.round
+    and shown.paid_cents == found.paid
+    and is_right
 }
 
 spec fn ClosedRound.is_band_report(self, band: Int, shown: BandReport) -> Bool {
