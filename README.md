@@ -141,7 +141,8 @@ is saved, but for the one that's marked. They cover new changes, and not rows th
   report's `drawn` plus its `draw`.
 
 Only tested: that this comes to exactly `draw` new cases, that `draw` is a sensible number, that a
-ticket is the hash of `SEED:ID`, and that no id is listed twice, which the store checks at run time.
+ticket is the hash of `SEED:ID`, that the service's seeds are random, and that no id is listed twice,
+which the store checks at run time.
 
 **The reviews.** Proved:
 - No route gives a case to the account that made its decision, or to a supervisor. The compiler

@@ -282,6 +282,20 @@ test "the seed decides the sample, whatever order the list came in" with scenari
   })
 }
 
+test "each audit that's given no seed gets its own" with scenarios {
+  with_server(() => {
+    sue = log_in("sue")
+    for name in ["ann", "bo"] { _ = invite(sue, name) }
+    seeds = List.filled_by(2, _ => {
+      audit = draft(sue, quarter_plan().replace(`,"seed":"demo"`, ""), quarter())
+      expect freeze(sue, audit, 18, ["ann"]).status() == 200
+      close(sue, audit).text_at("seed.text")
+    })
+
+    expect seeds[0] != seeds[1] and seeds.all(seed => seed.size == 32)
+  })
+}
+
 test "a list is frozen once, and only when it's whole" with scenarios {
   with_server(() => {
     sue = log_in("sue")
