@@ -161,13 +161,14 @@ that the amount saved is the one that the reviewer sent, and how cases are share
   the reply to an answer, even a refusal.
 - Neither that nor the reviewer's amount makes a difference to its entry in the list of cases, to an
   audit's summary, or to the reply to a reassignment, even a refusal.
+- The same goes for the amounts and bands on the frozen list, but for the summary that's only tested.
 
-Those last two proofs cover the functions that make each reply, and not the handlers around them, the
-order or paging of a list, or the amounts and bands on the frozen list. For those, tests run the whole
-server twice with different amounts, and compare what reviewers and supervisors get from each route,
-in the first round and with an extension open. Timing isn't compared. Some things do depend on the
-bands: which claims are drawn, how many, and whether there's an extension. So a report that extends
-only the denials tells supervisors what the new cases were paid.
+Those last three proofs cover the functions that make each reply, and not the handlers around them,
+or the order or paging of a list. For those and the summary, tests run the whole server twice with
+different amounts, and compare what reviewers and supervisors get from each route, in the first round
+and with an extension open. Timing isn't compared. Some things do depend on the bands: which claims
+are drawn, how many, and whether there's an extension. So a report that extends only the denials
+tells supervisors what the new cases were paid.
 
 **The report.** Proved:
 - It's made from each of that audit's cases up to that round, once, and from no others. Each gets a

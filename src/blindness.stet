@@ -30,12 +30,25 @@ fn with_case(state: State, key: CaseKey, case: Case) -> State {
   changed
 }
 
-pub fn listed_review_is_blind(state: State, key: CaseKey, case: Case, paid: Sealed) -> Bool {
+// A claim's key on the list has its band, and a denial's band is its amount.
+fn with_list_of(state: State, elsewhere: State) -> State {
+  var changed = copy state
+  changed.claims = copy elsewhere.claims
+  changed
+}
+
+pub fn listed_review_is_blind(
+  state: State,
+  key: CaseKey,
+  case: Case,
+  paid: Sealed,
+  elsewhere: State,
+) -> Bool {
   claim result
 
   other = with_payment(case, paid)
   reviewing.open_review(state, key, case)
-    == reviewing.open_review(with_case(state, key, other), key, other)
+    == reviewing.open_review(with_case(with_list_of(state, elsewhere), key, other), key, other)
 }
 
 pub fn answering_is_blind(
@@ -45,11 +58,12 @@ pub fn answering_is_blind(
   answer: Outcome,
   secret: CaseKey,
   paid: Sealed,
+  elsewhere: State,
 ) -> ProofOnly<Bool> fails nothing {
   claim result
 
   case = state.cases.get(secret) else return proof_only(true)
-  other = with_case(state, secret, with_payment(case, paid))
+  other = with_case(with_list_of(state, elsewhere), secret, with_payment(case, paid))
   first = reply(() => reviewing.answered(edit state, reviewer, key, answer))
   state = other
   second = reply(() => reviewing.answered(edit state, reviewer, key, answer))
@@ -78,11 +92,12 @@ pub fn reassigning_is_blind(
   secret: CaseKey,
   paid: Sealed,
   reworked: Cents,
+  elsewhere: State,
 ) -> ProofOnly<Bool> fails nothing {
   claim result
 
   case = state.cases.get(secret) else return proof_only(true)
-  other = with_case(state, secret, with_amounts(case, paid, reworked))
+  other = with_case(with_list_of(state, elsewhere), secret, with_amounts(case, paid, reworked))
   first = reply(() => supervising.reassigned(edit state, accounts, key, reviewer))
   state = other
   second = reply(() => supervising.reassigned(edit state, accounts, key, reviewer))
