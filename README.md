@@ -146,7 +146,7 @@ which the store checks at run time.
 
 **The reviews.** Proved:
 - No route gives a case to the account that made its decision, or to a supervisor. The compiler
-  refuses code that calls the library to change a role.
+  refuses code that calls the library's `set_role`, `set_password` or `remove_account`.
 - Only a case's reviewer answers it, a completed case stays completed and theirs, and nothing changes
   a case once its round is closed.
 - Only a supervisor starts an audit, adds to its list, draws or closes a round, or reassigns a case.

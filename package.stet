@@ -7,7 +7,7 @@ limits src/main.stet
   // `including` lets an operator link a subfolder to another disk, which they name in MORE_DATA.
   may edit ($DATA or data) including $MORE_DATA
   nobody may use saved_state.Tx.skip_proof
-  nobody may use members.set_role
+  nobody may use members.set_role, members.set_password, members.remove_account
   // Code that could seal a guess could compare it with a stored amount.
   only src/listing may use src/sealed.Sealed.new
   // So an opened amount reaches no route but the supervisors'.
