@@ -1,25 +1,38 @@
 # Notes
 
 ## Open questions
+- **Should missing claims rule out "sufficient"?** A missing claim stays in every report, with what
+  it was paid. But the estimates assume that it is like the completed claims of its band, and an
+  extension draws more to make up for it, so in the figures a hard claim is swapped for an easier
+  one. When half of 2,000 payments of $300 were wrong, and the reviewer called those missing, the
+  last report said "sufficient", with $0 ± $17,895 overpaid and 116 of 208 cases missing. The truth
+  was $300,000. The alternatives are a cap on the share that's missing, or a margin that allows for
+  each missing payment being wrong. Either would make more audits inconclusive.
 - **Should the default typical error change?** At $100, a `sufficient` report's "95%" margin covered
   the true underpaid total in as few as 65% of simulated audits (README.md has the table). The
   formula is kept for now. Requiring `typical_error_cents`, or taking it from the list's payments,
   would mend the cases that were tried, at the cost of larger samples.
 - **Who may see the amounts after closing?** Only supervisors, and they never review. A report shows
   which bands are to be extended, so a reviewer who read it could tell that their next case is a denial.
-  A supervisor can tell that much, as they could from the list itself.
-- **What stands in for a missing claim?** It stays in every report as missing, even after an
-  extension. The estimates and margins assume that it is like the completed claims of its band, which
-  flatters the result if the hard cases are the ones that go missing. So each report also says how
-  many are missing, and what they were paid. Should too many missing rule out "sufficient"? When half
-  of the wrong decisions went missing, only 32% of simulated audits covered the overpaid total.
+- **Should a report hold back the seed while it asks for an extension?** Every report gives it, so
+  that the draw can be checked. But a small band is drawn to higher tickets than a large one, so
+  whoever has the seed can tell an open extension's denials by their ids. With 50 denials among 5,050
+  claims, a supervisor who used only the first report and the list of cases was right for all 81.
+  Holding it back would leave an audit that stops at "extend" with no way to check its draw.
 - **When must the sample be extended?** When the 95% margin of error of either total is wider than a
-  target that the supervisor sets before the draw.
+  target that the supervisor sets before the draw. That's so even if one band's missing cases put the
+  target out of reach: one lost file led to a request for all 1,980 other claims, to take a margin
+  from $64,316 to $57,177 against a target of $10,000. Should that be "inconclusive" at once?
 - **May the supervisor choose the seed?** Yes, as when an outside body supplies it. But they could
   then try seeds until they like the sample, so by default the service picks it, and the report says
   who did. They can also audit a period twice, but no audit can be deleted or hidden. A seed that
-  reviewers know weakens the blinding: a small band is drawn to higher tickets than a large one, so
-  a case's ticket can show that it's a denial.
+  reviewers know or can guess breaks the blinding of denials in the same way: on that list, a reviewer
+  was right for 39 of 40 cases. The alternative is to accept only the service's seeds.
+- **Should a new reviewer need a second supervisor's approval?** A supervisor can accept their own
+  invitation, and then review under that name, even their own decisions. The account still works
+  once they're disabled. The service can't tell that two accounts are one person.
+- **Should closing name its round?** It closes whichever is open. So if one supervisor has closed and
+  extended, another's late `count_pending_as_missing` makes the whole extension missing, for good.
 - **How does someone recover a lost password?** They can't. A supervisor who could reset it could
   answer as them, and a second account wouldn't be known as the one that made their decisions.
 
@@ -49,7 +62,7 @@
 - A disabled reviewer's cases stay theirs until they're reassigned.
 - Until closing, a reviewer may correct their amount, or complete a case that they called missing.
   A completed case can't become missing or be reassigned. Reassigning a missing one makes it pending.
-- Before closing, supervisors see which claims were drawn and each one's status, but no band, seed or
-  reviewer's amount.
+- Before closing, supervisors see which claims were drawn and each one's status, but no band or
+  reviewer's amount. They see the seed once the first round is closed.
 - An extension is exactly what the last report asked for. It first brings each band up to two
   completed reviews, and then adds one claim at a time where that narrows the margins most.

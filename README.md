@@ -80,6 +80,8 @@ The data is held in memory: a million claims with short facts took about 500 MB.
 - **Bands** begin at 0, for denials, then at 1, and then wherever the plan says.
 - **The draw** takes each band's claims with the lowest SHA-256 of `SEED:ID`, or all of a small band.
   An extension takes the next lowest. The report gives the seed, so anyone with the list can check.
+  Keep every report from the reviewers until the audit is over, since the seed can show which of an
+  extension's cases are denials.
 - **A band's estimate** is N × the mean error of its m completed reviews, to the nearest cent, where
   N is its number of claims. Overpayments and underpayments each get their own.
 - **Its 95% margin** is t × √(N × (N − m) × v / m), rounded up, with Student's t for m − 1 degrees of
@@ -118,7 +120,8 @@ denials, 8% of them wrong. 6% of payments are wholly wrong, and 10% are out by u
 | one week, and half of the wrong decisions go missing | 40 | $600, the largest | **32%** | 98% | 523 |
 
 So the 95% held where X was at least the mean payment and no case was missing, and nearly held with
-a large first round. No X is a cure for cases that go missing because they're wrong. These are
+a large first round. No X is a cure for cases that go missing because they're wrong, and
+`sufficient` takes no account of how many did, so read `sample.missing` beside it. These are
 measurements and not a guarantee: a separate trial of the first and fourth rows, with its own lists
 and bands, found 90% and 86%, and 87% and 60%. Each margin is also for its own total, and not for
 both at once.
@@ -130,7 +133,8 @@ panics. The rules about stored data are proved for every route, and are also che
 is saved, but for the one that's marked. They cover new changes, and not rows that were already saved.
 
 **The list and the draw.** Proved:
-- A batch that's accepted adds just its own claims, each with the amount, facts and decider sent.
+- A batch that's accepted adds just its own claims to its audit's list, each with the amount, facts
+  and decider sent.
 - No route lists a claim under any band or ticket but its own. This isn't checked at run time.
 - No route changes an audit's plan or seed, or a frozen list. None removes a case, changes the
   decision in it, or adds one except when a round is drawn.
@@ -168,7 +172,7 @@ or the order or paging of a list. For those and the summary, tests run the whole
 different amounts, and compare what reviewers and supervisors get from each route, in the first round
 and with an extension open. Timing isn't compared. Some things do depend on the bands: which claims
 are drawn, how many, and whether there's an extension. So a report that extends only the denials
-tells supervisors what the new cases were paid.
+tells supervisors what the new cases were paid, and its seed can show them which are denials.
 
 **The report.** Proved:
 - It's made from each of that audit's cases up to that round, once, and from no others. Each gets a
@@ -186,8 +190,8 @@ choice between `extend` and `inconclusive`, the names and reasons on its lines, 
 sent.
 
 Also only tested: that valid requests are accepted, that each handler passes on what its request
-said, that "staff" means supervisors, who may call the routes for accounts, and races, crashes and
-disk faults.
+said, that "staff" means supervisors, who may call the routes for accounts, when an invitation
+works, and races, crashes and disk faults.
 
 Left to the office: that each person has one account and gets their own invitation, that a list is
 complete and its `decided_by` true, that ids and facts don't state the amount, and that reviewers
