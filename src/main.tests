@@ -416,6 +416,21 @@ test "an unfinished case can go to any reviewer but the one who decided it" with
   })
 }
 
+test "a disabled reviewer can't reach their cases, and the unfinished ones can go to another"
+    with scenarios {
+  with_server(() => {
+    Office { sue, ann, audit, .. } = open_office()
+    expect rework(ann, audit, "s5", 1).status() == 200
+    expect sue.delete("/people/ann").status() == 204
+    expect ann.get("/reviews").status() == 401
+    for claim_id in ["s5", "x1"] { expect rework(ann, audit, claim_id, 2).status() == 401 }
+
+    expect reassign(sue, audit, "x1", "bo").status() == 200
+    expect reassign(sue, audit, "x1", "ann").text_at("error") == "not_a_reviewer"
+    expect close(sue, audit).int_at("cases.2.reworked_cents") == 1
+  })
+}
+
 // ## Closing
 
 fn close(supervisor: TestClient, audit: Str) -> Reply {
@@ -875,6 +890,7 @@ test "reviewers can't tell what a claim was paid in any round of a sample" with 
     expect rework(ann, audit, anns[0], 0).status() == 200
     expect give_up(bo, audit, bos[0]).status() == 200
     for reviewer in [ann, bo] { expect extend(reviewer, audit).status() == 403 }
+    try_refused_writes([ann, bo], audit)
 
     worlds.also_get(["/reviews?limit=1"])
   })
