@@ -636,6 +636,119 @@ test "no extension is asked for when neither total could ever have a margin" wit
   })
 }
 
+// ## Missing claims
+
+// These are named from 1, as in C-1, and Bo decided them all.
+fn numbered(prefix: Str, count: Size, paid_cents: Int) -> List<NewClaim> {
+  List.filled_by(count, i => decided("{prefix}-{i + 1}", "bo", paid_cents))
+}
+
+// An audit in which Ann is the only reviewer.
+data Trial { sue: TestClient, ann: TestClient, audit: Text, claims: List<NewClaim> }
+
+fn open_trial(
+  take claims: List<NewClaim> = numbered("C", 2_000, 30_000),
+  bands: [(Int, Int)] = [(0, 2), (1, 40)],
+  target: Int = 2_000_000,
+  typical_error: Int = 30_000,
+) -> Trial {
+  sue = log_in("sue")
+  ann = hire(sue, "ann")
+  _ = invite(sue, "bo")
+  audit = draft(sue, with_typical_error(plan_json(bands, target), typical_error), claims)
+  expect freeze(sue, audit, claims.size, ["ann"]).status() == 200
+  Trial { sue, ann, audit, claims }
+}
+
+fn Trial.open_cases(self) -> List<Text> {
+  column(@ann.get("/reviews?limit=1000"), "reviews", "claim_id")
+}
+
+// Ann agrees with the payment of each open case whose file isn't lost.
+fn Trial.review(self, lost: [Text] = []) {
+  for claim_id in @open_cases() {
+    listed = @claims.first_where(one => one.id == claim_id) else panic("it's on the list")
+    reply = if lost.has(claim_id) {
+      give_up(@ann, @audit, claim_id)
+    } else {
+      rework(@ann, @audit, claim_id, listed.paid_cents)
+    }
+
+    expect reply.status() == 200
+  }
+}
+
+fn Trial.finish_round(self, lost: [Text] = []) -> Reply {
+  @review(lost)
+  @sue.post("{@audit}/close", `{}`)
+}
+
+fn Trial.extend(self) -> Reply { @sue.post("{@audit}/extend", `{"reviewers":["ann"]}`) }
+
+// Returns one figure of the overpaid total, and the same of the underpaid one.
+fn totals(report: Reply, field: Str) -> (Int, Int) {
+  (report.int_at("overpaid.{field}"), report.int_at("underpaid.{field}"))
+}
+
+fn odd_claims() -> List<Text> { List.filled_by(1_000, i => "C-{2 * i + 1}") }
+
+test "a sample that loses half of its files is never sufficient, however it's extended"
+    with scenarios {
+  with_server(() => {
+    trial = open_trial()
+    first = trial.finish_round(lost: odd_claims())
+    while trial.extend().status() == 200 { _ = trial.finish_round(lost: odd_claims()) }
+    expect trial.sue.get("{trial.audit}/report").text_at("verdict") == "inconclusive"
+
+    expect first.int_at("sample.missing") == 17
+    for total in ["overpaid", "underpaid"] {
+      expect first.json_at(total)
+        == `{"estimate_cents":0,"margin_cents":7606107,"unverified_cents":25500000}`
+    }
+  })
+}
+
+test "a missing claim counts in its own round's report, and in the next" with scenarios {
+  with_server(() => {
+    trial = open_trial()
+    first = trial.finish_round(lost: ["C-1036", "C-1047"])
+    expect totals(first, "margin_cents") == (4_481_188, 4_481_188)
+    expect totals(first, "unverified_cents") == (3_000_000, 3_000_000)
+    expect first.text_at("verdict") == "extend"
+    expect first.json_at("extension.bands") == `[{"from_cents":1,"draw":45}]`
+
+    expect trial.extend().status() == 200
+    second = trial.finish_round()
+    expect totals(second, "margin_cents") == (1_991_108, 1_991_108)
+    expect totals(second, "unverified_cents") == (1_411_765, 1_411_765)
+    expect second.text_at("verdict") == "sufficient"
+    expect trial.sue.get("{trial.audit}/report?round=1").body == first.body
+  })
+}
+
+test "an unverified total that equals the target is allowed, and a cent more isn't" with scenarios {
+  with_server(() => {
+    (target, verdict) = each((600_000, "sufficient"), (599_999, "inconclusive"))
+    trial = open_trial(bands: [(0, 2), (1, 400)], target: target)
+    report = trial.finish_round(lost: trial.open_cases()[..4])
+    expect report.text_at("verdict") == verdict
+    expect totals(report, "margin_cents") == (377_266, 377_266)
+    expect totals(report, "unverified_cents") == (600_000, 600_000)
+  })
+}
+
+test "each band's unverified amounts are rounded up, and then added" with scenarios {
+  with_server(() => {
+    claims = numbered("D", 10, 0) + numbered("C", 10, 10_000)
+    trial = open_trial(claims, [(0, 3), (1, 3)], target: 100_000_000, typical_error: 25_000)
+    report = trial.finish_round(lost: ["D-6", "C-10"])
+    expect column(report, "bands", "overpaid.unverified_cents") == ["0", "33334"]
+    expect column(report, "bands", "underpaid.unverified_cents") == ["83334", "83334"]
+    expect totals(report, "unverified_cents") == (33_334, 166_668)
+    expect report.text_at("verdict") == "sufficient"
+  })
+}
+
 // ## Whole audits, against a plain list
 
 // The amounts are on both sides of each band's edge. A claim with no right amount goes missing.
