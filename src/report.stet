@@ -173,7 +173,16 @@ pub fn report(closed: ClosedRound, accounts: Members) -> Report {
   claim (result.verdict is :sufficient)
     == (result.overpaid.margin_cents is some(over)
       and result.underpaid.margin_cents is some(under)
-      and max(over, under) <= closed.audit.plan.target_margin_cents)
+      and max(over, under) <= closed.audit.plan.target_margin_cents
+      and closed.unverified(:overpaid) <= closed.audit.plan.target_margin_cents
+      and closed.unverified(:underpaid) <= closed.audit.plan.target_margin_cents)
+
+  // However many other claims are reworked, they never make up for one that's missing.
+  claim if result.verdict is :sufficient {
+    every found in closed.found {
+      found.case.outcome is :completed(_) or found.paid <= result.target_margin_cents
+    }
+  }
 
   // Each band's estimates come from its own size and cases, and the totals from those.
   claim result.bands.size == closed.band_sizes.size and result.claims == closed.band_sizes.sum()

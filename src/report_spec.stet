@@ -69,6 +69,30 @@ spec fn is_total(total: Estimate, bands: [Estimate]) -> Bool {
   adds_up and (total.margin_cents is none) == bands.any(band => band.margin_cents is none)
 }
 
+// How much the missing cases of all bands could be hiding.
+spec fn ClosedRound.unverified(self, direction: Direction) -> Int {
+  range_list(0, @band_sizes.size).sum(band => @unverified_in(band, direction))
+}
+
+// The band's claims times its stakes, over its number drawn, rounded up.
+spec fn ClosedRound.unverified_in(self, band: Int, direction: Direction) -> Int {
+  cases = @cases_in(band)
+  stakes = stakes_of(cases, direction, @audit.plan.typical_error_cents)
+  if cases.is_empty() {
+    0
+  } else {
+    ((@band_sizes.get(band) else 0) * stakes).ceil_div(cases.size)
+  }
+}
+
+spec fn stakes_of(cases: [Finding], direction: Direction, typical_error: Int) -> Int {
+  cases.sum(found => match (found.case.outcome, direction) {
+    (:completed(_), _) => 0
+    (_, :overpaid) => found.paid
+    (_, :underpaid) => typical_error
+  })
+}
+
 // The advice lists just the bands that are to be drawn from, each with its own number.
 spec fn shows_draws(shown: Advice, plan: Plan, draws: [Size]) -> Bool {
   lists_each = every at, band in plan.bands {
