@@ -1,13 +1,6 @@
 # Notes
 
 ## Open questions
-- **Should missing claims rule out "sufficient"?** A missing claim stays in every report, with what
-  it was paid. But the estimates assume that it is like the completed claims of its band, and an
-  extension draws more to make up for it, so in the figures a hard claim is swapped for an easier
-  one. When half of 2,000 payments of $300 were wrong, and the reviewer called those missing, the
-  last report said "sufficient", with $0 ± $17,895 overpaid and 116 of 208 cases missing. The truth
-  was $300,000. The alternatives are a cap on the share that's missing, or a margin that allows for
-  each missing payment being wrong. Either would make more audits inconclusive.
 - **Should the default typical error change?** At $100, a `sufficient` report's "95%" margin covered
   the true underpaid total in as few as 65% of simulated audits (README.md has the table). The
   formula is kept for now. Requiring `typical_error_cents`, or taking it from the list's payments,
@@ -44,10 +37,12 @@
 4. Every sampled claim is reported once, as completed or missing.
 5. Overpayments and underpayments are totaled separately, to the cent, and never cancel out.
 6. Only a claim's reviewer gives its amount, and nobody changes it after closing.
-7. A sample is never called sufficient while a margin of error is unknown or wider than the target.
+7. A sample is never called sufficient while either margin is unknown, or a margin or an unverified
+   total is over the target.
 8. Supervisors never review, and nobody's role changes.
 9. A band's estimates come from its own size and its own completed cases.
 10. Only a supervisor invites people, runs an audit or reassigns a case.
+11. A missing case counts in the unverified amounts of its own round's report and of every later one.
 
 ## Other rules
 - All supervisors share all audits. One can disable another, but not themselves, and nothing undoes it.

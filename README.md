@@ -88,10 +88,16 @@ The data is held in memory: a million claims with short facts took about 500 MB.
   freedom. v is the errors' sample variance plus 2X² / m, so that a sample which finds no errors by
   luck doesn't claim certainty. X is `typical_error_cents` ($100 unless it's set), or the band's
   lowest payment if that's more. The next section says when that really covers 95%.
-- **The totals** add the bands' estimates, and add their margins as squares. An estimate is `null`
-  if a band has no completed review, and a margin if it has under two and isn't wholly reworked.
-  Denials are never overpaid.
-- **The verdict** is `sufficient` if both margins are within the target. Otherwise it's `extend`, with
+- **Its unverified amount,** `unverified_cents`, is how much its missing cases could be hiding, since
+  the estimate and the margin take them to be like the completed ones. It's N × the sum of their
+  stakes ÷ the number drawn, rounded up, and 0 if none is missing. A case's stake is what it was paid,
+  for `overpaid`, and `typical_error_cents`, for `underpaid`. **A missing claim may have been
+  underpaid by more than its stake.** A case that's missing counts in every later report too.
+- **The totals** add the bands' estimates and unverified amounts, and add their margins as squares. An
+  estimate is `null` if a band has no completed review, and a margin if it has under two and isn't
+  wholly reworked. An unverified amount never is. Denials are never overpaid.
+- **The verdict** is `sufficient` if both margins and both unverified totals are each at most the
+  target. So a margin plus its unverified amount can be twice the target. Otherwise it's `extend`, with
   how many to draw from which bands, or `inconclusive` if nothing that could be drawn would help.
   If a band's missing cases leave a total with no margin for good, no band is taken past two completed
   reviews for that total. `is_expected_to_suffice` says whether an extension should meet the target.
@@ -103,8 +109,8 @@ The data is held in memory: a million claims with short facts took about 500 MB.
 the large errors by luck gets a narrow margin, so its bands aren't extended and the audit stops too
 soon. That's worst for underpayments, since a wrong denial costs a whole payment.
 
-src/report.tests runs 1,000 whole audits for each row, extending each until it's `sufficient`, and
-counts how often that report's margin covers the true total. Chance can move a figure by about 2
+src/report.tests runs 1,000 whole audits for each row, extending each as its reports ask, and
+counts how often the last report's margin covers the true total. Chance can move a figure by about 2
 points. Each list has 20,000 claims in four bands, and the target is 3% of all payments. A fifth are
 denials, 8% of them wrong. 6% of payments are wholly wrong, and 10% are out by up to half.
 
@@ -120,8 +126,8 @@ denials, 8% of them wrong. 6% of payments are wholly wrong, and 10% are out by u
 | one week, and half of the wrong decisions go missing | 40 | $600, the largest | **32%** | 98% | 523 |
 
 So the 95% held where X was at least the mean payment and no case was missing, and nearly held with
-a large first round. No X is a cure for cases that go missing because they're wrong, and
-`sufficient` takes no account of how many did, so read `sample.missing` beside it. These are
+a large first round. No X is a cure for cases that go missing because they're wrong, so read
+`unverified_cents` beside each margin. These are
 measurements and not a guarantee: a separate trial of the first and fourth rows, with its own lists
 and bands, found 90% and 86%, and 87% and 60%. Each margin is also for its own total, and not for
 both at once.
@@ -183,7 +189,11 @@ tells supervisors what the new cases were paid, and its seed can show them which
   mean underpayment, of its own completed cases, to the nearest cent. A missing case counts as no
   review at all, and denials are never overpaid. Each total is the sum of its bands.
 - An estimate or a margin is `null` just when a band has too few completed reviews for it.
-- The verdict is `sufficient` just when the two margins in the report are known and within the target.
+- A band's two unverified amounts are its number of claims times its missing cases' stakes, over its
+  number drawn, rounded up, and each total is the sum of its bands. So a total is never less than the
+  stake of any case that's missing, from that round or an earlier one.
+- The verdict is `sufficient` just when the two margins in the report are known, and they and the two
+  unverified totals are each at most the target.
 
 Only tested: the size of each margin (against a second calculation, and by the coverage above), the
 choice between `extend` and `inconclusive`, the names and reasons on its lines, and the JSON that's

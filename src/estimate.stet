@@ -3,20 +3,41 @@ import json { Json }
 import ./plan { Cents }
 
 // One band's errors in one direction. `errors` has one for each completed review, and most are 0.
-pub data Stratum { claims: Size, errors: List<Cents>, typical_error: Cents }
-  where errors.size <= claims
+// `stakes` has one for each missing case, which is the error that it could be hiding.
+pub data Stratum { claims: Size, errors: List<Cents>, stakes: List<Cents>, typical_error: Cents }
+  where errors.size + stakes.size <= claims
 
 // The estimate is none until a review is completed, and the margin until two are, unless that's
-// the whole band.
-pub data Estimate { estimate_cents: Int?, margin_cents: Int? }
+// the whole band. Both go by the completed reviews alone, and `unverified_cents` is how much the
+// missing cases could be hiding.
+pub data Estimate { estimate_cents: Int?, margin_cents: Int?, unverified_cents: Int }
 pub Estimate is Json { writes_null = true }
 
 pub fn Stratum.estimate(self) -> Estimate {
   claim (result.margin_cents is none) == (@errors.size < min(@claims, 2))
   claim if @errors.size == @claims { result.margin_cents == some(0) }
+  claim result.unverified_cents >= @stakes.sum()
+  claim result.unverified_cents
+    == if @stakes.sum() == 0 {
+      0
+    } else {
+      (@claims * @stakes.sum()).ceil_div(@errors.size + @stakes.size)
+    }
 
   margin = @margin_after(0, @variance())
-  Estimate { estimate_cents: @scaled_up(), margin_cents: margin.map(exact => cents_up(exact)) }
+  Estimate {
+    estimate_cents: @scaled_up(),
+    margin_cents: margin.map(exact => cents_up(exact)),
+    unverified_cents: @unverified(),
+  }
+}
+
+// The stakes, scaled up from the cases that were drawn to the whole band.
+fn Stratum.unverified(self) -> Int {
+  claim result >= @stakes.sum()
+
+  at_stake = @stakes.sum(cents => Int(cents))
+  if at_stake == 0 { 0 } else { (@claims * at_stake).ceil_div(@errors.size + @stakes.size) }
 }
 
 // The reviews' mean error times the number of claims, to the nearest cent.
@@ -65,11 +86,14 @@ pub fn combine(bands: [Estimate]) -> Estimate {
     cents == bands.sum(band => band.estimate_cents else 0)
   }
 
+  claim result.unverified_cents == bands.sum(band => band.unverified_cents)
+
   total = bands.sum(band => band.estimate_cents else 0)
   margin = combined_margin(bands.filter_map(band => band.margin_cents))
   Estimate {
     estimate_cents: if bands.all(band => band.estimate_cents is not none) { total } else { none },
     margin_cents: if bands.all(band => band.margin_cents is not none) { margin } else { none },
+    unverified_cents: bands.sum(band => band.unverified_cents),
   }
 }
 

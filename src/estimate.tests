@@ -1,11 +1,11 @@
 import random
 
-fn estimate_of(claims: Size, errors: [Cents]) -> Estimate {
-  Stratum { claims, errors: copy errors, typical_error: 10_000 }.estimate()
+fn estimate_of(claims: Size, errors: [Cents], stakes: [Cents] = []) -> Estimate {
+  Stratum { claims, errors: copy errors, stakes: copy stakes, typical_error: 10_000 }.estimate()
 }
 
 fn known(estimate_cents: Int, margin_cents: Int) -> Estimate {
-  Estimate { estimate_cents, margin_cents }
+  Estimate { estimate_cents, margin_cents, unverified_cents: 0 }
 }
 
 // The variance is 200,000,000 / 3, and 2 * 10,000^2 / 4 is added to it. So the margin is
@@ -24,13 +24,21 @@ test "a band that's empty or wholly reworked has no margin" {
 
 test "too few reviews leave a figure unknown, for the band and for the total" {
   (unseen, seen_once) = (estimate_of(5, []), estimate_of(5, [7]))
-  expect unseen == Estimate { estimate_cents: none, margin_cents: none }
-  expect seen_once == Estimate { estimate_cents: 35, margin_cents: none }
+  expect unseen == Estimate { estimate_cents: none, margin_cents: none, unverified_cents: 0 }
+  expect seen_once == Estimate { estimate_cents: 35, margin_cents: none, unverified_cents: 0 }
   expect combine([known(1, 1), unseen]) == unseen
-  expect combine([known(1, 1), seen_once]) == Estimate { estimate_cents: 36, margin_cents: none }
+  expect combine([known(1, 1), seen_once])
+    == Estimate { estimate_cents: 36, margin_cents: none, unverified_cents: 0 }
 }
 
 expect combine([known(10, 300), known(5, 400)]) == known(15, 500)
+
+test "missing cases add an unverified amount, and leave the estimate and its margin alone" {
+  expect estimate_of(100, [0, 10_000, 10_000, 20_000], stakes: [1, 0, 7])
+    == Estimate { ..known(1_000_000, 1_683_757), unverified_cents: 115 }
+  expect estimate_of(5, [], stakes: [7, 3])
+    == Estimate { estimate_cents: none, margin_cents: none, unverified_cents: 25 }
+}
 
 test "a sample never promises certainty about claims that it didn't see" (
   errors: List<Cents>,
@@ -46,6 +54,8 @@ test "a clean sample's margin is near the rule of three" {
 
 test "the largest list and amounts don't overflow" {
   expect estimate_of(1_000_000, List.filled(10_000, 100_000_000)).estimate_cents
+    == 100_000_000_000_000
+  expect estimate_of(1_000_000, [], stakes: List.filled(10_000, 100_000_000)).unverified_cents
     == 100_000_000_000_000
   expect estimate_of(1_000_000, [0, 100_000_000]).margin_cents
     is some(635_000_000_000_000..=636_000_000_000_000)
@@ -66,7 +76,7 @@ test "the margin covers the true total in at least 95% of samples" {
       Cents(if rng.chance(error_rate) { rng.between(1, 2 * typical_error) } else { 0 })
     })
 
-    Stratum { claims, errors, typical_error }
+    Stratum { claims, errors, stakes: [], typical_error }
   })
 
   truth = bands.sum(band => band.errors.sum(cents => Int(cents)))

@@ -26,7 +26,7 @@ pub fn verdict(
 }
 
 fn meets(total: Estimate, target: Int) -> Bool {
-  total.margin_cents is some(margin) and margin <= target
+  total.margin_cents is some(margin) and max(margin, total.unverified_cents) <= target
 }
 
 // Adds one claim at a time, wherever it helps most, until both margins should meet the target.

@@ -1,10 +1,15 @@
 import ./plan { Cents }
 
+// Each missing case has $1 at stake.
+fn stratum(claims: Size, errors: [Cents], missing: Size) -> Stratum {
+  Stratum { claims, errors: copy errors, stakes: List.filled(missing, 100), typical_error: 100 }
+}
+
 // A band in which `errors` were overpaid, `missing` more were drawn, and nothing was underpaid.
 fn band(claims: Size, errors: [Cents], missing: Size = 0) -> BandResult {
   BandResult {
-    overpaid: Stratum { claims, errors: copy errors, typical_error: 100 },
-    underpaid: Stratum { claims, errors: List.filled(errors.size, 0), typical_error: 100 },
+    overpaid: stratum(claims, errors, missing),
+    underpaid: stratum(claims, List.filled(errors.size, 0), missing),
     undrawn: claims - errors.size - missing,
   }
 }
@@ -81,6 +86,7 @@ test "an extension fits, and none is withheld while a band has claims left" (
     :inconclusive => expect room == 0
       or bands.all(one => one.undrawn == 0)
       or bands.any(one => one.undrawn == 0 and one.overpaid.estimate().margin_cents is none)
+      or estimate.combine(bands.map(one => one.overpaid.estimate())).unverified_cents > target
     :sufficient => expect bands.all(
       one => one.overpaid.estimate().margin_cents is some(cents) and cents <= target
     )
@@ -90,8 +96,8 @@ test "an extension fits, and none is withheld while a band has claims left" (
 // A denial can't be overpaid, so missing ones leave just the underpaid total unknown.
 fn denials(claims: Size, errors: [Cents], missing: Size = 0) -> BandResult {
   BandResult {
-    overpaid: Stratum { claims: 0, errors: [], typical_error: 100 },
-    underpaid: Stratum { claims, errors: copy errors, typical_error: 100 },
+    overpaid: stratum(0, [], 0),
+    underpaid: stratum(claims, errors, missing),
     undrawn: claims - errors.size - missing,
   }
 }
@@ -105,9 +111,9 @@ test "a total that can still have a margin is extended for, though the other can
 // The total's margin once these draws are completed, and find no errors.
 fn margin_with(bands: [BandResult], draws: [Size], direction: Direction) -> Int? {
   estimates = List.filled_by(bands.size, at => {
-    var stratum = if direction is :overpaid { bands[at].overpaid } else { bands[at].underpaid }
-    stratum.errors.grow_to(min(stratum.errors.size + draws[at], stratum.claims), 0)
-    stratum.estimate()
+    var grown = if direction is :overpaid { bands[at].overpaid } else { bands[at].underpaid }
+    grown.errors.grow_to(min(grown.errors.size + draws[at], grown.claims), 0)
+    grown.estimate()
   })
 
   estimate.combine(estimates).margin_cents

@@ -94,6 +94,16 @@ pub fn Finding.error(self, direction: Direction) -> Cents? {
   }
 }
 
+// How much a missing claim could be hiding. Returns none if it's completed. No payment can be
+// overpaid by more than itself, but nothing limits an underpayment, so that takes a typical error.
+pub fn Finding.stake(self, direction: Direction, typical_error: Cents) -> Cents? {
+  if @reworked() is not none { return none }
+  match direction {
+    :overpaid => @paid
+    :underpaid => typical_error
+  }
+}
+
 // What was found in the sample itself, before it's scaled up.
 pub data Tally is Json {
   drawn: Int,

@@ -503,8 +503,10 @@ test "the report scales each band up by its own size" with scenarios {
     expect column(closed, "bands", "overpaid.estimate_cents") == ["0", "3", "0"]
     expect column(closed, "bands", "underpaid.estimate_cents") == ["60000", "3", "0"]
     expect column(closed, "bands", "underpaid.margin_cents") == ["762360", "169713", "0"]
-    expect closed.json_at("overpaid") == `{"estimate_cents":3,"margin_cents":169713}`
-    expect closed.json_at("underpaid") == `{"estimate_cents":60003,"margin_cents":781022}`
+    expect closed.json_at("overpaid")
+      == `{"estimate_cents":3,"margin_cents":169713,"unverified_cents":0}`
+    expect closed.json_at("underpaid")
+      == `{"estimate_cents":60003,"margin_cents":781022,"unverified_cents":0}`
   })
 }
 
@@ -535,7 +537,12 @@ test "a missing claim isn't counted as a right one" with scenarios {
     for claim_id in ["s5", "x1"] { _ = rework(ann, audit, claim_id, 0) }
     closed = close(sue, audit)
     expect closed.int_at("overpaid.estimate_cents") == 10 * 12_345 + 2 * 67_890
-    expect closed.json_at("underpaid") == `{"estimate_cents":null,"margin_cents":null}`
+
+    // Unanswered cases are missing too, so all six denials, 6 2/3 of the ten small payments and one
+    // large one are unverified.
+    expect closed.int_at("overpaid.unverified_cents") == 82_300 + 67_890
+    expect closed.json_at("underpaid")
+      == `{"estimate_cents":null,"margin_cents":null,"unverified_cents":136667}`
   })
 }
 
@@ -627,9 +634,10 @@ test "no extension is asked for when neither total could ever have a margin" wit
 
     // Both of the large payments go missing, and their band has no others.
     closed = close(sue, audit)
-    for total in ["overpaid", "underpaid"] {
-      expect closed.json_at(total) == `{"estimate_cents":null,"margin_cents":null}`
-    }
+    expect closed.json_at("overpaid")
+      == `{"estimate_cents":null,"margin_cents":null,"unverified_cents":135780}`
+    expect closed.json_at("underpaid")
+      == `{"estimate_cents":null,"margin_cents":null,"unverified_cents":20000}`
 
     expect closed.text_at("verdict") == "inconclusive"
     expect extend(sue, audit).text_at("error") == "no_extension"
@@ -778,9 +786,13 @@ fn model_estimate(band_size: Int, errors: [Int]) -> Text {
   "{(F64(band_size * errors.sum()) / F64(errors.size)).round()}"
 }
 
+fn model_unverified(band_size: Int, drawn: Int, stakes: Int) -> Int {
+  if stakes == 0 { 0 } else { (band_size * stakes + drawn - 1) / drawn }
+}
+
 // `sizes` is how many claims each band's sample should have.
 fn expect_report(report: Reply, claims: [ModelClaim], sizes: [Int]) {
-  var drawn = List<Text>()
+  var drawn = List<Text>(), unverified = (0, 0)
   for band, size in sizes {
     order = draw_order(claims, band)
     sample = order.first_items(size)
@@ -795,8 +807,16 @@ fn expect_report(report: Reply, claims: [ModelClaim], sizes: [Int]) {
     expect report.json_at("bands.{band}.overpaid.estimate_cents")
       == if band == 0 { "0" } else { overpaid }
     expect report.json_at("bands.{band}.underpaid.estimate_cents") == underpaid
+
+    missing = sample.filter(at => claims[at].right is none)
+    over = model_unverified(order.size, size, missing.sum(at => claims[at].paid.cents))
+    under = model_unverified(order.size, size, missing.size * 10_000)
+    expect report.int_at("bands.{band}.overpaid.unverified_cents") == over
+    expect report.int_at("bands.{band}.underpaid.unverified_cents") == under
+    unverified = (unverified.0 + over, unverified.1 + under)
   }
 
+  expect totals(report, "unverified_cents") == unverified
   expect column(report, "cases", "claim_id") == drawn.sorted()
 }
 

@@ -80,14 +80,16 @@ fn ClosedRound.found_in(self, band: Int) -> List<Finding> {
   @found.filter(one => @audit.plan.band_of(one.paid) == band)
 }
 
-// A missing claim adds no error here, not even a 0, so the completed ones stand for it.
+// A missing claim adds a stake here and no error, not even a 0.
 fn ClosedRound.stratum(self, band: Int, direction: Direction) -> Stratum {
   claim if band == denials and direction is :overpaid {
-    result.claims == 0 and result.errors.is_empty()
+    result.claims == 0 and result.errors.is_empty() and result.stakes.is_empty()
   } else {
     result.claims == @band_sizes[band]
       and result.errors.size == completed_of(@cases_in(band))
       and result.errors.sum() == errors_of(@cases_in(band), direction)
+      and result.errors.size + result.stakes.size == @cases_in(band).size
+      and result.stakes.sum() == @stakes_of(@cases_in(band), direction)
   }
 
   plan = @audit.plan
@@ -95,11 +97,38 @@ fn ClosedRound.stratum(self, band: Int, direction: Direction) -> Stratum {
 
   // A denial can't have been overpaid, so there's nothing to estimate.
   if band == denials and direction is :overpaid {
-    return Stratum { claims: 0, errors: [], typical_error }
+    return Stratum { claims: 0, errors: [], stakes: [], typical_error }
   }
 
-  errors = @found_in(band).filter_map(one => one.error(direction))
-  Stratum { claims: @band_sizes[band], errors, typical_error }
+  found = @found_in(band)
+  Stratum {
+    claims: @band_sizes[band],
+    errors: errors_in(found, direction),
+    stakes: @stakes_in(found, direction),
+    typical_error,
+  }
+}
+
+fn errors_in(cases: [Finding], direction: Direction) -> List<Cents> {
+  claim result.size == completed_of(cases) and result.sum() == errors_of(cases, direction)
+
+  cases.filter_map(one => one.error(direction))
+}
+
+fn ClosedRound.stakes_in(self, cases: [Finding], direction: Direction) -> List<Cents> {
+  claim result.size == cases.size - completed_of(cases)
+  claim result.sum() == @stakes_of(cases, direction)
+
+  cases.filter_map(one => one.stake(direction, @audit.plan.typical_error_cents))
+}
+
+fn ClosedRound.estimate(self, band: Int, direction: Direction) -> Estimate {
+  claim result == @stratum(band, direction).estimate()
+  claim result.unverified_cents == @unverified_in(band, direction)
+  claim result.unverified_cents >= @stakes_of(@cases_in(band), direction)
+
+  prove if band == denials { @stakes_of(@cases_in(band), :overpaid) == 0 }
+  @stratum(band, direction).estimate()
 }
 
 fn ClosedRound.band_report(self, band: Int) -> BandReport {
@@ -109,24 +138,38 @@ fn ClosedRound.band_report(self, band: Int) -> BandReport {
     from_cents: @audit.plan.bands[band].from_cents,
     claims: @band_sizes[band],
     sample: findings.tally(@found_in(band)),
-    overpaid: @stratum(band, :overpaid).estimate(),
-    underpaid: @stratum(band, :underpaid).estimate(),
+    overpaid: @estimate(band, :overpaid),
+    underpaid: @estimate(band, :underpaid),
   }
 }
 
 fn ClosedRound.estimates(self, direction: Direction) -> List<Estimate> {
-  List.filled_by(@band_sizes.size, band => @stratum(band, direction).estimate())
+  List.filled_by(@band_sizes.size, band => @estimate(band, direction))
 }
 
 fn ClosedRound.total(self, direction: Direction) -> Estimate {
-  estimate.combine(@estimates(direction))
+  claim result.unverified_cents == @unverified(direction)
+  claim every found in @found { result.unverified_cents >= @stake_of(found, direction) }
+
+  bands = @estimates(direction)
+  prove every found in @found {
+    bands[@audit.plan.band_of(found.paid)].unverified_cents >= @stake_of(found, direction)
+  } by {
+    spec cases = @cases_in(@audit.plan.band_of(found.paid))
+    prove cases.has(found)
+    prove @stakes_of(cases, direction) >= @stake_of(found, direction)
+  }
+
+  estimate.combine(bands)
 }
 
 pub fn ClosedRound.verdict(self) -> Verdict {
   claim (result is :sufficient)
     == (@total(:overpaid).margin_cents is some(over)
       and @total(:underpaid).margin_cents is some(under)
-      and max(over, under) <= @audit.plan.target_margin_cents)
+      and max(over, under) <= @audit.plan.target_margin_cents
+      and @total(:overpaid).unverified_cents <= @audit.plan.target_margin_cents
+      and @total(:underpaid).unverified_cents <= @audit.plan.target_margin_cents)
 
   bands = List.filled_by(@band_sizes.size, band => BandResult {
     overpaid: @stratum(band, :overpaid),
@@ -177,7 +220,16 @@ pub fn report(closed: ClosedRound, accounts: Members) -> Report {
       and closed.unverified(:overpaid) <= closed.audit.plan.target_margin_cents
       and closed.unverified(:underpaid) <= closed.audit.plan.target_margin_cents)
 
+  claim result.overpaid.unverified_cents == closed.unverified(:overpaid)
+  claim result.underpaid.unverified_cents == closed.unverified(:underpaid)
+
   // However many other claims are reworked, they never make up for one that's missing.
+  claim every found in closed.found {
+    found.case.outcome is :completed(_)
+      or (result.overpaid.unverified_cents >= found.paid
+        and result.underpaid.unverified_cents >= closed.audit.plan.typical_error_cents)
+  }
+
   claim if result.verdict is :sufficient {
     every found in closed.found {
       found.case.outcome is :completed(_) or found.paid <= result.target_margin_cents

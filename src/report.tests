@@ -48,7 +48,7 @@ fn reviewed(decided: Decided) -> Finding {
 }
 
 // Each band's claims are in the order of the draw.
-fn run_until_sufficient(audit: Audit, bands: [List<Decided>]) -> ClosedRound {
+fn run_to_the_end(audit: Audit, bands: [List<Decided>]) -> ClosedRound {
   band_sizes = bands.map(claims => Size(claims.size))
   var sizes = audit.plan.bands.map(band => Int(band.sample))
   loop {
@@ -56,9 +56,8 @@ fn run_until_sufficient(audit: Audit, bands: [List<Decided>]) -> ClosedRound {
     for band, claims in bands { found.append(claims.first_items(sizes[band]).map(reviewed)) }
     closed = ClosedRound { audit, round: 1, band_sizes, found }
     match closed.verdict() {
-      :sufficient => return closed
+      :sufficient | :inconclusive => return closed
       :extend(asked) => sizes = closed.sizes_after(asked)
-      :inconclusive => panic("the target can be met")
     }
   }
 }
@@ -82,7 +81,7 @@ fn Office.coverage(self) -> Coverage {
   var bands = List.filled_by(4, band => list.filter(one => audit.plan.band_of(one.paid) == band))
   results = List.filled_by(1_000, _ => {
     for edit claims in bands { rng.shuffle(edit claims) }
-    last = run_until_sufficient(audit, bands)
+    last = run_to_the_end(audit, bands)
     (
       covers(last.total(:overpaid), overpaid),
       covers(last.total(:underpaid), underpaid),

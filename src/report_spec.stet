@@ -45,6 +45,8 @@ spec fn ClosedRound.is_band_report(self, band: Int, shown: BandReport) -> Bool {
     and shown.sample.underpaid_cents == underpaid
     and overpaid_is_right
     and is_scaled_up(shown.underpaid, claims, completed, underpaid)
+    and shown.overpaid.unverified_cents == @unverified_in(band, :overpaid)
+    and shown.underpaid.unverified_cents == @unverified_in(band, :underpaid)
 }
 
 // The estimate is `claims` times the mean error of the completed reviews, to the nearest cent. It
@@ -66,7 +68,9 @@ spec fn is_total(total: Estimate, bands: [Estimate]) -> Bool {
       and cents == bands.sum(band => band.estimate_cents else 0)
   }
 
-  adds_up and (total.margin_cents is none) == bands.any(band => band.margin_cents is none)
+  adds_up
+    and (total.margin_cents is none) == bands.any(band => band.margin_cents is none)
+    and total.unverified_cents == bands.sum(band => band.unverified_cents)
 }
 
 // How much the missing cases of all bands could be hiding.
@@ -77,20 +81,24 @@ spec fn ClosedRound.unverified(self, direction: Direction) -> Int {
 // The band's claims times its stakes, over its number drawn, rounded up.
 spec fn ClosedRound.unverified_in(self, band: Int, direction: Direction) -> Int {
   cases = @cases_in(band)
-  stakes = stakes_of(cases, direction, @audit.plan.typical_error_cents)
-  if cases.is_empty() {
+  stakes = @stakes_of(cases, direction)
+  if stakes == 0 {
     0
   } else {
     ((@band_sizes.get(band) else 0) * stakes).ceil_div(cases.size)
   }
 }
 
-spec fn stakes_of(cases: [Finding], direction: Direction, typical_error: Int) -> Int {
-  cases.sum(found => match (found.case.outcome, direction) {
+spec fn ClosedRound.stakes_of(self, cases: [Finding], direction: Direction) -> Int {
+  cases.sum(found => @stake_of(found, direction))
+}
+
+spec fn ClosedRound.stake_of(self, found: Finding, direction: Direction) -> Int {
+  match (found.case.outcome, direction) {
     (:completed(_), _) => 0
     (_, :overpaid) => found.paid
-    (_, :underpaid) => typical_error
-  })
+    (_, :underpaid) => @audit.plan.typical_error_cents
+  }
 }
 
 // The advice lists just the bands that are to be drawn from, each with its own number.

@@ -113,13 +113,16 @@ def check_report(report, paid, right):
                 margin = 0
             assert band["sample"][f"{direction}_cents"] == sum(errors)
             assert band[direction]["estimate_cents"] == estimate
+            stakes = [paid[id] if direction == "overpaid" else 10_000 for id in sample if right[id] is None]
+            assert band[direction]["unverified_cents"] == math.ceil(Fraction(size * sum(stakes), len(sample)))
             # The server's t has three decimal places.
             assert math.isclose(band[direction]["margin_cents"], margin, rel_tol=0.0005)
 
     assert [case["claim_id"] for case in report["cases"]] == sorted(drawn)
     for direction in "overpaid", "underpaid":
         bands = [band[direction] for band in report["bands"]]
-        assert report[direction]["estimate_cents"] == sum(band["estimate_cents"] for band in bands)
+        for figure in "estimate_cents", "unverified_cents":
+            assert report[direction][figure] == sum(band[figure] for band in bands)
         assert abs(report[direction]["margin_cents"] - math.hypot(*(band["margin_cents"] for band in bands))) <= 1
 
 
