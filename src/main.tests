@@ -698,21 +698,30 @@ fn totals(report: Reply, field: Str) -> (Int, Int) {
   (report.int_at("overpaid.{field}"), report.int_at("underpaid.{field}"))
 }
 
-fn odd_claims() -> List<Text> { List.filled_by(1_000, i => "C-{2 * i + 1}") }
-
-test "a sample that loses half of its files is never sufficient, however it's extended"
-    with scenarios {
+test "a sample that loses half of its files is inconclusive at once" with scenarios {
   with_server(() => {
     trial = open_trial()
-    first = trial.finish_round(lost: odd_claims())
-    while trial.extend().status() == 200 { _ = trial.finish_round(lost: odd_claims()) }
-    expect trial.sue.get("{trial.audit}/report").text_at("verdict") == "inconclusive"
-
-    expect first.int_at("sample.missing") == 17
+    report = trial.finish_round(lost: List.filled_by(1_000, i => "C-{2 * i + 1}"))
+    expect report.int_at("sample.missing") == 17
     for total in ["overpaid", "underpaid"] {
-      expect first.json_at(total)
+      expect report.json_at(total)
         == `{"estimate_cents":0,"margin_cents":7606107,"unverified_cents":25500000}`
     }
+
+    expect report.text_at("verdict") == "inconclusive" and not report.contains("extension")
+    expect trial.extend().status() == 409
+  })
+}
+
+test "one lost file that puts the target out of reach asks for no more reviews" with scenarios {
+  with_server(() => {
+    claims = numbered("C", 2_000, 30_000) + numbered("L", 3, 2_000_000)
+    trial = open_trial(claims, [(0, 2), (1, 20), (1_000_000, 3)], target: 1_000_000)
+    report = trial.finish_round(lost: ["L-1"])
+    expect totals(report, "margin_cents") == (17_894_884, 17_894_884)
+    expect totals(report, "unverified_cents") == (2_000_000, 30_000)
+    expect report.text_at("verdict") == "inconclusive" and not report.contains("extension")
+    expect trial.extend().status() == 409
   })
 }
 
