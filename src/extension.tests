@@ -138,3 +138,77 @@ test "a band goes past two reviews only for a total that misses the target, and 
     expect helps_a_total or draws[at] <= max(2 - one.underpaid.errors.size, 0)
   }
 }
+
+// Each new review finds the mean of the earlier errors, so they vary no more than they did.
+fn with_reviews(earlier: Stratum, count: Size) -> Stratum {
+  if earlier.claims == 0 { return earlier }  // These are the denials, which can't be overpaid.
+  reviews = earlier.errors.size
+  mean = (earlier.errors.sum(cents => Int(cents)) + reviews / 2) / max(reviews, 1)
+  Stratum { ..earlier, errors: earlier.errors + List.filled(count, Cents(mean)) }
+}
+
+fn suffices_after(bands: [BandResult], draws: [Size], target: Int) -> Bool {
+  completed = List.filled_by(bands.size, at => BandResult {
+    overpaid: with_reviews(bands[at].overpaid, draws[at]),
+    underpaid: with_reviews(bands[at].underpaid, draws[at]),
+    undrawn: bands[at].undrawn - draws[at],
+  })
+
+  judge(completed, target) is :sufficient
+}
+
+test "completing an extension makes the sample sufficient, if its errors vary no more than before" (
+  denied: Drawn,
+  paid: List<Drawn>,
+  target: u32,
+  room: u8,
+) {
+  bands = [denials(denied.claims(), denied.errors, denied.missing)]
+    + paid.map(one => band(one.claims(), one.errors, one.missing))
+  :extend(Extension { draws, .. }) = judge(bands, target, room) else return
+  expect suffices_after(bands, draws, target)
+}
+
+// A band whose reviews find no errors, so that a forecast for it is exact. These sizes give margins
+// and unverified amounts on both sides of the target.
+type Few = Int where 0 <= it <= 6
+data Clean { completed: Few, missing: Few, undrawn: u8 }
+type CleanBands = List<Clean> where 1 <= it.size <= 3
+type Dollars = Int where 0 <= it <= 100
+
+fn Clean.result(self, is_denials: Bool) -> BandResult {
+  (claims, errors) = (@completed + @missing + @undrawn, List.filled(@completed, Cents(0)))
+  if is_denials { denials(claims, errors, @missing) } else { band(claims, errors, @missing) }
+}
+
+fn with_nothing_at_stake(one: BandResult) -> BandResult {
+  BandResult {
+    ..one,
+    overpaid: Stratum { ..one.overpaid, stakes: [] },
+    underpaid: Stratum { ..one.underpaid, stakes: [] },
+  }
+}
+
+test "a sample is extended just if the draws that its margins call for would make it sufficient" (
+  clean: CleanBands,
+  dollars: Dollars,
+) {
+  (has_denials, target) = (each(true, false), dollars * 100)
+  bands = List.filled_by(clean.size, at => clean[at].result(has_denials and at == 0))
+  by_margins = bands.map(with_nothing_at_stake)
+  draws = match judge(by_margins, target) {
+    :sufficient => List.filled(bands.size, Size(0))
+    :extend(asked) => asked.draws
+    :inconclusive => {
+      expect not suffices_after(by_margins, bands.map(one => one.undrawn), target)
+      expect judge(bands, target) == :inconclusive
+      return
+    }
+  }
+
+  match judge(bands, target) {
+    :sufficient => expect draws.sum() == 0
+    :extend(asked) => expect asked.draws == draws and suffices_after(bands, draws, target)
+    :inconclusive => expect not suffices_after(bands, draws, target)
+  }
+}
