@@ -12,10 +12,6 @@
   whoever has the seed can tell an open extension's denials by their ids. With 50 denials among 5,050
   claims, a supervisor who used only the first report and the list of cases was right for all 81.
   Holding it back would leave an audit that stops at "extend" with no way to check its draw.
-- **When must the sample be extended?** When the 95% margin of error of either total is wider than a
-  target that the supervisor sets before the draw. That's so even if one band's missing cases put the
-  target out of reach: one lost file led to a request for all 1,980 other claims, to take a margin
-  from $64,316 to $57,177 against a target of $10,000. Should that be "inconclusive" at once?
 - **May the supervisor choose the seed?** Yes, as when an outside body supplies it. But they could
   then try seeds until they like the sample, so by default the service picks it, and the report says
   who did. They can also audit a period twice, but no audit can be deleted or hidden. A seed that
@@ -60,4 +56,7 @@
 - Before closing, supervisors see which claims were drawn and each one's status, but no band or
   reviewer's amount. They see the seed once the first round is closed.
 - An extension is exactly what the last report asked for. It first brings each band up to two
-  completed reviews, and then adds one claim at a time where that narrows the margins most.
+  completed reviews, and then adds one claim at a time where that narrows the margins most. If the
+  limit of 10,000 cases would stop it short of the target, the verdict is `inconclusive`.
+- A report is worked out each time it's read, so one from an earlier release follows today's rules.
+  It may now say `inconclusive` though it was extended. A round that's open can still be finished.

@@ -97,10 +97,12 @@ The data is held in memory: a million claims with short facts took about 500 MB.
   estimate is `null` if a band has no completed review, and a margin if it has under two and isn't
   wholly reworked. An unverified amount never is. Denials are never overpaid.
 - **The verdict** is `sufficient` if both margins and both unverified totals are each at most the
-  target. So a margin plus its unverified amount can be twice the target. Otherwise it's `extend`, with
-  how many to draw from which bands, or `inconclusive` if nothing that could be drawn would help.
-  If a band's missing cases leave a total with no margin for good, no band is taken past two completed
-  reviews for that total. `is_expected_to_suffice` says whether an extension should meet the target.
+  target. So a margin plus its unverified amount can be twice the target.
+- **Otherwise an extension is chosen,** from the margins alone, and just large enough for them. The
+  verdict is `extend`, with how many to draw from which bands, if the audit would then be
+  `sufficient`, supposing that every new case is completed and that errors vary as before. If not, it's
+  `inconclusive`, which ends the audit, even where a larger extension would have brought the
+  unverified totals within the target.
 
 ## Where the 95% holds
 
@@ -123,7 +125,7 @@ denials, 8% of them wrong. 6% of payments are wholly wrong, and 10% are out by u
 | | 200 | $100, the default | **94%** | 96% | 800 |
 | | 15 | $4,600, the mean | 95% | 97% | 543 |
 | | 15 | $15,600, the largest | 99% | 100% | 1,001 |
-| one week, and half of the wrong decisions go missing | 40 | $600, the largest | **32%** | 98% | 523 |
+| one week, and half of the wrong decisions go missing | 40 | $600, the largest | 96% | 100% | 184 |
 
 So the 95% held where X was at least the mean payment and no case was missing, and nearly held with
 a large first round. No X is a cure for cases that go missing because they're wrong, so read

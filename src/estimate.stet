@@ -28,16 +28,15 @@ pub fn Stratum.estimate(self) -> Estimate {
   Estimate {
     estimate_cents: @scaled_up(),
     margin_cents: margin.map(exact => cents_up(exact)),
-    unverified_cents: @unverified(),
+    unverified_cents: @unverified_after(0),
   }
 }
 
-// The stakes, scaled up from the cases that were drawn to the whole band.
-fn Stratum.unverified(self) -> Int {
-  claim result >= @stakes.sum()
-
+// The stakes, scaled up to the whole band, if `more` cases were drawn and completed.
+pub fn Stratum.unverified_after(self, more: Size) -> Int {
   at_stake = @stakes.sum(cents => Int(cents))
-  if at_stake == 0 { 0 } else { (@claims * at_stake).ceil_div(@errors.size + @stakes.size) }
+  drawn = @errors.size + @stakes.size + more
+  if at_stake == 0 { 0 } else { (@claims * at_stake).ceil_div(drawn) }
 }
 
 // The reviews' mean error times the number of claims, to the nearest cent.

@@ -5,11 +5,11 @@ import ./findings { Direction }
 // `undrawn` is how many of the band's claims aren't in the sample yet.
 pub data BandResult { overpaid: Stratum, underpaid: Stratum, undrawn: Size }
 
-// `draws` has a number for each band. It's expected to suffice if every new case is completed, and
-// their errors vary as the earlier ones did.
-pub data Extension { draws: List<Size>, is_expected_to_suffice: Bool }
+// `draws` has a number for each band.
+pub data Extension { draws: List<Size> }
 
-// A sample is inconclusive if it misses the target, and nothing that could be drawn would help.
+// A sample that misses the target is extended if that would be enough, supposing that every new
+// case is completed, and their errors vary as the earlier ones did. Otherwise it's inconclusive.
 pub type Verdict = sufficient | extend(Extension) | inconclusive
 
 // `room` is how many more cases the audit may have.
@@ -20,29 +20,33 @@ pub fn verdict(
   bands: [BandResult],
   room: Size,
 ) -> Verdict {
-  if meets(overpaid, target) and meets(underpaid, target) { return :sufficient }
-  extension = propose(bands, target, room)
-  if extension.draws.any(count => count > 0) { :extend(extension) } else { :inconclusive }
+  if [overpaid, underpaid].all(total => meets(total.margin_cents, total.unverified_cents, target)) {
+    return :sufficient
+  }
+
+  forecasts = bands.map(band => Forecast(band))
+  draws = propose(forecasts, target, room)
+  would_suffice = Direction.all.all(direction => {
+    margin = total_margin(forecasts, draws, direction)
+    meets(margin, total_unverified(forecasts, draws, direction), target)
+  })
+
+  if would_suffice { :extend(Extension { draws }) } else { :inconclusive }
 }
 
-fn meets(total: Estimate, target: Int) -> Bool {
-  total.margin_cents is some(margin) and max(margin, total.unverified_cents) <= target
+fn meets(margin: Int?, unverified: Int, target: Int) -> Bool {
+  margin is some(cents) and max(cents, unverified) <= target
 }
 
 // Adds one claim at a time, wherever it helps most, until both margins should meet the target.
-fn propose(bands: [BandResult], target: Int, room: Size) -> Extension {
-  forecasts = bands.map(band => Forecast(band))
-  var draws = List.filled(bands.size, Size(0))
+fn propose(forecasts: [Forecast], target: Int, room: Size) -> List<Size> {
+  var draws = List.filled(forecasts.size, Size(0))
   for _ in 0..room {
     band = most_useful(forecasts, draws, target) else break
     draws[band] += 1
   }
 
-  is_expected_to_suffice = Direction.all.all(direction => {
-    total_margin(forecasts, draws, direction) is some(margin) and margin <= target
-  })
-
-  Extension { draws, is_expected_to_suffice }
+  draws
 }
 
 // Returns the band to draw from next, or none if no draw is needed or none would help. One whose
@@ -84,6 +88,10 @@ fn total_margin(forecasts: [Forecast], draws: [Size], direction: Direction) -> I
   estimate.combined_margin(margins)
 }
 
+fn total_unverified(forecasts: [Forecast], draws: [Size], direction: Direction) -> Int {
+  List.filled_by(forecasts.size, band => forecasts[band].unverified(direction, draws[band])).sum()
+}
+
 // A band with its variances, which are too slow to work out again for each draw.
 type Forecast { band: BandResult, overpaid_variance: F64, underpaid_variance: F64 }
 
@@ -100,6 +108,14 @@ fn Forecast.margin(self, direction: Direction, more: Size) -> F64? {
   match direction {
     :overpaid => @band.overpaid.margin_after(more, @overpaid_variance)
     :underpaid => @band.underpaid.margin_after(more, @underpaid_variance)
+  }
+}
+
+// The band's unverified amount after `more` reviews.
+fn Forecast.unverified(self, direction: Direction, more: Size) -> Int {
+  match direction {
+    :overpaid => @band.overpaid.unverified_after(more)
+    :underpaid => @band.underpaid.unverified_after(more)
   }
 }
 

@@ -20,9 +20,7 @@ fn judge(bands: [BandResult], target: Int, room: Size = 10_000) -> Verdict {
   verdict(overpaid, underpaid, target, bands, room)
 }
 
-fn drawing(draws: [Size], is_expected_to_suffice: Bool) -> Verdict {
-  :extend(Extension { draws: copy draws, is_expected_to_suffice })
-}
+fn drawing(draws: [Size]) -> Verdict { :extend(Extension { draws: copy draws }) }
 
 // Half of these reviews found $100 overpaid.
 fn noisy(reviews: Size) -> List<Cents> { List.filled_by(reviews, i => Cents(i % 2 * 10_000)) }
@@ -31,7 +29,7 @@ test "a margin that equals the target is enough, and a cent more isn't" {
   bands = [band(1_000, noisy(30))]
   margin = bands[0].overpaid.estimate().margin_cents else panic("it's known")
   expect judge(bands, margin) == :sufficient
-  expect judge(bands, margin - 1) == drawing([1], true)
+  expect judge(bands, margin - 1) == drawing([1])
 }
 
 test "either direction can call for an extension" {
@@ -43,7 +41,7 @@ test "either direction can call for an extension" {
 
 test "only the band whose errors vary is extended, by about enough" {
   quiet = band(1_000, List.filled(30, 0))
-  :extend(Extension { draws, .. }) = judge([quiet, band(1_000, noisy(30))], 1_000_000) else {
+  :extend(Extension { draws }) = judge([quiet, band(1_000, noisy(30))], 1_000_000) else {
     panic("the margin is nearly twice the target")
   }
 
@@ -54,12 +52,26 @@ test "only the band whose errors vary is extended, by about enough" {
 
 test "a band with no margin is extended, however loose the target" {
   bands = [band(50, [], missing: 2), band(50, [0], missing: 1), band(50, [0, 0]), band(0, [])]
-  expect judge(bands, Int.max_value()) == drawing([2, 1, 0, 0], true)
+  expect judge(bands, Int.max_value()) == drawing([2, 1, 0, 0])
 }
 
-test "a target of 0 takes every claim, which isn't enough if one is missing" {
-  expect judge([band(9, [0, 0]), band(5, [0, 7])], 0) == drawing([7, 3], true)
-  expect judge([band(9, [0, 0], missing: 1)], 0) == drawing([6], false)
+test "a target of 0 takes every claim, and is out of reach if one is missing" {
+  expect judge([band(9, [0, 0]), band(5, [0, 7])], 0) == drawing([7, 3])
+  expect judge([band(9, [0, 0], missing: 1)], 0) == :inconclusive
+}
+
+test "an extension that needs more room than is left isn't begun" {
+  bands = [band(9, [0, 0])]
+  expect judge(bands, 0, room: 7) == drawing([7]) and judge(bands, 0, room: 6) == :inconclusive
+}
+
+test "an extension has to bring both unverified totals within the target" {
+  // Two more reviews give a margin of 8,037, and leave 10 * stake / 3 unverified.
+  (stake, expected) = each((3_900, drawing([2])), (3_901, :inconclusive))
+  var one = band(10, [], missing: 1)
+  edit side = if each(true, false) { one.overpaid } else { one.underpaid }
+  side.stakes[0] = stake
+  expect judge([one], 13_000) == expected
 }
 
 test "with nothing left to draw, a sample that misses the target is inconclusive" {
@@ -72,21 +84,19 @@ data Drawn { errors: List<Cents>, missing: u8, undrawn: u8 }
 
 fn Drawn.claims(self) -> Size { @errors.size + @missing + @undrawn }
 
-test "an extension fits, and none is withheld while a band has claims left" (
+test "an extension fits, and none is withheld while every claim could still be reworked" (
   drawn: List<Drawn>,
   target: u32,
   room: u8,
 ) {
   bands = drawn.map(one => band(one.claims(), one.errors, one.missing))
   match judge(bands, target, room) {
-    :extend(Extension { draws, .. }) => {
+    :extend(Extension { draws }) => {
       expect 1 <= draws.sum() <= room
       for at, one in bands { expect draws[at] <= one.undrawn }
     }
-    :inconclusive => expect room == 0
-      or bands.all(one => one.undrawn == 0)
-      or bands.any(one => one.undrawn == 0 and one.overpaid.estimate().margin_cents is none)
-      or estimate.combine(bands.map(one => one.overpaid.estimate())).unverified_cents > target
+    :inconclusive =>
+      expect room < bands.sum(one => one.undrawn) or drawn.any(one => one.missing > 0)
     :sufficient => expect bands.all(
       one => one.overpaid.estimate().margin_cents is some(cents) and cents <= target
     )
@@ -102,10 +112,10 @@ fn denials(claims: Size, errors: [Cents], missing: Size = 0) -> BandResult {
   }
 }
 
-test "a total that can still have a margin is extended for, though the other can't" {
+test "a sample isn't extended for one total when the other can never have a margin" {
   payments = band(1_000, noisy(30))
-  :extend(Extension { draws, .. }) = judge([payments], 1_000_000) else panic("its margin is wide")
-  expect judge([denials(1, [], missing: 1), payments], 1_000_000) == drawing([0, draws[0]], false)
+  expect judge([payments], 1_000_000) is :extend(_)
+  expect judge([denials(1, [], missing: 1), payments], 1_000_000) == :inconclusive
 }
 
 // The total's margin once these draws are completed, and find no errors.
@@ -127,7 +137,7 @@ test "a band goes past two reviews only for a total that misses the target, and 
 ) {
   bands = [denials(denied.claims(), denied.errors, denied.missing)]
     + paid.map(one => band(one.claims(), one.errors, one.missing))
-  :extend(Extension { draws, .. }) = judge(bands, target, room) else return
+  :extend(Extension { draws }) = judge(bands, target, room) else return
   helps_a_total = Direction.all.any(direction => {
     now = margin_with(bands, List.filled(bands.size, 0), direction)
     not (now is some(cents) and cents <= target)
@@ -165,7 +175,7 @@ test "completing an extension makes the sample sufficient, if its errors vary no
 ) {
   bands = [denials(denied.claims(), denied.errors, denied.missing)]
     + paid.map(one => band(one.claims(), one.errors, one.missing))
-  :extend(Extension { draws, .. }) = judge(bands, target, room) else return
+  :extend(Extension { draws }) = judge(bands, target, room) else return
   expect suffices_after(bands, draws, target)
 }
 

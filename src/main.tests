@@ -557,8 +557,7 @@ test "the report says whether to extend the sample, and in which bands" with sce
       expect closed.text_at("verdict") == "sufficient" and not closed.contains("extension")
     } else {
       expect closed.text_at("verdict") == "extend"
-      expect closed.json_at("extension")
-        == `{"bands":[{"from_cents":0,"draw":1}],"is_expected_to_suffice":true}`
+      expect closed.json_at("extension") == `{"bands":[{"from_cents":0,"draw":1}]}`
     }
   })
 }
@@ -600,17 +599,14 @@ test "an extension draws the next ticket, and stays blind until it's closed too"
 
 test "no extension takes the place of a missing claim" with scenarios {
   with_server(() => {
-    Office { sue, ann, bo, audit } = open_office(target: 0)
+    Office { sue, ann, bo, audit } = open_office(target: 100_000)
+    expect rework(bo, audit, "x0", 0).status() == 200
+      and rework(ann, audit, "x1", 0).status() == 200
 
-    // Without the large payments no total can have a margin, so a band only gets two more.
-    (has_large, sampled, missing) = each((true, 18, 5), (false, 11, 7))
-    if has_large {
-      expect rework(bo, audit, "x0", 0).status() == 200
-        and rework(ann, audit, "x1", 0).status() == 200
-    }
-
+    // The other five go missing, and it takes four more from each of their bands to meet the
+    // target.
     expect close(sue, audit).text_at("verdict") == "extend"
-    expect extend(sue, audit).int_at("sampled") == sampled
+    expect extend(sue, audit).int_at("sampled") == 15
     for reviewer in [ann, bo] {
       for claim_id in column(reviewer.get("/reviews"), "reviews", "claim_id") {
         expect not first_sample.has(claim_id)
@@ -619,9 +615,22 @@ test "no extension takes the place of a missing claim" with scenarios {
     }
 
     last = sue.post("{audit}/close", `{}`)
-    expect last.int_at("sample.completed") == sampled - missing
-    expect last.int_at("sample.missing") == missing
-    expect last.text_at("verdict") == "inconclusive"
+    expect (last.int_at("sample.completed"), last.int_at("sample.missing")) == (10, 5)
+    expect totals(last, "unverified_cents") == (52_908, 20_000 + 42_858)
+    expect last.text_at("verdict") == "sufficient"
+    expect extend(sue, audit).text_at("error") == "no_extension"
+  })
+}
+
+test "no extension is asked for when missing claims rule out a target of 0" with scenarios {
+  with_server(() => {
+    Office { sue, ann, bo, audit } = open_office(target: 0)
+    if each(true, false) {
+      expect rework(bo, audit, "x0", 0).status() == 200
+        and rework(ann, audit, "x1", 0).status() == 200
+    }
+
+    expect close(sue, audit).text_at("verdict") == "inconclusive"
     expect extend(sue, audit).text_at("error") == "no_extension"
   })
 }
@@ -1166,7 +1175,9 @@ fn set_up_reviewer(name: Str) -> Customer {
   _ = hire(sue, name)
     .post("/password", "password={name}+password&new_password={name}+password", :form)
   (reviewer, spare) = (log_in(name), hire(sue, "{name}-spare"))
-  plan = with_typical_error(plan_json([(0, 2), (1, 2)]), 500)
+
+  // Two cases go missing, and it takes the other three claims to meet this target.
+  plan = with_typical_error(plan_json([(0, 2), (1, 2)], target: 5_000), 500)
   audit = draft(sue, plan, List.filled_by(5, i => decided("{name}-{i}", "sue", 500)))
   expect freeze(sue, audit, 5, [name]).status() == 200
   for claim_id in column(reviewer.get("/reviews"), "reviews", "claim_id") {

@@ -23,7 +23,7 @@ pub data BandReport is Json {
 
 pub type Conclusion = sufficient | extend | inconclusive
 pub data BandToExtend is Json { from_cents: Int, draw: Int }
-pub data Advice is Json { bands: List<BandToExtend>, is_expected_to_suffice: Bool }
+pub data Advice is Json { bands: List<BandToExtend> }
 
 pub data Report is Json {
   period: Text,
@@ -196,10 +196,7 @@ fn advice(plan: Plan, proposed: Extension) -> Advice {
     BandToExtend { from_cents: plan.bands[band].from_cents, draw: proposed.draws[band] }
   })
 
-  Advice {
-    bands: bands.filter(band => band.draw > 0),
-    is_expected_to_suffice: proposed.is_expected_to_suffice,
-  }
+  Advice { bands: bands.filter(band => band.draw > 0) }
 }
 
 pub fn report(closed: ClosedRound, accounts: Members) -> Report {

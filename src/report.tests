@@ -115,7 +115,7 @@ test "the margins just about cover 95% if it's the mean payment, or the first ro
     == Coverage { overpaid: 94, underpaid: 96, cases: 800 }
 }
 
-// These two record known weaknesses, which are open questions in NOTES.md.
+// This records a known weakness, which is an open question in NOTES.md.
 test "the margins fall short of 95% with the default typical error and a small first round" {
   set_time_limit(2m)
   expect Office { max_weeks: 1, sample: 40, typical_error_dollars: 100 }.coverage()
@@ -124,8 +124,8 @@ test "the margins fall short of 95% with the default typical error and a small f
     == Coverage { overpaid: 90, underpaid: 65, cases: 389 }
 }
 
-test "the margins fall far short of 95% if it's wrong decisions that go missing" {
+test "audits stop early if it's wrong decisions that go missing" {
   set_time_limit(2m)
   expect Office { max_weeks: 1, sample: 40, typical_error_dollars: 600, lost: 0.5 }.coverage()
-    == Coverage { overpaid: 32, underpaid: 98, cases: 523 }
+    == Coverage { overpaid: 96, underpaid: 100, cases: 184 }
 }

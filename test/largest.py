@@ -60,9 +60,9 @@ def pages(token, path, field):
         cursor = page.get("next")
 
 
-def draft(sue, paid, sample, facts, batch_size):
+def draft(sue, paid, sample, facts, batch_size, **choices):
     bands = [{"from_cents": floor, "sample": sample} for floor in FLOORS]
-    plan = {"period": "2026", "bands": bands, "target_margin_cents": 0}
+    plan = {"period": "2026", "bands": bands, **choices}
     audit = "/audits/" + call(sue, "POST", "/audits", plan)["id"]
     claims = [{"id": id, "decided_by": "r0", "paid_cents": cents, "facts": facts} for id, cents in paid.items()]
     for at in range(0, len(claims), batch_size):
@@ -132,7 +132,9 @@ def longest_list(sue, ann):
     paid = {f"C-{n}": rng.randint(1, 100_000_000) if n % 10 else 0 for n in range(1_000_000)}
     right = {id: rng.randint(0, 100_000_000) if rng.random() < 0.2 else cents for id, cents in paid.items()}
     right.update({f"C-{n}": None for n in range(0, 1_000_000, 97)})
-    audit = draft(sue, paid, sample=10, facts="Wages and weeks", batch_size=5_000)
+    # With this seed, the target takes an extension of all 9,800 cases that the audit has room for.
+    audit = draft(sue, paid, sample=10, facts="Wages and weeks", batch_size=5_000,
+                  seed="demo", target_margin_cents=179_020_000_000)
     one_more = {"id": "extra", "decided_by": "r0", "paid_cents": 0, "facts": ""}
     call(sue, "POST", f"{audit}/claims", {"claims": [one_more]}, status=409)
 
@@ -149,7 +151,7 @@ def longest_list(sue, ann):
 def largest_sample(sue, reviewers):
     """The most cases at once, with the longest ids and facts, among the most reviewers."""
     paid = {f"{n:064}": FLOORS[n % 20] for n in range(10_000)}
-    audit = draft(sue, paid, sample=500, facts="x" * 4_000, batch_size=2_000)
+    audit = draft(sue, paid, sample=500, facts="x" * 4_000, batch_size=2_000, target_margin_cents=0)
     call(sue, "POST", f"{audit}/freeze", {"claims": len(paid), "reviewers": reviewers})
     assigned = [case["reviewer"] for case in pages(sue, f"{audit}/cases", "cases")]
     assert len(assigned) == 10_000 and set(assigned) == set(reviewers) - {"r0"}
