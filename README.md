@@ -111,28 +111,32 @@ The data is held in memory: a million claims with short facts took about 500 MB.
 the large errors by luck gets a narrow margin, so its bands aren't extended and the audit stops too
 soon. That's worst for underpayments, since a wrong denial costs a whole payment.
 
-src/report.tests runs 1,000 whole audits for each row, extending each as its reports ask, and
-counts how often the last report's margin covers the true total. Chance can move a figure by about 2
-points. Each list has 20,000 claims in four bands, and the target is 3% of all payments. A fifth are
-denials, 8% of them wrong. 6% of payments are wholly wrong, and 10% are out by up to half.
+src/report.tests runs 1,000 whole audits for each row, extending each as its reports ask. It counts
+how often the last report is `sufficient`, how often its margin covers the true total, and how often
+its margin plus its unverified amount does. Chance can move a figure by about 2 points. Each list has
+20,000 claims in four bands, and the target is 3% of all payments. A fifth are denials, 8% of them
+wrong. 6% of payments are wholly wrong, and 10% are out by up to half. Each pair of figures is for the
+overpaid total and then the underpaid one.
 
-| A claim is | First round, per band | X | Overpaid covered | Underpaid covered | Mean cases |
-|-|-:|-|-:|-:|-:|
-| one week of $80 to $600 | 40 | $100, the default | 95% | **92%** | 381 |
-| | 40 | $340, the mean | 97% | 99% | 457 |
-| | 40 | $600, the largest | 99% | 100% | 588 |
-| 1 to 26 such weeks | 15 | $100, the default | **90%** | **65%** | 389 |
-| | 200 | $100, the default | **94%** | 96% | 800 |
-| | 15 | $4,600, the mean | 95% | 97% | 543 |
-| | 15 | $15,600, the largest | 99% | 100% | 1,001 |
-| one week, and half of the wrong decisions go missing | 40 | $600, the largest | 96% | 100% | 184 |
+| A claim is | First round, per band | X | Wrong decisions that go missing | `sufficient` | Margin covers | Margin plus unverified covers | Mean cases |
+|-|-:|-|-:|-:|-:|-:|-:|
+| one week of $80 to $600 | 40 | $100, the default | none | 100% | 95%, **92%** | 95%, **92%** | 381 |
+| | 40 | $340, the mean | none | 100% | 97%, 99% | 97%, 99% | 457 |
+| | 40 | $600, the largest | none | 100% | 99%, 100% | 99%, 100% | 588 |
+| | 40 | $600, the largest | half | 0% | 96%, 100% | 100%, 100% | 184 |
+| 1 to 26 such weeks | 15 | $100, the default | none | 100% | **90%**, **65%** | **90%**, **65%** | 389 |
+| | 200 | $100, the default | none | 100% | **94%**, 96% | **94%**, 96% | 800 |
+| | 15 | $4,600, the mean | none | 100% | 95%, 97% | 95%, 97% | 543 |
+| | 15 | $15,600, the largest | none | 100% | 99%, 100% | 99%, 100% | 1,001 |
+| | 15 | $4,600, the mean | a tenth | 86% | **90%**, 97% | 98%, 100% | 519 |
+| | 15 | $4,600, the mean | half | 0% | **50%**, **88%** | 100%, 100% | 344 |
 
 So the 95% held where X was at least the mean payment and no case was missing, and nearly held with
-a large first round. No X is a cure for cases that go missing because they're wrong, so read
-`unverified_cents` beside each margin. These are
-measurements and not a guarantee: a separate trial of the first and fourth rows, with its own lists
-and bands, found 90% and 86%, and 87% and 60%. Each margin is also for its own total, and not for
-both at once.
+a large first round. Where cases went missing because they were wrong, it could take the margin plus
+the unverified amount, so read the two together, even in a `sufficient` report. These are
+measurements and not a guarantee: a separate trial of the two rows with $100 and a small first round,
+with its own lists and bands, found 90% and 86%, and 87% and 60%. Each margin is also for its own
+total, and not for both at once.
 
 ## What's proved, and what isn't
 

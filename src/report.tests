@@ -1,5 +1,5 @@
-// These tests run whole audits, extending each as its reports ask, and count how often the margins
-// that are finally called sufficient cover the true totals. README.md has a table of the results.
+// These tests run whole audits, extending each as its reports ask, and count how often the last
+// report is sufficient, and covers the true totals. README.md has a table of the results.
 import random { Rng }
 import ./sealed { Sealed }
 import ./state { Case, Decision, Outcome }
@@ -62,14 +62,24 @@ fn run_to_the_end(audit: Audit, bands: [List<Decided>]) -> ClosedRound {
   }
 }
 
-fn covers(total: Estimate, truth: Int) -> Bool {
-  total.estimate_cents is some(cents)
-    and total.margin_cents is some(margin)
-    and (cents - truth).abs() <= margin
+// Whether the truth is within the margin of the estimate, and whether it's within the margin plus
+// the unverified amount.
+fn covers(total: Estimate, truth: Int) -> (Bool, Bool) {
+  (some(cents), some(margin)) =
+    (total.estimate_cents, total.margin_cents) else return (false, false)
+  miss = (cents - truth).abs()
+  (miss <= margin, miss <= margin + total.unverified_cents)
 }
 
-// The percentage of audits that covered each total, and their mean number of cases, rounded down.
-data Coverage { overpaid: Int, underpaid: Int, cases: Int }
+data Ending { is_sufficient: Bool, overpaid: (Bool, Bool), underpaid: (Bool, Bool), cases: Int }
+
+// The percentage of audits that were sufficient, and that covered each total in those two ways, and
+// their mean number of cases. All are rounded down.
+data Coverage { sufficient: Int, overpaid: (Int, Int), underpaid: (Int, Int), cases: Int }
+
+fn percent(endings: [Ending], holds: fn(Ending) -> Bool) -> Int {
+  100 * endings.count(holds) / endings.size
+}
 
 fn Office.coverage(self) -> Coverage {
   var rng = random.new(1)
@@ -79,20 +89,22 @@ fn Office.coverage(self) -> Coverage {
   underpaid = list.sum(one => max(one.right - one.paid, 0))
 
   var bands = List.filled_by(4, band => list.filter(one => audit.plan.band_of(one.paid) == band))
-  results = List.filled_by(1_000, _ => {
+  endings = List.filled_by(1_000, _ => {
     for edit claims in bands { rng.shuffle(edit claims) }
     last = run_to_the_end(audit, bands)
-    (
-      covers(last.total(:overpaid), overpaid),
-      covers(last.total(:underpaid), underpaid),
-      last.found.size,
-    )
+    Ending {
+      is_sufficient: last.verdict() is :sufficient,
+      overpaid: covers(last.total(:overpaid), overpaid),
+      underpaid: covers(last.total(:underpaid), underpaid),
+      cases: last.found.size,
+    }
   })
 
   Coverage {
-    overpaid: 100 * results.count(one => one.0) / results.size,
-    underpaid: 100 * results.count(one => one.1) / results.size,
-    cases: results.sum(one => one.2) / results.size,
+    sufficient: percent(endings, one => one.is_sufficient),
+    overpaid: (percent(endings, one => one.overpaid.0), percent(endings, one => one.overpaid.1)),
+    underpaid: (percent(endings, one => one.underpaid.0), percent(endings, one => one.underpaid.1)),
+    cases: endings.sum(one => one.cases) / endings.size,
   }
 }
 
@@ -100,32 +112,36 @@ fn Office.coverage(self) -> Coverage {
 test "the margins cover 95% of whole audits if the typical error is the largest payment" {
   set_time_limit(2m)
   expect Office { max_weeks: 1, sample: 40, typical_error_dollars: 600 }.coverage()
-    == Coverage { overpaid: 99, underpaid: 100, cases: 588 }
+    == Coverage { sufficient: 100, overpaid: (99, 99), underpaid: (100, 100), cases: 588 }
   expect Office { max_weeks: 26, sample: 15, typical_error_dollars: 15_600 }.coverage()
-    == Coverage { overpaid: 99, underpaid: 100, cases: 1_001 }
+    == Coverage { sufficient: 100, overpaid: (99, 99), underpaid: (100, 100), cases: 1_001 }
 }
 
 test "the margins just about cover 95% if it's the mean payment, or the first round is large" {
   set_time_limit(2m)
   expect Office { max_weeks: 1, sample: 40, typical_error_dollars: 340 }.coverage()
-    == Coverage { overpaid: 97, underpaid: 99, cases: 457 }
+    == Coverage { sufficient: 100, overpaid: (97, 97), underpaid: (99, 99), cases: 457 }
   expect Office { max_weeks: 26, sample: 15, typical_error_dollars: 4_600 }.coverage()
-    == Coverage { overpaid: 95, underpaid: 97, cases: 543 }
+    == Coverage { sufficient: 100, overpaid: (95, 95), underpaid: (97, 97), cases: 543 }
   expect Office { max_weeks: 26, sample: 200, typical_error_dollars: 100 }.coverage()
-    == Coverage { overpaid: 94, underpaid: 96, cases: 800 }
+    == Coverage { sufficient: 100, overpaid: (94, 94), underpaid: (96, 96), cases: 800 }
 }
 
 // This records a known weakness, which is an open question in NOTES.md.
 test "the margins fall short of 95% with the default typical error and a small first round" {
   set_time_limit(2m)
   expect Office { max_weeks: 1, sample: 40, typical_error_dollars: 100 }.coverage()
-    == Coverage { overpaid: 95, underpaid: 92, cases: 381 }
+    == Coverage { sufficient: 100, overpaid: (95, 95), underpaid: (92, 92), cases: 381 }
   expect Office { max_weeks: 26, sample: 15, typical_error_dollars: 100 }.coverage()
-    == Coverage { overpaid: 90, underpaid: 65, cases: 389 }
+    == Coverage { sufficient: 100, overpaid: (90, 90), underpaid: (65, 65), cases: 389 }
 }
 
-test "audits stop early if it's wrong decisions that go missing" {
+test "if wrong decisions go missing, it takes the unverified amount to cover the truth" {
   set_time_limit(2m)
   expect Office { max_weeks: 1, sample: 40, typical_error_dollars: 600, lost: 0.5 }.coverage()
-    == Coverage { overpaid: 96, underpaid: 100, cases: 184 }
+    == Coverage { sufficient: 0, overpaid: (96, 100), underpaid: (100, 100), cases: 184 }
+  expect Office { max_weeks: 26, sample: 15, typical_error_dollars: 4_600, lost: 0.5 }.coverage()
+    == Coverage { sufficient: 0, overpaid: (50, 100), underpaid: (88, 100), cases: 344 }
+  expect Office { max_weeks: 26, sample: 15, typical_error_dollars: 4_600, lost: 0.1 }.coverage()
+    == Coverage { sufficient: 86, overpaid: (90, 98), underpaid: (97, 100), cases: 519 }
 }
