@@ -172,6 +172,17 @@ test "a supervisor starts an audit" with scenarios {
   })
 }
 
+test "an audit isn't started without a typical error" with scenarios {
+  with_server(() => {
+    sue = log_in("sue")
+    bands = `[{"from_cents":0,"sample":2},{"from_cents":1,"sample":40}]`
+    plan = `{"period":"2026-Q4","seed":"demo","target_margin_cents":2000000,"bands":` + bands + `}`
+    refusal = sue.post("/audits", plan)
+    expect refusal.status() == 400 and refusal.text_at("field") == "typical_error_cents"
+    expect sue.get("/audits").int_at("audits.size") == 0
+  })
+}
+
 test "a plan's bands have to rise from the denials, and each has to be sampled" with scenarios {
   with_server(() => {
     sue = log_in("sue")
