@@ -183,6 +183,26 @@ test "an audit isn't started without a typical error" with scenarios {
   })
 }
 
+// The fields are read from a reply, so this covers any that a plan gains later.
+test "the service fills in no field of a plan that's left out or null" with scenarios {
+  with_server(() => {
+    sue = log_in("sue")
+    created = sue.post("/audits", with_typical_error(plan_json([(0, 2), (1, 2)]), 500))
+    whole = json.decode<json.Tree>(created.json_at("plan"))
+    is_null = each(false, true)
+    for field, _ in json.decode<Map<Text, json.Tree>>(whole.json()) {
+      var partial = copy whole
+      expect partial.remove(field) is not none
+      if is_null { expect partial.put(field, :null) }
+      refusal = sue.post("/audits", partial.json())
+      expect refusal.status() == 400 and refusal.text_at("field") == field
+    }
+
+    expect sue.post("/audits", whole.json()).status() == 201
+    expect sue.get("/audits").int_at("audits.size") == 2
+  })
+}
+
 test "a plan's bands have to rise from the denials, and each has to be sampled" with scenarios {
   with_server(() => {
     sue = log_in("sue")
