@@ -1,10 +1,6 @@
 # Notes
 
 ## Open questions
-- **Should the default typical error change?** At $100, a `sufficient` report's "95%" margin covered
-  the true underpaid total in as few as 65% of simulated audits (README.md has the table). The
-  formula is kept for now. Requiring `typical_error_cents`, or taking it from the list's payments,
-  would mend the cases that were tried, at the cost of larger samples.
 - **Who may see the amounts after closing?** Only supervisors, and they never review. A report shows
   which bands are to be extended, so a reviewer who read it could tell that their next case is a denial.
 - **Should a report hold back the seed while it asks for an extension?** Every report gives it, so
@@ -58,5 +54,6 @@
 - An extension is exactly what the last report asked for. It first brings each band up to two
   completed reviews, and then adds one claim at a time where that narrows the margins most. If the
   limit of 10,000 cases would stop it short of the target, the verdict is `inconclusive`.
-- A report is worked out each time it's read, so one from an earlier release follows today's rules.
-  It may now say `inconclusive` though it was extended. A round that's open can still be finished.
+- A report is worked out each time it's read, so an audit from an earlier release follows today's
+  rules, and may say `inconclusive` of a round that was extended. It keeps its typical error, which is
+  $100 if none was given, and a round that's open can still be finished.

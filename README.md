@@ -27,7 +27,7 @@ ann=$(api "" POST /login '{"name":"ann","password":"only ann knows"}' | jq -r .t
 
 # Plan the audit, send its claims, and freeze the list, which draws the sample.
 id=$(api $sue POST /audits '{"period":"2026-Q4","seed":"demo","target_margin_cents":50000,
-  "bands":[{"from_cents":0,"sample":2},{"from_cents":1,"sample":2}]}' | jq -r .id)
+  "typical_error_cents":33000,"bands":[{"from_cents":0,"sample":2},{"from_cents":1,"sample":2}]}' | jq -r .id)
 api $sue POST /audits/$id/claims '{"claims":[
   {"id":"C-1","decided_by":"bo","paid_cents":0,"facts":"Laid off. Weekly wage $500."},
   {"id":"C-2","decided_by":"bo","paid_cents":30000,"facts":"Laid off. Weekly wage $600."},
@@ -56,7 +56,7 @@ api $sue POST /audits/$id/close '{}' | jq
 | `POST /logout`, `/password` | signed in | to change it, `password` and `new_password` |
 | `POST /people`, `GET /people` | supervisor | `name`, to invite a reviewer |
 | `DELETE /people/:name` | supervisor | disables the account |
-| `POST /audits` | supervisor | `period`, `bands`, `target_margin_cents`; optional `seed` and `typical_error_cents` |
+| `POST /audits` | supervisor | `period`, `bands`, `target_margin_cents`, `typical_error_cents`; optional `seed` |
 | `GET /audits`, `/audits/:id` | supervisor | the plan, the counts, and a status of `draft`, `open` or `closed` |
 | `POST /audits/:id/claims` | supervisor | `claims`, each with `id`, `decided_by`, `paid_cents` and `facts` |
 | `POST /audits/:id/freeze` | supervisor | `claims`, which is how many were sent, and `reviewers` |
@@ -86,8 +86,8 @@ The data is held in memory: a million claims with short facts took about 500 MB.
   N is its number of claims. Overpayments and underpayments each get their own.
 - **Its 95% margin** is t × √(N × (N − m) × v / m), rounded up, with Student's t for m − 1 degrees of
   freedom. v is the errors' sample variance plus 2X² / m, so that a sample which finds no errors by
-  luck doesn't claim certainty. X is `typical_error_cents` ($100 unless it's set), or the band's
-  lowest payment if that's more. The next section says when that really covers 95%.
+  luck doesn't claim certainty. X is `typical_error_cents`, or the band's lowest payment if that's
+  more. The next section says when that really covers 95%.
 - **Its unverified amount,** `unverified_cents`, is how much its missing cases could be hiding, since
   the estimate and the margin take them to be like the completed ones. It's N × the sum of their
   stakes ÷ the number drawn, rounded up, and 0 if none is missing. A case's stake is what it was paid,
@@ -106,10 +106,10 @@ The data is held in memory: a million claims with short facts took about 500 MB.
 
 ## Where the 95% holds
 
-**With the default X, a `sufficient` report's margins are often too narrow. Set
-`typical_error_cents` to the largest amount that a claim could be paid.** A first round that misses
-the large errors by luck gets a narrow margin, so its bands aren't extended and the audit stops too
-soon. That's worst for underpayments, since a wrong denial costs a whole payment.
+**Set `typical_error_cents` to at least the mean payment. A lower one makes the margins too narrow.**
+No value suits every office, so there's no default. With a low one, a first round that misses the
+large errors by luck gets a narrow margin, so its bands aren't extended and the audit stops too soon.
+That's worst for underpayments, since a wrong denial costs a whole payment.
 
 src/report.tests runs 1,000 whole audits for each row, extending each as its reports ask. It counts
 how often the last report is `sufficient`, how often its margin covers the true total, and how often
@@ -120,12 +120,12 @@ overpaid total and then the underpaid one.
 
 | A claim is | First round, per band | X | Wrong decisions that go missing | `sufficient` | Margin covers | Margin plus unverified covers | Mean cases |
 |-|-:|-|-:|-:|-:|-:|-:|
-| one week of $80 to $600 | 40 | $100, the default | none | 100% | 95%, **92%** | 95%, **92%** | 381 |
+| one week of $80 to $600 | 40 | $100, too low | none | 100% | 95%, **92%** | 95%, **92%** | 381 |
 | | 40 | $340, the mean | none | 100% | 97%, 99% | 97%, 99% | 457 |
 | | 40 | $600, the largest | none | 100% | 99%, 100% | 99%, 100% | 588 |
 | | 40 | $600, the largest | half | 0% | 96%, 100% | 100%, 100% | 184 |
-| 1 to 26 such weeks | 15 | $100, the default | none | 100% | **90%**, **65%** | **90%**, **65%** | 389 |
-| | 200 | $100, the default | none | 100% | **94%**, 96% | **94%**, 96% | 800 |
+| 1 to 26 such weeks | 15 | $100, too low | none | 100% | **90%**, **65%** | **90%**, **65%** | 389 |
+| | 200 | $100, too low | none | 100% | **94%**, 96% | **94%**, 96% | 800 |
 | | 15 | $4,600, the mean | none | 100% | 95%, 97% | 95%, 97% | 543 |
 | | 15 | $15,600, the largest | none | 100% | 99%, 100% | 99%, 100% | 1,001 |
 | | 15 | $4,600, the mean | a tenth | 86% | **90%**, 97% | 98%, 100% | 519 |

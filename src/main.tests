@@ -158,9 +158,10 @@ test "changing a password takes the current one" with scenarios {
 // ## Plans
 
 // Each band is its lowest payment and its sample size.
-fn plan_json(bands: [(Int, Int)], target: Int = 0) -> Text {
+fn plan_json(bands: [(Int, Int)], target: Int = 0, typical_error: Int = 10_000) -> Text {
   items = bands.map(((from, sample)) => "\{\"from_cents\":{from},\"sample\":{sample}}").join(",")
-  "\{\"period\":\"2026-Q4\",\"bands\":[{items}],\"target_margin_cents\":{target},\"seed\":\"demo\"}"
+  "\{\"period\":\"2026-Q4\",\"bands\":[{items}],\"target_margin_cents\":{target},"
+    + "\"typical_error_cents\":{typical_error},\"seed\":\"demo\"}"
 }
 
 test "a supervisor starts an audit" with scenarios {
@@ -187,7 +188,7 @@ test "an audit isn't started without a typical error" with scenarios {
 test "the service fills in no field of a plan that's left out or null" with scenarios {
   with_server(() => {
     sue = log_in("sue")
-    created = sue.post("/audits", with_typical_error(plan_json([(0, 2), (1, 2)]), 500))
+    created = sue.post("/audits", plan_json([(0, 2), (1, 2)]))
     whole = json.decode<json.Tree>(created.json_at("plan"))
     is_null = each(false, true)
     for field, _ in json.decode<Map<Text, json.Tree>>(whole.json()) {
@@ -541,16 +542,12 @@ test "the report scales each band up by its own size" with scenarios {
   })
 }
 
-fn with_typical_error(plan: Str, cents: Int) -> Text {
-  plan.replace(`"seed"`, "\"typical_error_cents\":{cents},\"seed\"")
-}
-
 test "a clean band's margin allows for a typical error, or its lowest payment if that's more"
     with scenarios {
   with_server(() => {
     sue = log_in("sue")
     ann = hire(sue, "ann")
-    plan = with_typical_error(plan_json([(0, 2), (1, 2), (4_000, 2)]), 1_000)
+    plan = plan_json([(0, 2), (1, 2), (4_000, 2)], typical_error: 1_000)
     audit = draft(sue, plan, List.filled_by(9, i => decided("c{i}", "sue", i % 3 * 2_000)))
     _ = freeze(sue, audit, 9, ["ann"])
     for i in 0..9 { _ = rework(ann, audit, "c{i}", i % 3 * 2_000) }  // Six of these were drawn.
@@ -703,7 +700,7 @@ fn open_trial(
   sue = log_in("sue")
   ann = hire(sue, "ann")
   _ = invite(sue, "bo")
-  audit = draft(sue, with_typical_error(plan_json(bands, target), typical_error), claims)
+  audit = draft(sue, plan_json(bands, target, typical_error), claims)
   expect freeze(sue, audit, claims.size, ["ann"]).status() == 200
   Trial { sue, ann, audit, claims }
 }
@@ -907,6 +904,35 @@ test "each round draws and estimates as a plain list does" (first: ModelClaims, 
     _ = invite(sue, "bo")
     expect_whole_audit(sue, ann, first, target: 50_000)
     expect_whole_audit(sue, ann, second, target: 1_000_000_000)
+  })
+}
+
+// ## Upgrading
+
+// The last release that had a default typical error saved these files. They hold one audit, which
+// was planned without one, and with a target of 0. It has C-1 to C-5, each paid 30,000. In round 1,
+// C-2 was right and C-5 went missing. That release asked for the other three, which are pending.
+const old_files = embed "../test/previous_release/"
+
+test "an older audit keeps its typical error, follows today's rules, and can be finished"
+    with scenarios {
+  settings = ["SUPERVISOR_NAME=sam", "SUPERVISOR_PASSWORD=sam password"]
+  scenarios.run(main, settings: settings, files: old_files, () => {
+    sam = log_in("sam")
+    audit = "/audits/{sam.get("/audits").text_at("audits.0.id")}"
+    expect sam.get(audit).int_at("plan.typical_error_cents") == 10_000
+    first = sam.get("{audit}/report")
+    expect totals(first, "unverified_cents") == (75_000, 25_000)
+    expect first.text_at("verdict") == "inconclusive"
+
+    cy = hire(sam, "cy")
+    for claim_id in ["C-1", "C-3", "C-4"] {
+      expect reassign(sam, audit, claim_id, "cy").status() == 200
+      expect rework(cy, audit, claim_id, 30_000).status() == 200
+    }
+
+    last = sam.post("{audit}/close", `{}`)
+    expect last.int_at("round") == 2 and totals(last, "unverified_cents") == (30_000, 10_000)
   })
 }
 
@@ -1208,7 +1234,7 @@ fn set_up_reviewer(name: Str) -> Customer {
   (reviewer, spare) = (log_in(name), hire(sue, "{name}-spare"))
 
   // Two cases go missing, and it takes the other three claims to meet this target.
-  plan = with_typical_error(plan_json([(0, 2), (1, 2)], target: 5_000), 500)
+  plan = plan_json([(0, 2), (1, 2)], target: 5_000, typical_error: 500)
   audit = draft(sue, plan, List.filled_by(5, i => decided("{name}-{i}", "sue", 500)))
   expect freeze(sue, audit, 5, [name]).status() == 200
   for claim_id in column(reviewer.get("/reviews"), "reviews", "claim_id") {

@@ -31,7 +31,7 @@ pub data Plan is Json {
   period: Period,
   bands: Bands,
   target_margin_cents: Margin,
-  typical_error_cents: TypicalError = 10_000,
+  typical_error_cents: TypicalError,
 }
 
 // Returns the position of the band that a payment belongs to.

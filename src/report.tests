@@ -127,8 +127,7 @@ test "the margins just about cover 95% if it's the mean payment, or the first ro
     == Coverage { sufficient: 100, overpaid: (94, 94), underpaid: (96, 96), cases: 800 }
 }
 
-// This records a known weakness, which is an open question in NOTES.md.
-test "the margins fall short of 95% with the default typical error and a small first round" {
+test "the margins fall short of 95% with a low typical error and a small first round" {
   set_time_limit(2m)
   expect Office { max_weeks: 1, sample: 40, typical_error_dollars: 100 }.coverage()
     == Coverage { sufficient: 100, overpaid: (95, 95), underpaid: (92, 92), cases: 381 }

@@ -24,7 +24,7 @@ fn id_of(name: Str) -> Text { people.id_of(tx_with_accounts().members, name, "na
 fn audit_at(rounds_drawn: Size, rounds_closed: Size) -> Audit {
   bands = [0, 1].map(from_cents => Band { from_cents, sample: 2 })
   Audit {
-    plan: Plan { period: "2026", bands, target_margin_cents: 0 },
+    plan: Plan { period: "2026", bands, target_margin_cents: 0, typical_error_cents: 10_000 },
     seed: Seed { text: "demo", chosen_by: :supervisor },
     created_by: "sue",
     created_at: Moment.epoch(),

@@ -62,7 +62,7 @@ def pages(token, path, field):
 
 def draft(sue, paid, sample, facts, batch_size, **choices):
     bands = [{"from_cents": floor, "sample": sample} for floor in FLOORS]
-    plan = {"period": "2026", "bands": bands, **choices}
+    plan = {"period": "2026", "bands": bands, "typical_error_cents": 10_000, **choices}
     audit = "/audits/" + call(sue, "POST", "/audits", plan)["id"]
     claims = [{"id": id, "decided_by": "r0", "paid_cents": cents, "facts": facts} for id, cents in paid.items()]
     for at in range(0, len(claims), batch_size):
