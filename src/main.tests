@@ -803,6 +803,45 @@ test "each band's unverified amounts are rounded up, and then added" with scenar
   })
 }
 
+// ## Late closes
+
+fn Trial.close(self, body: Str) -> Reply { @sue.post("{@audit}/close", body) }
+
+fn Trial.pending(self) -> Int {
+  column(@sue.get("{@audit}/cases"), "cases", "status").count(status => status == "pending")
+}
+
+test "a late close that names no round can't make an extension missing" with scenarios {
+  with_server(() => {
+    trial = open_trial()
+    expect trial.finish_round().text_at("verdict") == "extend" and trial.extend().status() == 200
+    late = trial.close(`{"count_pending_as_missing":true}`)
+    expect trial.pending() == 43
+    expect late.status() == 400 and late.text_at("field") == "round"
+  })
+}
+
+test "a close that names a round closes that one or none" with scenarios {
+  with_server(() => {
+    trial = open_trial()
+    trial.review()
+    expect trial.close(`{"count_pending_as_missing":true}`).status() == 400
+    expect trial.close(`{"round":2}`).status() == 409
+
+    close_first = `{"round":1,"count_pending_as_missing":true}`
+    first = trial.close(close_first)
+    expect first.text_at("verdict") == "extend"
+    expect first.json_at("extension") == `{"bands":[{"from_cents":1,"draw":43}]}`
+    expect trial.extend().status() == 200
+    expect trial.close(close_first).status() == 409 and trial.pending() == 43
+
+    last = trial.finish_round()
+    expect last.text_at("verdict") == "sufficient"
+    expect totals(last, "margin_cents") == (1_991_108, 1_991_108)
+    expect totals(last, "unverified_cents") == (0, 0)
+  })
+}
+
 // ## Whole audits, against a plain list
 
 // The amounts are on both sides of each band's edge. A claim with no right amount goes missing.
