@@ -842,6 +842,53 @@ test "a close that names a round closes that one or none" with scenarios {
   })
 }
 
+type NamedRound = Int where -1 <= it <= 4
+type RoundStep = close(round: NamedRound?, is_forced: Bool) | close_open_round | answer | extend
+type RoundSteps = List<RoundStep> where it.size <= 16
+
+fn closing_json(round: Int?, is_forced: Bool) -> Text {
+  var body = json.object().put("count_pending_as_missing", is_forced)
+  if round is some(number) { body = body.put("round", number) }
+  body.finish()
+}
+
+// Every file is lost and any margin will do, so each report asks for two more cases.
+test "a close ends only the round that it names, and has to name one to give up on cases" (
+  steps: RoundSteps,
+) with scenarios {
+  set_time_limit(2m)
+  with_server(() => {
+    trial = open_trial(numbered("C", 40, 500), [(0, 2), (1, 2)], target: 1_000_000_000)
+    var round = 1, is_open = true, pending = 2
+    for step in steps {
+      match step {
+        :close(named, is_forced) => {
+          is_allowed = is_open and (named else round) == round and (is_forced or pending == 0)
+          status = if is_forced and named is none { 400 } else if is_allowed { 200 } else { 409 }
+          expect trial.close(closing_json(named, is_forced)).status() == status
+          if status == 200 { is_open = false }
+        }
+        :close_open_round => {
+          expect (trial.close(closing_json(round, is_forced: true)).status() == 200) == is_open
+          is_open = false
+        }
+        :answer => {
+          trial.review(lost: trial.open_cases())
+          pending = 0
+        }
+        :extend => {
+          expect (trial.extend().status() == 200) == not is_open
+          if not is_open { (round, is_open, pending) = (round + 1, true, 2) }
+        }
+      }
+
+      shown = trial.sue.get(trial.audit)
+      expect (shown.int_at("round"), shown.text_at("status") == "open") == (round, is_open)
+      expect trial.pending() == if is_open { pending } else { 0 }
+    }
+  })
+}
+
 // ## Whole audits, against a plain list
 
 // The amounts are on both sides of each band's edge. A claim with no right amount goes missing.
@@ -988,6 +1035,20 @@ test "an answer that races the closing is either in the report or refused" with 
     report = sue.get("{audit}/report")
     expect replies[1..].any(reply => reply.body == report.body)
     expect (replies[0].status(), report.int_at("sample.completed")) is (200, 1) | (409, 0)
+  })
+}
+
+test "closes of the first round that race its extension leave the new cases pending"
+    with scenarios {
+  with_server(() => {
+    trial = open_trial(numbered("C", 9, 500), [(0, 2), (1, 2)], target: 1_000_000_000)
+    closes = simulate(only: [], () => tasks.map_index(3, i => {
+      status = trial.close(closing_json(1, is_forced: true)).status()
+      if i == 0 { expect trial.extend().status() == 200 }
+      status
+    }))
+
+    expect closes.sorted() == [200, 409, 409] and trial.pending() == 2
   })
 }
 
