@@ -16,8 +16,6 @@
 - **Should a new reviewer need a second supervisor's approval?** A supervisor can accept their own
   invitation, and then review under that name, even their own decisions. The account still works
   once they're disabled. The service can't tell that two accounts are one person.
-- **Should closing name its round?** It closes whichever is open. So if one supervisor has closed and
-  extended, another's late `count_pending_as_missing` makes the whole extension missing, for good.
 - **How does someone recover a lost password?** They can't. A supervisor who could reset it could
   answer as them, and a second account wouldn't be known as the one that made their decisions.
 
@@ -35,6 +33,7 @@
 9. A band's estimates come from its own size and its own completed cases.
 10. Only a supervisor invites people, runs an audit or reassigns a case.
 11. A missing case counts in the unverified amounts of its own round's report and of every later one.
+12. A close that names one round never closes another.
 
 ## Other rules
 - All supervisors share all audits. One can disable another, but not themselves, and nothing undoes it.

@@ -64,9 +64,12 @@ api $sue POST /audits/$id/close '{}' | jq
 | `PUT /audits/:id/cases/:claim/reviewer` | supervisor | `name`, to reassign an unfinished case |
 | `GET /reviews` | reviewer | their own cases in open rounds |
 | `PUT /reviews/:id/:claim` | reviewer | `amount_cents`, or `missing_reason` |
-| `POST /audits/:id/close` | supervisor | optional `count_pending_as_missing`; replies with the report |
+| `POST /audits/:id/close` | supervisor | optional `round` and `count_pending_as_missing`; replies with the report |
 | `GET /audits/:id/report` | supervisor | the latest closed round's report, or that of `?round=1` |
 | `POST /audits/:id/extend` | supervisor | `reviewers` |
+
+A round with unanswered cases only closes if `count_pending_as_missing` is true, and then `round` is
+needed too. A close whose `round` isn't the open one gets 409, and changes nothing.
 
 The lists of audits, cases and reviews take `?limit=` (100, or up to 1,000) and `?from=`, which is
 the previous page's `next`. A write to an audit may carry an `Idempotency-Key` header.
@@ -165,6 +168,8 @@ which the store checks at run time.
   refuses code that calls the library's `set_role`, `set_password` or `remove_account`.
 - Only a case's reviewer answers it, a completed case stays completed and theirs, and nothing changes
   a case once its round is closed.
+- A close that names a round closes that one or none, and one that sets `count_pending_as_missing` is
+  refused unless it names a round. This is proved of the route for closing, and isn't a stored rule.
 - Only a supervisor starts an audit, adds to its list, draws or closes a round, or reassigns a case.
 
 Only tested: how names are matched to accounts, that the settings can't make a reviewer a supervisor,

@@ -1,6 +1,6 @@
 // What can happen while a round is open: answering a case, reassigning it, and closing the round.
 import error
-import ./state { Case, CaseKey, Outcome, State }
+import ./state { Audit, Case, CaseKey, Outcome, State }
 
 // Saves a reviewer's answer, which may correct their earlier one. Someone else's case gets 404, as
 // if it weren't in the sample.
@@ -34,9 +34,28 @@ pub fn reassign(edit state: State, key: CaseKey, reviewer: Text) -> Case {
 }
 
 // Closing can't be undone, so the supervisor has to say so if unanswered cases are to go missing.
-pub fn close_round(edit state: State, audit_id: Str, count_pending_as_missing: Bool) {
+// They then have to name the round too, since a request that's late could meet an extension.
+pub fn close_round(edit state: State, audit_id: Str, round: Int?, count_pending_as_missing: Bool) {
+  claim if succeeds {
+    (old state).audits.row(audit_id) is some(was)
+      and state.audits.row(audit_id) == some(Audit { ..was, rounds_closed: was.rounds_drawn })
+      and was.rounds_closed + 1 == was.rounds_drawn
+      and (round is none or round == some(was.rounds_drawn))
+  }
+
+  claim if count_pending_as_missing and round is none { fails }
+  claim if fails { identical(state, old state) }
+
+  if count_pending_as_missing {
+    _ = error.check_field("round", round, "is needed to count pending cases as missing")
+  }
+
   var audit = error.found(state.audits.get(audit_id))
   if audit.stage() is not :open { fail error.conflict("no round is open", code: "not_open") }
+  if round is some(named) and named != audit.rounds_drawn {
+    fail error.conflict("the round that's open is {audit.rounds_drawn}", code: "wrong_round")
+  }
+
   cases = state.cases.all().under(audit_id).values()
   pending = cases.count(case => case.round == audit.rounds_drawn and case.outcome is :pending)
   if pending > 0 and not count_pending_as_missing {

@@ -465,8 +465,14 @@ test "a disabled reviewer can't reach their cases, and the unfinished ones can g
 
 // ## Closing
 
-fn close(supervisor: TestClient, audit: Str) -> Reply {
-  supervisor.post("{audit}/close", `{"count_pending_as_missing":true}`)
+fn closing_json(round: Int?, is_forced: Bool) -> Text {
+  var body = json.object().put("count_pending_as_missing", is_forced)
+  if round is some(number) { body = body.put("round", number) }
+  body.finish()
+}
+
+fn close(supervisor: TestClient, audit: Str, round: Int = 1) -> Reply {
+  supervisor.post("{audit}/close", closing_json(round, is_forced: true))
 }
 
 // One denial was wrong, and the small payments' errors would cancel out. The rest are right.
@@ -611,7 +617,7 @@ test "an extension draws the next ticket, and stays blind until it's closed too"
     expect sue.get("{audit}/report").body == first.body
     expect sue.get("{audit}/report?round=2").text_at("error") == "not_closed"
 
-    second = close(sue, audit)
+    second = close(sue, audit, round: 2)
     expect second.int_at("sample.drawn") == 8
       and second.int_at("underpaid.estimate_cents") == 40_003
     expect second.text_at("verdict") == "sufficient"
@@ -826,7 +832,8 @@ test "a close that names a round closes that one or none" with scenarios {
     trial = open_trial()
     trial.review()
     expect trial.close(`{"count_pending_as_missing":true}`).status() == 400
-    expect trial.close(`{"round":2}`).status() == 409
+    early = trial.close(`{"round":2}`)
+    expect early.status() == 409 and early.text_at("error") == "wrong_round"
 
     close_first = `{"round":1,"count_pending_as_missing":true}`
     first = trial.close(close_first)
@@ -845,12 +852,6 @@ test "a close that names a round closes that one or none" with scenarios {
 type NamedRound = Int where -1 <= it <= 4
 type RoundStep = close(round: NamedRound?, is_forced: Bool) | close_open_round | answer | extend
 type RoundSteps = List<RoundStep> where it.size <= 16
-
-fn closing_json(round: Int?, is_forced: Bool) -> Text {
-  var body = json.object().put("count_pending_as_missing", is_forced)
-  if round is some(number) { body = body.put("round", number) }
-  body.finish()
-}
 
 // Every file is lost and any margin will do, so each report asks for two more cases.
 test "a close ends only the round that it names, and has to name one to give up on cases" (
@@ -964,7 +965,7 @@ fn expect_whole_audit(sue: TestClient, ann: TestClient, claims: [ModelClaim], ta
       if one.right is some(right) { _ = rework(ann, audit, "c{at}", right.cents) }
     }
 
-    report = close(sue, audit)
+    report = close(sue, audit, round: reports.size + 1)
     expect_report(report, claims, sizes)
     reports.push(report.body)
     if report.text_at("verdict") != "extend" { break }
@@ -1341,7 +1342,7 @@ fn set_up_reviewer(name: Str) -> Customer {
     expect give_up(reviewer, audit, claim_id).status() == 200
   }
 
-  expect sue.post("{audit}/close", `{"count_pending_as_missing":false}`).status() == 200
+  expect sue.post("{audit}/close", closing_json(1, is_forced: false)).status() == 200
   extending = json.object().put("reviewers", ["{name}-spare"]).finish()
   expect sue.post("{audit}/extend", extending).status() == 200
   claim_ids = column(spare.get("/reviews"), "reviews", "claim_id")

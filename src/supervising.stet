@@ -160,11 +160,15 @@ pub fn reassigned(edit state: State, accounts: Members, key: CaseKey, reviewer: 
   case_view(accounts, key.1, casework.reassign(edit state, key, reviewer), is_open: true)
 }
 
-data Closing is Json { count_pending_as_missing: Bool = false }
+data Closing is Json { round: Int?, count_pending_as_missing: Bool = false }
 
 fn close(caller: Staff<Text>, request: Request, id: Str, closing: Closing) -> Response {
+  claim before casework.close_round(_, audit_id, round, count_pending_as_missing) {
+    audit_id == id and closing == Closing { round, count_pending_as_missing }
+  }
+
   database.write(request, caller, (state, tx) => {
-    casework.close_round(edit state, id, closing.count_pending_as_missing)
+    casework.close_round(edit state, id, closing.round, closing.count_pending_as_missing)
     http.json_of(200, report.report(report.closed_round(state, id), tx.members))
   })
 }

@@ -155,7 +155,7 @@ def largest_sample(sue, reviewers):
     call(sue, "POST", f"{audit}/freeze", {"claims": len(paid), "reviewers": reviewers})
     assigned = [case["reviewer"] for case in pages(sue, f"{audit}/cases", "cases")]
     assert len(assigned) == 10_000 and set(assigned) == set(reviewers) - {"r0"}
-    report = call(sue, "POST", f"{audit}/close", {"count_pending_as_missing": True})
+    report = call(sue, "POST", f"{audit}/close", {"round": 1, "count_pending_as_missing": True})
     assert report["sample"]["missing"] == 10_000 and report == call(sue, "GET", f"{audit}/report")
 
 
