@@ -1,23 +1,7 @@
 # Notes
 
 ## Open questions
-- **Who may see the amounts after closing?** Only supervisors, and they never review. A report shows
-  which bands are to be extended, so a reviewer who read it could tell that their next case is a denial.
-- **Should a report hold back the seed while it asks for an extension?** Every report gives it, so
-  that the draw can be checked. But a small band is drawn to higher tickets than a large one, so
-  whoever has the seed can tell an open extension's denials by their ids. With 50 denials among 5,050
-  claims, a supervisor who used only the first report and the list of cases was right for all 81.
-  Holding it back would leave an audit that stops at "extend" with no way to check its draw.
-- **May the supervisor choose the seed?** Yes, as when an outside body supplies it. But they could
-  then try seeds until they like the sample, so by default the service picks it, and the report says
-  who did. They can also audit a period twice, but no audit can be deleted or hidden. A seed that
-  reviewers know or can guess breaks the blinding of denials in the same way: on that list, a reviewer
-  was right for 39 of 40 cases. The alternative is to accept only the service's seeds.
-- **Should a new reviewer need a second supervisor's approval?** A supervisor can accept their own
-  invitation, and then review under that name, even their own decisions. The account still works
-  once they're disabled. The service can't tell that two accounts are one person.
-- **How does someone recover a lost password?** They can't. A supervisor who could reset it could
-  answer as them, and a second account wouldn't be known as the one that made their decisions.
+None.
 
 ## What must always hold
 1. Nobody reviews their own decision.
@@ -36,6 +20,11 @@
 12. A close that names one round never closes another.
 
 ## Other rules
+README.md gives the limits of the first four.
+- Only supervisors see reports, and every report gives the seed.
+- A supervisor may choose the seed, and sets the target before the draw.
+- One supervisor's invitation is enough. The office sees to it that each person has one account.
+- Nobody can reset a password.
 - All supervisors share all audits. One can disable another, but not themselves, and nothing undoes it.
 - An invitation works once, for a week, and not once the supervisor who made it is disabled. Inviting
   the same name again replaces it, until it's used.

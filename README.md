@@ -83,8 +83,6 @@ The data is held in memory: a million claims with short facts took about 500 MB.
 - **Bands** begin at 0, for denials, then at 1, and then wherever the plan says.
 - **The draw** takes each band's claims with the lowest SHA-256 of `SEED:ID`, or all of a small band.
   An extension takes the next lowest. The report gives the seed, so anyone with the list can check.
-  Keep every report from the reviewers until the audit is over, since the seed can show which of an
-  extension's cases are denials.
 - **A band's estimate** is N × the mean error of its m completed reviews, to the nearest cent, where
   N is its number of claims. Overpayments and underpayments each get their own.
 - **Its 95% margin** is t × √(N × (N − m) × v / m), rounded up, with Student's t for m − 1 degrees of
@@ -140,6 +138,26 @@ the unverified amount, so read the two together, even in a `sufficient` report. 
 measurements and not a guarantee: a separate trial of the two rows with $100 and a small first round,
 with its own lists and bands, found 90% and 86%, and 87% and 60%. Each margin is also for its own
 total, and not for both at once.
+
+## What the office has to watch
+
+- **Only supervisors see reports, and every report gives the seed,** so that any draw can be checked.
+  But a small band is drawn to higher tickets than a large one, so whoever has the seed can tell an
+  open extension's denials by their ids. In one trial a supervisor was right for all 81 cases. A
+  report also shows which bands are extended. Keep every report from the reviewers until the audit is
+  over.
+- **A supervisor may choose the seed,** as when an outside body supplies it. They could try seeds until
+  they like the sample, so the report says who chose it. A reviewer who knows or guesses it can tell
+  denials in the same way, and one was right for 39 of 40 cases. Leave it out, and the service picks one.
+- **A supervisor sets the target before the draw,** and it can't be changed. The service doesn't judge
+  whether it's sensible. They can audit a period again with another, but no audit can be deleted or
+  hidden.
+- **One supervisor's invitation is enough,** and the service can't tell that two accounts are one
+  person. A supervisor could accept their own invitation and review their own decisions under that
+  name, even once they're disabled. The office sees to it that each person has one account.
+- **Nobody can reset a password,** since whoever could would be able to answer as its owner. Someone
+  who loses theirs is locked out, so reassign their unfinished cases. A second account wouldn't be
+  known as the one that made their decisions.
 
 ## What's proved, and what isn't
 
