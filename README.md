@@ -108,9 +108,10 @@ The data is held in memory: a million claims with short facts took about 500 MB.
 ## Where the 95% holds
 
 **Set `typical_error_cents` to at least the mean payment. A lower one makes the margins too narrow.**
-No value suits every office, so there's no default. With a low one, a first round that misses the
-large errors by luck gets a narrow margin, so its bands aren't extended and the audit stops too soon.
-That's worst for underpayments, since a wrong denial costs a whole payment.
+Leave denials out of that mean. No value suits every office, so there's no default. With a low one, a
+first round that misses the large errors by luck gets a narrow margin, so its bands aren't extended
+and the audit stops too soon. That's worst for underpayments, since a wrong denial costs a whole
+payment.
 
 src/report.tests runs 1,000 whole audits for each row, extending each as its reports ask. It counts
 how often the last report is `sufficient`, how often its margin covers the true total, and how often
@@ -187,7 +188,8 @@ which the store checks at run time.
 - Only a case's reviewer answers it, a completed case stays completed and theirs, and nothing changes
   a case once its round is closed.
 - A close that names a round closes that one or none, and one that sets `count_pending_as_missing` is
-  refused unless it names a round. This is proved of the route for closing, and isn't a stored rule.
+  refused unless it names a round. This covers the function that closes a round, and what its route
+  passes to it. It isn't a stored rule, so it wouldn't cover a new route that closed one by itself.
 - Only a supervisor starts an audit, adds to its list, draws or closes a round, or reassigns a case.
 
 Only tested: how names are matched to accounts, that the settings can't make a reviewer a supervisor,
