@@ -4,20 +4,26 @@
 None.
 
 ## What must always hold
-1. Nobody reviews their own decision.
-2. Nobody is shown a decision's amount before its round is closed, and reviewers never are.
-3. A frozen list never changes, and no sampled claim is dropped or swapped for another. A round draws
+1. Nobody reviews their own decision, or gives one case an amount in two rounds.
+2. Nobody is shown a decision's amount before the round that drew it is closed, or someone else's
+   answer before its own round is. Reviewers are never shown either.
+3. A frozen list never changes, and no sampled claim is dropped or swapped for another. A draw takes
    each band's lowest tickets, as many as the plan or the last report asked for.
 4. Every sampled claim is reported once, as completed or missing.
 5. Overpayments and underpayments are totaled separately, to the cent, and never cancel out.
-6. Only a claim's reviewer gives its amount, and nobody changes it after closing.
+6. Only a review's own reviewer gives its amount, and nobody changes it after closing.
 7. A sample is never called sufficient while either margin is unknown, or a margin or an unverified
    total is over the target.
 8. Supervisors never review, and nobody's role changes.
 9. A band's estimates come from its own size and its own completed cases.
 10. Only a supervisor invites people, runs an audit or reassigns a case.
-11. A missing case counts in the unverified amounts of its own round's report and of every later one.
+11. A missing case counts in the unverified amounts of its own round's report and of every later one,
+    until a recheck gives it an amount.
 12. A close that names one round never closes another.
+13. A recheck takes every unsettled case and no other, and draws no claim. A settled amount never
+    changes.
+14. A closed round's report never changes, whatever is rechecked later.
+15. No reply tells a reviewer that their case is a recheck, or that someone else is rechecking it.
 
 ## Other rules
 README.md gives the limits of the first four.
@@ -33,10 +39,18 @@ README.md gives the limits of the first four.
 - One bad claim refuses its whole batch. A claim can't be taken off a draft, so start a new audit.
 - An empty list can't be frozen. An empty band counts as 0, with no margin.
 - Reviewers take turns in the order of the claims' ids. If the only reviewer named made a decision,
-  its case has no reviewer until a supervisor gives it one.
+  its case has no reviewer until a supervisor gives it one. A recheck also passes over anyone who has
+  given that case an amount, and someone who is passed over is next.
 - A disabled reviewer's cases stay theirs until they're reassigned.
 - Until closing, a reviewer may correct their amount, or complete a case that they called missing.
   A completed case can't become missing or be reassigned. Reassigning a missing one makes it pending.
+  In a recheck, all of this goes by the new review alone.
+- A case is settled by a lone amount that equals the payment, two that equal each other, or any three.
+  So two that differ don't settle it, even if one of them is the payment.
+- Of three amounts, the one that counts is the middle one by size, whichever round gave it.
+- The list of cases goes by the latest review. So a case whose recheck went unanswered is `missing`
+  there, though the report has it as `completed` by an earlier amount.
+- A review that nobody was given has no `reviewer` in a report, just as a line has none.
 - Before closing, supervisors see which claims were drawn and each one's status, but no band or
   reviewer's amount. They see the seed once the first round is closed.
 - An extension is exactly what the last report asked for. It first brings each band up to two
