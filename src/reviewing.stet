@@ -14,7 +14,7 @@ pub fn add_routes(edit router: http.Router<Text>) {
 }
 
 // All that a reviewer is told about a case. `amount_cents` is their own answer.
-pub data Review is Json {
+pub data ReviewView is Json {
   audit_id: Text,
   claim_id: Text,
   facts: Text,
@@ -23,8 +23,8 @@ pub data Review is Json {
   missing_reason: Text?,
 }
 
-fn review(key: CaseKey, case: Case) -> Review {
-  Review {
+fn review(key: CaseKey, case: Case) -> ReviewView {
+  ReviewView {
     audit_id: key.0,
     claim_id: key.1,
     facts: case.decision.facts,
@@ -34,11 +34,11 @@ fn review(key: CaseKey, case: Case) -> Review {
   }
 }
 
-pub fn open_review(state: State, key: CaseKey, case: Case) -> Review? {
+pub fn open_review(state: State, key: CaseKey, case: Case) -> ReviewView? {
   if state.is_open(key.0, case.round) { review(key, case) } else { none }
 }
 
-data ReviewPage is Json { reviews: List<Review>, next: Text? }
+data ReviewPage is Json { reviews: List<ReviewView>, next: Text? }
 
 fn list(caller: SignedIn<Text>, request: Request, paging: Paging) -> ReviewPage {
   database.read(request, state => {
@@ -72,6 +72,6 @@ fn answer(
   })
 }
 
-pub fn answered(edit state: State, reviewer: Text, key: CaseKey, outcome: Outcome) -> Review {
+pub fn answered(edit state: State, reviewer: Text, key: CaseKey, outcome: Outcome) -> ReviewView {
   review(key, casework.record(edit state, reviewer, key, outcome))
 }

@@ -53,6 +53,13 @@ pub table Outcome.progress(self) -> Progress {
   :missing(_)   => :missing
 }
 
+pub fn Outcome.amount(self) -> Cents? {
+  if self is :completed(cents) { cents } else { none }
+}
+
+// What one round made of a case.
+pub data Review { round: Size, reviewer: Text?, outcome: Outcome }
+
 // A sampled claim. It has no reviewer if the only one on offer made the decision.
 pub data Case { round: Size, decision: Decision, reviewer: Text?, outcome: Outcome = :pending }
 
