@@ -1,30 +1,43 @@
 // What closing a round reveals. This is the only way to an original amount.
 import json { Json }
 import ./plan { Cents }
-import ./state { Case, CaseKey, State }
+import ./settling
+import ./state { Case, CaseKey, Review, State }
 
-pub data Finding { claim_id: Text, paid: Cents, case: Case }
+// A case as it stood when some round closed. `counted` is the one of its reviews that the figures
+// go by.
+pub data Finding {
+  claim_id: Text,
+  drawn_in: Size,
+  decided_by: Text,
+  paid: Cents,
+  reviews: List<Review>,
+  counted: Review,
+}
 
-// Returns none until the case's round is closed.
-pub fn finding(state: State, key: CaseKey) -> Finding? {
+// Returns none unless `round` is closed, and the case had been drawn by then.
+pub fn finding(state: State, key: CaseKey, round: Int) -> Finding? {
   claim (result is not none)
-    == (state.cases.row(key) is some(case)
-      and state.audits.row(key.0) is some(audit)
-      and case.round <= audit.rounds_closed)
-
+    == (state.cases.row(key) is some(case) and is_revealed(case, state, key.0, round))
   claim if result is some(found) {
-    found.claim_id == key.1
-      and state.cases.row(key) == some(found.case)
-      and found.paid == found.case.decision.paid.amount()
+    found.claim_id == key.1 and is_from(found, state, key.0, round)
   }
 
   case = try state.cases.get(key)
   audit = try state.audits.get(key.0)
-  if case.round > audit.rounds_closed { return none }
-  Finding { claim_id: key.1, paid: case.decision.paid.open(), case }
+  if not (case.drawn_in() <= round <= audit.rounds_closed) { return none }
+  reviews = case.reviews_through(round)
+  Finding {
+    claim_id: key.1,
+    drawn_in: case.drawn_in(),
+    decided_by: case.decision.decided_by,
+    paid: case.decision.paid.open(),
+    reviews,
+    counted: settling.review_that_counts(reviews),
+  }
 }
 
-// Returns the findings of every closed round up to `round`, in the order of their claims' ids.
+// Returns the findings as they stood when `round` closed, in the order of their claims' ids.
 pub fn through_round(state: State, audit_id: Str, round: Int) -> List<Finding> {
   claim has_each_case_once(result, state, audit_id, round)
 
@@ -43,7 +56,7 @@ pub fn through_round(state: State, audit_id: Str, round: Int) -> List<Finding> {
       }
     }
 
-    if finding(state, key) is some(found) and found.case.round <= round { findings.push(found) }
+    if finding(state, key, round) is some(found) { findings.push(found) }
   }
 
   findings
@@ -69,19 +82,23 @@ pub spec fn has_each_case_once(
 }
 
 spec fn is_from(found: Finding, state: State, audit_id: Str, round: Int) -> Bool {
-  state.cases.row((audit_id, found.claim_id)) == some(found.case)
-    and is_revealed(found.case, state, audit_id, round)
-    and found.paid == found.case.decision.paid.amount()
+  state.cases.row((audit_id, found.claim_id)) is some(case)
+    and is_revealed(case, state, audit_id, round)
+    and found.drawn_in == case.drawn_in()
+    and found.paid == case.decision.paid.amount()
+    and found.reviews == case.reviews_through(round)
+    and not found.reviews.is_empty()
+    and found.counted == settling.review_that_counts(found.reviews)
 }
 
 spec fn is_revealed(case: Case, state: State, audit_id: Str, round: Int) -> Bool {
-  state.audits.row(audit_id) is some(audit) and case.round <= min(round, audit.rounds_closed)
+  state.audits.row(audit_id) is some(audit) and case.drawn_in() <= round <= audit.rounds_closed
 }
 
 // Returns none if the claim is missing, which includes one that was unanswered at closing.
-pub fn Finding.reworked(self) -> Cents? {
-  if @case.outcome is :completed(cents) { cents } else { none }
-}
+pub fn Finding.reworked(self) -> Cents? { @counted.outcome.amount() }
+
+pub fn Finding.is_settled(self) -> Bool { settling.is_settled(settling.amounts(@reviews), @paid) }
 
 pub type Direction = overpaid | underpaid
 
@@ -116,9 +133,9 @@ pub data Tally is Json {
 
 pub fn tally(findings: [Finding]) -> Tally {
   claim result.drawn == findings.size and result.completed + result.missing == findings.size
-  claim result.completed == findings.count(found => found.case.outcome is :completed(_))
+  claim result.completed == findings.count(found => found.counted.outcome is :completed(_))
   claim result.missing_paid_cents
-    == findings.sum(found => if found.case.outcome is :completed(_) { 0 } else { found.paid })
+    == findings.sum(found => if found.counted.outcome is :completed(_) { 0 } else { found.paid })
   claim result.overpaid_cents == findings.sum(found => max(excess(found), 0))
   claim result.underpaid_cents == findings.sum(found => max(-excess(found), 0))
 
@@ -138,5 +155,5 @@ pub fn tally(findings: [Finding]) -> Tally {
 
 // What was paid beyond the right amount, which is negative for an underpayment.
 pub spec fn excess(found: Finding) -> Int {
-  if found.case.outcome is :completed(right) { found.paid - right } else { 0 }
+  if found.counted.outcome is :completed(right) { found.paid - right } else { 0 }
 }

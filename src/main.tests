@@ -504,7 +504,8 @@ test "closing reveals each difference, and totals the two directions apart" with
     expect column(closed, "bands", "sample.underpaid_cents") == ["20000", "1", "0"]
     expect closed.json_at("cases.2")
       == `{"claim_id":"s5","round":1,"decided_by":"bo","reviewer":"ann","status":"completed",`
-        + `"paid_cents":12345,"reworked_cents":12344,"overpaid_cents":1,"underpaid_cents":0}`
+        + `"paid_cents":12345,"reworked_cents":12344,"overpaid_cents":1,"underpaid_cents":0,`
+        + `"settled":false,"reviews":[{"round":1,"reviewer":"ann","amount_cents":12344}]}`
     expect sue.get("{audit}/report").body == closed.body
     expect ann.get("{audit}/report").status() == 403
   })
@@ -887,6 +888,37 @@ test "a close ends only the round that it names, and has to name one to give up 
       expect (shown.int_at("round"), shown.text_at("status") == "open") == (round, is_open)
       expect trial.pending() == if is_open { pending } else { 0 }
     }
+  })
+}
+
+// ## Rechecks
+
+// Bo decided C-1 to C-5, and paid 30,000 for each. Ann agrees with C-1 alone, and can't find C-5.
+// Returns with that round closed.
+fn disputed_trial() -> Trial {
+  trial = open_trial(numbered("C", 5, 30_000))
+  trial.give(trial.ann, [("C-1", 30_000), ("C-2", 3_000), ("C-3", 0), ("C-4", 36_000)])
+  expect give_up(trial.ann, trial.audit, "C-5").status() == 200
+  expect trial.close(`{}`).status() == 200
+  trial
+}
+
+fn Trial.give(self, reviewer: TestClient, amounts: [(Str, Int)]) {
+  for (claim_id, cents) in amounts {
+    expect rework(reviewer, @audit, claim_id, cents).status() == 200
+  }
+}
+
+fn Trial.report(self, round: Int) -> Reply { @sue.get("{@audit}/report?round={round}") }
+
+test "a report counts the cases that differ or are missing as unsettled" with scenarios {
+  with_server(() => {
+    report = disputed_trial().report(round: 1)
+    expect report.int_at("unsettled") == 4
+    expect column(report, "cases", "settled") == ["true", "false", "false", "false", "false"]
+    expect report.json_at("cases.2.reviews") == `[{"round":1,"reviewer":"ann","amount_cents":0}]`
+    expect report.json_at("cases.4.reviews")
+      == `[{"round":1,"reviewer":"ann","missing_reason":"The file is lost"}]`
   })
 }
 

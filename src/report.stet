@@ -1,5 +1,5 @@
-// A closed round's report, which covers the earlier rounds too. It's worked out from rows that can
-// no longer change, so it reads the same whenever it's asked for.
+// A closed round's report, which covers the earlier rounds too. It's worked out from reviews that
+// can no longer change, so it reads the same whenever it's asked for.
 part report_spec
 
 import error
@@ -11,7 +11,7 @@ import ./findings { Direction, Finding, Tally }
 import ./lottery { Seed }
 import ./people
 import ./plan { Band, Cents, denials, max_sample, Plan }
-import ./state { Audit, State }
+import ./state { Audit, Review, State }
 
 pub data BandReport is Json {
   from_cents: Int,
@@ -31,6 +31,7 @@ pub data Report is Json {
   seed: Seed,
   claims: Int,
   sample: Tally,
+  unsettled: Int,
   overpaid: Estimate,
   underpaid: Estimate,
   target_margin_cents: Int,
@@ -205,6 +206,7 @@ pub fn report(closed: ClosedRound, accounts: Members) -> Report {
   claim result.target_margin_cents == closed.audit.plan.target_margin_cents
   claim result.cases.size == closed.found.size
   claim every at, found in closed.found { is_line_for(found, result.cases[at]) }
+  claim result.unsettled == closed.found.count(found => not found.is_settled())
   claim result.sample.drawn == closed.found.size
   claim result.sample.completed == completed_of(closed.found)
   claim result.sample.completed + result.sample.missing == closed.found.size
@@ -222,14 +224,14 @@ pub fn report(closed: ClosedRound, accounts: Members) -> Report {
 
   // However many other claims are reworked, they never make up for one that's missing.
   claim every found in closed.found {
-    found.case.outcome is :completed(_)
+    found.counted.outcome is :completed(_)
       or (result.overpaid.unverified_cents >= found.paid
         and result.underpaid.unverified_cents >= closed.audit.plan.typical_error_cents)
   }
 
   claim if result.verdict is :sufficient {
     every found in closed.found {
-      found.case.outcome is :completed(_) or found.paid <= result.target_margin_cents
+      found.counted.outcome is :completed(_) or found.paid <= result.target_margin_cents
     }
   }
 
@@ -259,6 +261,7 @@ pub fn report(closed: ClosedRound, accounts: Members) -> Report {
     seed: closed.audit.seed,
     claims: closed.band_sizes.sum(),
     sample: findings.tally(closed.found),
+    unsettled: closed.found.count(one => not one.is_settled()),
     overpaid: closed.total(:overpaid),
     underpaid: closed.total(:underpaid),
     target_margin_cents: plan.target_margin_cents,
@@ -287,25 +290,48 @@ pub data Line is Json {
   reworked_cents: Cents?,
   overpaid_cents: Cents?,
   underpaid_cents: Cents?,
+  settled: Bool,
+  reviews: List<ReviewEntry>,
+}
+
+pub data ReviewEntry is Json {
+  round: Int,
+  reviewer: Text?,
+  amount_cents: Cents?,
+  missing_reason: Text?,
 }
 
 fn line(accounts: Members, found: Finding) -> Line {
   claim is_line_for(found, result)
 
+  counted = review_entry(accounts, found.counted)
   Line {
     claim_id: found.claim_id,
-    round: found.case.round,
-    decided_by: people.name_of(accounts, found.case.decision.decided_by),
-    reviewer: found.case.reviewer.map(id => people.name_of(accounts, id)),
+    round: found.drawn_in,
+    decided_by: people.name_of(accounts, found.decided_by),
+    reviewer: counted.reviewer,
     status: if found.reworked() is none { :missing } else { :completed },
-    missing_reason: match found.case.outcome {
-      :pending => "Not reviewed before closing"
-      :missing(reason) => copy reason
-      :completed(_) => none
-    },
+    missing_reason: counted.missing_reason,
     paid_cents: found.paid,
     reworked_cents: found.reworked(),
     overpaid_cents: found.error(:overpaid),
     underpaid_cents: found.error(:underpaid),
+    settled: found.is_settled(),
+    reviews: found.reviews.map(review => review_entry(accounts, review)),
+  }
+}
+
+fn review_entry(accounts: Members, review: Review) -> ReviewEntry {
+  claim is_entry_for(review, result)
+
+  ReviewEntry {
+    round: review.round,
+    reviewer: review.reviewer.map(id => people.name_of(accounts, id)),
+    amount_cents: review.outcome.amount(),
+    missing_reason: match review.outcome {
+      :pending => "Not reviewed before closing"
+      :missing(reason) => copy reason
+      :completed(_) => none
+    },
   }
 }

@@ -1,8 +1,7 @@
 // These tests run whole audits, extending each as its reports ask, and count how often the last
 // report is sufficient, and covers the true totals. README.md has a table of the results.
 import random { Rng }
-import ./sealed { Sealed }
-import ./state { Case, Decision, Outcome }
+import ./state { Outcome }
 
 // `sample` is each band's in the first round, and `lost` is the share of wrong decisions whose
 // files can't be found.
@@ -41,10 +40,16 @@ fn Office.audit(self, list: [Decided]) -> Audit {
 }
 
 fn reviewed(decided: Decided) -> Finding {
-  decision = Decision { decided_by: "bo", facts: "", paid: Sealed(decided.paid) }
   outcome: Outcome = if decided.is_lost { :missing("lost") } else { :completed(decided.right) }
-  case = Case { round: 1, decision, reviewer: none, outcome }
-  Finding { claim_id: "", paid: decided.paid, case }
+  counted = Review { round: 1, reviewer: none, outcome }
+  Finding {
+    claim_id: "",
+    drawn_in: 1,
+    decided_by: "bo",
+    paid: decided.paid,
+    reviews: [counted],
+    counted,
+  }
 }
 
 // Each band's claims are in the order of the draw.

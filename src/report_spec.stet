@@ -3,7 +3,7 @@
 part of report
 
 spec fn is_line_for(found: Finding, shown: Line) -> Bool {
-  is_right = match found.case.outcome {
+  is_right = match found.counted.outcome {
     // Putting the difference right gives the reviewer's amount, and it goes only one way.
     :completed(right) => shown.status is :completed
       and shown.missing_reason is none
@@ -18,9 +18,21 @@ spec fn is_line_for(found: Finding, shown: Line) -> Bool {
   }
 
   shown.claim_id == found.claim_id
-    and shown.round == found.case.round
+    and shown.round == found.drawn_in
     and shown.paid_cents == found.paid
     and is_right
+    and shown.settled == found.is_settled()
+    and shown.reviews.size == found.reviews.size
+    and every at, review in found.reviews { is_entry_for(review, shown.reviews[at]) }
+}
+
+spec fn is_entry_for(review: Review, shown: ReviewEntry) -> Bool {
+  is_right = match review.outcome {
+    :completed(cents) => shown.amount_cents == some(cents) and shown.missing_reason is none
+    :pending | :missing(_) => shown.amount_cents is none and shown.missing_reason is not none
+  }
+
+  shown.round == review.round and is_right
 }
 
 spec fn ClosedRound.is_band_report(self, band: Int, shown: BandReport) -> Bool {
@@ -94,7 +106,7 @@ spec fn ClosedRound.stakes_of(self, cases: [Finding], direction: Direction) -> I
 }
 
 spec fn ClosedRound.stake_of(self, found: Finding, direction: Direction) -> Int {
-  match (found.case.outcome, direction) {
+  match (found.counted.outcome, direction) {
     (:completed(_), _) => 0
     (_, :overpaid) => found.paid
     (_, :underpaid) => @audit.plan.typical_error_cents
@@ -126,7 +138,7 @@ spec fn ClosedRound.cases_in(self, band: Int) -> [Finding] {
 }
 
 spec fn completed_of(cases: [Finding]) -> Int {
-  cases.count(found => found.case.outcome is :completed(_))
+  cases.count(found => found.counted.outcome is :completed(_))
 }
 
 spec fn errors_of(cases: [Finding], direction: Direction) -> Int {

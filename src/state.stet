@@ -60,8 +60,25 @@ pub fn Outcome.amount(self) -> Cents? {
 // What one round made of a case.
 pub data Review { round: Size, reviewer: Text?, outcome: Outcome }
 
-// A sampled claim. It has no reviewer if the only one on offer made the decision.
-pub data Case { round: Size, decision: Decision, reviewer: Text?, outcome: Outcome = :pending }
+// A sampled claim. `round`, `reviewer` and `outcome` are its latest review, which has no reviewer
+// if nobody on offer may take it. `earlier` has the reviews before that, oldest first.
+pub data Case {
+  round: Size,
+  decision: Decision,
+  reviewer: Text?,
+  outcome: Outcome = :pending,
+  earlier: List<Review> = [],
+}
+
+pub fn Case.drawn_in(self) -> Size { @earlier.first()?.round else @round }
+
+pub fn Case.reviews(self) -> List<Review> {
+  @earlier + [Review { round: @round, reviewer: @reviewer, outcome: @outcome }]
+}
+
+pub fn Case.reviews_through(self, round: Int) -> List<Review> {
+  @reviews().filter(review => review.round <= round)
+}
 
 // An audit and a claim's id.
 pub type CaseKey = (Text, Text)
