@@ -13,3 +13,5 @@ limits src/main.stet
   // So an opened amount reaches no route but the supervisors'.
   only src/report may use src/findings.finding, src/findings.through_round
   only src/supervising, src/sampling may use src/report.closed_round
+  // Whether a case is settled can tell what it was paid.
+  only src/sampling, src/state may use src/findings.is_unsettled, src/findings.unsettled_cases

@@ -7,7 +7,7 @@ import ./state { Audit, Case, CaseKey, Outcome, State }
 pub fn record(edit state: State, reviewer: Text, key: CaseKey, outcome: Outcome) -> Case {
   var case = error.found(state.cases.get(key))
   if case.reviewer != some(reviewer) { fail error.not_found() }
-  if reviewer == case.decision.decided_by { panic("nobody is assigned their own decision") }
+  if not case.may_go_to(reviewer) { panic("nobody is assigned a case that they may not take") }
   check_open(state, key, case)
   if case.outcome is :completed(_) and outcome is not :completed(_) { fail already_completed() }
 
@@ -25,6 +25,10 @@ pub fn reassign(edit state: State, key: CaseKey, reviewer: Text) -> Case {
   if case.outcome is :completed(_) { fail already_completed() }
   if reviewer == case.decision.decided_by {
     fail error.conflict("nobody reviews their own decision", code: "own_decision")
+  }
+
+  if case.had_earlier_amount_from(reviewer) {
+    fail error.conflict("they have already given this case an amount", code: "already_reviewed")
   }
 
   case.reviewer = reviewer

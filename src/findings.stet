@@ -95,6 +95,21 @@ spec fn is_revealed(case: Case, state: State, audit_id: Str, round: Int) -> Bool
   state.audits.row(audit_id) is some(audit) and case.drawn_in() <= round <= audit.rounds_closed
 }
 
+// This goes by the latest closed round, as that round's report does.
+pub fn is_unsettled(state: State, key: CaseKey) -> Bool {
+  audit = state.audits.get(key.0) else return false
+  finding(state, key, audit.rounds_closed) is some(found) and not found.is_settled()
+}
+
+// They're in the order of their claims' ids.
+pub fn unsettled_cases(state: State, audit_id: Str) -> List<CaseKey> {
+  claim every key: CaseKey {
+    result.has(key) == (key.0 == audit_id and is_unsettled(state, key))
+  }
+
+  state.cases.keys_in(:under(audit_id)).filter(key => is_unsettled(state, key))
+}
+
 // Returns none if the claim is missing, which includes one that was unanswered at closing.
 pub fn Finding.reworked(self) -> Cents? { @counted.outcome.amount() }
 

@@ -911,6 +911,16 @@ fn Trial.give(self, reviewer: TestClient, amounts: [(Str, Int)]) {
 
 fn Trial.report(self, round: Int) -> Reply { @sue.get("{@audit}/report?round={round}") }
 
+fn recheck(supervisor: TestClient, audit: Str, reviewers: [Text]) -> Reply {
+  supervisor.post("{audit}/recheck", json.object().put("reviewers", copy reviewers).finish())
+}
+
+fn Trial.recheck(self, reviewers: [Text]) -> Reply { recheck(@sue, @audit, reviewers) }
+
+fn Trial.cases(self, field: Str) -> List<Text> {
+  column(@sue.get("{@audit}/cases"), "cases", field)
+}
+
 test "a report counts the cases that differ or are missing as unsettled" with scenarios {
   with_server(() => {
     report = disputed_trial().report(round: 1)
@@ -919,6 +929,88 @@ test "a report counts the cases that differ or are missing as unsettled" with sc
     expect report.json_at("cases.2.reviews") == `[{"round":1,"reviewer":"ann","amount_cents":0}]`
     expect report.json_at("cases.4.reviews")
       == `[{"round":1,"reviewer":"ann","missing_reason":"The file is lost"}]`
+  })
+}
+
+test "a second amount settles a case if it agrees, and a third always does" with scenarios {
+  with_server(() => {
+    trial = disputed_trial()
+    (cy, di) = (hire(trial.sue, "cy"), hire(trial.sue, "di"))
+    first = trial.report(round: 1)
+    opened = trial.recheck(["ann", "bo", "cy", "di"])
+    expect opened.status() == 200 and opened.body == trial.sue.get(trial.audit).body
+    expect (opened.int_at("round"), opened.int_at("sampled")) == (2, 5)
+    expect trial.cases("reviewer") == ["ann", "cy", "di", "cy", "ann"]
+    trial.give(cy, [("C-2", 30_000), ("C-4", 33_000)])
+    trial.give(di, [("C-3", 0)])
+    trial.give(trial.ann, [("C-5", 30_000)])
+
+    second = trial.close(`{}`)
+    expect second.int_at("unsettled") == 2
+    expect column(second, "cases", "reworked_cents") == ["30000", "3000", "0", "36000", "30000"]
+    expect totals(second, "estimate_cents") == (57_000, 6_000)
+    expect totals(second, "margin_cents") == (0, 0) and totals(second, "unverified_cents") == (0, 0)
+    expect second.json_at("cases.4")
+      == `{"claim_id":"C-5","round":1,"decided_by":"bo","reviewer":"ann","status":"completed",`
+        + `"paid_cents":30000,"reworked_cents":30000,"overpaid_cents":0,"underpaid_cents":0,`
+        + `"settled":true,"reviews":[`
+        + `{"round":1,"reviewer":"ann","missing_reason":"The file is lost"},`
+        + `{"round":2,"reviewer":"ann","amount_cents":30000}]}`
+
+    expect trial.recheck(["ann", "cy", "di"]).status() == 200
+    expect cases_of(di, trial.audit) == ["C-2", "C-4"]
+    trial.give(di, [("C-2", 30_000), ("C-4", 30_000)])
+
+    third = trial.close(`{}`)
+    expect column(third, "cases", "reworked_cents") == ["30000", "30000", "0", "33000", "30000"]
+    expect column(third, "cases", "reviewer") == ["ann", "cy", "ann", "cy", "ann"]
+    expect column(third, "cases", "reviews.size") == ["1", "3", "2", "3", "2"]
+    expect totals(third, "estimate_cents") == (30_000, 3_000) and third.int_at("unsettled") == 0
+    refusal = trial.recheck(["ann", "cy", "di"])
+    expect refusal.status() == 409 and refusal.text_at("error") == "all_settled"
+
+    if each(false, true) { restart_with_supervisor("sue") }
+    for at, report in [first, second, third] { expect trial.report(at + 1).body == report.body }
+  })
+}
+
+test "a recheck takes a supervisor, reviewers and a closed round" with scenarios {
+  with_server(() => {
+    trial = disputed_trial()
+    Trial { sue, audit, .. } = trial
+    expect recheck(hire(sue, "cy"), audit, ["cy"]).status() == 403
+    expect trial.recheck([]).status() == 400
+    expect trial.recheck(["cy", "sue"]).text_at("field") == "reviewers[1]"
+    expect recheck(sue, "/audits/unknown", ["cy"]).status() == 404
+    expect recheck(sue, draft(sue, quarter_plan(), quarter()), ["cy"]).status() == 409
+
+    expect trial.recheck(["cy"]).status() == 200
+    for refusal in [trial.recheck(["cy"]), trial.extend()] {
+      expect refusal.status() == 409 and refusal.text_at("error") == "not_closed"
+    }
+  })
+}
+
+test "a rechecked case can't go to its decider, or to anyone who gave it an amount" with scenarios {
+  with_server(() => {
+    trial = disputed_trial()
+    Trial { sue, audit, .. } = trial
+    for name in ["cy", "di"] { _ = invite(sue, name) }
+    expect trial.recheck(["ann", "bo", "cy", "di"]).status() == 200
+    for (claim_id, name, code) in [
+      ("C-2", "ann", "already_reviewed"),
+      ("C-2", "bo", "own_decision"),
+      ("C-1", "di", "closed"),
+    ] {
+      refusal = reassign(sue, audit, claim_id, name)
+      expect refusal.status() == 409 and refusal.text_at("error") == code
+    }
+
+    expect reassign(sue, audit, "C-2", "di").status() == 200
+    for name in ["cy", "ann"] { expect reassign(sue, audit, "C-5", name).status() == 200 }
+    expect trial.cases("reviewer") == ["ann", "di", "di", "cy", "ann"]
+    expect trial.cases("round") == ["1", "2", "2", "2", "2"]
+    expect trial.cases("status") == ["completed", "pending", "pending", "pending", "pending"]
   })
 }
 

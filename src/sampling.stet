@@ -1,5 +1,6 @@
-// Drawing a round of the sample, and sharing its cases among the reviewers.
+// Opening a round, by a draw or a recheck, and sharing its cases among the reviewers.
 import error
+import ./findings
 import ./plan { max_sample }
 import ./report
 import ./state { Case, CaseKey, Claim, ClaimKey, State }
@@ -32,12 +33,37 @@ pub fn extend(edit state: State, audit_id: Str, reviewers: [Text]) {
   draw_round(edit state, audit_id, due, reviewers)
 }
 
-fn draw_round(edit state: State, audit_id: Str, due: [Claim], reviewers: [Text]) {
+// Gives every unsettled case one more review, so that nobody picks which findings are tried again.
+pub fn recheck(edit state: State, audit_id: Str, reviewers: [Text]) {
+  audit = error.found(state.audits.get(audit_id))
+  if audit.stage() is not :closed {
+    fail error.conflict("a recheck follows a closed round", code: "not_closed")
+  }
+
+  due = findings.unsettled_cases(state, audit_id)
+  if due.is_empty() {
+    fail error.conflict("every case is settled", code: "all_settled")
+  }
+
+  round = open_round(edit state, audit_id)
+  var queue = copy reviewers
+  for key in due {
+    var case = (state.cases.get(key) else panic("it was just found")).reopened(round)
+    case.reviewer = next_reviewer(edit queue, id => case.may_go_to(id))
+    state.cases.put(key, case)
+  }
+}
+
+// Returns the new round's number.
+fn open_round(edit state: State, audit_id: Str) -> Size {
   var audit = state.audits.get(audit_id) else panic("the caller has found the audit")
   audit.rounds_drawn += 1
-  round = audit.rounds_drawn
   state.audits.put(audit_id, audit)
+  audit.rounds_drawn
+}
 
+fn draw_round(edit state: State, audit_id: Str, due: [Claim], reviewers: [Text]) {
+  round = open_round(edit state, audit_id)
   var queue = copy reviewers
   spec before = state.cases
   for done, drawn in due {
@@ -58,7 +84,7 @@ fn draw_round(edit state: State, audit_id: Str, due: [Claim], reviewers: [Text])
         or (key.0 == audit_id and any i in 0..done { due[i].id == key.1 })
     }
 
-    reviewer = next_reviewer(edit queue, drawn.decision.decided_by)
+    reviewer = next_reviewer(edit queue, id => id != drawn.decision.decided_by)
     state.cases.insert((audit_id, drawn.id), Case { round, decision: drawn.decision, reviewer })
   }
 }
@@ -153,19 +179,21 @@ fn lowest_tickets(state: State, audit_id: Str, band: Int, size: Int) -> List<(Cl
   state.claims.all().under((audit_id, band)).limit(size).to_list()
 }
 
-// Returns the first in the queue who didn't make the decision, and sends them to its back.
-fn next_reviewer(edit queue: List<Text>, decided_by: Str) -> Text? {
-  claim if result is some(reviewer) { reviewer != decided_by and (old queue).has(reviewer) }
-  claim (result is none) == (old queue).all(reviewer => reviewer == decided_by)
+// Returns the first in the queue who may take the case, and sends them to its back.
+fn next_reviewer(edit queue: List<Text>, may_take: fn(Text) -> Bool) -> Text? {
+  claim if result is some(reviewer) { may_take(reviewer) and (old queue).has(reviewer) }
+  claim (result is none) == (old queue).all(reviewer => not may_take(reviewer))
   claim every id in queue { (old queue).has(id) }
 
-  reviewer = queue.remove(try queue.find_where(id => id != decided_by))
+  reviewer = queue.remove(try queue.find_where(may_take))
   queue.push(reviewer)
   reviewer
 }
 
 test "reviewers take turns, and one who is passed over is next" {
   var queue: List<Text> = ["ann", "bo", "cy"]
-  turns = ["ann", "di", "di", "di"].map(decided_by => next_reviewer(edit queue, decided_by) else "")
+  turns = ["ann", "di", "di", "di"].map(
+    decided_by => next_reviewer(edit queue, id => id != decided_by) else ""
+  )
   expect turns == ["bo", "ann", "cy", "bo"]
 }

@@ -1,6 +1,7 @@
 // The stored data, and the rules that every change to it has to follow.
 import server/saved_state { Tx }
 import server/store
+import ./findings
 import ./identifier { Identifier }
 import ./lottery { Seed, Ticket }
 import ./plan { Cents, Plan }
@@ -9,7 +10,7 @@ import ./sealed { Sealed }
 
 pub const supervisor_role = 1
 
-// The first round is drawn when the list is frozen, and each extension is another.
+// The first round is drawn when the list is frozen, and each extension or recheck is another.
 pub data Audit {
   plan: Plan,
   seed: Seed,
@@ -80,6 +81,19 @@ pub fn Case.reviews_through(self, round: Int) -> List<Review> {
   @reviews().filter(review => review.round <= round)
 }
 
+pub fn Case.had_earlier_amount_from(self, reviewer: Str) -> Bool {
+  @earlier.any(review => review.reviewer == some(reviewer) and review.outcome is :completed(_))
+}
+
+pub fn Case.may_go_to(self, reviewer: Str) -> Bool {
+  reviewer != @decision.decided_by and not @had_earlier_amount_from(reviewer)
+}
+
+// The case with one more review, which nobody has been given yet.
+pub fn Case.reopened(self, round: Size) -> Case {
+  Case { round, decision: @decision, reviewer: none, earlier: @reviews() }
+}
+
 // An audit and a claim's id.
 pub type CaseKey = (Text, Text)
 
@@ -140,8 +154,8 @@ pub State is saved_state.Stored {
 
     sample_is_fixed = cases.all_changes(before.cases, (key, was, is_now) => match (was, is_now) {
       (some(old_case), some(case)) =>
-        case.round == old_case.round and case.decision == old_case.decision
-      (none, some(case)) => before.rounds_drawn(key.0) < case.round <= after.rounds_drawn(key.0)
+        case.drawn_in() == old_case.drawn_in() and case.decision == old_case.decision
+      (none, some(case)) => case.earlier.is_empty() and after.has_opened(before, key.0, case.round)
       (_, none) => false
     })
 
@@ -149,13 +163,17 @@ pub State is saved_state.Stored {
       tx.keeps_rule("a case comes from its round's draw, and is never swapped", sample_is_fixed)
     proved require kept_sample_is_fixed
 
-    draw_is_fair = audits.all_changes(before.audits, (id, _, _) => {
-      after.rounds_drawn(id) == before.rounds_drawn(id) or after.has_drawn_what_was_due(before, id)
+    round_is_fair = audits.all_changes(before.audits, (id, _, _) => {
+      after.rounds_drawn(id) == before.rounds_drawn(id)
+        or after.has_drawn_what_was_due(before, id)
+        or after.has_rechecked_what_was_due(before, id)
     })
 
-    kept_draw_is_fair =
-      tx.keeps_rule("a round draws the claims that are due, and no others", draw_is_fair)
-    proved require kept_draw_is_fair
+    kept_round_is_fair = tx.keeps_rule(
+      "a round takes the claims that are due or the unsettled cases, and no others",
+      round_is_fair,
+    )
+    proved require kept_round_is_fair
 
     is_independent = cases.all_changes(before.cases, (_, _, is_now) => {
       if is_now is some(case) { case.reviewer != some(case.decision.decided_by) } else { true }
@@ -163,6 +181,15 @@ pub State is saved_state.Stored {
 
     kept_is_independent = tx.keeps_rule("nobody reviews their own decision", is_independent)
     proved require kept_is_independent
+
+    amounts_are_independent = cases.all_changes(before.cases, (_, _, is_now) => {
+      case = is_now else return true
+      if case.reviewer is some(id) { not case.had_earlier_amount_from(id) } else { true }
+    })
+
+    kept_amounts_are_independent =
+      tx.keeps_rule("nobody gives one case an amount in two rounds", amounts_are_independent)
+    proved require kept_amounts_are_independent
 
     // Supervisors send the lists and read the reports, so their reviews wouldn't be blind.
     // package.stet keeps any route from changing a role afterward.
@@ -179,6 +206,7 @@ pub State is saved_state.Stored {
     proved require kept_reviewers_are_blind
 
     answers_are_own = cases.all_changes(before.cases, (_, was, is_now) => match (was, is_now) {
+      (some(old_case), some(case)) if old_case.round != case.round => case.outcome is :pending
       (some(old_case), some(case)) if old_case.reviewer == case.reviewer => case.reviewer
           == some(tx.user_id)
         and (old_case.outcome is not :completed(_) or case.outcome is :completed(_))
@@ -194,12 +222,19 @@ pub State is saved_state.Stored {
     )
     proved require kept_answers_are_own
 
-    closed_is_final = cases.all_changes(before.cases, (key, was, _) => {
-      if was is some(old_case) { before.is_open(key.0, old_case.round) } else { true }
+    // Either the open round's review is edited, or a new round adds one after all the others.
+    closed_is_final = cases.all_changes(before.cases, (key, was, is_now) => {
+      old_case = was else return true
+      case = is_now else return false
+      if case.round == old_case.round {
+        before.is_open(key.0, case.round) and case.earlier == old_case.earlier
+      } else {
+        after.has_opened(before, key.0, case.round) and case.earlier == old_case.reviews()
+      }
     })
 
     kept_closed_is_final =
-      tx.keeps_rule("a case never changes once its round is closed", closed_is_final)
+      tx.keeps_rule("a review never changes once its round is closed", closed_is_final)
     proved require kept_closed_is_final
 
     is_within_role = tx.role >= supervisor_role
@@ -239,6 +274,22 @@ fn State.has_drawn_what_was_due(self, before: State, audit_id: Str) -> Bool {
     and due.all(listed => {
       @cases.get((audit_id, listed.id)) is some(case) and case.decision == listed.decision
     })
+    and @cases.all_changes(before.cases, (key, was, _) => key.0 != audit_id or was is none)
+}
+
+fn State.has_rechecked_what_was_due(self, before: State, audit_id: Str) -> Bool {
+  due = findings.unsettled_cases(before, audit_id)
+  before.audits.get(audit_id)?.stage() == some(:closed)
+    and not due.is_empty()
+    and due.all(key => @cases.get(key)?.round == some(@rounds_drawn(audit_id)))
+    and @cases.all_changes(
+      before.cases,
+      (key, _, _) => key.0 != audit_id or findings.is_unsettled(before, key),
+    )
+}
+
+fn State.has_opened(self, before: State, audit_id: Str, round: Size) -> Bool {
+  before.rounds_drawn(audit_id) < round <= @rounds_drawn(audit_id)
 }
 
 fn State.rounds_drawn(self, audit_id: Str) -> Size { @audits.get(audit_id)?.rounds_drawn else 0 }

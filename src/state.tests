@@ -123,8 +123,10 @@ test "a case comes from its round's draw, and is never swapped" {
   expect broken_by_case("ann", "pending", case => case.round = 1) == rule
 }
 
+const fair_round = "a round takes the claims that are due or the unsettled cases, and no others"
+
 test "a round draws the claims that are due, and no others" {
-  rule = "a round draws the claims that are due, and no others"
+  rule = fair_round
   expect broken_by_draw("draft", ["a", "b"]) is none
   expect broken_by_draw("draft", ["a", "c"]) == rule
   expect broken_by_draw("draft", ["a", "unlisted"]) == rule
@@ -175,8 +177,8 @@ test "only a case's reviewer answers it, and an amount stays theirs" {
   }) == rule
 }
 
-test "a case never changes once its round is closed" {
-  rule = "a case never changes once its round is closed"
+test "a review never changes once its round is closed" {
+  rule = "a review never changes once its round is closed"
   expect broken_by_case("ann", "closed", case => case.outcome = :completed(6)) == rule
   expect broken_by_case("sue", "closed", case => case.reviewer = id_of("bo")) == rule
 }

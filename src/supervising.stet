@@ -30,6 +30,7 @@ pub fn add_routes(edit router: http.Router<Text>) {
     group.write("POST /audits/:id/close", close)
     group.read("GET /audits/:id/report", show_report)
     group.write("POST /audits/:id/extend", extend)
+    group.write("POST /audits/:id/recheck", recheck)
   })
 }
 
@@ -182,11 +183,18 @@ fn show_report(_: Staff<Text>, request: Request, id: Str, which: WhichRound) -> 
   report.report(closed, database.members())
 }
 
-data Extending is Json { reviewers: Reviewers }
+data NewRound is Json { reviewers: Reviewers }
 
-fn extend(caller: Staff<Text>, request: Request, id: Str, extending: Extending) -> Response {
+fn extend(caller: Staff<Text>, request: Request, id: Str, new: NewRound) -> Response {
   database.write(request, caller, (state, tx) => {
-    sampling.extend(edit state, id, people.reviewer_ids(tx.members, extending.reviewers))
+    sampling.extend(edit state, id, people.reviewer_ids(tx.members, new.reviewers))
+    http.json_of(200, view(state, id))
+  })
+}
+
+fn recheck(caller: Staff<Text>, request: Request, id: Str, new: NewRound) -> Response {
+  database.write(request, caller, (state, tx) => {
+    sampling.recheck(edit state, id, people.reviewer_ids(tx.members, new.reviewers))
     http.json_of(200, view(state, id))
   })
 }
