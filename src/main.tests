@@ -1014,6 +1014,100 @@ test "a rechecked case can't go to its decider, or to anyone who gave it an amou
   })
 }
 
+test "a recheck that's missing or unanswered takes no amount away" with scenarios {
+  with_server(() => {
+    trial = disputed_trial()
+    expect trial.recheck(["ann"]).status() == 200
+    expect cases_of(trial.ann, trial.audit) == ["C-5"]
+    listed = trial.sue.get("{trial.audit}/cases")
+    for at in 1..4 { expect listed.json_at("cases.{at}.reviewer") == "null" }
+    expect trial.close(`{}`).status() == 409
+
+    (first, second) = (trial.report(round: 1), close(trial.sue, trial.audit, round: 2))
+    expect (second.int_at("sample.completed"), second.int_at("sample.missing")) == (4, 1)
+    expect totals(second, "estimate_cents") == (71_250, 7_500)
+    expect totals(second, "unverified_cents") == (30_000, 30_000)
+    expect second.int_at("unsettled") == 4
+    expect second.json_at("cases.2")
+      == `{"claim_id":"C-3","round":1,"decided_by":"bo","reviewer":"ann","status":"completed",`
+        + `"paid_cents":30000,"reworked_cents":0,"overpaid_cents":30000,"underpaid_cents":0,`
+        + `"settled":false,"reviews":[{"round":1,"reviewer":"ann","amount_cents":0},`
+        + `{"round":2,"missing_reason":"Not reviewed before closing"}]}`
+    expect second.text_at("cases.4.missing_reason") == "Not reviewed before closing"
+
+    cy = hire(trial.sue, "cy")
+    expect trial.recheck(["cy"]).status() == 200
+    for claim_id in cases_of(cy, trial.audit) {
+      expect give_up(cy, trial.audit, claim_id).status() == 200
+    }
+
+    third = trial.close(`{}`)
+    expect column(third, "cases", "reviewer") == ["ann", "ann", "ann", "ann", "cy"]
+    expect third.text_at("cases.4.missing_reason") == "The file is lost"
+    expect trial.cases("status") == ["completed", "missing", "missing", "missing", "missing"]
+    for later in [second, third] {
+      for field in ["sample", "unsettled", "overpaid", "underpaid", "verdict", "bands"] {
+        expect later.json_at(field) == first.json_at(field)
+      }
+    }
+  })
+}
+
+// The audit's first round has been closed with its 17 odd-numbered cases missing.
+fn Trial.expect_recovery(self) {
+  first = @report(round: 1)
+  expect first.text_at("verdict") == "inconclusive"
+  expect @recheck(["ann"]).status() == 200 and @open_cases().size == 17
+  second = @finish_round()
+  expect (second.int_at("sample.drawn"), second.int_at("sample.missing")) == (40, 0)
+  expect totals(second, "unverified_cents") == (0, 0)
+  expect totals(second, "margin_cents") == (4_247_621, 4_247_621)
+  expect second.text_at("verdict") == "extend"
+  expect second.json_at("extension.bands") == `[{"from_cents":1,"draw":43}]`
+
+  expect @extend().int_at("sampled") == 83
+  third = @finish_round()
+  expect third.int_at("round") == 3 and third.text_at("verdict") == "sufficient"
+  expect totals(third, "margin_cents") == (1_991_108, 1_991_108)
+  expect @report(round: 1).body == first.body
+}
+
+test "an inconclusive audit goes on once its files turn up" with scenarios {
+  with_server(() => {
+    trial = open_trial()
+    _ = trial.finish_round(lost: List.filled_by(1_000, i => "C-{2 * i + 1}"))
+    trial.expect_recovery()
+  })
+}
+
+// Returns the underpaid estimate and its margin, the draw, and how many cases are unsettled.
+fn slip_figures(report: Reply) -> (Int, Int, Int, Int) {
+  (
+    report.int_at("underpaid.estimate_cents"),
+    report.int_at("underpaid.margin_cents"),
+    report.int_at("extension.bands.0.draw"),
+    report.int_at("unsettled"),
+  )
+}
+
+test "it takes two other reviewers to undo an extra zero" with scenarios {
+  with_server(() => {
+    trial = open_trial()
+    trial.review()
+    trial.give(trial.ann, [("C-1036", 300_000)])
+    slipped = (13_500_000, 27_363_383, 1_517, 1)
+    expect slip_figures(trial.close(`{}`)) == slipped
+    for (name, figures) in [("cy", slipped), ("di", (0, 4_247_621, 43, 0))] {
+      reviewer = hire(trial.sue, name)
+      expect trial.recheck([name]).status() == 200
+      trial.give(reviewer, [("C-1036", 30_000)])
+      expect slip_figures(trial.close(`{}`)) == figures
+    }
+
+    expect trial.extend().int_at("sampled") == 40 + 43
+  })
+}
+
 // ## Whole audits, against a plain list
 
 // The amounts are on both sides of each band's edge. A claim with no right amount goes missing.

@@ -41,13 +41,15 @@ fn for_ann(round: Size) -> Case { Case { round, decision: by_cy(5), reviewer: id
 fn claim_key(audit_id: Str, number: u8) -> ClaimKey { (audit_id, 1, [number; 32]) }
 
 // A draft and a closed audit each have the claims a to d, in the order of their tickets, and plan
-// to sample two. The frozen audit is in its second round.
+// to sample two. The frozen audit is in its second round, where Bo is rechecking one case. In the
+// disputed audit, a is settled, b differs and c is missing.
 fn office() -> State {
   var state = State {}
   state.audits.put("draft", audit_at(0, 0))
   state.audits.put("frozen", audit_at(2, 1))
   state.audits.put("closed", audit_at(1, 1))
-  for audit_id in ["draft", "closed"] {
+  state.audits.put("disputed", audit_at(1, 1))
+  for audit_id in ["draft", "closed", "disputed"] {
     for at, id in ["a", "b", "c", "d"] {
       state.claims.put(claim_key(audit_id, u8(at)), Claim { id, decision: by_cy(5) })
     }
@@ -60,6 +62,12 @@ fn office() -> State {
   state.cases.put(("frozen", "closed"), for_ann(round: 1))
   state.cases.put(("frozen", "pending"), for_ann(round: 2))
   state.cases.put(("frozen", "completed"), Case { ..for_ann(round: 2), outcome: :completed(5) })
+  differs = Case { ..for_ann(round: 1), outcome: :completed(6) }
+  state.cases.put(("frozen", "rechecked"), Case { ..differs.reopened(2), reviewer: id_of("bo") })
+
+  state.cases.put(("disputed", "a"), Case { ..for_ann(round: 1), outcome: :completed(5) })
+  state.cases.put(("disputed", "b"), differs)
+  state.cases.put(("disputed", "c"), Case { ..for_ann(round: 1), outcome: :missing("lost") })
   state
 }
 
@@ -94,6 +102,23 @@ fn broken_by_draw(audit_id: Str, claim_ids: [Str], swapped: Decision? = none) ->
   })
 }
 
+// Opens the audit's next round as a recheck of these cases.
+fn reopen(edit state: State, audit_id: Str, claim_ids: [Str]) {
+  expect state.audits.update(audit_id, audit => audit.rounds_drawn += 1)
+  round = state.rounds_drawn(audit_id)
+  for id in claim_ids {
+    expect state.cases.update((audit_id, id), case => case = case.reopened(round))
+  }
+}
+
+// Rechecks the disputed audit's unsettled cases, and edits one as it does so.
+fn broken_by_recheck(claim_id: Str, make_edit: fn(edit Case)) -> Text? {
+  broken_by("sue", state => {
+    reopen(edit state, "disputed", ["b", "c"])
+    expect state.cases.update(("disputed", claim_id), make_edit)
+  })
+}
+
 test "an audit only moves forward, with the same plan and seed" {
   rule = "an audit only moves forward, with the same plan and seed"
   expect broken_by_audit("frozen", audit => audit.rounds_closed = 2) is none
@@ -121,6 +146,13 @@ test "a case comes from its round's draw, and is never swapped" {
   expect broken_by("ann", state => state.cases.remove(("frozen", "pending"))) == rule
   expect broken_by_case("ann", "pending", case => case.decision = by_cy(6)) == rule
   expect broken_by_case("ann", "pending", case => case.round = 1) == rule
+  expect broken_by_recheck("b", case => case.earlier = []) == rule
+  expect broken_by("sue", state => {
+    state.audits.put("draft", audit_at(1, 0))
+    for id in ["a", "b"] {
+      state.cases.put(("draft", id), for_ann(round: 1).reopened(1))
+    }
+  }) == rule
 }
 
 const fair_round = "a round takes the claims that are due or the unsettled cases, and no others"
@@ -147,10 +179,37 @@ test "a round draws the claims that are due, and no others" {
   expect broken_by_draw("closed", []) == rule
 }
 
+test "a recheck takes every unsettled case, and no other" {
+  expect broken_by("sue", state => reopen(edit state, "disputed", ["b", "c"])) is none
+  picks: List<List<Str>> = [[], ["b"], ["c"], ["a", "b"], ["a", "b", "c"]]
+  for ids in picks {
+    expect broken_by("sue", state => reopen(edit state, "disputed", ids)) == fair_round
+  }
+
+  expect broken_by("sue", state => {
+    reopen(edit state, "disputed", ["b", "c"])
+    state.cases.put(("disputed", "d"), for_ann(round: 2))
+  }) == fair_round
+
+  // Nor can a case be tried again under cover of an extension.
+  expect broken_by("sue", state => {
+    reopen(edit state, "closed", ["a"])
+    for id in ["c", "d"] { state.cases.put(("closed", id), for_ann(round: 2)) }
+  }) == fair_round
+}
+
 test "nobody reviews their own decision" {
   rule = "nobody reviews their own decision"
   expect broken_by_case("sue", "pending", case => case.reviewer = id_of("bo")) is none
   expect broken_by_case("sue", "pending", case => case.reviewer = id_of("cy")) == rule
+}
+
+test "nobody gives one case an amount in two rounds" {
+  rule = "nobody gives one case an amount in two rounds"
+  expect broken_by_recheck("c", case => case.reviewer = id_of("ann")) is none
+  expect broken_by_recheck("b", case => case.reviewer = id_of("ann")) == rule
+  expect broken_by_case("sue", "rechecked", case => case.reviewer = id_of("di")) is none
+  expect broken_by_case("sue", "rechecked", case => case.reviewer = id_of("ann")) == rule
 }
 
 test "supervisors never review" {
@@ -171,6 +230,9 @@ test "only a case's reviewer answers it, and an amount stays theirs" {
   expect broken_by_case("ann", "completed", case => case.outcome = :completed(6)) is none
   expect broken_by_case("sue", "pending", case => case.outcome = :completed(6)) == rule
   expect broken_by_case("ann", "completed", case => case.outcome = :missing("lost")) == rule
+  expect broken_by_case("bo", "rechecked", case => case.outcome = :completed(6)) is none
+  expect broken_by_case("ann", "rechecked", case => case.outcome = :completed(6)) == rule
+  expect broken_by_recheck("b", case => case.outcome = :completed(6)) == rule
   expect broken_by_case("sue", "completed", case => case = Case {
     ..for_ann(2),
     reviewer: id_of("bo"),
@@ -181,6 +243,11 @@ test "a review never changes once its round is closed" {
   rule = "a review never changes once its round is closed"
   expect broken_by_case("ann", "closed", case => case.outcome = :completed(6)) == rule
   expect broken_by_case("sue", "closed", case => case.reviewer = id_of("bo")) == rule
+  expect broken_by_case("bo", "rechecked", case => case.earlier[0].outcome = :completed(5)) == rule
+  expect broken_by_recheck("b", case => case.earlier[0].outcome = :completed(5)) == rule
+
+  // Only the change that opens a round can add a review.
+  expect broken_by_case("sue", "closed", case => case = case.reopened(2)) == rule
 }
 
 test "only a supervisor invites, runs an audit or reassigns a case" {
@@ -192,5 +259,6 @@ test "only a supervisor invites, runs an audit or reassigns a case" {
   expect broken_by(name, state => state.inviters.put(id_of("di"), id_of(name))) == rule
   expect broken_by(name, state => state.claims.put(claim_key("draft", 4), other)) == rule
   expect broken_by(name, state => state.audits.put("frozen", audit_at(2, 2))) == rule
+  expect broken_by(name, state => reopen(edit state, "disputed", ["b", "c"])) == rule
   expect broken_by_case(name, "pending", case => case.reviewer = id_of("bo")) == rule
 }
