@@ -3,10 +3,14 @@ import error
 import ./state { Audit, Case, CaseKey, Outcome, State }
 
 // Saves a reviewer's answer, which may correct their earlier one. Someone else's case gets 404, as
-// if it weren't in the sample.
+// if it weren't in the sample. Their own old case is just closed, even if someone is rechecking it.
 pub fn record(edit state: State, reviewer: Text, key: CaseKey, outcome: Outcome) -> Case {
   var case = error.found(state.cases.get(key))
-  if case.reviewer != some(reviewer) { fail error.not_found() }
+  if case.reviewer != some(reviewer) {
+    was_theirs = case.earlier.any(review => review.reviewer == some(reviewer))
+    fail if was_theirs { round_closed() } else { error.not_found() }
+  }
+
   if not case.may_go_to(reviewer) { panic("nobody is assigned a case that they may not take") }
   check_open(state, key, case)
   if case.outcome is :completed(_) and outcome is not :completed(_) { fail already_completed() }
@@ -71,9 +75,11 @@ pub fn close_round(edit state: State, audit_id: Str, round: Int?, count_pending_
 }
 
 fn check_open(state: State, key: CaseKey, case: Case) {
-  if not state.is_open(key.0, case.round) {
-    fail error.conflict("this case's round is closed", code: "closed")
-  }
+  if not state.is_open(key.0, case.round) { fail round_closed() }
+}
+
+fn round_closed() -> error.Error {
+  error.conflict("this case's round is closed", code: "closed")
 }
 
 fn already_completed() -> error.Error {

@@ -1014,6 +1014,42 @@ test "a rechecked case can't go to its decider, or to anyone who gave it an amou
   })
 }
 
+test "a recheck looks like a new case to its reviewer, and like a closed one to the last"
+    with scenarios {
+  with_server(() => {
+    trial = disputed_trial()
+    Trial { sue, ann, audit, .. } = trial
+    (cy, di) = (hire(sue, "cy"), hire(sue, "di"))
+    closed = rework(ann, audit, "C-2", 1)
+    expect trial.recheck(["ann", "bo", "cy", "di"]).status() == 200
+    for (reviewer, at, claim_id) in [(cy, 1, "C-4"), (ann, 0, "C-5")] {
+      expect reviewer.get("/reviews").json_at("reviews.{at}")
+        == json.object()
+          .put("audit_id", audit.trim_prefix("/audits/"))
+          .put("claim_id", claim_id)
+          .put("facts", "The file of {claim_id}")
+          .put("status", "pending")
+          .finish()
+    }
+
+    // Cy may call the file missing, though Ann found it, and may then correct that.
+    expect give_up(cy, audit, "C-2").text_at("status") == "missing"
+    trial.give(cy, [("C-2", 1), ("C-2", 2)])
+    expect give_up(cy, audit, "C-2").text_at("error") == "completed"
+    expect rework(di, audit, "C-2", 1).status() == 404
+
+    expect reassign(sue, audit, "C-5", "di").status() == 200
+    for claim_id in ["C-1", "C-2", "C-5"] {
+      for refusal in [rework(ann, audit, claim_id, 1), give_up(ann, audit, claim_id)] {
+        expect refusal.status() == 409 and refusal.body == closed.body
+      }
+    }
+
+    expect close(sue, audit, round: 2).int_at("cases.1.reviews.1.amount_cents") == 2
+    for reviewer in [ann, cy] { expect rework(reviewer, audit, "C-2", 1).body == closed.body }
+  })
+}
+
 test "a recheck that's missing or unanswered takes no amount away" with scenarios {
   with_server(() => {
     trial = disputed_trial()
@@ -1328,13 +1364,14 @@ fn send_amounts(supervisor: TestClient, audits: [Text], amounts: [Int]) -> Reply
   audits.map(audit => supervisor.post("{audit}/claims", batch_json(claims)))[audits.size - 1]
 }
 
-// two_worlds can't make up a body for these two routes by itself.
+// two_worlds can't make up a body for these routes by itself.
 fn try_refused_writes(outsiders: [TestClient], audit: Str) {
   for outsider in outsiders {
     guess =
       outsider.post("/password", `{"password":"a wrong guess","new_password":"something new"}`)
     expect guess.status() is 401 | 403
     expect extend(outsider, audit).status() is 401 | 403 | 409
+    expect recheck(outsider, audit, ["ann", "bo"]).status() is 401 | 403 | 409
   }
 }
 
@@ -1544,6 +1581,99 @@ fn open_extension(
   start_work(ann, audit, first.paid_cents - overpaid)
 }
 
+// Sue decided c0 to c2. Ann gives the first two this amount and doesn't get to the third, and her
+// round is closed.
+fn close_first_round(
+  sue: TestClient,
+  ann: TestClient,
+  audit: Str,
+  paid: [Int],
+  answer: Int,
+) -> Reply {
+  _ = send_amounts(sue, [audit], paid)
+  expect freeze(sue, audit, 3, ["ann"]).status() == 200
+  for claim_id in ["c0", "c1"] { expect rework(ann, audit, claim_id, answer).status() == 200 }
+  close(sue, audit)
+}
+
+// Bo's cases are a recheck in one world, and a first round with other payments in the other.
+test "a reviewer can't tell a recheck from a first review" with scenarios {
+  set_time_limit(3m)
+  two_worlds.run(with_server, worlds => {
+    sue = log_in("sue")
+    (ann, bo) = (hire(sue, "ann"), hire(sue, "bo"))
+    audit = draft(sue, quarter_plan(), [])
+    _ = worlds.secretly_either(
+      owner: sue,
+      outsiders: [bo],
+      () => {
+        _ = close_first_round(sue, ann, audit, paid: [0, 12_345, 67_890], answer: 100)
+        recheck(sue, audit, ["bo"])
+      },
+      () => {
+        _ = send_amounts(sue, [audit], [54_321, 0, 500])
+        freeze(sue, audit, 3, ["bo"])
+      },
+    )
+
+    expect start_work(bo, audit, 100).status() == 200
+    try_refused_writes([bo], audit)
+    worlds.also_get(["/reviews?limit=1"])
+  })
+}
+
+// Ann has open cases in the audits on each side, so that her list has pages.
+test "a reviewer can't tell that someone else is rechecking their cases" with scenarios {
+  set_time_limit(3m)
+  two_worlds.run(with_server, worlds => {
+    sue = log_in("sue")
+    (ann, bo) = (hire(sue, "ann"), hire(sue, "bo"))
+    audits = List.filled_by(3, _ => draft(sue, quarter_plan(), []))
+    for other in [audits[0], audits[2]] {
+      _ = send_amounts(sue, [other], [0])
+      expect freeze(sue, other, 1, ["ann"]).status() == 200
+    }
+
+    audit = audits[1]
+    _ = close_first_round(sue, ann, audit, paid: [100, 12_345, 67_890], answer: 100)
+    _ = worlds.secretly(owner: sue, outsiders: [ann], () => {
+      opened = recheck(sue, audit, ["bo"])
+      expect start_work(bo, audit, 0).status() == 200
+      opened
+    })
+
+    for claim_id in ["c0", "c1", "c2"] { expect rework(ann, audit, claim_id, 1).status() == 409 }
+    try_refused_writes([ann], audit)
+    worlds.also_get(["/reviews?limit=1"])
+  })
+}
+
+// Bo's answer settles its case in just one world.
+test "a supervisor can't tell what was answered while a recheck is open" with scenarios {
+  set_time_limit(3m)
+  two_worlds.run(
+    with_server,
+    worlds => {
+      sue = log_in("sue")
+      (ann, bo) = (hire(sue, "ann"), hire(sue, "bo"))
+      audit = draft(sue, quarter_plan(), [])
+      _ = close_first_round(sue, ann, audit, paid: [0, 12_345, 67_890], answer: 100)
+      expect recheck(sue, audit, ["bo"]).status() == 200
+      _ = worlds.secretly_either(
+        owner: bo,
+        outsiders: [sue, ann],
+        () => start_work(bo, audit, 100),
+        () => start_work(bo, audit, 200),
+      )
+
+      try_to_steer(sue, audit)
+      try_refused_writes([sue, ann], audit)
+      worlds.also_get(["{audit}/report?round=1", "{audit}/report?round=2"])
+    },
+    except: ["POST /audits/:id/close"],
+  )
+}
+
 // The "customers" that are kept apart are reviewers. This takes one of their audits through every
 // stage, and leaves a case open.
 fn set_up_reviewer(name: Str) -> Customer {
@@ -1567,6 +1697,12 @@ fn set_up_reviewer(name: Str) -> Customer {
   for claim_id in claim_ids[..2] { expect reassign(sue, audit, claim_id, name).status() == 200 }
   expect rework(reviewer, audit, claim_ids[0], 400).status() == 200
   expect rework(spare, audit, claim_ids[2], 400).status() == 200
+
+  // A second audit is left in a recheck.
+  disputed = draft(sue, plan, [decided("{name}-disputed", "sue", 500)])
+  expect freeze(sue, disputed, 1, ["{name}-spare"]).status() == 200
+  expect rework(spare, disputed, "{name}-disputed", 400).status() == 200
+  expect close(sue, disputed).status() == 200 and recheck(sue, disputed, [name]).status() == 200
   Customer {
     people: [reviewer],
     staff: [sue],
