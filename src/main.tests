@@ -1207,6 +1207,13 @@ fn expect_report(report: Reply, claims: [ModelClaim], sizes: [Int]) {
   expect column(report, "cases", "claim_id") == drawn.sorted()
 }
 
+fn add_draws(edit sizes: List<Int>, report: Reply) {
+  for at, from_cents in column(report, "extension.bands", "from_cents") {
+    band = ["0", "1", "500"].find(from_cents[..]) else panic("it's one of the plan's bands")
+    sizes[band] += report.int_at("extension.bands.{at}.draw")
+  }
+}
+
 // Answers and closes each round, and extends the audit until its report stops asking.
 fn expect_whole_audit(sue: TestClient, ann: TestClient, claims: [ModelClaim], target: Int) {
   listed = List.filled_by(claims.size, at => decided("c{at}", "bo", claims[at].paid.cents))
@@ -1223,11 +1230,7 @@ fn expect_whole_audit(sue: TestClient, ann: TestClient, claims: [ModelClaim], ta
     expect_report(report, claims, sizes)
     reports.push(report.body)
     if report.text_at("verdict") != "extend" { break }
-    for at, from_cents in column(report, "extension.bands", "from_cents") {
-      band = ["0", "1", "500"].find(from_cents[..]) else panic("it's one of the plan's bands")
-      sizes[band] += report.int_at("extension.bands.{at}.draw")
-    }
-
+    add_draws(edit sizes, report)
     expect extend(sue, audit).int_at("sampled") == sizes.sum()
   }
 
@@ -1245,6 +1248,139 @@ test "each round draws and estimates as a plain list does" (first: ModelClaims, 
     _ = invite(sue, "bo")
     expect_whole_audit(sue, ann, first, target: 50_000)
     expect_whole_audit(sue, ann, second, target: 1_000_000_000)
+  })
+}
+
+// Bo decided every claim.
+type Colleague = ann | bo | cy | di
+type Team = List<Colleague> where 1 <= it.size <= 5
+type ModelAnswer = gives(Amount) | agrees | loses | ignores
+
+// A round is an extension if it may be and `prefers_extension` is set, and otherwise a recheck.
+// Each claim has its own place in `answers`.
+data ModelRound { prefers_extension: Bool, team: Team, answers: [ModelAnswer; 10] }
+type ModelRounds = List<ModelRound> where 3 <= it.size <= 7
+type ModelPayments = List<Amount> where 1 <= it.size <= 10
+
+data ModelReview { round: Int, by: Colleague?, gave: Amount?, reason: Text? }
+data ModelCase { paid: Amount, reviews: List<ModelReview> = [] }
+
+fn ModelCase.given(self) -> List<Amount> { @reviews.filter_map(review => review.gave) }
+
+fn ModelCase.is_unsettled(self) -> Bool {
+  given = @given()
+  is_settled = given == [@paid] or (given.size == 2 and given[0] == given[1]) or given.size == 3
+  not @reviews.is_empty() and not is_settled
+}
+
+fn ModelCase.right(self) -> Amount? {
+  given = @given()
+  if given.size == 3 { given.sorted_by(amount => amount.cents)[1] } else { given.first() }
+}
+
+// The case goes to whoever has waited longest, of those who may take it.
+fn ModelCase.add_review(edit self, round: Int, edit queue: List<Colleague>, answer: ModelAnswer) {
+  by = queue.first_where(who => {
+    who != :bo and @reviews.all(review => review.by != some(who) or review.gave is none)
+  })
+
+  if by is some(who) { queue = queue.filter(other => other != who) + [who] }
+  var review = ModelReview { round, by, gave: none, reason: none }
+  match if by is none { ModelAnswer.ignores } else { answer } {
+    :gives(amount) => review.gave = amount
+    :agrees => review.gave = @paid
+    :loses => review.reason = "The file is lost"
+    :ignores => review.reason = "Not reviewed before closing"
+  }
+
+  @reviews.push(review)
+}
+
+fn ModelReview.json(self) -> Text {
+  var entry = json.object().put("round", @round)
+  if @by is some(who) { entry = entry.put("reviewer", who.name) }
+  if @gave is some(amount) { entry = entry.put("amount_cents", amount.cents) }
+  if @reason is some(reason) { entry = entry.put("missing_reason", copy reason) }
+  entry.finish()
+}
+
+fn expect_lines(report: Reply, cases: [ModelCase]) {
+  expect report.int_at("unsettled") == cases.count(case => case.is_unsettled())
+  for at, case in cases.filter(case => not case.reviews.is_empty()) {
+    line = json.parse(report.json_at("cases.{at}"))
+    expect line.at("reviews").json() == "[{case.reviews.map(review => review.json()).join(",")}]"
+    expect line.at("settled").bool() == not case.is_unsettled()
+    expect line.at("round").int() == case.reviews[0].round
+    expect line.at("reworked_cents").opt_int() == case.right()?.cents
+
+    like_it = case.reviews.filter(review => review.gave == case.right())
+    named = if case.right() is none { like_it[like_it.size - 1] } else { like_it[0] }
+    expect line.at("reviewer").opt_text() == named.by.map(who => copy who.name)
+    expect line.at("missing_reason").opt_text() == named.reason
+  }
+}
+
+test "rechecks and extensions in any order go as they do on a plain list" (
+  payments: ModelPayments,
+  rounds: ModelRounds,
+) with scenarios {
+  set_time_limit(2m)
+  with_server(() => {
+    sue = log_in("sue")
+    colleagues = Colleague.all.map(who => hire(sue, who.name))
+    listed = List.filled_by(payments.size, at => decided("c{at}", "bo", payments[at].cents))
+    audit = draft(sue, plan_json([(0, 2), (1, 2), (500, 2)], target: 50_000), listed)
+    var cases = payments.map(paid => ModelCase { paid }), reports = List<Reply>()
+    unreviewed = payments.map(paid => ModelClaim { paid, right: none })
+    orders = List.filled_by(3, band => draw_order(unreviewed, band))
+    var sizes = orders.map(order => min(2, order.size))
+
+    for step in rounds {
+      (round, names) = (reports.size + 1, step.team.map(who => copy who.name))
+      var is_recheck = false
+      if round == 1 {
+        expect freeze(sue, audit, cases.size, names).status() == 200
+      } else if step.prefers_extension and reports[round - 2].text_at("verdict") == "extend" {
+        add_draws(edit sizes, reports[round - 2])
+        body = json.object().put("reviewers", names).finish()
+        expect sue.post("{audit}/extend", body).status() == 200
+      } else {
+        is_recheck = cases.any(case => case.is_unsettled())
+        expect recheck(sue, audit, names).status() == if is_recheck { 200 } else { 409 }
+        if not is_recheck { continue }
+      }
+
+      drawn = List.filled_by(3, band => copy orders[band][..sizes[band]]).flat_map(ats => ats)
+      var queue = List<Colleague>()
+      for who in step.team { queue.push_unique(who) }
+      for at in drawn.sorted() {
+        if not (if is_recheck { cases[at].is_unsettled() } else { cases[at].reviews.is_empty() }) {
+          continue
+        }
+
+        cases[at].add_review(round, edit queue, step.answers[at])
+        review = cases[at].reviews.last() else panic("it was just added")
+        reviewer = colleagues[Int(review.by else continue)]
+        if review.gave is some(amount) {
+          expect rework(reviewer, audit, "c{at}", amount.cents).status() == 200
+        } else if step.answers[at] is :loses {
+          expect give_up(reviewer, audit, "c{at}").status() == 200
+        }
+      }
+
+      report = close(sue, audit, round)
+      expect_report(
+        report,
+        cases.map(case => ModelClaim { paid: case.paid, right: case.right() }),
+        sizes,
+      )
+      expect_lines(report, cases)
+      reports.push(report)
+    }
+
+    for at, report in reports {
+      expect sue.get("{audit}/report?round={at + 1}").body == report.body
+    }
   })
 }
 
@@ -1334,6 +1470,32 @@ test "whatever fails, the sample is drawn whole and only once" with scenarios {
     expect (acknowledged, retry.status()) is (0, 200) | (0, 409) | (1, 409)
     expect sue.get(audit).int_at("round") == 1
     expect column(sue.get("{audit}/cases"), "cases", "claim_id") == first_sample
+  })
+}
+
+test "of a recheck and an extension that race, just one opens a round" with scenarios {
+  with_server(() => {
+    trial = open_trial(numbered("C", 9, 500), [(0, 2), (1, 2)], target: 1_000_000_000)
+    expect close(trial.sue, trial.audit).text_at("verdict") == "extend"
+    statuses = simulate(only: [], () => tasks.map_index(3, i => {
+      if i == 0 { trial.extend().status() } else { trial.recheck(["ann"]).status() }
+    }))
+
+    expect statuses.sorted() == [200, 409, 409] and trial.pending() == 2
+    expect trial.sue.get(trial.audit).int_at("sampled") == if statuses[0] == 200 { 4 } else { 2 }
+  })
+}
+
+test "whatever fails, a recheck is opened whole and only once" with scenarios {
+  with_server(() => {
+    trial = disputed_trial()
+    first = trial.report(round: 1)
+    replies = simulate(() => tasks.map_index(2, _ => trial.recheck(["ann"])))
+
+    acknowledged = replies.count(reply => reply.end is :status(200))
+    expect (acknowledged, trial.recheck(["ann"]).status()) is (0, 200) | (0, 409) | (1, 409)
+    expect trial.cases("round") == ["1", "2", "2", "2", "2"]
+    expect trial.report(round: 1).body == first.body
   })
 }
 
