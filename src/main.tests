@@ -1089,30 +1089,24 @@ test "a recheck that's missing or unanswered takes no amount away" with scenario
   })
 }
 
-// The audit's first round has been closed with its 17 odd-numbered cases missing.
-fn Trial.expect_recovery(self) {
-  first = @report(round: 1)
-  expect first.text_at("verdict") == "inconclusive"
-  expect @recheck(["ann"]).status() == 200 and @open_cases().size == 17
-  second = @finish_round()
-  expect (second.int_at("sample.drawn"), second.int_at("sample.missing")) == (40, 0)
-  expect totals(second, "unverified_cents") == (0, 0)
-  expect totals(second, "margin_cents") == (4_247_621, 4_247_621)
-  expect second.text_at("verdict") == "extend"
-  expect second.json_at("extension.bands") == `[{"from_cents":1,"draw":43}]`
-
-  expect @extend().int_at("sampled") == 83
-  third = @finish_round()
-  expect third.int_at("round") == 3 and third.text_at("verdict") == "sufficient"
-  expect totals(third, "margin_cents") == (1_991_108, 1_991_108)
-  expect @report(round: 1).body == first.body
-}
-
 test "an inconclusive audit goes on once its files turn up" with scenarios {
   with_server(() => {
     trial = open_trial()
-    _ = trial.finish_round(lost: List.filled_by(1_000, i => "C-{2 * i + 1}"))
-    trial.expect_recovery()
+    first = trial.finish_round(lost: List.filled_by(1_000, i => "C-{2 * i + 1}"))
+    expect first.text_at("verdict") == "inconclusive"
+    expect trial.recheck(["ann"]).status() == 200 and trial.open_cases().size == 17
+    second = trial.finish_round()
+    expect (second.int_at("sample.drawn"), second.int_at("sample.missing")) == (40, 0)
+    expect totals(second, "unverified_cents") == (0, 0)
+    expect totals(second, "margin_cents") == (4_247_621, 4_247_621)
+    expect second.text_at("verdict") == "extend"
+    expect second.json_at("extension.bands") == `[{"from_cents":1,"draw":43}]`
+
+    expect trial.extend().int_at("sampled") == 83
+    third = trial.finish_round()
+    expect third.int_at("round") == 3 and third.text_at("verdict") == "sufficient"
+    expect totals(third, "margin_cents") == (1_991_108, 1_991_108)
+    expect trial.report(round: 1).body == first.body
   })
 }
 
@@ -1410,6 +1404,32 @@ test "an older audit keeps its typical error, follows today's rules, and can be 
 
     last = sam.post("{audit}/close", `{}`)
     expect last.int_at("round") == 2 and totals(last, "unverified_cents") == (30_000, 10_000)
+  })
+}
+
+test "an older audit can be rechecked, and keeps its figures" with scenarios {
+  settings = ["SUPERVISOR_NAME=sam", "SUPERVISOR_PASSWORD=sam password"]
+  scenarios.run(main, settings: settings, files: old_files, () => {
+    sam = log_in("sam")
+    audit = "/audits/{sam.get("/audits").text_at("audits.0.id")}"
+    saved: List<Reply> = [sam.get("{audit}/report"), close(sam, audit, round: 2)]
+    expect saved.map(report => report.int_at("unsettled")) == [1, 4]
+
+    cy = hire(sam, "cy")
+    expect recheck(sam, audit, ["cy"]).status() == 200
+    expect cases_of(cy, audit) == ["C-1", "C-3", "C-4", "C-5"]
+    for claim_id in cases_of(cy, audit) {
+      expect rework(cy, audit, claim_id, 30_000).status() == 200
+    }
+
+    last = sam.post("{audit}/close", `{}`)
+    expect last.text_at("verdict") == "sufficient" and last.int_at("unsettled") == 0
+    expect column(last, "cases", "round") == ["2", "1", "2", "2", "1"]
+
+    restart_with_supervisor("sam")
+    for at, report in saved + [last] {
+      expect sam.get("{audit}/report?round={at + 1}").body == report.body
+    }
   })
 }
 
