@@ -1,6 +1,7 @@
 // These tests run the real server on a simulated network, disk and clock.
 import codec
 import json
+import random { Rng }
 import sha256
 import tasks
 import server/access_test { Customer }
@@ -1247,14 +1248,27 @@ test "each round draws and estimates as a plain list does" (first: ModelClaims, 
 
 // Bo decided every claim.
 type Colleague = ann | bo | cy | di
-type Team = List<Colleague> where 1 <= it.size <= 5
 type ModelAnswer = gives(Amount) | agrees | loses | ignores
 
 // A round is an extension if it may be and `prefers_extension` is set, and otherwise a recheck.
 // Each claim has its own place in `answers`.
-data ModelRound { prefers_extension: Bool, team: Team, answers: [ModelAnswer; 10] }
-type ModelRounds = List<ModelRound> where 3 <= it.size <= 7
-type ModelPayments = List<Amount> where 1 <= it.size <= 10
+data ModelRound { prefers_extension: Bool, team: List<Colleague>, answers: List<ModelAnswer> }
+
+fn any_amount(edit rng: Rng) -> Amount { Amount.all[rng.below(Amount.all.size)] }
+
+// Most answers differ from the payment, so that many cases get to a third amount.
+fn any_round(edit rng: Rng, claims: Size) -> ModelRound {
+  ModelRound {
+    prefers_extension: rng.chance(0.5),
+    team: List.filled_by(rng.between(1, 6), _ => Colleague.all[rng.below(4)]),
+    answers: List.filled_by<ModelAnswer>(claims, _ => match rng.below(10) {
+      0 => :agrees
+      1 => :loses
+      2 => :ignores
+      else => :gives(any_amount(edit rng))
+    }),
+  }
+}
 
 data ModelReview { round: Int, by: Colleague?, gave: Amount?, reason: Text? }
 data ModelCase { paid: Amount, reviews: List<ModelReview> = [] }
@@ -1314,11 +1328,12 @@ fn expect_lines(report: Reply, cases: [ModelCase]) {
   }
 }
 
-test "rechecks and extensions in any order go as they do on a plain list" (
-  payments: ModelPayments,
-  rounds: ModelRounds,
-) with scenarios {
+test "rechecks and extensions in any order go as they do on a plain list" (seed: u64)
+    with scenarios {
   set_time_limit(2m)
+  var rng = random.new(seed)
+  payments = List.filled_by(rng.between(1, 10), _ => any_amount(edit rng))
+  rounds = List.filled_by(8, _ => any_round(edit rng, payments.size))
   with_server(() => {
     sue = log_in("sue")
     colleagues = Colleague.all.map(who => hire(sue, who.name))
