@@ -126,8 +126,8 @@ def check_report(report, paid, right):
         assert abs(report[direction]["margin_cents"] - math.hypot(*(band["margin_cents"] for band in bands))) <= 1
 
 
-def longest_list(sue, ann):
-    """A million claims, and a small sample that's extended to the limit."""
+def longest_list(sue, ann, cy):
+    """A million claims, and a small sample that's extended to the limit and then rechecked."""
     rng = random.Random(1)
     paid = {f"C-{n}": rng.randint(1, 100_000_000) if n % 10 else 0 for n in range(1_000_000)}
     right = {id: rng.randint(0, 100_000_000) if rng.random() < 0.2 else cents for id, cents in paid.items()}
@@ -145,27 +145,42 @@ def longest_list(sue, ann):
         check_report(report, paid, right)
 
     assert (report["sample"]["drawn"], report["verdict"]) == (10_000, "inconclusive")
-    return audit, report
+
+    # The lost files turn up, and a second reviewer finds just what the first did.
+    unsettled = sum(right[case["claim_id"]] != case["paid_cents"] for case in report["cases"])
+    assert report["unsettled"] == unsettled
+    right = {id: paid[id] if cents is None else cents for id, cents in right.items()}
+    assert call(sue, "POST", f"{audit}/recheck", {"reviewers": ["cy"]})["sampled"] == 10_000
+    answer_all(cy, lambda id: {"amount_cents": right[id]})
+    rechecked = call(sue, "POST", f"{audit}/close", {})
+    check_report(rechecked, paid, right)
+    assert sum(len(case["reviews"]) for case in rechecked["cases"]) == 10_000 + unsettled
+    assert rechecked["unsettled"] == 0 and report == call(sue, "GET", f"{audit}/report?round=2")
+    return audit, rechecked
 
 
 def largest_sample(sue, reviewers):
     """The most cases at once, with the longest ids and facts, among the most reviewers."""
     paid = {f"{n:064}": FLOORS[n % 20] for n in range(10_000)}
     audit = draft(sue, paid, sample=500, facts="x" * 4_000, batch_size=2_000, target_margin_cents=0)
-    call(sue, "POST", f"{audit}/freeze", {"claims": len(paid), "reviewers": reviewers})
-    assigned = [case["reviewer"] for case in pages(sue, f"{audit}/cases", "cases")]
-    assert len(assigned) == 10_000 and set(assigned) == set(reviewers) - {"r0"}
-    report = call(sue, "POST", f"{audit}/close", {"round": 1, "count_pending_as_missing": True})
-    assert report["sample"]["missing"] == 10_000 and report == call(sue, "GET", f"{audit}/report")
+    steps = [("freeze", {"claims": len(paid)}), ("recheck", {}), ("recheck", {})]
+    for number, (step, body) in enumerate(steps, 1):
+        call(sue, "POST", f"{audit}/{step}", {**body, "reviewers": reviewers})
+        assigned = [case["reviewer"] for case in pages(sue, f"{audit}/cases", "cases")]
+        assert len(assigned) == 10_000 and set(assigned) == set(reviewers) - {"r0"}
+        report = call(sue, "POST", f"{audit}/close", {"round": number, "count_pending_as_missing": True})
+        assert report["sample"]["missing"] == 10_000 and report == call(sue, "GET", f"{audit}/report")
+        assert all(len(case["reviews"]) == number for case in report["cases"])
 
 
 server = start()
 try:
     sue = log_in("sue")
-    reviewers = [f"r{n}" for n in range(999)] + ["ann"]
+    reviewers = [f"r{n}" for n in range(998)] + ["ann", "cy"]
     invitations = [call(sue, "POST", "/people", {"name": name})["invitation"] for name in reviewers]
-    call(None, "POST", "/join", {"invitation": invitations[-1], "password": PASSWORD})
-    audit, report = longest_list(sue, log_in("ann"))
+    for invitation in invitations[-2:]:
+        call(None, "POST", "/join", {"invitation": invitation, "password": PASSWORD})
+    audit, report = longest_list(sue, log_in("ann"), log_in("cy"))
     largest_sample(sue, reviewers)
 
     server.kill()
