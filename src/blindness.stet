@@ -1,11 +1,12 @@
 // Proves that what's shown about a case doesn't depend on its amounts, and nor do the refusals.
+// Nor does what a reviewer is shown depend on any other round's review.
 // Each function makes a reply, changes the secret, and makes the reply again. Nothing calls them.
 import error
 import server/members { Members }
 import ./plan { Cents }
 import ./reviewing
 import ./sealed { Sealed }
-import ./state { Case, CaseKey, Decision, Outcome, State }
+import ./state { Case, CaseKey, Decision, Outcome, Review, State }
 import ./supervising
 
 type Reply<T> = sent(T) | refused(error.Error)
@@ -66,6 +67,66 @@ pub fn answering_is_blind(
   other = with_case(with_list_of(state, elsewhere), secret, with_payment(case, paid))
   first = reply(() => reviewing.answered(edit state, reviewer, key, answer))
   state = other
+  second = reply(() => reviewing.answered(edit state, reviewer, key, answer))
+  proof_only(identical(first, second))
+}
+
+// With no earlier reviews, it's a new case.
+pub fn listed_review_hides_earlier_ones(
+  state: State,
+  key: CaseKey,
+  case: Case,
+  earlier: List<Review>,
+) -> Bool {
+  claim result
+
+  other = Case { ..case, earlier }
+  reviewing.open_review(state, key, case)
+    == reviewing.open_review(with_case(state, key, other), key, other)
+}
+
+// The case's own reviewer gets the same reply as if it were a new case.
+pub fn answering_hides_earlier_reviews(
+  edit state: State,
+  key: CaseKey,
+  answer: Outcome,
+) -> ProofOnly<Bool> fails nothing {
+  claim result
+
+  case = state.cases.get(key) else return proof_only(true)
+  reviewer = case.reviewer else return proof_only(true)
+  other = with_case(state, key, Case { ..case, earlier: [] })
+  first = reply(() => reviewing.answered(edit state, reviewer, key, answer))
+  state = other
+  second = reply(() => reviewing.answered(edit state, reviewer, key, answer))
+  proof_only(identical(first, second))
+}
+
+// Everyone else gets the same reply about a closed case as they did before it was rechecked,
+// whatever has come of that.
+pub fn answering_hides_a_recheck(
+  edit state: State,
+  reviewer: Text,
+  key: CaseKey,
+  answer: Outcome,
+  recheck: Review,
+  later: State,
+) -> ProofOnly<Bool> fails nothing {
+  claim result
+
+  case = state.cases.get(key) else return proof_only(true)
+  if state.is_open(key.0, case.round) or recheck.reviewer == some(reviewer) {
+    return proof_only(true)
+  }
+
+  rechecked = Case {
+    ..case.reopened(recheck.round),
+    reviewer: recheck.reviewer,
+    outcome: recheck.outcome,
+  }
+
+  first = reply(() => reviewing.answered(edit state, reviewer, key, answer))
+  state = with_case(later, key, rechecked)
   second = reply(() => reviewing.answered(edit state, reviewer, key, answer))
   proof_only(identical(first, second))
 }

@@ -97,6 +97,15 @@ spec fn is_revealed(case: Case, state: State, audit_id: Str, round: Int) -> Bool
 
 // This goes by the latest closed round, as that round's report does.
 pub fn is_unsettled(state: State, key: CaseKey) -> Bool {
+  claim result
+    == (state.cases.row(key) is some(case)
+      and state.audits.row(key.0) is some(audit)
+      and case.drawn_in() <= audit.rounds_closed
+      and not settling.is_settled(
+        settling.amounts(case.reviews_through(audit.rounds_closed)),
+        case.decision.paid.amount(),
+      ))
+
   audit = state.audits.get(key.0) else return false
   finding(state, key, audit.rounds_closed) is some(found) and not found.is_settled()
 }

@@ -11,6 +11,7 @@ import ./findings { Direction, Finding, Tally }
 import ./lottery { Seed }
 import ./people
 import ./plan { Band, Cents, denials, max_sample, Plan }
+import ./settling
 import ./state { Audit, Review, State }
 
 pub data BandReport is Json {

@@ -1,5 +1,5 @@
 // What a report's figures have to be, for the claims in report.stet. This is written from
-// README.md's method, and calls none of the code that it judges.
+// README.md's method, and calls none of the code that it judges. settling.stet has its own claims.
 part of report
 
 spec fn is_line_for(found: Finding, shown: Line) -> Bool {
@@ -21,7 +21,7 @@ spec fn is_line_for(found: Finding, shown: Line) -> Bool {
     and shown.round == found.drawn_in
     and shown.paid_cents == found.paid
     and is_right
-    and shown.settled == found.is_settled()
+    and shown.settled == settling.is_settled(settling.amounts(found.reviews), found.paid)
     and shown.reviews.size == found.reviews.size
     and every at, review in found.reviews { is_entry_for(review, shown.reviews[at]) }
 }

@@ -3,7 +3,7 @@ import error
 import ./findings
 import ./plan { max_sample }
 import ./report
-import ./state { Case, CaseKey, Claim, ClaimKey, State }
+import ./state { Case, CaseKey, Claim, ClaimKey, Review, State }
 
 // Freezes the list and draws the first round. The supervisor says how many claims they sent, so
 // that a lost batch can't shrink the period unnoticed.
@@ -47,11 +47,37 @@ pub fn recheck(edit state: State, audit_id: Str, reviewers: [Text]) {
 
   round = open_round(edit state, audit_id)
   var queue = copy reviewers
-  for key in due {
-    var case = (state.cases.get(key) else panic("it was just found")).reopened(round)
+  spec before = state.cases
+  for done, key in due {
+    invariant every id in queue { reviewers.has(id) }
+    invariant every i in 0..done {
+      state.cases.row(due[i]) is some(case) and case.round == round
+    }
+
+    invariant every other: CaseKey {
+      state.cases.row(other) == before.row(other)
+        or (due.has(other)
+          and before.row(other) is some(was)
+          and state.cases.row(other) is some(case)
+          and is_recheck(was, case, round, reviewers))
+    }
+
+    was = state.cases.get(key) else panic("it was just found")
+    if was.round >= round { panic("a case's reviews are all from earlier rounds") }
+    var case = was.reopened(round)
     case.reviewer = next_reviewer(edit queue, id => case.may_go_to(id))
     state.cases.put(key, case)
   }
+}
+
+spec fn is_recheck(was: Case, case: Case, round: Int, reviewers: [Text]) -> Bool {
+  was.round < case.round
+    and case.round == round
+    and case.decision == was.decision
+    and case.outcome is :pending
+    and case.earlier
+      == was.earlier + [Review { round: was.round, reviewer: was.reviewer, outcome: was.outcome }]
+    and if case.reviewer is some(id) { reviewers.has(id) and case.may_go_to(id) } else { true }
 }
 
 // Returns the new round's number.

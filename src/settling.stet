@@ -4,6 +4,12 @@ import ./plan { Cents }
 import ./state { Review }
 
 pub fn amounts(reviews: [Review]) -> List<Cents> {
+  claim result == reviews.filter_map(review => if review.outcome is :completed(cents) {
+    some(cents)
+  } else {
+    none
+  })
+
   claim result.is_empty() == reviews.all(review => review.outcome is not :completed(_))
 
   reviews.filter_map(review => review.outcome.amount())

@@ -71,13 +71,25 @@ pub data Case {
   earlier: List<Review> = [],
 }
 
-pub fn Case.drawn_in(self) -> Size { @earlier.first()?.round else @round }
+pub fn Case.drawn_in(self) -> Size {
+  claim result == @reviews()[0].round
+
+  @earlier.first()?.round else @round
+}
 
 pub fn Case.reviews(self) -> List<Review> {
   @earlier + [Review { round: @round, reviewer: @reviewer, outcome: @outcome }]
 }
 
 pub fn Case.reviews_through(self, round: Int) -> List<Review> {
+  claim result
+    == @earlier.filter(review => review.round <= round)
+      + if @round <= round {
+        [Review { round: @round, reviewer: @reviewer, outcome: @outcome }]
+      } else {
+        []
+      }
+
   @reviews().filter(review => review.round <= round)
 }
 
@@ -184,7 +196,10 @@ pub State is saved_state.Stored {
 
     amounts_are_independent = cases.all_changes(before.cases, (_, _, is_now) => {
       case = is_now else return true
-      if case.reviewer is some(id) { not case.had_earlier_amount_from(id) } else { true }
+      case.reviewer is none
+        or case.earlier.all(
+          review => review.reviewer != case.reviewer or review.outcome is not :completed(_)
+        )
     })
 
     kept_amounts_are_independent =
@@ -222,15 +237,9 @@ pub State is saved_state.Stored {
     )
     proved require kept_answers_are_own
 
-    // Either the open round's review is edited, or a new round adds one after all the others.
     closed_is_final = cases.all_changes(before.cases, (key, was, is_now) => {
       old_case = was else return true
-      case = is_now else return false
-      if case.round == old_case.round {
-        before.is_open(key.0, case.round) and case.earlier == old_case.earlier
-      } else {
-        after.has_opened(before, key.0, case.round) and case.earlier == old_case.reviews()
-      }
+      is_now is some(case) and after.keeps_closed_reviews(before, key.0, old_case, case)
     })
 
     kept_closed_is_final =
@@ -286,6 +295,29 @@ fn State.has_rechecked_what_was_due(self, before: State, audit_id: Str) -> Bool 
       before.cases,
       (key, _, _) => key.0 != audit_id or findings.is_unsettled(before, key),
     )
+}
+
+// Either the open round's review is edited, or a new round adds one after all the others.
+fn State.keeps_closed_reviews(self, before: State, audit_id: Str, was: Case, case: Case) -> Bool {
+  if case.round == was.round {
+    before.is_open(audit_id, case.round) and case.earlier == was.earlier
+  } else {
+    @has_opened(before, audit_id, case.round) and case.earlier == was.reviews()
+  }
+}
+
+// So a closed round's report is always made from the same reviews, and never from an open one.
+pub proof fn closed_rounds_read_the_same(
+  before: State,
+  after: State,
+  audit_id: Str,
+  was: Case,
+  case: Case,
+  round: Int,
+) {
+  require after.keeps_closed_reviews(before, audit_id, was, case)
+  require before.audits.row(audit_id) is some(audit) and round <= audit.rounds_closed
+  claim case.reviews_through(round) == was.reviews_through(round)
 }
 
 fn State.has_opened(self, before: State, audit_id: Str, round: Size) -> Bool {
