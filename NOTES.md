@@ -39,15 +39,11 @@ README.md gives the limits of the first four.
 - One bad claim refuses its whole batch. A claim can't be taken off a draft, so start a new audit.
 - An empty list can't be frozen. An empty band counts as 0, with no margin.
 - Reviewers take turns in the order of the claims' ids. If the only reviewer named made a decision,
-  its case has no reviewer until a supervisor gives it one. A recheck also passes over anyone who has
-  given that case an amount, and someone who is passed over is next.
+  its case has no reviewer until a supervisor gives it one. Someone who is passed over is next.
 - A disabled reviewer's cases stay theirs until they're reassigned.
 - Until closing, a reviewer may correct their amount, or complete a case that they called missing.
   A completed case can't become missing or be reassigned. Reassigning a missing one makes it pending.
   In a recheck, all of this goes by the new review alone.
-- A case is settled by a lone amount that equals the payment, two that equal each other, or any three.
-  So two that differ don't settle it, even if one of them is the payment.
-- Of three amounts, the one that counts is the middle one by size, whichever round gave it.
 - The list of cases goes by the latest review. So a case whose recheck went unanswered is `missing`
   there, though the report has it as `completed` by an earlier amount.
 - A review that nobody was given has no `reviewer` in a report, just as a line has none.

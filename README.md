@@ -21,9 +21,12 @@ sue=$(api "" POST /login '{"name":"sue","password":"a long password"}' | jq -r .
 
 # Everyone who decided a claim needs an account, though they needn't accept the invitation.
 api $sue POST /people '{"name":"bo"}'
-code=$(api $sue POST /people '{"name":"ann"}' | jq -r .invitation)
-api "" POST /join '{"invitation":"'$code'","password":"only ann knows"}'
+for name in ann cy; do
+  code=$(api $sue POST /people '{"name":"'$name'"}' | jq -r .invitation)
+  api "" POST /join '{"invitation":"'$code'","password":"only '$name' knows"}'
+done
 ann=$(api "" POST /login '{"name":"ann","password":"only ann knows"}' | jq -r .token)
+cy=$(api "" POST /login '{"name":"cy","password":"only cy knows"}' | jq -r .token)
 
 # Plan the audit, send its claims, and freeze the list, which draws the sample.
 id=$(api $sue POST /audits '{"period":"2026-Q4","seed":"demo","target_margin_cents":50000,
@@ -41,8 +44,15 @@ api $ann PUT /reviews/$id/C-1 '{"amount_cents":25000}'
 api $ann PUT /reviews/$id/C-2 '{"amount_cents":30000}'
 api $ann PUT /reviews/$id/C-3 '{"amount_cents":30000}'
 
-# The report says to extend the band of payments, so there's a second round.
-api $sue POST /audits/$id/close '{}' | jq '{overpaid, underpaid, verdict, extension}'
+# C-1 and C-3 differ from their payments, so they're unsettled. Recheck them before extending.
+api $sue POST /audits/$id/close '{}' | jq '{unsettled, overpaid, underpaid, verdict}'
+api $sue POST /audits/$id/recheck '{"reviewers":["ann","cy"]}'
+api $cy GET /reviews
+api $cy PUT /reviews/$id/C-1 '{"amount_cents":25000}'
+api $cy PUT /reviews/$id/C-3 '{"amount_cents":30000}'
+
+# Cy agrees with Ann, which settles both. The report says to extend the band of payments.
+api $sue POST /audits/$id/close '{}' | jq '{unsettled, overpaid, underpaid, verdict, extension}'
 api $sue POST /audits/$id/extend '{"reviewers":["ann"]}'
 api $ann PUT /reviews/$id/C-4 '{"amount_cents":30000}'
 api $sue POST /audits/$id/close '{}' | jq
@@ -60,13 +70,14 @@ api $sue POST /audits/$id/close '{}' | jq
 | `GET /audits`, `/audits/:id` | supervisor | the plan, the counts, and a status of `draft`, `open` or `closed` |
 | `POST /audits/:id/claims` | supervisor | `claims`, each with `id`, `decided_by`, `paid_cents` and `facts` |
 | `POST /audits/:id/freeze` | supervisor | `claims`, which is how many were sent, and `reviewers` |
-| `GET /audits/:id/cases` | supervisor | each sampled claim's round, reviewer and status |
+| `GET /audits/:id/cases` | supervisor | each sampled claim once, with the round, reviewer and status of its latest review |
 | `PUT /audits/:id/cases/:claim/reviewer` | supervisor | `name`, to reassign an unfinished case |
 | `GET /reviews` | reviewer | their own cases in open rounds |
 | `PUT /reviews/:id/:claim` | reviewer | `amount_cents`, or `missing_reason` |
 | `POST /audits/:id/close` | supervisor | optional `round` and `count_pending_as_missing`; replies with the report |
 | `GET /audits/:id/report` | supervisor | the latest closed round's report, or that of `?round=1` |
 | `POST /audits/:id/extend` | supervisor | `reviewers` |
+| `POST /audits/:id/recheck` | supervisor | `reviewers` |
 
 A round with unanswered cases only closes if `count_pending_as_missing` is true, and then `round` is
 needed too. A close whose `round` isn't the open one gets 409, and changes nothing.
@@ -76,7 +87,44 @@ the previous page's `next`. A write to an audit may carry an `Idempotency-Key` h
 
 An audit has up to 1,000,000 claims of up to $1,000,000, with 4,000 bytes of facts each. A batch has
 up to 5,000 claims and 8 MiB. There are 2 to 20 bands, and up to 10,000 cases in all rounds together.
-The data is held in memory: a million claims with short facts took about 500 MB.
+A recheck doesn't count toward those. The data is held in memory: a million claims with short facts
+took about 500 MB.
+
+A recheck saves its cases in one change, with their facts and reviews. If those pass the store's 64 MiB,
+it gets 413 and changes nothing. With 10,000 cases that all had the longest facts, and all went missing
+with the longest reason in every round, that was the fifth recheck. With no reasons, it was the 63rd.
+
+## Rechecks
+
+**Recheck before you extend.** Until then one reviewer's amount stands, so their slips count as the
+office's errors. In a sample of 40 from 2,000 claims, one extra zero made the report ask for 1,517 more
+reviews. Two rechecks of that one case brought it down to 43.
+
+- **A case's amounts** are those that its reviewers gave in closed rounds. It's **settled** if it has
+  just one and that equals the payment, two that equal each other, or any three. Every other case is
+  unsettled, including a missing one, and the report's `unsettled` counts them.
+- **The amount that counts** is the middle one by size if there are three, and otherwise the first. A
+  case is missing just when it has none. Every figure goes by those amounts, and counts each claim once.
+- **A recheck** opens the next round, which gives every unsettled case one more review and draws no
+  claim. It's allowed after any verdict, and again while anything is unsettled. It gets 409 on a draft,
+  while a round is open, or if nothing is unsettled. Closing it gives a fresh verdict, and an
+  extension follows the latest report.
+- **Reviewers take turns,** passing over the decider and anyone who has given that case an amount.
+  Someone who only called it missing may have it again. If nobody named may take a case, it has no
+  reviewer until it's given one. Reassigning it to someone who may not take it gets 409.
+- **The new reviews** are answered, corrected, reassigned and closed as in any round, and look like new
+  cases to their reviewers. One that ends missing or unanswered takes no earlier amount away.
+- **A report's line** has `settled`, and `reviews`, oldest first. Each of those has its `round`,
+  `reviewer`, and `amount_cents` or `missing_reason`. The line's own `round` is the one that drew it,
+  and its `reviewer` is the first who gave the amount that counts. A missing case's reviewer and reason
+  are its latest.
+
+Rechecks have these limits:
+- **A wrong decision that the first reviewer agrees with is never rechecked,** since that settles it.
+- **Someone who knows that a round is a recheck knows that its cases differed or were missing.** No
+  reply tells a reviewer, but one who gets back a case that they called missing can guess.
+- A supervisor can't choose the cases, but chooses whether to recheck again, and can close a recheck with
+  some unanswered. Those stay unsettled, and their lines show it.
 
 ## The method
 
@@ -93,7 +141,8 @@ The data is held in memory: a million claims with short facts took about 500 MB.
   the estimate and the margin take them to be like the completed ones. It's N × the sum of their
   stakes ÷ the number drawn, rounded up, and 0 if none is missing. A case's stake is what it was paid,
   for `overpaid`, and `typical_error_cents`, for `underpaid`. **A missing claim may have been
-  underpaid by more than its stake.** A case that's missing counts in every later report too.
+  underpaid by more than its stake.** A case that's missing counts in every later report too,
+  until a recheck gives it an amount.
 - **The totals** add the bands' estimates and unverified amounts, and add their margins as squares. An
   estimate is `null` if a band has no completed review, and a margin if it has under two and isn't
   wholly reworked. An unverified amount never is. Denials are never overpaid.
@@ -102,8 +151,8 @@ The data is held in memory: a million claims with short facts took about 500 MB.
 - **Otherwise an extension is chosen,** from the margins alone, and just large enough for them. The
   verdict is `extend`, with how many to draw from which bands, if the audit would then be
   `sufficient`, supposing that every new case is completed and that errors vary as before. If not, it's
-  `inconclusive`, which ends the audit, even where a larger extension would have brought the
-  unverified totals within the target.
+  `inconclusive`, even where a larger extension would have brought the unverified totals within the
+  target. That ends the audit, unless a recheck changes the verdict.
 
 ## Where the 95% holds
 
@@ -118,7 +167,7 @@ how often the last report is `sufficient`, how often its margin covers the true 
 its margin plus its unverified amount does. Chance can move a figure by about 2 points. Each list has
 20,000 claims in four bands, and the target is 3% of all payments. A fifth are denials, 8% of them
 wrong. 6% of payments are wholly wrong, and 10% are out by up to half. Each pair of figures is for the
-overpaid total and then the underpaid one.
+overpaid total and then the underpaid one. No reviewer slips, and nothing is rechecked.
 
 | A claim is | First round, per band | X | Wrong decisions that go missing | `sufficient` | Margin covers | Margin plus unverified covers | Mean cases |
 |-|-:|-|-:|-:|-:|-:|-:|
@@ -172,7 +221,7 @@ is saved, but for the one that's marked. They cover new changes, and not rows th
 - No route lists a claim under any band or ticket but its own. This isn't checked at run time.
 - No route changes an audit's plan or seed, or a frozen list. None removes a case, changes the
   decision in it, or adds one except when a round is drawn.
-- A round adds just the claims with each band's lowest tickets that aren't cases yet, each with the
+- A draw adds just the claims with each band's lowest tickets that aren't cases yet, each with the
   decider, facts and amount that it has on the frozen list.
 - The first round takes the plan's number from each band, or all of a small band. An extension is
   only drawn if the last report asks for one, and goes as far down each band's tickets as that
@@ -183,37 +232,49 @@ ticket is the hash of `SEED:ID`, that the service's seeds are random, and that n
 which the store checks at run time.
 
 **The reviews.** Proved:
-- No route gives a case to the account that made its decision, or to a supervisor. The compiler
-  refuses code that calls the library's `set_role`, `set_password` or `remove_account`.
-- Only a case's reviewer answers it, a completed case stays completed and theirs, and nothing changes
-  a case once its round is closed.
+- No route gives a case to the account that made its decision, to one that gave it an amount in an
+  earlier round, or to a supervisor. The compiler refuses code that calls the library's `set_role`,
+  `set_password` or `remove_account`.
+- Only a review's own reviewer answers it, a completed review stays completed and theirs, and nothing
+  changes or removes a review once its round is closed.
+- A round that isn't a draw adds one pending review to every unsettled case of its audit, and changes
+  or adds no other. Nothing else gives a case another review, so a settled amount never changes.
 - A close that names a round closes that one or none, and one that sets `count_pending_as_missing` is
   refused unless it names a round. This covers the function that closes a round, and what its route
   passes to it. It isn't a stored rule, so it wouldn't cover a new route that closed one by itself.
-- Only a supervisor starts an audit, adds to its list, draws or closes a round, or reassigns a case.
+- Only a supervisor starts an audit, adds to its list, opens or closes a round, or reassigns a case.
 
 Only tested: how names are matched to accounts, that the settings can't make a reviewer a supervisor,
 that the amount saved is the one that the reviewer sent, and how cases are shared out.
 
 **Blindness.** Proved:
-- A stored amount is only opened once its case's round is closed. Of the modules that have routes,
-  the compiler lets only src/supervising.stet ask for one, and each of its routes is for staff.
+- A stored payment is only opened once the round that drew it is closed. Of the modules that have
+  routes, the compiler lets only src/supervising.stet ask for one, and each of its routes is for staff.
 - The payment that's stored in a case makes no difference to its entry in a reviewer's list, or to
   the reply to an answer, even a refusal.
 - Neither that nor the reviewer's amount makes a difference to its entry in the list of cases, to an
   audit's summary, or to the reply to a reassignment, even a refusal.
 - The same goes for the amounts and bands on the frozen list, but for the summary that's only tested.
+- A case's earlier reviews make no difference to its entry in a reviewer's list, or to the reply to its
+  new reviewer's answer. Anyone else's answer gets the reply that it got before the recheck.
 
-Those last three proofs cover the functions that make each reply, and not the handlers around them,
+Those last four proofs cover the functions that make each reply, and not the handlers around them,
 or the order or paging of a list. For those and the summary, tests run the whole server twice with
 different amounts, and compare what reviewers and supervisors get from each route, in the first round
-and with an extension open. Timing isn't compared. Some things do depend on the bands: which claims
+and with an extension or a recheck open. They also compare what a reviewer gets with a recheck and
+without one. Timing isn't compared. Some things do depend on the bands: which claims
 are drawn, how many, and whether there's an extension. So a report that extends only the denials
 tells supervisors what the new cases were paid, and its seed can show them which are denials.
+Which cases are rechecked depends on their payments and earlier amounts.
 
 **The report.** Proved:
 - It's made from each of that audit's cases up to that round, once, and from no others. Each gets a
-  line with its round, as completed with its exact difference, or as missing.
+  line with the round that drew it, as completed with its exact difference, or as missing.
+- A line goes by its case's reviews up to the report's round, which no later change can alter. It lists
+  each one's round and amount. The amount that counts, `settled` and `unsettled` follow the rules under
+  Rechecks.
+- A settled amount is never one person's outlier: of the decider and the reviewers, two gave at least
+  that much, and two gave at most that much.
 - It gives the audit's own period, seed and target, and the round that it covers.
 - The sample's overpaid and underpaid sums are exact and separate, in each band and in all.
 - A band's two estimates are its number of claims on the list times the mean overpayment, and the
@@ -222,13 +283,13 @@ tells supervisors what the new cases were paid, and its seed can show them which
 - An estimate or a margin is `null` just when a band has too few completed reviews for it.
 - A band's two unverified amounts are its number of claims times its missing cases' stakes, over its
   number drawn, rounded up, and each total is the sum of its bands. So a total is never less than the
-  stake of any case that's missing, from that round or an earlier one.
+  stake of any case that's still missing, from that round or an earlier one.
 - The verdict is `sufficient` just when the two margins in the report are known, and they and the two
   unverified totals are each at most the target.
 
 Only tested: the size of each margin (against a second calculation, and by the coverage above), the
-choice between `extend` and `inconclusive`, the names and reasons on its lines, and the JSON that's
-sent.
+choice between `extend` and `inconclusive`, the names and reasons on its lines, the JSON that's
+sent, and that all of a closed round's report reads the same after later rounds and a restart.
 
 Also only tested: that valid requests are accepted, that each handler passes on what its request
 said, that "staff" means supervisors, who may call the routes for accounts, when an invitation

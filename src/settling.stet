@@ -22,8 +22,8 @@ pub fn is_settled(given: [Cents], paid: Cents) -> Bool {
       or (given.size == 2 and given[0] == given[1])
       or given.size >= 3)
 
-  // One person's slip is never final. Of the decider and the reviewers, two gave at least the
-  // amount that counts, and two gave at most that.
+  // A settled amount is never one person's outlier. Of the decider and the reviewers, two gave at
+  // least that much, and two gave at most that much.
   claim if result {
     amount_that_counts(given) is some(counted)
       and given.count(cents => cents >= counted) + (if paid >= counted { 1 } else { 0 }) >= 2
