@@ -1,7 +1,9 @@
 # Notes
 
 ## Open questions
-None.
+- Is it enough that a reviewer's `overpaid_cents`, `underpaid_cents` and `overruled` cover only closed
+  rounds? They were asked for at any stage, but a total that moved with an open round's answer would
+  give that answer's difference away, against rule 2. So they wait for closing, and the counts don't.
 
 ## What must always hold
 1. Nobody reviews their own decision, or gives one case an amount in two rounds.
@@ -24,6 +26,10 @@ None.
     changes.
 14. A closed round's report never changes, whatever is rechecked later.
 15. No reply tells a reviewer that their case is a recheck, or that someone else is rechecking it.
+16. In the list of an audit's reviewers, every review that has a reviewer is counted once, in that
+    person's row and under one status.
+17. A reviewer's overpayments and underpayments are totaled separately, to the cent, and never cancel
+    out.
 
 ## Other rules
 README.md gives the limits of the first four.
