@@ -1139,6 +1139,87 @@ test "it takes two other reviewers to undo an extra zero" with scenarios {
   })
 }
 
+// ## How reviewers are getting on
+
+// A name, and then pending, completed and missing.
+type ReviewerRow = (Str, Int, Int, Int)
+
+fn reviewers_json(rows: [ReviewerRow], unassigned: Int = 0) -> Text {
+  items = rows.map(((name, pending, completed, missing)) => {
+    json.object()
+      .put("name", name)
+      .put("pending", pending)
+      .put("completed", completed)
+      .put("missing", missing)
+      .finish()
+  })
+
+  "\{\"reviewers\":[{items.join(",")}],\"unassigned\":{unassigned}}"
+}
+
+fn Trial.reviewers(self) -> Text { @sue.get("{@audit}/reviewers").body }
+
+test "a draft has no reviewers, and a frozen list has those who were given a case" with scenarios {
+  with_server(() => {
+    sue = log_in("sue")
+    ann = hire(sue, "ann")
+    _ = invite(sue, "bo")
+    audit = draft(sue, plan_json([(0, 2), (1, 40)], 2_000_000, 30_000), numbered("C", 5, 30_000))
+    path = "{audit}/reviewers"
+    expect sue.get(path).body == `{"reviewers":[],"unassigned":0}`
+
+    expect freeze(sue, audit, 5, ["ann", "bo"]).status() == 200
+    expect sue.get(path).body
+      == `{"reviewers":[{"name":"ann","pending":5,"completed":0,"missing":0}],"unassigned":0}`
+    expect give_up(ann, audit, "C-5").status() == 200
+    expect sue.get(path).body == reviewers_json([("ann", 4, 0, 1)])
+
+    expect ann.get(path).status() == 403 and anonymous().get(path).status() == 401
+    expect sue.get("/audits/unknown/reviewers").status() == 404
+  })
+}
+
+test "a reviewer's row covers every round, and a reassigned review moves with its case"
+    with scenarios {
+  with_server(() => {
+    trial = disputed_trial()
+    expect trial.reviewers() == reviewers_json([("ann", 0, 4, 1)])
+
+    for name in ["cy", "di"] { _ = invite(trial.sue, name) }
+    expect trial.recheck(["ann", "bo", "cy", "di"]).status() == 200
+    ann: ReviewerRow = ("ann", 1, 4, 1)
+    opened = reviewers_json([ann, ("cy", 2, 0, 0), ("di", 1, 0, 0)])
+    expect trial.reviewers() == opened
+    expect reassign(trial.sue, trial.audit, "C-3", "cy").status() == 200
+    expect trial.reviewers() == reviewers_json([ann, ("cy", 3, 0, 0)])
+    expect reassign(trial.sue, trial.audit, "C-3", "di").status() == 200
+    expect trial.reviewers() == opened
+  })
+}
+
+test "reviews are unassigned only while their round is open, and unanswered ones go missing"
+    with scenarios {
+  with_server(() => {
+    trial = disputed_trial()
+    expect trial.recheck(["ann"]).status() == 200
+    expect trial.reviewers() == reviewers_json([("ann", 1, 4, 1)], unassigned: 3)
+    expect trial.close(`{"round":2,"count_pending_as_missing":true}`).status() == 200
+    expect trial.reviewers() == reviewers_json([("ann", 0, 4, 2)])
+  })
+}
+
+test "each audit has its own reviewers, in the order of their names in lower case" with scenarios {
+  with_server(() => {
+    trial = disputed_trial()
+    (sue, before) = (trial.sue, trial.reviewers())
+    for name in ["Zed", "cy"] { _ = invite(sue, name) }
+    second = draft(sue, plan_json([(0, 2), (1, 40)], 2_000_000, 30_000), trial.claims)
+    expect freeze(sue, second, 5, ["Zed", "cy"]).status() == 200
+    expect sue.get("{second}/reviewers").body == reviewers_json([("cy", 2, 0, 0), ("Zed", 3, 0, 0)])
+    expect trial.reviewers() == before
+  })
+}
+
 // ## Whole audits, against a plain list
 
 // The amounts are on both sides of each band's edge. A claim with no right amount goes missing.

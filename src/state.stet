@@ -54,6 +54,11 @@ pub table Outcome.progress(self) -> Progress {
   :missing(_)   => :missing
 }
 
+// A review that was unanswered at closing is missing.
+pub fn Outcome.progress_at_closing(self) -> Progress {
+  if self is :pending { :missing } else { @progress() }
+}
+
 pub fn Outcome.amount(self) -> Cents? {
   if self is :completed(cents) { cents } else { none }
 }

@@ -14,6 +14,7 @@ import ./people
 import ./plan { Plan }
 import ./report { Report }
 import ./sampling
+import ./scorecard { Scorecard, Scores }
 import ./state { Audit, Case, CaseKey, database, Progress, Stage, State }
 
 pub fn add_routes(edit router: http.Router<Text>) {
@@ -31,6 +32,7 @@ pub fn add_routes(edit router: http.Router<Text>) {
     group.read("GET /audits/:id/report", show_report)
     group.write("POST /audits/:id/extend", extend)
     group.write("POST /audits/:id/recheck", recheck)
+    group.read("GET /audits/:id/reviewers", list_reviewers)
   })
 }
 
@@ -115,12 +117,7 @@ data CasePage is Json { cases: List<CaseView>, next: Text? }
 
 pub fn case_view(accounts: Members, claim_id: Str, case: Case, is_open: Bool) -> CaseView {
   reviewer = case.reviewer.map(id => people.name_of(accounts, id))
-  status: Progress = if case.outcome is :pending and not is_open {
-    :missing
-  } else {
-    case.outcome.progress()
-  }
-
+  status = if is_open { case.outcome.progress() } else { case.outcome.progress_at_closing() }
   CaseView { claim_id, round: case.round, reviewer, status }
 }
 
@@ -197,4 +194,17 @@ fn recheck(caller: Staff<Text>, request: Request, id: Str, new: NewRound) -> Res
     sampling.recheck(edit state, id, people.reviewer_ids(tx.members, new.reviewers))
     http.json_of(200, view(state, id))
   })
+}
+
+fn list_reviewers(_: Staff<Text>, request: Request, id: Str) -> Scorecard {
+  scores = database.read(request, state => reviewers_scores(state, id))
+
+  // These are read last, so that they include every reviewer.
+  scores.with_names(database.members())
+}
+
+fn reviewers_scores(state: State, id: Str) -> Scores {
+  audit = error.found(state.audits.get(id))
+  closed = if audit.rounds_closed == 0 { [] } else { report.closed_round(state, id).found }
+  scorecard.scores(closed, scorecard.open_entries(state, id))
 }
