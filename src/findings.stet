@@ -127,8 +127,11 @@ pub fn Finding.is_settled(self) -> Bool { settling.is_settled(settling.amounts(@
 pub type Direction = overpaid | underpaid
 
 // How much the claim was overpaid, or underpaid. Returns none if it's missing.
-pub fn Finding.error(self, direction: Direction) -> Cents? {
-  right = try @reworked()
+pub fn Finding.error(self, direction: Direction) -> Cents? { @error_by(@counted, direction) }
+
+// The same by any one of its reviews, whether or not that's the one that counts.
+pub fn Finding.error_by(self, review: Review, direction: Direction) -> Cents? {
+  right = try review.outcome.amount()
   match direction {
     :overpaid => max(@paid - right, 0)
     :underpaid => max(right - @paid, 0)

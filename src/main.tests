@@ -1141,16 +1141,19 @@ test "it takes two other reviewers to undo an extra zero" with scenarios {
 
 // ## How reviewers are getting on
 
-// A name, and then pending, completed and missing.
-type ReviewerRow = (Str, Int, Int, Int)
+// A name, and then pending, completed, missing, overpaid, underpaid and overruled.
+type ReviewerRow = (Str, Int, Int, Int, Int, Int, Int)
 
 fn reviewers_json(rows: [ReviewerRow], unassigned: Int = 0) -> Text {
-  items = rows.map(((name, pending, completed, missing)) => {
+  items = rows.map(((name, pending, completed, missing, overpaid, underpaid, overruled)) => {
     json.object()
       .put("name", name)
       .put("pending", pending)
       .put("completed", completed)
       .put("missing", missing)
+      .put("overpaid_cents", overpaid)
+      .put("underpaid_cents", underpaid)
+      .put("overruled", overruled)
       .finish()
   })
 
@@ -1170,9 +1173,10 @@ test "a draft has no reviewers, and a frozen list has those who were given a cas
 
     expect freeze(sue, audit, 5, ["ann", "bo"]).status() == 200
     expect sue.get(path).body
-      == `{"reviewers":[{"name":"ann","pending":5,"completed":0,"missing":0}],"unassigned":0}`
+      == `{"reviewers":[{"name":"ann","pending":5,"completed":0,"missing":0,`
+        + `"overpaid_cents":0,"underpaid_cents":0,"overruled":0}],"unassigned":0}`
     expect give_up(ann, audit, "C-5").status() == 200
-    expect sue.get(path).body == reviewers_json([("ann", 4, 0, 1)])
+    expect sue.get(path).body == reviewers_json([("ann", 4, 0, 1, 0, 0, 0)])
 
     expect ann.get(path).status() == 403 and anonymous().get(path).status() == 401
     expect sue.get("/audits/unknown/reviewers").status() == 404
@@ -1183,17 +1187,76 @@ test "a reviewer's row covers every round, and a reassigned review moves with it
     with scenarios {
   with_server(() => {
     trial = disputed_trial()
-    expect trial.reviewers() == reviewers_json([("ann", 0, 4, 1)])
+    expect trial.reviewers() == reviewers_json([("ann", 0, 4, 1, 57_000, 6_000, 0)])
 
     for name in ["cy", "di"] { _ = invite(trial.sue, name) }
     expect trial.recheck(["ann", "bo", "cy", "di"]).status() == 200
-    ann: ReviewerRow = ("ann", 1, 4, 1)
-    opened = reviewers_json([ann, ("cy", 2, 0, 0), ("di", 1, 0, 0)])
+    ann: ReviewerRow = ("ann", 1, 4, 1, 57_000, 6_000, 0)
+    opened = reviewers_json([ann, ("cy", 2, 0, 0, 0, 0, 0), ("di", 1, 0, 0, 0, 0, 0)])
     expect trial.reviewers() == opened
     expect reassign(trial.sue, trial.audit, "C-3", "cy").status() == 200
-    expect trial.reviewers() == reviewers_json([ann, ("cy", 3, 0, 0)])
+    expect trial.reviewers() == reviewers_json([ann, ("cy", 3, 0, 0, 0, 0, 0)])
     expect reassign(trial.sue, trial.audit, "C-3", "di").status() == 200
     expect trial.reviewers() == opened
+  })
+}
+
+test "totals go by a reviewer's own amounts, which are overruled only in a settled case"
+    with scenarios {
+  with_server(() => {
+    trial = disputed_trial()
+    (cy, di) = (hire(trial.sue, "cy"), hire(trial.sue, "di"))
+    expect trial.recheck(["ann", "bo", "cy", "di"]).status() == 200
+    trial.give(cy, [("C-2", 30_000), ("C-4", 33_000)])
+    trial.give(di, [("C-3", 0)])
+    trial.give(trial.ann, [("C-5", 30_000)])
+    expect trial.close(`{}`).status() == 200
+    expect trial.reviewers() == reviewers_json([
+      ("ann", 0, 5, 1, 57_000, 6_000, 0),
+      ("cy", 0, 2, 0, 0, 3_000, 0),
+      ("di", 0, 1, 0, 30_000, 0, 0),
+    ])
+
+    // Di's amounts will settle both cases, but nothing shows that until her round is closed.
+    expect trial.recheck(["di"]).status() == 200
+    trial.give(di, [("C-2", 30_000), ("C-4", 30_000)])
+    expect trial.reviewers() == reviewers_json([
+      ("ann", 0, 5, 1, 57_000, 6_000, 0),
+      ("cy", 0, 2, 0, 0, 3_000, 0),
+      ("di", 0, 3, 0, 30_000, 0, 0),
+    ])
+
+    expect trial.close(`{}`).status() == 200
+    settled = reviewers_json([
+      ("ann", 0, 5, 1, 57_000, 6_000, 2),
+      ("cy", 0, 2, 0, 0, 3_000, 0),
+      ("di", 0, 3, 0, 30_000, 0, 1),
+    ])
+
+    expect trial.reviewers() == settled
+    expect trial.sue.delete("/people/di").status() == 204 and trial.reviewers() == settled
+    restart_with_supervisor("sue")
+    expect trial.reviewers() == settled
+  })
+}
+
+test "an amount counts as completed at once, but joins the totals when its round closes"
+    with scenarios {
+  with_server(() => {
+    trial = open_trial(numbered("C", 5, 30_000))
+    trial.give(trial.ann, [("C-1", 29_999), ("C-2", 30_001)])
+    expect trial.reviewers() == reviewers_json([("ann", 3, 2, 0, 0, 0, 0)])
+    expect close(trial.sue, trial.audit).status() == 200
+    expect trial.reviewers() == reviewers_json([("ann", 0, 2, 3, 1, 1, 0)])
+
+    // C-1's payment is known by now, but a total that included Cy's answer would give that away.
+    cy = hire(trial.sue, "cy")
+    expect trial.recheck(["cy"]).status() == 200
+    trial.give(cy, [("C-1", 0)])
+    ann: ReviewerRow = ("ann", 0, 2, 3, 1, 1, 0)
+    expect trial.reviewers() == reviewers_json([ann, ("cy", 4, 1, 0, 0, 0, 0)])
+    expect close(trial.sue, trial.audit, round: 2).status() == 200
+    expect trial.reviewers() == reviewers_json([ann, ("cy", 0, 1, 4, 30_000, 0, 0)])
   })
 }
 
@@ -1202,9 +1265,9 @@ test "reviews are unassigned only while their round is open, and unanswered ones
   with_server(() => {
     trial = disputed_trial()
     expect trial.recheck(["ann"]).status() == 200
-    expect trial.reviewers() == reviewers_json([("ann", 1, 4, 1)], unassigned: 3)
+    expect trial.reviewers() == reviewers_json([("ann", 1, 4, 1, 57_000, 6_000, 0)], unassigned: 3)
     expect trial.close(`{"round":2,"count_pending_as_missing":true}`).status() == 200
-    expect trial.reviewers() == reviewers_json([("ann", 0, 4, 2)])
+    expect trial.reviewers() == reviewers_json([("ann", 0, 4, 2, 57_000, 6_000, 0)])
   })
 }
 
@@ -1215,7 +1278,8 @@ test "each audit has its own reviewers, in the order of their names in lower cas
     for name in ["Zed", "cy"] { _ = invite(sue, name) }
     second = draft(sue, plan_json([(0, 2), (1, 40)], 2_000_000, 30_000), trial.claims)
     expect freeze(sue, second, 5, ["Zed", "cy"]).status() == 200
-    expect sue.get("{second}/reviewers").body == reviewers_json([("cy", 2, 0, 0), ("Zed", 3, 0, 0)])
+    expect sue.get("{second}/reviewers").body
+      == reviewers_json([("cy", 2, 0, 0, 0, 0, 0), ("Zed", 3, 0, 0, 0, 0, 0)])
     expect trial.reviewers() == before
   })
 }
