@@ -1473,6 +1473,43 @@ fn expect_lines(report: Reply, cases: [ModelCase]) {
   }
 }
 
+// Returns none if they have no review.
+fn model_row(who: Colleague, cases: [ModelCase], open_round: Int?) -> ReviewerRow? {
+  var pending = 0, completed = 0, missing = 0, overpaid = 0, underpaid = 0, overruled = 0
+  for case in cases {
+    at_closing = ModelCase {
+      ..case,
+      reviews: case.reviews.filter(review => some(review.round) != open_round),
+    }
+
+    for review in case.reviews.filter(review => review.by == some(who)) {
+      is_open = some(review.round) == open_round
+      if review.gave is some(amount) {
+        completed += 1
+        if is_open { continue }
+        overpaid += max(case.paid.cents - amount.cents, 0)
+        underpaid += max(amount.cents - case.paid.cents, 0)
+        if not at_closing.is_unsettled() and at_closing.right() != some(amount) { overruled += 1 }
+      } else if is_open and review.reason == some("Not reviewed before closing") {
+        pending += 1
+      } else {
+        missing += 1
+      }
+    }
+  }
+
+  if pending + completed + missing == 0 { return none }
+  (who.name, pending, completed, missing, overpaid, underpaid, overruled)
+}
+
+fn model_reviewers(cases: [ModelCase], open_round: Int?) -> Text {
+  unassigned = cases.sum(case => {
+    case.reviews.count(review => some(review.round) == open_round and review.by is none)
+  })
+
+  reviewers_json(Colleague.all.filter_map(who => model_row(who, cases, open_round)), unassigned)
+}
+
 test "rechecks and extensions in any order go as they do on a plain list" (seed: u64)
     with scenarios {
   set_time_limit(2m)
@@ -1522,7 +1559,9 @@ test "rechecks and extensions in any order go as they do on a plain list" (seed:
         }
       }
 
+      expect sue.get("{audit}/reviewers").body == model_reviewers(cases, open_round: round)
       report = close(sue, audit, round)
+      expect sue.get("{audit}/reviewers").body == model_reviewers(cases, open_round: none)
       expect_report(
         report,
         cases.map(case => ModelClaim { paid: case.paid, right: case.right() }),
@@ -1593,6 +1632,15 @@ test "an older audit can be rechecked, and keeps its figures" with scenarios {
   })
 }
 
+test "an older audit lists its reviewers" with scenarios {
+  settings = ["SUPERVISOR_NAME=sam", "SUPERVISOR_PASSWORD=sam password"]
+  scenarios.run(main, settings: settings, files: old_files, () => {
+    sam = log_in("sam")
+    audit = "/audits/{sam.get("/audits").text_at("audits.0.id")}"
+    expect sam.get("{audit}/reviewers").body == reviewers_json([("ann", 3, 1, 1, 0, 0, 0)])
+  })
+}
+
 // ## Races and failures
 
 test "an answer that races the closing is either in the report or refused" with scenarios {
@@ -1635,6 +1683,33 @@ test "of an answer and a reassignment that race, just one is saved" with scenari
     }))
 
     expect statuses == [200, 409] or statuses == [404, 200]
+  })
+}
+
+test "a list of reviewers that races a reassignment and a closing shows one moment" with scenarios {
+  with_server(() => {
+    trial = open_trial(numbered("C", 2, 30_000))
+    Trial { sue, ann, audit, .. } = trial
+    trial.give(ann, [("C-1", 0)])
+    replies = simulate(only: [], () => tasks.map_index(4, i => match i {
+      0 => {
+        _ = invite(sue, "cy")
+        reassign(sue, audit, "C-2", "cy")
+      }
+      1 => close(sue, audit)
+      else => sue.get("{audit}/reviewers")
+    }))
+
+    closed = if replies[0].status() == 200 {
+      reviewers_json([("ann", 0, 1, 0, 30_000, 0, 0), ("cy", 0, 0, 1, 0, 0, 0)])
+    } else {
+      reviewers_json([("ann", 0, 1, 1, 30_000, 0, 0)])
+    }
+
+    opened = reviewers_json([("ann", 1, 1, 0, 0, 0, 0)])
+    reassigned = reviewers_json([("ann", 0, 1, 0, 0, 0, 0), ("cy", 1, 0, 0, 0, 0, 0)])
+    expect trial.reviewers() == closed
+    expect replies[2..].all(reply => [opened, reassigned, closed].has(reply.body))
   })
 }
 

@@ -4,6 +4,7 @@
 The draw and the estimates are worked out again here, from README.md's words.
 """
 import bisect
+import collections
 import functools
 import hashlib
 import http.client
@@ -126,6 +127,24 @@ def check_report(report, paid, right):
         assert abs(report[direction]["margin_cents"] - math.hypot(*(band["margin_cents"] for band in bands))) <= 1
 
 
+def check_reviewers(sue, audit, report):
+    """Tallies the last report's reviews by hand. No round may be open."""
+    rows = collections.defaultdict(collections.Counter)
+    for case in report["cases"]:
+        for review in case["reviews"]:
+            row, cents = rows[review["reviewer"]], review.get("amount_cents")
+            row["missing" if cents is None else "completed"] += 1
+            if cents is not None:
+                row["overpaid_cents"] += max(case["paid_cents"] - cents, 0)
+                row["underpaid_cents"] += max(cents - case["paid_cents"], 0)
+                row["overruled"] += case["settled"] and cents != case["reworked_cents"]
+
+    fields = "pending", "completed", "missing", "overpaid_cents", "underpaid_cents", "overruled"
+    expected = [{"name": name, **{field: rows[name][field] for field in fields}}
+                for name in sorted(rows, key=str.lower)]
+    assert call(sue, "GET", f"{audit}/reviewers") == {"reviewers": expected, "unassigned": 0}
+
+
 def longest_list(sue, ann, cy):
     """A million claims, and a small sample that's extended to the limit and then rechecked."""
     rng = random.Random(1)
@@ -156,6 +175,7 @@ def longest_list(sue, ann, cy):
     check_report(rechecked, paid, right)
     assert sum(len(case["reviews"]) for case in rechecked["cases"]) == 10_000 + unsettled
     assert rechecked["unsettled"] == 0 and report == call(sue, "GET", f"{audit}/report?round=2")
+    check_reviewers(sue, audit, rechecked)
     return audit, rechecked
 
 
@@ -168,9 +188,12 @@ def largest_sample(sue, reviewers):
         call(sue, "POST", f"{audit}/{step}", {**body, "reviewers": reviewers})
         assigned = [case["reviewer"] for case in pages(sue, f"{audit}/cases", "cases")]
         assert len(assigned) == 10_000 and set(assigned) == set(reviewers) - {"r0"}
+        rows = call(sue, "GET", f"{audit}/reviewers")["reviewers"]
+        assert {row["name"]: row["pending"] for row in rows} == collections.Counter(assigned)
         report = call(sue, "POST", f"{audit}/close", {"round": number, "count_pending_as_missing": True})
         assert report["sample"]["missing"] == 10_000 and report == call(sue, "GET", f"{audit}/report")
         assert all(len(case["reviews"]) == number for case in report["cases"])
+        check_reviewers(sue, audit, report)
 
 
 server = start()
