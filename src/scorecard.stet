@@ -5,85 +5,78 @@ import json { Json }
 import server/members { Members }
 import ./findings { Finding }
 import ./people
-import ./plan { Cents }
 import ./state { CaseKey, Progress, Review, State }
 
-// What one review adds to its reviewer's figures.
-pub data Entry {
-  reviewer: Text?,
-  status: Progress,
-  overpaid: Cents = 0,
-  underpaid: Cents = 0,
-  is_overruled: Bool = false,
-}
+// All that may be known of a review before its round is closed.
+pub data OpenReview { reviewer: Text?, status: Progress }
 
-pub fn open_entries(state: State, audit_id: Str) -> List<Entry> {
-  state.cases.keys_in(:under(audit_id)).filter_map(key => open_entry(state, key))
+pub fn open_reviews(state: State, audit_id: Str) -> List<OpenReview> {
+  state.cases.keys_in(:under(audit_id)).filter_map(key => open_review(state, key))
 }
 
 // Returns none unless the case has a review in the open round.
-fn open_entry(state: State, key: CaseKey) -> Entry? {
+fn open_review(state: State, key: CaseKey) -> OpenReview? {
   case = try state.cases.get(key)
   if not state.is_open(key.0, case.round) { return none }
-  Entry { reviewer: case.reviewer, status: case.outcome.progress() }
-}
-
-fn closed_entry(found: Finding, review: Review) -> Entry {
-  Entry {
-    reviewer: review.reviewer,
-    status: review.outcome.progress_at_closing(),
-    overpaid: found.error_by(review, :overpaid) else 0,
-    underpaid: found.error_by(review, :underpaid) else 0,
-    is_overruled: review.outcome is :completed(cents)
-      and found.reworked() != some(cents)
-      and found.is_settled(),
-  }
+  OpenReview { reviewer: case.reviewer, status: case.outcome.progress() }
 }
 
 pub data Figures is Json {
-  pending: Int,
-  completed: Int,
-  missing: Int,
-  overpaid_cents: Int,
-  underpaid_cents: Int,
-  overruled: Int,
+  pending: Int = 0,
+  completed: Int = 0,
+  missing: Int = 0,
+  overpaid_cents: Int = 0,
+  underpaid_cents: Int = 0,
+  overruled: Int = 0,
 }
 
-fn add_up(entries: [Entry]) -> Figures {
-  Figures {
-    pending: entries.count(entry => entry.status is :pending),
-    completed: entries.count(entry => entry.status is :completed),
-    missing: entries.count(entry => entry.status is :missing),
-    overpaid_cents: entries.sum(entry => Int(entry.overpaid)),
-    underpaid_cents: entries.sum(entry => Int(entry.underpaid)),
-    overruled: entries.count(entry => entry.is_overruled),
+fn Figures.add_status(edit self, status: Progress) {
+  match status {
+    :pending => @pending += 1
+    :completed => @completed += 1
+    :missing => @missing += 1
   }
 }
 
-// `reviewer` is an account's id.
-pub data Score { reviewer: Text, figures: Figures }
-pub data Scores { scores: List<Score>, unassigned: Int }
+fn Figures.add_closed(edit self, found: Finding, review: Review) {
+  @add_status(review.outcome.progress_at_closing())
+  @overpaid_cents += found.error_by(review, :overpaid) else 0
+  @underpaid_cents += found.error_by(review, :underpaid) else 0
+  if review.outcome is :completed(cents)
+      and found.reworked() != some(cents)
+      and found.is_settled() {
+    @overruled += 1
+  }
+}
+
+// The keys are accounts' ids.
+pub data Scores { by_reviewer: Map<Text, Figures>, unassigned: Int }
 
 // `closed` has the cases as they stood at the last closing, and `open` the reviews since then.
-pub fn scores(closed: [Finding], open: [Entry]) -> Scores {
-  entries =
-    closed.flat_map(found => found.reviews.map(review => closed_entry(found, review))) + open
-  groups = entries.group_by(entry => copy entry.reviewer)
-  Scores {
-    scores: groups.filter_map((reviewer, theirs) => {
-      Score { reviewer: try reviewer, figures: add_up(theirs) }
-    }),
-    unassigned: open.count(entry => entry.reviewer is none),
+// They're added up in place, since a much rechecked audit's reviews are too many to copy again.
+pub fn scores(closed: [Finding], open: [OpenReview]) -> Scores {
+  var by_reviewer = Map<Text, Figures>()
+  for found in closed {
+    for review in found.reviews {
+      reviewer = review.reviewer else continue
+      by_reviewer.get_or_insert(reviewer, Figures {}).add_closed(found, review)
+    }
   }
+
+  for review in open {
+    reviewer = review.reviewer else continue
+    by_reviewer.get_or_insert(reviewer, Figures {}).add_status(review.status)
+  }
+
+  Scores { by_reviewer, unassigned: open.count(review => review.reviewer is none) }
 }
 
 pub data Row is Json { name: Text, figures: format.Flat<Figures> }
 pub data Scorecard is Json { reviewers: List<Row>, unassigned: Int }
 
 pub fn Scores.with_names(self, accounts: Members) -> Scorecard {
-  rows = @scores.map(score => Row {
-    name: people.name_of(accounts, score.reviewer),
-    figures: format.Flat(score.figures),
+  rows = @by_reviewer.map((id, figures) => {
+    Row { name: people.name_of(accounts, id), figures: format.Flat(figures) }
   })
 
   // Reviewers are all invited, so their names are ASCII.

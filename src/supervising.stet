@@ -206,5 +206,5 @@ fn list_reviewers(_: Staff<Text>, request: Request, id: Str) -> Scorecard {
 fn reviewers_scores(state: State, id: Str) -> Scores {
   audit = error.found(state.audits.get(id))
   closed = if audit.rounds_closed == 0 { [] } else { report.closed_round(state, id).found }
-  scorecard.scores(closed, scorecard.open_entries(state, id))
+  scorecard.scores(closed, scorecard.open_reviews(state, id))
 }

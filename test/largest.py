@@ -196,22 +196,23 @@ def largest_sample(sue, reviewers):
         check_reviewers(sue, audit, report)
 
 
-server = start()
-try:
-    sue = log_in("sue")
-    reviewers = [f"r{n}" for n in range(998)] + ["ann", "cy"]
-    invitations = [call(sue, "POST", "/people", {"name": name})["invitation"] for name in reviewers]
-    for invitation in invitations[-2:]:
-        call(None, "POST", "/join", {"invitation": invitation, "password": PASSWORD})
-    audit, report = longest_list(sue, log_in("ann"), log_in("cy"))
-    largest_sample(sue, reviewers)
-
-    server.kill()
-    server.wait()
+if __name__ == "__main__":
     server = start()
-    assert call(sue, "GET", f"{audit}/report") == report
-    server.terminate()
-    assert server.wait(30) == 0
-    print("The slowest calls, in seconds:", slowest)
-finally:
-    server.kill()
+    try:
+        sue = log_in("sue")
+        reviewers = [f"r{n}" for n in range(998)] + ["ann", "cy"]
+        invitations = [call(sue, "POST", "/people", {"name": name})["invitation"] for name in reviewers]
+        for invitation in invitations[-2:]:
+            call(None, "POST", "/join", {"invitation": invitation, "password": PASSWORD})
+        audit, report = longest_list(sue, log_in("ann"), log_in("cy"))
+        largest_sample(sue, reviewers)
+
+        server.kill()
+        server.wait()
+        server = start()
+        assert call(sue, "GET", f"{audit}/report") == report
+        server.terminate()
+        assert server.wait(30) == 0
+        print("The slowest calls, in seconds:", slowest)
+    finally:
+        server.kill()
