@@ -5,6 +5,7 @@ import error
 import server/members { Members }
 import ./plan { Cents }
 import ./reviewing
+import ./scorecard
 import ./sealed { Sealed }
 import ./state { Case, CaseKey, Decision, Outcome, Review, State }
 import ./supervising
@@ -179,4 +180,20 @@ pub fn audit_view_is_blind(
   first = reply(() => supervising.view(state, audit_id))
   second = reply(() => supervising.view(other, audit_id))
   proof_only(identical(first, second))
+}
+
+// The list of reviewers takes nothing else from an open round.
+pub fn counted_review_is_blind(
+  state: State,
+  key: CaseKey,
+  secret: CaseKey,
+  paid: Sealed,
+  reworked: Cents,
+  elsewhere: State,
+) -> Bool {
+  claim result
+
+  case = state.cases.get(secret) else return true
+  other = with_case(with_list_of(state, elsewhere), secret, with_amounts(case, paid, reworked))
+  scorecard.open_review(state, key) == scorecard.open_review(other, key)
 }

@@ -6,6 +6,7 @@ import server/http { Request, Response, Staff }
 import server/members { Members }
 import server/verbs { Verbs }
 import ./casework
+import ./findings
 import ./identifier { Identifier }
 import ./listing { NewClaim }
 import ./lottery { Chooser, Seed }
@@ -204,6 +205,15 @@ fn list_reviewers(_: Staff<Text>, request: Request, id: Str) -> Scorecard {
 }
 
 fn reviewers_scores(state: State, id: Str) -> Scores {
+  claim succeeds == (state.audits.row(id) is not none)
+  claim if succeeds { scorecard.scores returned result }
+  claim before scorecard.scores(found, open) {
+    state.audits.row(id) is some(stored)
+      and (stored.rounds_closed == 0 and found.is_empty()
+        or findings.has_each_case_once(found, state, id, stored.rounds_closed))
+      and open == scorecard.open_reviews(state, id)
+  }
+
   audit = error.found(state.audits.get(id))
   closed = if audit.rounds_closed == 0 { [] } else { report.closed_round(state, id).found }
   scorecard.scores(closed, scorecard.open_reviews(state, id))
