@@ -56,6 +56,9 @@ api $sue POST /audits/$id/close '{}' | jq '{unsettled, overpaid, underpaid, verd
 api $sue POST /audits/$id/extend '{"reviewers":["ann"]}'
 api $ann PUT /reviews/$id/C-4 '{"amount_cents":30000}'
 api $sue POST /audits/$id/close '{}' | jq
+
+# See how each reviewer has got on.
+api $sue GET /audits/$id/reviewers | jq
 ```
 
 ## Routes
@@ -71,6 +74,7 @@ api $sue POST /audits/$id/close '{}' | jq
 | `POST /audits/:id/claims` | supervisor | `claims`, each with `id`, `decided_by`, `paid_cents` and `facts` |
 | `POST /audits/:id/freeze` | supervisor | `claims`, which is how many were sent, and `reviewers` |
 | `GET /audits/:id/cases` | supervisor | each sampled claim once, with the round, reviewer and status of its latest review |
+| `GET /audits/:id/reviewers` | supervisor | each reviewer's counts and totals, and `unassigned` |
 | `PUT /audits/:id/cases/:claim/reviewer` | supervisor | `name`, to reassign an unfinished case |
 | `GET /reviews` | reviewer | their own cases in open rounds |
 | `PUT /reviews/:id/:claim` | reviewer | `amount_cents`, or `missing_reason` |
@@ -93,6 +97,7 @@ took about 500 MB.
 A recheck saves its cases in one change, with their facts and reviews. If those pass the store's 64 MiB,
 it gets 413 and changes nothing. With 10,000 cases that all had the longest facts, and all went missing
 with the longest reason in every round, that was the fifth recheck. With no reasons, it was the 63rd.
+With one byte of facts, the 89th got 413 for the memory that it needed.
 
 ## Rechecks
 
@@ -125,6 +130,25 @@ Rechecks have these limits:
   reply tells a reviewer, but one who gets back a case that they called missing can guess.
 - A supervisor can't choose the cases, but chooses whether to recheck again, and can close a recheck with
   some unanswered. Those stay unsettled, and their lines show it.
+
+## How reviewers are getting on
+
+`GET /audits/:id/reviewers` can be read at any stage, and isn't paged. Its `reviewers` has a row for
+each person who has a review in any round, even if they've been disabled, in the order of their names
+in lower case. A reassigned review belongs only to whoever has it now. A draft has no rows.
+
+| Figure | Rounds | What it covers |
+|-|-|-|
+| `pending`, `completed`, `missing` | all | their reviews, by status. One that was unanswered at closing is missing |
+| `overpaid_cents`, `underpaid_cents` | closed | the differences between the payments and their own amounts, whether or not those count. The two never cancel out, and aren't scaled up |
+| `overruled` | closed | how many of their amounts differ from the one that counts in a settled case |
+| `unassigned`, beside the rows | open | the reviews that have no reviewer, or 0 if no round is open |
+
+- **An open round's amounts are left out until it's closed.** They count as `completed` at once, but
+  a total that moved with each answer would give away its difference, and so the amount or the payment.
+- **`overruled` isn't a full count of a reviewer's mistakes,** since an amount that nobody rechecks is
+  never overruled. That includes every first amount that agrees with a wrong payment.
+- **The rows don't add up to a report's totals,** since a rechecked case is in each of its reviewers'.
 
 ## The method
 
@@ -290,6 +314,17 @@ Which cases are rechecked depends on their payments and earlier amounts.
 Only tested: the size of each margin (against a second calculation, and by the coverage above), the
 choice between `extend` and `inconclusive`, the names and reasons on its lines, the JSON that's
 sent, and that all of a closed round's report reads the same after later rounds and a restart.
+
+**The list of reviewers.** Proved:
+- It's made from that audit's cases as they stood at the last closing, each once, and from the open
+  round's reviews. Of those it takes only the reviewer and the status, which no amount affects.
+- Each of those reviews that has a reviewer is counted once, in that person's row and under its one
+  status. Nobody has a row without a review, and `unassigned` counts the open ones that have nobody.
+- A row's overpaid and underpaid totals are the exact, separate sums of that person's own differences
+  in closed rounds, and `overruled` follows the table above.
+
+Only tested: the order of the rows, the JSON that's sent, that the handler passes these figures on,
+and that no stored review falls outside both the closed rounds and the open one.
 
 Also only tested: that valid requests are accepted, that each handler passes on what its request
 said, that "staff" means supervisors, who may call the routes for accounts, when an invitation
