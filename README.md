@@ -236,12 +236,16 @@ total, and not for both at once.
 ## What's proved, and what isn't
 
 The proofs trust the library's store, accounts, router and SHA-256, and say nothing of a call that
-panics. The rules about stored data are proved for every route, and are also checked as each change
-is saved, but for the one that's marked. They cover new changes, and not rows that were already saved.
+panics. They're of two kinds:
+- **Rules about what's saved** hold for every route, and are also checked as each change is saved,
+  unless they say otherwise. They cover new changes, and not rows that were already saved.
+- **Rules about a reply** cover the function that works it out, and not the route around it.
+
+It's only tested that each route passes on what its request said, and sends the right JSON.
 
 **The list and the draw.** Proved:
 - A batch that's accepted adds just its own claims to its audit's list, each with the amount, facts
-  and decider sent.
+  and decider sent. This is proved only of today's route for batches.
 - No route lists a claim under any band or ticket but its own. This isn't checked at run time.
 - No route changes an audit's plan or seed, or a frozen list. None removes a case, changes the
   decision in it, or adds one except when a round is drawn.
@@ -264,46 +268,45 @@ which the store checks at run time.
 - A round that isn't a draw adds one pending review to every unsettled case of its audit, and changes
   or adds no other. Nothing else gives a case another review, so a settled amount never changes.
 - A close that names a round closes that one or none, and one that sets `count_pending_as_missing` is
-  refused unless it names a round. This covers the function that closes a round, and what its route
-  passes to it. It isn't a stored rule, so it wouldn't cover a new route that closed one by itself.
+  refused unless it names a round. This is proved only of today's route for closing.
 - Only a supervisor starts an audit, adds to its list, opens or closes a round, or reassigns a case.
 
 Only tested: how names are matched to accounts, that the settings can't make a reviewer a supervisor,
-that the amount saved is the one that the reviewer sent, and how cases are shared out.
+that the amount saved is the one that the reviewer sent, how cases are shared out, and that a round
+with unanswered cases stays open unless `count_pending_as_missing` is set.
 
 **Blindness.** Proved:
-- A stored payment is only opened once the round that drew it is closed. Of the modules that have
-  routes, the compiler lets only src/supervising.stet ask for one, and each of its routes is for staff.
-- The payment that's stored in a case makes no difference to its entry in a reviewer's list, or to
-  the reply to an answer, even a refusal.
-- Neither that nor the reviewer's amount makes a difference to its entry in the list of cases, to an
-  audit's summary, or to the reply to a reassignment, even a refusal.
-- The same goes for the amounts and bands on the frozen list, but for the summary that's only tested.
-- A case's earlier reviews make no difference to its entry in a reviewer's list, or to the reply to its
-  new reviewer's answer. Anyone else's answer gets the reply that it got before the recheck.
+- A stored payment is only read once the round that drew it is closed. Only the routes under `/audits`
+  may ask for one, and each of those is marked as for staff.
+- A reviewer's entry for a case, and the reply to their answer, are the same whatever was paid.
+- A supervisor's entry for a case, the reply to a reassignment and an audit's summary are the same
+  whatever the case was paid, and whatever amount its latest reviewer gave.
+- The frozen list's amounts and bands make no difference to those two entries and two replies either.
+- A case's earlier reviews make no difference to its new reviewer's entry, or to the reply to their
+  answer. Anyone else who tries to answer it gets the reply that they got before the recheck.
 
-Those last four proofs cover the functions that make each reply, and not the handlers around them,
-or the order or paging of a list. For those and the summary, tests run the whole server twice with
-different amounts, and compare what reviewers and supervisors get from each route, in the first round
-and with an extension or a recheck open. They also compare what a reviewer gets with a recheck and
-without one. Timing isn't compared. Some things do depend on the bands: which claims
-are drawn, how many, and whether there's an extension. So a report that extends only the denials
-tells supervisors what the new cases were paid, and its seed can show them which are denials.
-Which cases are rechecked depends on their payments and earlier amounts.
+Those replies include refusals. Only tested: that a reviewer's list has just their own cases, that
+the seed appears only in reports, that nothing else marks a case as a recheck, and that the summary
+and the order and paging of lists give no amount away. The tests run the whole server twice, with
+different amounts or with and without a recheck, and compare the replies. Timing isn't compared.
+
+Some things do depend on the amounts: which claims are drawn, how many, whether there's an extension,
+and which cases are rechecked. So a report that extends only the denials tells supervisors what the
+new cases were paid, and its seed can show them which are denials.
 
 **The report.** Proved:
 - It's made from each of that audit's cases up to that round, once, and from no others. Each gets a
   line with the round that drew it, as completed with its exact difference, or as missing.
-- A line goes by its case's reviews up to the report's round, which no later change can alter. It lists
-  each one's round and amount. The amount that counts, `settled` and `unsettled` follow the rules under
+- A line lists the round and amount of each of its case's reviews up to the report's round, and no later
+  change can alter those. The amount that counts, `settled` and `unsettled` follow the rules under
   Rechecks.
 - A settled amount is never one person's outlier: of the decider and the reviewers, two gave at least
   that much, and two gave at most that much.
 - It gives the audit's own period, seed and target, and the round that it covers.
 - The sample's overpaid and underpaid sums are exact and separate, in each band and in all.
 - A band's two estimates are its number of claims on the list times the mean overpayment, and the
-  mean underpayment, of its own completed cases, to the nearest cent. A missing case counts as no
-  review at all, and denials are never overpaid. Each total is the sum of its bands.
+  mean underpayment, of its own completed cases, to the nearest cent. A missing case is left out of
+  the mean, and denials are never overpaid. Each total is the sum of its bands.
 - An estimate or a margin is `null` just when a band has too few completed reviews for it.
 - A band's two unverified amounts are its number of claims times its missing cases' stakes, over its
   number drawn, rounded up, and each total is the sum of its bands. So a total is never less than the
@@ -311,24 +314,24 @@ Which cases are rechecked depends on their payments and earlier amounts.
 - The verdict is `sufficient` just when the two margins in the report are known, and they and the two
   unverified totals are each at most the target.
 
-Only tested: the size of each margin (against a second calculation, and by the coverage above), the
-choice between `extend` and `inconclusive`, the names and reasons on its lines, the JSON that's
-sent, and that all of a closed round's report reads the same after later rounds and a restart.
+**The size of each margin is only tested,** against a second calculation and by the coverage above. So
+it's proved that `sufficient` agrees with the margins shown, and not that they're wide enough. Also
+only tested: the choice between `extend` and `inconclusive`, the names and reasons on the lines, and
+that all of a closed round's report reads the same after later rounds and a restart.
 
 **The list of reviewers.** Proved:
 - It's made from that audit's cases as they stood at the last closing, each once, and from the open
-  round's reviews. Of those it takes only the reviewer and the status, which no amount affects.
+  round's reviews. Of an open review it uses only the reviewer and the status, and never an amount.
 - Each of those reviews that has a reviewer is counted once, in that person's row and under its one
   status. Nobody has a row without a review, and `unassigned` counts the open ones that have nobody.
 - A row's overpaid and underpaid totals are the exact, separate sums of that person's own differences
   in closed rounds, and `overruled` follows the table above.
 
-Only tested: the order of the rows, the JSON that's sent, that the handler passes these figures on,
-and that no stored review falls outside both the closed rounds and the open one.
+Only tested: the order of the rows, and that every saved review is in a closed round or the open one,
+so that none is left out.
 
-Also only tested: that valid requests are accepted, that each handler passes on what its request
-said, that "staff" means supervisors, who may call the routes for accounts, when an invitation
-works, and races, crashes and disk faults.
+**Throughout,** these are only tested: that valid requests are accepted, that "staff" means supervisors,
+who may call the routes for accounts, when an invitation works, and races, crashes and disk faults.
 
 Left to the office: that each person has one account and gets their own invitation, that a list is
 complete and its `decided_by` true, that ids and facts don't state the amount, and that reviewers
