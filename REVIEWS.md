@@ -44,3 +44,55 @@ Each had 10,000 cases that all went missing in every round.
 - README.md's 89th recheck isn't a floor. With one byte of facts and one reviewer, the 72nd got 413.
 - One answer got 500 `unsure` for its 250 ms of CPU, after eight such rounds. It didn't happen again
   in 330,000 more.
+
+## 2027-01-08, at 1d86404
+**I found no bug,** but the first gap below can give an office a badly wrong answer. I looked where
+the review above didn't, and used the built server for all but the long wait.
+
+### What I tried
+- Whether an extension is "just large enough", by trying every possible draw in 694 small audits. Of 489
+  extensions, 487 were the smallest, and two were one case over. Each drew just what it asked for.
+- Whether the margins cover the truth on lists unlike README.md's, in 800 whole audits.
+- Data saved by builds of bbfa1ae and 781c721, with audits as drafts, open, closed and extended. Every
+  old figure was kept, and all could be finished and rechecked, with the same results.
+- The data's files cut short, changed by a bit or removed, and its folder linked, opened twice and
+  replaced while in use. With a full disk or memory, a batch was refused whole, and a round still closed.
+- A simulated wait of 102 days, restarts that name a disabled supervisor, 12,000 accounts, odd JSON,
+  keyed repeats of large closes, paging while cases move, and amounts or seeds in the log.
+- 16 callers answering while 8 read a report of 10,000 cases. No answer was lost, and none got a 500.
+
+### For the owner to decide
+The program does what README.md says in both, but each can hurt. The worst is first.
+1. **With a few large payments, the 95% margin can miss most of the time, though `typical_error_cents`
+   is the mean payment, as advised.** README.md says that its figures are no guarantee, but never says
+   that large payments need a band of their own.
+   - List C0 to C1999. C0 to C19 were paid $10,000, and the rest $300. C0 to C9 were owed nothing, and
+     the rest are right. Use bands from 0 (sample 2) and 1 (sample 100), the seed `a`, a typical error
+     of $400 and a target of $24,000. The report was `sufficient`, with **$0 ± $21,880.78 overpaid**
+     and nothing missing or unsettled. The true total is **$100,000**.
+   - Each row below is 200 audits, extended as asked, and all ended `sufficient`. Each list had 400
+     denials, 1,568 payments of $80 to $600, of which 6% were wholly wrong, and 32 of $8,000 to $15,000.
+     The first round took 40 from each band, and the target was 5% of all payments.
+
+     | Large ones wrong | Bands of payments | Typical error | Overpaid margin covers | Mean cases |
+     |-:|-|-|-:|-:|
+     | 30% | one | the mean | **38%** | 624 |
+     | 6% | one | the mean | **84%** | 260 |
+     | 30% | one | the largest | 97% | 1,614 |
+     | 30% | two, split at $1,000 | the mean | 99.5% | 153 |
+
+   Should README.md say how to choose bands, or a report warn of a band whose largest payment is far
+   above its X?
+2. **Three lost files can end an audit that a few more reviews would finish.** List C0 to C1999, each
+   paid $300, with the same bands, the seed `demo`, a typical error of $300 and a target of $14,000.
+   C413, C725 and C902 go missing, and the other 97 are right. The verdict was `inconclusive`, and
+   extending got 409, as with four lower targets, down to $3,000. A new audit with the same seed and a
+   sample of 129 was `sufficient`, so 29 more would have done. Unless the files turn up, the office has
+   to start again, and redo all 97. Should an extension be sized for the unverified totals too?
+
+### Also seen
+- After a kill, a journal that's then cut short is taken for an unfinished write. The server started, with
+  a closed audit back as a draft, and said in its log that it had dropped an incomplete end. After a
+  clean stop, it refused to start. That's the store's way, but README.md says nothing of backups.
+- A keyed repeat of a close of 9,998 cases gets 409 `already_done`, where one of 300 gets the report again.
+- An unused invitation from bbfa1ae gets 403 after the upgrade, and says to ask for a new one.
