@@ -1284,6 +1284,55 @@ test "each audit has its own reviewers, in the order of their names in lower cas
   })
 }
 
+// ## Payments that are too large for their band
+
+// These are named from 0, as in C0, and Bo decided them all.
+fn from_zero(prefix: Str, amounts: [Int]) -> List<NewClaim> {
+  List.filled_by(amounts.size, i => decided("{prefix}{i}", "bo", amounts[i]))
+}
+
+// C0 to C19 were paid $10,000, and the rest $300.
+fn a_few_large() -> List<NewClaim> {
+  from_zero("C", List.filled(20, 1_000_000) + List.filled(1_980, 30_000))
+}
+
+fn plan_for_a_few_large(bands: [(Int, Int)]) -> Text {
+  plan_json(bands, target: 2_400_000, typical_error: 40_000).replace("demo", "a")
+}
+
+test "large payments can't hide in a band of small ones" with scenarios {
+  with_server(() => {
+    sue = log_in("sue")
+    _ = invite(sue, "bo")
+    audit = draft(sue, plan_for_a_few_large([(0, 2), (1, 100)]), [])
+    refusal = sue.post("{audit}/claims", batch_json(a_few_large()))
+    expect refusal.status() == 400 and refusal.text_at("field") == "claims[0].paid_cents"
+    expect refusal.contains("plan a band for larger payments, or a higher typical error")
+    expect sue.get(audit).int_at("claims") == 0
+  })
+}
+
+test "a claim may be paid three times its band's X, and not a cent more" with scenarios {
+  with_server(() => {
+    sue = log_in("sue")
+    _ = invite(sue, "bo")
+    plan = plan_json([(0, 2), (1, 100), (200_000, 2)], 1_400_000, typical_error: 30_000)
+    audit = draft(sue, plan, from_zero("A", [0, 90_000, 200_000, 600_000]))
+    batches: List<(List<Int>, Int)> = [
+      ([90_001], 0),
+      ([199_999], 0),
+      ([600_001], 0),
+      ([30_000, 90_001, 600_001], 1),
+    ]
+    for (amounts, at) in batches {
+      refusal = sue.post("{audit}/claims", batch_json(from_zero("C", amounts)))
+      expect refusal.status() == 400 and refusal.text_at("field") == "claims[{at}].paid_cents"
+    }
+
+    expect sue.get(audit).int_at("claims") == 4
+  })
+}
+
 // ## Whole audits, against a plain list
 
 // The amounts are on both sides of each band's edge. A claim with no right amount goes missing.
