@@ -164,9 +164,10 @@ pub State is saved_state.Stored {
       tx.keeps_rule("a list only grows, and only until it's frozen", list_is_fixed)
     proved require kept_list_is_fixed
 
-    // This one is proved but never run, since running it would have to open each amount.
+    // These are proved but never run, since running them would have to open each amount.
     if not tx.skips_proof {
       proved require after.files_new_claims_fairly(before)
+      proved require after.lists_no_outsized_payment(before)
     }
 
     sample_is_fixed = cases.all_changes(before.cases, (key, was, is_now) => match (was, is_now) {
@@ -277,6 +278,18 @@ spec fn State.files_new_claims_fairly(self, before: State) -> Bool {
       @audits.row(key.0) is some(audit)
         and audit.plan.band_holds(key.1, listed.decision.paid.amount())
         and key.2 == audit.seed.ticket(listed.id)
+    }
+  }
+}
+
+// A band's margin allows for unseen errors of about its X, so it would miss a far larger payment's.
+spec fn State.lists_no_outsized_payment(self, before: State) -> Bool {
+  every key: ClaimKey {
+    if before.claims.row(key) is none and @claims.row(key) is some(listed) {
+      @audits.row(key.0) is some(audit)
+        and audit.plan.bands.get(key.1) is some(band)
+        and listed.decision.paid.amount()
+          <= 3 * max(audit.plan.typical_error_cents, band.from_cents)
     }
   }
 }
