@@ -30,6 +30,7 @@
     person's row and under one status.
 17. A reviewer's overpayments and underpayments are totaled separately, to the cent, and never cancel
     out.
+18. No claim joins a list if it was paid more than three times its band's X.
 
 ## Other rules
 README.md gives the limits of the first four.
@@ -42,7 +43,8 @@ README.md gives the limits of the first four.
   the same name again replaces it, until it's used.
 - People's names ignore case, and claims' ids don't. An id, an invited name or a seed has 1 to 64
   ASCII letters, digits, `-`, `_` or `.`, and doesn't begin with a dot.
-- One bad claim refuses its whole batch. A claim can't be taken off a draft, so start a new audit.
+- One bad claim refuses its whole batch, and the reply names the first, whatever is wrong with it. A
+  claim can't be taken off a draft, so start a new audit.
 - An empty list can't be frozen. An empty band counts as 0, with no margin.
 - Reviewers take turns in the order of the claims' ids. If the only reviewer named made a decision,
   its case has no reviewer until a supervisor gives it one. Someone who is passed over is next.

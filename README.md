@@ -178,6 +178,22 @@ in lower case. A reassigned review belongs only to whoever has it now. A draft h
   `inconclusive`, even where a larger extension would have brought the unverified totals within the
   target. That ends the audit, unless a recheck changes the verdict.
 
+## Choosing bands
+
+**Give large payments bands of their own.** A band's margin allows for unseen errors of about its X,
+which is `typical_error_cents`, or its `from_cents` if that's more. A sample can easily miss a few
+payments far above that, and then the margin misses their errors too.
+
+1. Set `typical_error_cents` to at least the mean payment, leaving denials out.
+2. Begin a new band wherever the payments jump in size, and otherwise by about twice the last band's X.
+3. If a band has only a few large payments, sample them all.
+
+So for 1,980 payments of $300 and 20 of $10,000, take a typical error of $400, and add a band from
+$5,000 with a sample of 20. A plan can't be changed, so after a refusal, start a new audit.
+
+- **A claim that was paid more than three times its band's X is refused.** Its whole batch gets 400,
+  naming the first such `paid_cents`.
+
 ## Where the 95% holds
 
 **Set `typical_error_cents` to at least the mean payment. A lower one makes the margins too narrow.**
@@ -247,6 +263,8 @@ It's only tested that each route passes on what its request said, and sends the 
 - A batch that's accepted adds just its own claims to its audit's list, each with the amount, facts
   and decider sent. This is proved only of today's route for batches.
 - No route lists a claim under any band or ticket but its own. This isn't checked at run time.
+- No route lists a claim that was paid more than three times its band's X. At run time, only the
+  route for batches checks this.
 - No route changes an audit's plan or seed, or a frozen list. None removes a case, changes the
   decision in it, or adds one except when a round is drawn.
 - A draw adds just the claims with each band's lowest tickets that aren't cases yet, each with the

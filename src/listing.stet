@@ -39,10 +39,22 @@ pub fn add_claims(edit state: State, accounts: Members, audit_id: Str, batch: [N
       fail error.with_field(duplicate, "claims[{at}].id")
     }
 
-    key = (audit_id, audit.plan.band_of(new.paid_cents), audit.seed.ticket(new.id))
+    band = audit.plan.band_of(new.paid_cents)
+    if new.paid_cents > 3 * audit.plan.typical_error_in(band) {
+      fail error.with_field(too_large_for_band(), "claims[{at}].paid_cents")
+    }
+
+    key = (audit_id, band, audit.seed.ticket(new.id))
     decision = Decision { decided_by, facts: new.facts, paid: Sealed(new.paid_cents) }
     state.claims.insert(key, Claim { id: new.id, decision })
   }
+}
+
+fn too_large_for_band() -> error.Error {
+  error.bad_request(
+    "is too large for its band, so plan a band for larger payments, or a higher typical error",
+    code: "too_large_for_band",
+  )
 }
 
 spec fn is_listed(state: State, accounts: Members, audit_id: Str, sent: NewClaim) -> Bool {

@@ -1344,6 +1344,9 @@ table Amount | cents: Int {
   most       | 100_000_000
 }
 
+// This is the least that lets the largest amount into the band from 500.
+const model_typical_error = 33_333_334
+
 data ModelClaim { paid: Amount, right: Amount? }
 type ModelClaims = List<ModelClaim> where 1 <= it.size <= 24
 
@@ -1386,7 +1389,7 @@ fn expect_report(report: Reply, claims: [ModelClaim], sizes: [Int]) {
 
     missing = sample.filter(at => claims[at].right is none)
     over = model_unverified(order.size, size, missing.sum(at => claims[at].paid.cents))
-    under = model_unverified(order.size, size, missing.size * 10_000)
+    under = model_unverified(order.size, size, missing.size * model_typical_error)
     expect report.int_at("bands.{band}.overpaid.unverified_cents") == over
     expect report.int_at("bands.{band}.underpaid.unverified_cents") == under
     unverified = (unverified.0 + over, unverified.1 + under)
@@ -1406,7 +1409,7 @@ fn add_draws(edit sizes: List<Int>, report: Reply) {
 // Answers and closes each round, and extends the audit until its report stops asking.
 fn expect_whole_audit(sue: TestClient, ann: TestClient, claims: [ModelClaim], target: Int) {
   listed = List.filled_by(claims.size, at => decided("c{at}", "bo", claims[at].paid.cents))
-  audit = draft(sue, plan_json([(0, 2), (1, 3), (500, 2)], target), listed)
+  audit = draft(sue, plan_json([(0, 2), (1, 3), (500, 2)], target, model_typical_error), listed)
   expect freeze(sue, audit, claims.size, ["ann"]).status() == 200
   var sizes = List.filled_by(3, band => min([2, 3, 2][band], draw_order(claims, band).size))
   var reports = List<Text>()
@@ -1435,8 +1438,8 @@ test "each round draws and estimates as a plain list does" (first: ModelClaims, 
     sue = log_in("sue")
     ann = hire(sue, "ann")
     _ = invite(sue, "bo")
-    expect_whole_audit(sue, ann, first, target: 50_000)
-    expect_whole_audit(sue, ann, second, target: 1_000_000_000)
+    expect_whole_audit(sue, ann, first, target: 5 * model_typical_error)
+    expect_whole_audit(sue, ann, second, target: 100_000 * model_typical_error)
   })
 }
 
@@ -1569,7 +1572,8 @@ test "rechecks and extensions in any order go as they do on a plain list" (seed:
     sue = log_in("sue")
     colleagues = Colleague.all.map(who => hire(sue, who.name))
     listed = List.filled_by(payments.size, at => decided("c{at}", "bo", payments[at].cents))
-    audit = draft(sue, plan_json([(0, 2), (1, 2), (500, 2)], target: 50_000), listed)
+    plan = plan_json([(0, 2), (1, 2), (500, 2)], 5 * model_typical_error, model_typical_error)
+    audit = draft(sue, plan, listed)
     var cases = payments.map(paid => ModelCase { paid }), reports = List<Reply>()
     unreviewed = payments.map(paid => ModelClaim { paid, right: none })
     orders = List.filled_by(3, band => draw_order(unreviewed, band))

@@ -44,6 +44,11 @@ pub fn Plan.band_of(self, paid: Cents) -> Size {
   @bands.find_last_where(band => band.from_cents <= paid) else panic("the first band begins at 0")
 }
 
+// README.md calls this the band's X.
+pub fn Plan.typical_error_in(self, band: Int) -> Cents {
+  max(@typical_error_cents, @bands[band].from_cents)
+}
+
 pub spec fn Plan.band_holds(self, band: Int, paid: Int) -> Bool {
   0 <= band < @bands.size
     and @bands[band].from_cents <= paid

@@ -94,8 +94,7 @@ fn ClosedRound.stratum(self, band: Int, direction: Direction) -> Stratum {
       and result.stakes.sum() == @stakes_of(@cases_in(band), direction)
   }
 
-  plan = @audit.plan
-  typical_error = max(plan.typical_error_cents, plan.bands[band].from_cents)
+  typical_error = @audit.plan.typical_error_in(band)
 
   // A denial can't have been overpaid, so there's nothing to estimate.
   if band == denials and direction is :overpaid {

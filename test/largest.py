@@ -20,6 +20,7 @@ from fractions import Fraction
 
 PASSWORD = "a long password"
 FLOORS = [0, 1] + [5_000_000 * n for n in range(1, 19)]
+TYPICAL_ERROR = 50_000_000
 slowest = {}
 
 
@@ -63,7 +64,7 @@ def pages(token, path, field):
 
 def draft(sue, paid, sample, facts, batch_size, **choices):
     bands = [{"from_cents": floor, "sample": sample} for floor in FLOORS]
-    plan = {"period": "2026", "bands": bands, "typical_error_cents": 10_000, **choices}
+    plan = {"period": "2026", "bands": bands, "typical_error_cents": TYPICAL_ERROR, **choices}
     audit = "/audits/" + call(sue, "POST", "/audits", plan)["id"]
     claims = [{"id": id, "decided_by": "r0", "paid_cents": cents, "facts": facts} for id, cents in paid.items()]
     for at in range(0, len(claims), batch_size):
@@ -108,13 +109,13 @@ def check_report(report, paid, right):
             errors = [max(sign * (paid[id] - right[id]), 0) for id in done]
             size, count = len(ids), len(done)
             estimate = math.floor(Fraction(size * sum(errors), count) + Fraction(1, 2))
-            variance = statistics.variance(errors) + 2 * max(10_000, floor) ** 2 / count
+            variance = statistics.variance(errors) + 2 * max(TYPICAL_ERROR, floor) ** 2 / count
             margin = student_t(count - 1) * math.sqrt(size * (size - count) * variance / count)
             if (floor, direction) == (0, "overpaid"):
                 margin = 0
             assert band["sample"][f"{direction}_cents"] == sum(errors)
             assert band[direction]["estimate_cents"] == estimate
-            stakes = [paid[id] if direction == "overpaid" else 10_000 for id in sample if right[id] is None]
+            stakes = [paid[id] if direction == "overpaid" else TYPICAL_ERROR for id in sample if right[id] is None]
             assert band[direction]["unverified_cents"] == math.ceil(Fraction(size * sum(stakes), len(sample)))
             # The server's t has three decimal places.
             assert math.isclose(band[direction]["margin_cents"], margin, rel_tol=0.0005)
@@ -153,7 +154,7 @@ def longest_list(sue, ann, cy):
     right.update({f"C-{n}": None for n in range(0, 1_000_000, 97)})
     # With this seed, the target takes an extension of all 9,800 cases that the audit has room for.
     audit = draft(sue, paid, sample=10, facts="Wages and weeks", batch_size=5_000,
-                  seed="demo", target_margin_cents=179_020_000_000)
+                  seed="demo", target_margin_cents=186_490_000_000)
     one_more = {"id": "extra", "decided_by": "r0", "paid_cents": 0, "facts": ""}
     call(sue, "POST", f"{audit}/claims", {"claims": [one_more]}, status=409)
 
