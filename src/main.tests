@@ -1333,6 +1333,43 @@ test "a claim may be paid three times its band's X, and not a cent more" with sc
   })
 }
 
+// ## Typical errors that are too low
+
+fn payments(count: Size = 2_000) -> List<NewClaim> { from_zero("C", List.filled(count, 30_000)) }
+fn denials() -> List<NewClaim> { from_zero("D", List.filled(2_000, 0)) }
+
+const three_bands = [(0, 10), (1, 2), (20_000, 10)]
+
+test "a list isn't frozen with a typical error that would hide its lost denials" with scenarios {
+  with_server(() => {
+    sue = log_in("sue")
+    for name in ["ann", "bo"] { _ = invite(sue, name) }
+    for typical_error in [1, 19_999] {
+      audit = draft(sue, plan_json(three_bands, 20_000_000, typical_error), payments() + denials())
+      before = sue.get(audit)
+      refusal = freeze(sue, audit, 4_000, ["ann"])
+      expect refusal.status() == 409
+      expect refusal.contains("start an audit with a higher typical error")
+      expect not refusal.text_at("message").bytes.any(byte => byte.is_digit())
+      expect sue.get(audit).body == before.body and before.text_at("status") == "draft"
+    }
+
+    only_denials = draft(sue, plan_json(three_bands, 20_000_000, typical_error: 1), denials())
+    expect freeze(sue, only_denials, 2_000, ["ann"]).status() == 200
+  })
+}
+
+test "lost denials count at the lowest typical error that's allowed" with scenarios {
+  with_server(() => {
+    trial = open_trial(payments() + denials(), three_bands, 20_000_000, typical_error: 20_000)
+    report = trial.finish_round(lost: trial.open_cases().filter(id => id.starts_with("D"))[..5])
+    expect report.json_at("underpaid")
+      == `{"estimate_cents":0,"margin_cents":33865005,"unverified_cents":20000000}`
+    expect report.text_at("verdict") == "extend"
+    expect report.json_at("extension.bands") == `[{"from_cents":0,"draw":4}]`
+  })
+}
+
 // ## Whole audits, against a plain list
 
 // The amounts are on both sides of each band's edge. A claim with no right amount goes missing.
