@@ -1370,6 +1370,32 @@ test "lost denials count at the lowest typical error that's allowed" with scenar
   })
 }
 
+test "a list freezes just if the typical error reaches the mean of its payments' floors" (seed: u64)
+    with scenarios {
+  set_time_limit(2m)
+  var rng = random.new(seed), floors: List<Int> = [0, 1]
+  for _ in 0..rng.between(1, 6) {
+    floors.push(floors[floors.size - 1] + rng.between(3, 50_000))
+  }
+
+  counted_as = List.filled_by(rng.between(1, 12), _ => floors[rng.below(floors.size)])
+  claims = from_zero("C", counted_as.map(floor => floor + min(floor, rng.below(3))))
+  paid = counted_as.filter(floor => floor > 0)
+  least = if paid.is_empty() { 1 } else { paid.sum().ceil_div(paid.size) }
+  choices = [1, rng.between(1, 2 * least), max(least - 1, 1), least]
+
+  with_server(() => {
+    sue = log_in("sue")
+    for name in ["ann", "bo"] { _ = invite(sue, name) }
+    for typical_error in choices {
+      audit = draft(sue, plan_json(floors.map(floor => (floor, 2)), 0, typical_error), claims)
+      status = freeze(sue, audit, claims.size, ["ann"]).status()
+      expect (status, sue.get(audit).int_at("round"))
+        == if typical_error < least { (409, 0) } else { (200, 1) }
+    }
+  })
+}
+
 // ## Whole audits, against a plain list
 
 // The amounts are on both sides of each band's edge. A claim with no right amount goes missing.
