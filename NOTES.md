@@ -31,6 +31,8 @@
 17. A reviewer's overpayments and underpayments are totaled separately, to the cent, and never cancel
     out.
 18. No claim joins a list if it was paid more than three times its band's X.
+19. No list is frozen with a typical error below its mean payment, with each payment counted as its
+    band's `from_cents`.
 
 ## Other rules
 README.md gives the limits of the first four.

@@ -193,6 +193,13 @@ $5,000 with a sample of 20. A plan can't be changed, so after a refusal, start a
 
 - **A claim that was paid more than three times its band's X is refused.** Its whole batch gets 400,
   naming the first such `paid_cents`.
+- **A typical error that's plainly too low is refused.** Freezing gets 409, and changes nothing, if it's
+  below the list's mean payment even when each payment is counted as its band's `from_cents`. That mean
+  leaves denials out and isn't rounded, and a list of only denials passes. A payment in the band from 1
+  counts as one cent, so this can't catch a low value if that band has nearly all of them.
+
+**These two refusals don't guarantee 95%.** On a made-up list with one band of payments, 2% of them
+three times the rest's mean and more often wrong, the overpaid margin covered the truth in 87% of audits.
 
 ## Where the 95% holds
 
@@ -274,8 +281,8 @@ It's only tested that each route passes on what its request said, and sends the 
   report's `drawn` plus its `draw`.
 
 Only tested: that this comes to exactly `draw` new cases, that `draw` is a sensible number, that a
-ticket is the hash of `SEED:ID`, that the service's seeds are random, and that no id is listed twice,
-which the store checks at run time.
+ticket is the hash of `SEED:ID`, that the service's seeds are random, that freezing refuses a low
+typical error, and that no id is listed twice, which the store checks at run time.
 
 **The reviews.** Proved:
 - No route gives a case to the account that made its decision, to one that gave it an amount in an
@@ -310,7 +317,8 @@ different amounts or with and without a recheck, and compare the replies. Timing
 
 Some things do depend on the amounts: which claims are drawn, how many, whether there's an extension,
 and which cases are rechecked. So a report that extends only the denials tells supervisors what the
-new cases were paid, and its seed can show them which are denials.
+new cases were paid, and its seed can show them which are denials. A refusal to freeze gives no figure
+from the list, but does tell a supervisor that its mean payment is above the typical error.
 
 **The report.** Proved:
 - It's made from each of that audit's cases up to that round, once, and from no others. Each gets a

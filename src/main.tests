@@ -555,15 +555,15 @@ test "a clean band's margin allows for a typical error, or its lowest payment if
   with_server(() => {
     sue = log_in("sue")
     ann = hire(sue, "ann")
-    plan = plan_json([(0, 2), (1, 2), (4_000, 2)], typical_error: 1_000)
+    plan = plan_json([(0, 2), (1, 2), (4_000, 2)], typical_error: 3_000)
     audit = draft(sue, plan, List.filled_by(9, i => decided("c{i}", "sue", i % 3 * 2_000)))
     _ = freeze(sue, audit, 9, ["ann"])
     for i in 0..9 { _ = rework(ann, audit, "c{i}", i % 3 * 2_000) }  // Six of these were drawn.
 
-    // 12.706 * sqrt(3 * 1 * 1,000^2 / 2) is 15,561.6.
+    // 12.706 * sqrt(3 * 1 * 3,000^2 / 2) is 46,684.8.
     closed = sue.post("{audit}/close", `{}`)
-    expect column(closed, "bands", "underpaid.margin_cents") == ["15562", "15562", "62247"]
-    expect column(closed, "bands", "overpaid.margin_cents") == ["0", "15562", "62247"]
+    expect column(closed, "bands", "underpaid.margin_cents") == ["46685", "46685", "62247"]
+    expect column(closed, "bands", "overpaid.margin_cents") == ["0", "46685", "62247"]
   })
 }
 
@@ -1891,6 +1891,11 @@ test "whatever fails, an acknowledged answer is in the report" with scenarios {
 
 // ## Every route
 
+// Its typical error lets a list be frozen whichever bands its payments are in.
+fn plan_for_any_amounts() -> Text {
+  plan_json([(0, 2), (1, 3), (50_000, 5)], typical_error: 50_000)
+}
+
 // Sends the same claims to each audit, and returns the last reply.
 fn send_amounts(supervisor: TestClient, audits: [Text], amounts: [Int]) -> Reply {
   claims = List.filled_by(amounts.size, i => decided("c{i}", "sue", amounts[i]))
@@ -1915,7 +1920,8 @@ test "reviewers can't tell what a claim was paid, before closing or after" with 
   two_worlds.run(with_server, worlds => {
     sue = log_in("sue")
     (ann, bo) = (hire(sue, "ann"), hire(sue, "bo"))
-    (earlier, later) = (draft(sue, quarter_plan(), []), draft(sue, quarter_plan(), []))
+    (earlier, later) =
+      (draft(sue, plan_for_any_amounts(), []), draft(sue, plan_for_any_amounts(), []))
     _ = worlds.secretly_either(
       owner: sue,
       outsiders: [ann, bo, anonymous()],
@@ -1945,7 +1951,7 @@ fn groups(turn: Int) -> List<NewClaim> {
 
 // Any margin will do, so an extension is only asked for to make up for missing claims.
 fn groups_plan() -> Text {
-  plan_json([(0, 2), (1, 2), (50_000, 2)], target: 1_000_000_000_000)
+  plan_json([(0, 2), (1, 2), (50_000, 2)], target: 1_000_000_000_000, typical_error: 50_000)
 }
 
 // Returns the ids of the reviewer's open cases in this audit.
@@ -1998,7 +2004,7 @@ test "a supervisor can't tell what a claim was paid before closing" with scenari
     sue = log_in("sue")
     _ = invite(sue, "ann")
     shown = [[0, 12_345, 67_890], [54_321, 0, 500]].map(amounts => {
-      audit = draft(sue, quarter_plan(), [])
+      audit = draft(sue, plan_for_any_amounts(), [])
       _ = send_amounts(sue, [audit], amounts)
       _ = freeze(sue, audit, 3, ["ann"])
       created_at = sue.get(audit).text_at("created_at")
@@ -2135,7 +2141,7 @@ test "a reviewer can't tell a recheck from a first review" with scenarios {
   two_worlds.run(with_server, worlds => {
     sue = log_in("sue")
     (ann, bo) = (hire(sue, "ann"), hire(sue, "bo"))
-    audit = draft(sue, quarter_plan(), [])
+    audit = draft(sue, plan_for_any_amounts(), [])
     _ = worlds.secretly_either(
       owner: sue,
       outsiders: [bo],
@@ -2161,7 +2167,7 @@ test "a reviewer can't tell that someone else is rechecking their cases" with sc
   two_worlds.run(with_server, worlds => {
     sue = log_in("sue")
     (ann, bo) = (hire(sue, "ann"), hire(sue, "bo"))
-    audits = List.filled_by(3, _ => draft(sue, quarter_plan(), []))
+    audits = List.filled_by(3, _ => draft(sue, plan_for_any_amounts(), []))
     for other in [audits[0], audits[2]] {
       _ = send_amounts(sue, [other], [0])
       expect freeze(sue, other, 1, ["ann"]).status() == 200
@@ -2189,7 +2195,7 @@ test "a supervisor can't tell what was answered while a recheck is open" with sc
     worlds => {
       sue = log_in("sue")
       (ann, bo) = (hire(sue, "ann"), hire(sue, "bo"))
-      audit = draft(sue, quarter_plan(), [])
+      audit = draft(sue, plan_for_any_amounts(), [])
       _ = close_first_round(sue, ann, audit, paid: [0, 12_345, 67_890], answer: 100)
       expect recheck(sue, audit, ["bo"]).status() == 200
       _ = worlds.secretly_either(

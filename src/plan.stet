@@ -49,6 +49,18 @@ pub fn Plan.typical_error_in(self, band: Int) -> Cents {
   max(@typical_error_cents, @bands[band].from_cents)
 }
 
+// Whether it's below the list's mean payment, even if each was the lowest of its band. This goes by
+// how many claims each band has, since their amounts are sealed.
+pub fn Plan.typical_error_is_too_low(self, band_sizes: [Size]) -> Bool {
+  var payments = 0, least_paid = 0
+  for band in denials + 1..@bands.size {
+    payments += band_sizes[band]
+    least_paid += band_sizes[band] * @bands[band].from_cents
+  }
+
+  @typical_error_cents * payments < least_paid
+}
+
 pub spec fn Plan.band_holds(self, band: Int, paid: Int) -> Bool {
   0 <= band < @bands.size
     and @bands[band].from_cents <= paid

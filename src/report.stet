@@ -71,8 +71,7 @@ pub fn closed_round(state: State, audit_id: Str, wanted: Int? = none) -> ClosedR
     fail error.conflict("nothing is revealed until its round is closed", code: "not_closed")
   }
 
-  band_sizes =
-    List.filled_by(audit.plan.bands.size, band => Size(state.claims.count_under((audit_id, band))))
+  band_sizes = state.band_sizes(audit_id, audit.plan)
   ClosedRound { audit, round, band_sizes, found: findings.through_round(state, audit_id, round) }
 }
 

@@ -16,6 +16,13 @@ pub fn freeze(edit state: State, audit_id: Str, claims_sent: Int, reviewers: [Te
     fail error.conflict("the list has {listed} claims", code: "wrong_count")
   }
 
+  if audit.plan.typical_error_is_too_low(state.band_sizes(audit_id, audit.plan)) {
+    fail error.conflict(
+      "the typical error is below the mean payment, so start an audit with a higher typical error",
+      code: "typical_error_too_low",
+    )
+  }
+
   due = claims_due(state, audit_id) else panic("a draft is due its first round")
   draw_round(edit state, audit_id, due, reviewers)
 }

@@ -137,6 +137,11 @@ pub fn State.is_open(self, audit_id: Str, round: Size) -> Bool {
   @audits.get(audit_id) is some(audit) and audit.stage() is :open and round == audit.rounds_drawn
 }
 
+// How many claims each band has on the audit's list.
+pub fn State.band_sizes(self, audit_id: Str, plan: Plan) -> List<Size> {
+  List.filled_by(plan.bands.size, band => Size(@claims.count_under((audit_id, band))))
+}
+
 pub const database = saved_state.Database<State>.new()
 
 pub State is saved_state.Stored {
