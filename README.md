@@ -216,25 +216,24 @@ its margin plus its unverified amount does. Chance can move a figure by about 2 
 wrong. 6% of payments are wholly wrong, and 10% are out by up to half. Each pair of figures is for the
 overpaid total and then the underpaid one. No reviewer slips, and nothing is rechecked.
 
-| A claim is | First round, per band | X | Wrong decisions that go missing | `sufficient` | Margin covers | Margin plus unverified covers | Mean cases |
+| A claim is | First round, per band | Typical error | Wrong decisions that go missing | `sufficient` | Margin covers | Margin plus unverified covers | Mean cases |
 |-|-:|-|-:|-:|-:|-:|-:|
-| one week of $80 to $600 | 40 | $100, too low | none | 100% | 95%, **92%** | 95%, **92%** | 381 |
+| one week of $80 to $600 | 40 | $227, the least allowed | none | 100% | 96%, 96% | 96%, 96% | 414 |
 | | 40 | $340, the mean | none | 100% | 97%, 99% | 97%, 99% | 457 |
 | | 40 | $600, the largest | none | 100% | 99%, 100% | 99%, 100% | 588 |
 | | 40 | $600, the largest | half | 0% | 96%, 100% | 100%, 100% | 184 |
-| 1 to 26 such weeks | 15 | $100, too low | none | 100% | **90%**, **65%** | **90%**, **65%** | 389 |
-| | 200 | $100, too low | none | 100% | **94%**, 96% | **94%**, 96% | 800 |
+| 1 to 26 such weeks | 15 | $2,636, the least allowed | none | 100% | **93%**, **93%** | **93%**, **93%** | 467 |
+| | 200 | $2,636, the least allowed | none | 100% | **94%**, 96% | **94%**, 96% | 800 |
 | | 15 | $4,600, the mean | none | 100% | 95%, 97% | 95%, 97% | 543 |
 | | 15 | $15,600, the largest | none | 100% | 99%, 100% | 99%, 100% | 1,001 |
 | | 15 | $4,600, the mean | a tenth | 86% | **90%**, 97% | 98%, 100% | 519 |
 | | 15 | $4,600, the mean | half | 0% | **50%**, **88%** | 100%, 100% | 344 |
 
-So the 95% held where X was at least the mean payment and no case was missing, and nearly held with
-a large first round. Where cases went missing because they were wrong, it could take the margin plus
-the unverified amount, so read the two together, even in a `sufficient` report. These are
-measurements and not a guarantee: a separate trial of the two rows with $100 and a small first round,
-with its own lists and bands, found 90% and 86%, and 87% and 60%. Each margin is also for its own
-total, and not for both at once.
+So the 95% held where the typical error was at least the mean payment and no case was missing. It could
+fall short at the least that freezing allows, to the dollar. Where cases went missing because they were
+wrong, it could take the margin plus the unverified amount, so read the two together, even in a
+`sufficient` report. These are measurements and not a guarantee. Each margin is also for its own total,
+and not for both at once.
 
 ## What the office has to watch
 

@@ -94,6 +94,13 @@ fn Office.coverage(self) -> Coverage {
   underpaid = list.sum(one => max(one.right - one.paid, 0))
 
   var bands = List.filled_by(4, band => list.filter(one => audit.plan.band_of(one.paid) == band))
+
+  // The table is only of plans that the service allows.
+  expect not audit.plan.typical_error_is_too_low(bands.map(claims => Size(claims.size)))
+  for band, claims in bands {
+    expect claims.all(one => one.paid <= 3 * audit.plan.typical_error_in(band))
+  }
+
   endings = List.filled_by(1_000, _ => {
     for edit claims in bands { rng.shuffle(edit claims) }
     last = run_to_the_end(audit, bands)
@@ -128,16 +135,16 @@ test "the margins just about cover 95% if it's the mean payment, or the first ro
     == Coverage { sufficient: 100, overpaid: (97, 97), underpaid: (99, 99), cases: 457 }
   expect Office { max_weeks: 26, sample: 15, typical_error_dollars: 4_600 }.coverage()
     == Coverage { sufficient: 100, overpaid: (95, 95), underpaid: (97, 97), cases: 543 }
-  expect Office { max_weeks: 26, sample: 200, typical_error_dollars: 100 }.coverage()
+  expect Office { max_weeks: 26, sample: 200, typical_error_dollars: 2_636 }.coverage()
     == Coverage { sufficient: 100, overpaid: (94, 94), underpaid: (96, 96), cases: 800 }
 }
 
-test "the margins fall short of 95% with a low typical error and a small first round" {
+test "the margins can fall short of 95% with the lowest typical error that's allowed" {
   set_time_limit(2m)
-  expect Office { max_weeks: 1, sample: 40, typical_error_dollars: 100 }.coverage()
-    == Coverage { sufficient: 100, overpaid: (95, 95), underpaid: (92, 92), cases: 381 }
-  expect Office { max_weeks: 26, sample: 15, typical_error_dollars: 100 }.coverage()
-    == Coverage { sufficient: 100, overpaid: (90, 90), underpaid: (65, 65), cases: 389 }
+  expect Office { max_weeks: 1, sample: 40, typical_error_dollars: 227 }.coverage()
+    == Coverage { sufficient: 100, overpaid: (96, 96), underpaid: (96, 96), cases: 414 }
+  expect Office { max_weeks: 26, sample: 15, typical_error_dollars: 2_636 }.coverage()
+    == Coverage { sufficient: 100, overpaid: (93, 93), underpaid: (93, 93), cases: 467 }
 }
 
 test "if wrong decisions go missing, it takes the unverified amount to cover the truth" {
