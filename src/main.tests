@@ -704,11 +704,12 @@ fn open_trial(
   bands: [(Int, Int)] = [(0, 2), (1, 40)],
   target: Int = 2_000_000,
   typical_error: Int = 30_000,
+  seed: Str = "demo",
 ) -> Trial {
   sue = log_in("sue")
   ann = hire(sue, "ann")
   _ = invite(sue, "bo")
-  audit = draft(sue, plan_json(bands, target, typical_error), claims)
+  audit = draft(sue, plan_json(bands, target, typical_error).replace("demo", seed), claims)
   expect freeze(sue, audit, claims.size, ["ann"]).status() == 200
   Trial { sue, ann, audit, claims }
 }
@@ -1296,15 +1297,11 @@ fn a_few_large() -> List<NewClaim> {
   from_zero("C", List.filled(20, 1_000_000) + List.filled(1_980, 30_000))
 }
 
-fn plan_for_a_few_large(bands: [(Int, Int)]) -> Text {
-  plan_json(bands, target: 2_400_000, typical_error: 40_000).replace("demo", "a")
-}
-
 test "large payments can't hide in a band of small ones" with scenarios {
   with_server(() => {
     sue = log_in("sue")
     _ = invite(sue, "bo")
-    audit = draft(sue, plan_for_a_few_large([(0, 2), (1, 100)]), [])
+    audit = draft(sue, plan_json([(0, 2), (1, 100)], 2_400_000, typical_error: 40_000), [])
     refusal = sue.post("{audit}/claims", batch_json(a_few_large()))
     expect refusal.status() == 400 and refusal.text_at("field") == "claims[0].paid_cents"
     expect refusal.contains("plan a band for larger payments, or a higher typical error")
@@ -1392,6 +1389,56 @@ test "a list freezes just if the typical error reaches the mean of its payments'
       status = freeze(sue, audit, claims.size, ["ann"]).status()
       expect (status, sue.get(audit).int_at("round"))
         == if typical_error < least { (409, 0) } else { (200, 1) }
+    }
+  })
+}
+
+// ## Amounts that aren't settled
+
+test "a sample isn't sufficient until one reviewer's slip is settled" with scenarios {
+  with_server(() => {
+    trial = open_trial(payments(5), [(0, 2), (1, 100)], target: 1_400_000)
+    trial.review()
+    trial.give(trial.ann, [("C1", 300_000)])
+    for name in ["cy", "di"] {
+      report = trial.close(`{}`)
+      expect report.text_at("verdict") == "recheck" and not report.contains("extension")
+      expect totals(report, "estimate_cents") == (0, 270_000)
+      expect totals(report, "margin_cents") == (0, 0) and trial.extend().status() == 409
+
+      reviewer = hire(trial.sue, name)
+      expect trial.recheck([name]).status() == 200
+      trial.give(reviewer, [("C1", 30_000)])
+    }
+
+    last = trial.close(`{}`)
+    expect last.text_at("verdict") == "sufficient" and totals(last, "estimate_cents") == (0, 0)
+    for round in [1, 2] { expect trial.report(round).text_at("verdict") == "recheck" }
+  })
+}
+
+test "a missing case doesn't call for a recheck" with scenarios {
+  with_server(() => {
+    report = open_trial(payments(5), [(0, 2), (1, 100)], 1_400_000).finish_round(lost: ["C1"])
+    expect report.text_at("verdict") == "sufficient" and report.int_at("unsettled") == 1
+  })
+}
+
+test "large payments' errors are found in a band of their own, and then confirmed" with scenarios {
+  with_server(() => {
+    bands = [(0, 2), (1, 100), (500_000, 20)]
+    trial = open_trial(a_few_large(), bands, 2_400_000, typical_error: 40_000, seed: "a")
+    trial.review()
+    for (reviewer, verdict) in [(trial.ann, "recheck"), (hire(trial.sue, "cy"), "sufficient")] {
+      for i in 0..10 {
+        expect rework(reviewer, trial.audit, "C{i}", 0).status() == 200
+      }
+
+      report = trial.close(`{}`)
+      expect report.text_at("verdict") == verdict
+      expect report.json_at("overpaid")
+        == `{"estimate_cents":10000000,"margin_cents":2165621,"unverified_cents":0}`
+      expect trial.recheck(["cy"]).status() == if verdict == "recheck" { 200 } else { 409 }
     }
   })
 }
