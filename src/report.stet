@@ -234,6 +234,11 @@ pub fn report(closed: ClosedRound, accounts: Members) -> Report {
     }
   }
 
+  // A sufficient report never rests on one person's slip, since no settled amount is an outlier.
+  claim if result.verdict is :sufficient {
+    every shown in result.cases { shown.reworked_cents is none or shown.settled }
+  }
+
   // Each band's estimates come from its own size and cases, and the totals from those.
   claim result.bands.size == closed.band_sizes.size and result.claims == closed.band_sizes.sum()
   claim every band, shown in result.bands { closed.is_band_report(band, shown) }
