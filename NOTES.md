@@ -15,7 +15,7 @@
 5. Overpayments and underpayments are totaled separately, to the cent, and never cancel out.
 6. Only a review's own reviewer gives its amount, and nobody changes it after closing.
 7. A sample is never called sufficient while either margin is unknown, or a margin or an unverified
-   total is over the target.
+   total is over the target, or a case that has an amount is unsettled.
 8. Supervisors never review, and nobody's role changes.
 9. A band's estimates come from its own size and its own completed cases.
 10. Only a supervisor invites people, runs an audit or reassigns a case.

@@ -55,6 +55,13 @@ api $cy PUT /reviews/$id/C-3 '{"amount_cents":30000}'
 api $sue POST /audits/$id/close '{}' | jq '{unsettled, overpaid, underpaid, verdict, extension}'
 api $sue POST /audits/$id/extend '{"reviewers":["ann"]}'
 api $ann PUT /reviews/$id/C-4 '{"amount_cents":30000}'
+
+# The sample is now large enough, but C-4 differs too, so the verdict is "recheck".
+api $sue POST /audits/$id/close '{}' | jq '{unsettled, verdict}'
+api $sue POST /audits/$id/recheck '{"reviewers":["cy"]}'
+api $cy PUT /reviews/$id/C-4 '{"amount_cents":30000}'
+
+# Every amount is settled, and the verdict is "sufficient".
 api $sue POST /audits/$id/close '{}' | jq
 
 # See how each reviewer has got on.
@@ -125,6 +132,8 @@ reviews. Two rechecks of that one case brought it down to 43.
   are its latest.
 
 Rechecks have these limits:
+- **Settling a case can take three reviewers besides its decider,** since nobody gives it two amounts.
+  An office with fewer may have to invite another before its audit can be `sufficient`.
 - **A wrong decision that the first reviewer agrees with is never rechecked,** since that settles it.
 - **Someone who knows that a round is a recheck knows that its cases differed or were missing.** No
   reply tells a reviewer, but one who gets back a case that they called missing can guess.
@@ -172,6 +181,9 @@ in lower case. A reassigned review belongs only to whoever has it now. A draft h
   wholly reworked. An unverified amount never is. Denials are never overpaid.
 - **The verdict** is `sufficient` if both margins and both unverified totals are each at most the
   target. So a margin plus its unverified amount can be twice the target.
+- **It's `recheck` in place of `sufficient`** while a case that has an amount is unsettled. There's then
+  no extension, and extending gets 409. Missing cases don't cause this, and it never replaces `extend`
+  or `inconclusive`.
 - **Otherwise an extension is chosen,** from the margins alone, and just large enough for them. The
   verdict is `extend`, with how many to draw from which bands, if the audit would then be
   `sufficient`, supposing that every new case is completed and that errors vary as before. If not, it's
@@ -214,7 +226,8 @@ how often the last report is `sufficient`, how often its margin covers the true 
 its margin plus its unverified amount does. Chance can move a figure by about 2 points. Each list has
 20,000 claims in four bands, and the target is 3% of all payments. A fifth are denials, 8% of them
 wrong. 6% of payments are wholly wrong, and 10% are out by up to half. Each pair of figures is for the
-overpaid total and then the underpaid one. No reviewer slips, and nothing is rechecked.
+overpaid total and then the underpaid one. No reviewer slips, so a recheck confirms each difference. No
+lost file turns up.
 
 | A claim is | First round, per band | Typical error | Wrong decisions that go missing | `sufficient` | Margin covers | Margin plus unverified covers | Mean cases |
 |-|-:|-|-:|-:|-:|-:|-:|
@@ -337,7 +350,8 @@ from the list, but does tell a supervisor that its mean payment is above the typ
   number drawn, rounded up, and each total is the sum of its bands. So a total is never less than the
   stake of any case that's still missing, from that round or an earlier one.
 - The verdict is `sufficient` just when the two margins in the report are known, and they and the two
-  unverified totals are each at most the target.
+  unverified totals are each at most the target, and every case that has an amount is settled. It's
+  `recheck` just when all but the last of those hold.
 
 **The size of each margin is only tested,** against a second calculation and by the coverage above. So
 it's proved that `sufficient` agrees with the margins shown, and not that they're wide enough. Also

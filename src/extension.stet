@@ -10,6 +10,7 @@ pub data Extension { draws: List<Size> }
 
 // A sample that misses the target is extended if that would be enough, supposing that every new
 // case is completed, and their errors vary as the earlier ones did. Otherwise it's inconclusive.
+// This is about its size alone, and a report asks too whether its amounts are settled.
 pub type Verdict = sufficient | extend(Extension) | inconclusive
 
 // `room` is how many more cases the audit may have.

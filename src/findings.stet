@@ -124,6 +124,8 @@ pub fn Finding.reworked(self) -> Cents? { @counted.outcome.amount() }
 
 pub fn Finding.is_settled(self) -> Bool { settling.is_settled(settling.amounts(@reviews), @paid) }
 
+pub fn Finding.has_unsettled_amount(self) -> Bool { @reworked() is not none and not @is_settled() }
+
 pub type Direction = overpaid | underpaid
 
 // How much the claim was overpaid, or underpaid. Returns none if it's missing.

@@ -590,7 +590,8 @@ test "the report says whether to extend the sample, and in which bands" with sce
     office.rework_first_round()
     closed = close(office.sue, office.audit)
     if closed.int_at("underpaid.margin_cents") == closed.int_at("target_margin_cents") {
-      expect closed.text_at("verdict") == "sufficient" and not closed.contains("extension")
+      // The sample is large enough, though three of its amounts aren't settled yet.
+      expect closed.text_at("verdict") == "recheck" and not closed.contains("extension")
     } else {
       expect closed.text_at("verdict") == "extend"
       expect closed.json_at("extension") == `{"bands":[{"from_cents":0,"draw":1}]}`
@@ -622,7 +623,7 @@ test "an extension draws the next ticket, and stays blind until it's closed too"
     second = close(sue, audit, round: 2)
     expect second.int_at("sample.drawn") == 8
       and second.int_at("underpaid.estimate_cents") == 40_003
-    expect second.text_at("verdict") == "sufficient"
+    expect second.text_at("verdict") == "recheck"
     rounds: List<Text> = ["1", "1", "2", "1", "1", "1", "1", "1"]  // d4 is the third.
     for reply in [second, sue.get("{audit}/cases")] {
       expect column(reply, "cases", "round") == rounds
@@ -653,7 +654,7 @@ test "no extension takes the place of a missing claim" with scenarios {
     last = sue.post("{audit}/close", `{}`)
     expect (last.int_at("sample.completed"), last.int_at("sample.missing")) == (10, 5)
     expect totals(last, "unverified_cents") == (52_908, 20_000 + 42_858)
-    expect last.text_at("verdict") == "sufficient"
+    expect last.text_at("verdict") == "recheck"
     expect extend(sue, audit).text_at("error") == "no_extension"
   })
 }

@@ -22,7 +22,7 @@ pub data BandReport is Json {
   underpaid: Estimate,
 }
 
-pub type Conclusion = sufficient | extend | inconclusive
+pub type Conclusion = sufficient | recheck | extend | inconclusive
 pub data BandToExtend is Json { from_cents: Int, draw: Int }
 pub data Advice is Json { bands: List<BandToExtend> }
 
@@ -181,6 +181,15 @@ pub fn ClosedRound.verdict(self) -> Verdict {
   extension.verdict(@total(:overpaid), @total(:underpaid), target, bands, max_sample - @found.size)
 }
 
+fn ClosedRound.conclusion(self, verdict: Verdict) -> Conclusion {
+  match verdict {
+    :sufficient if @found.any(one => one.has_unsettled_amount()) => :recheck
+    :sufficient => :sufficient
+    :extend(_) => :extend
+    :inconclusive => :inconclusive
+  }
+}
+
 // How many claims each band's sample has once these are drawn too.
 pub fn ClosedRound.sizes_after(self, extended: Extension) -> List<Int> {
   claim result.size == @band_sizes.size
@@ -211,7 +220,7 @@ pub fn report(closed: ClosedRound, accounts: Members) -> Report {
   claim result.sample.completed + result.sample.missing == closed.found.size
   claim result.sample.overpaid_cents == closed.found.sum(found => max(findings.excess(found), 0))
   claim result.sample.underpaid_cents == closed.found.sum(found => max(-findings.excess(found), 0))
-  claim (result.verdict is :sufficient)
+  claim (result.verdict is :sufficient | :recheck)
     == (result.overpaid.margin_cents is some(over)
       and result.underpaid.margin_cents is some(under)
       and max(over, under) <= closed.audit.plan.target_margin_cents
@@ -237,6 +246,12 @@ pub fn report(closed: ClosedRound, accounts: Members) -> Report {
   // A sufficient report never rests on one person's slip, since no settled amount is an outlier.
   claim if result.verdict is :sufficient {
     every shown in result.cases { shown.reworked_cents is none or shown.settled }
+  }
+
+  claim if result.verdict is :recheck {
+    any found in closed.found {
+      found.counted.outcome is :completed(_) and not found.is_settled()
+    }
   }
 
   // Each band's estimates come from its own size and cases, and the totals from those.
@@ -269,11 +284,7 @@ pub fn report(closed: ClosedRound, accounts: Members) -> Report {
     overpaid: closed.total(:overpaid),
     underpaid: closed.total(:underpaid),
     target_margin_cents: plan.target_margin_cents,
-    verdict: match verdict {
-      :sufficient => :sufficient
-      :extend(_) => :extend
-      :inconclusive => :inconclusive
-    },
+    verdict: closed.conclusion(verdict),
     extension: if verdict is :extend(proposed) { advice(plan, proposed) } else { none },
     bands,
     cases: closed.found.map(one => line(accounts, one)),

@@ -39,15 +39,17 @@ fn Office.audit(self, list: [Decided]) -> Audit {
   Audit { plan, seed, created_by: "sue", created_at: Moment.epoch() }
 }
 
+// A recheck confirms each difference, and finds no lost file.
 fn reviewed(decided: Decided) -> Finding {
   outcome: Outcome = if decided.is_lost { :missing("lost") } else { :completed(decided.right) }
   counted = Review { round: 1, reviewer: none, outcome }
+  recheck = Review { ..counted, round: 2 }
   Finding {
     claim_id: "",
     drawn_in: 1,
     decided_by: "bo",
     paid: decided.paid,
-    reviews: [counted],
+    reviews: if decided.right == decided.paid { [counted] } else { [counted, recheck] },
     counted,
   }
 }
@@ -105,7 +107,7 @@ fn Office.coverage(self) -> Coverage {
     for edit claims in bands { rng.shuffle(edit claims) }
     last = run_to_the_end(audit, bands)
     Ending {
-      is_sufficient: last.verdict() is :sufficient,
+      is_sufficient: last.conclusion(last.verdict()) is :sufficient,
       overpaid: covers(last.total(:overpaid), overpaid),
       underpaid: covers(last.total(:underpaid), underpaid),
       cases: last.found.size,
