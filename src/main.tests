@@ -792,10 +792,11 @@ test "a missing claim counts in its own round's report, and in the next" with sc
 
 test "an unverified total that equals the target is allowed, and a cent more isn't" with scenarios {
   with_server(() => {
-    (target, verdict) = each((600_000, "sufficient"), (599_999, "inconclusive"))
+    (target, verdict) = each((600_000, "sufficient"), (599_999, "extend"))
     trial = open_trial(bands: [(0, 2), (1, 400)], target: target)
     report = trial.finish_round(lost: trial.open_cases()[..4])
     expect report.text_at("verdict") == verdict
+    if verdict == "extend" { expect column(report, "extension.bands", "draw") == ["1"] }
     expect totals(report, "margin_cents") == (377_266, 377_266)
     expect totals(report, "unverified_cents") == (600_000, 600_000)
   })
@@ -1441,6 +1442,53 @@ test "large payments' errors are found in a band of their own, and then confirme
         == `{"estimate_cents":10000000,"margin_cents":2165621,"unverified_cents":0}`
       expect trial.recheck(["cy"]).status() == if verdict == "recheck" { 200 } else { 409 }
     }
+  })
+}
+
+// ## Extending for lost files
+
+const three_lost: List<Text> = ["C413", "C725", "C902"]
+
+test "three lost files don't end an audit that a few more reviews would finish" with scenarios {
+  with_server(() => {
+    trial = open_trial(payments(), [(0, 2), (1, 100)], target: 1_400_000)
+    first = trial.finish_round(lost: three_lost)
+    expect totals(first, "margin_cents") == (1_693_802, 1_693_802)
+    expect totals(first, "unverified_cents") == (1_800_000, 1_800_000)
+    expect first.text_at("verdict") == "extend"
+    expect first.json_at("extension.bands") == `[{"from_cents":1,"draw":29}]`
+
+    expect trial.extend().int_at("sampled") == 129
+    last = trial.finish_round()
+    expect totals(last, "margin_cents") == (1_290_167, 1_290_167)
+    expect totals(last, "unverified_cents") == (1_395_349, 1_395_349)
+    expect last.text_at("verdict") == "sufficient"
+  })
+}
+
+test "files that are lost from two bands are made up for in both" with scenarios {
+  with_server(() => {
+    trial = open_trial(payments() + denials(), [(0, 100), (1, 100)], target: 2_400_000)
+    first = trial.finish_round(lost: three_lost + ["D1003", "D1009"])
+    expect first.text_at("verdict") == "extend"
+    expect first.json_at("extension.bands")
+      == `[{"from_cents":0,"draw":11},{"from_cents":1,"draw":37}]`
+
+    expect trial.extend().status() == 200
+    last = trial.finish_round()
+    expect totals(last, "unverified_cents") == (1_313_869, 2_394_951)
+    expect last.text_at("verdict") == "sufficient"
+  })
+}
+
+test "lost files are made up for by 100 more reviews, and not by 101" with scenarios {
+  with_server(() => {
+    (target, verdict) = each((2_400_000, "extend"), (2_399_999, "inconclusive"))
+    trial = open_trial(payments(), [(0, 2), (1, 400)], target)
+    report = trial.finish_round(lost: trial.open_cases()[..20])
+    expect totals(report, "unverified_cents") == (3_000_000, 3_000_000)
+    expect report.text_at("verdict") == verdict
+    if verdict == "extend" { expect column(report, "extension.bands", "draw") == ["100"] }
   })
 }
 
