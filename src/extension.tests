@@ -157,14 +157,16 @@ fn with_reviews(earlier: Stratum, count: Size) -> Stratum {
   Stratum { ..earlier, errors: earlier.errors + List.filled(count, Cents(mean)) }
 }
 
-fn suffices_after(bands: [BandResult], draws: [Size], target: Int) -> Bool {
-  completed = List.filled_by(bands.size, at => BandResult {
+fn after_draws(bands: [BandResult], draws: [Size]) -> List<BandResult> {
+  List.filled_by(bands.size, at => BandResult {
     overpaid: with_reviews(bands[at].overpaid, draws[at]),
     underpaid: with_reviews(bands[at].underpaid, draws[at]),
     undrawn: bands[at].undrawn - draws[at],
   })
+}
 
-  judge(completed, target) is :sufficient
+fn suffices_after(bands: [BandResult], draws: [Size], target: Int) -> Bool {
+  judge(after_draws(bands, draws), target) is :sufficient
 }
 
 test "completing an extension makes the sample sufficient, if its errors vary no more than before" (
@@ -199,14 +201,50 @@ fn with_nothing_at_stake(one: BandResult) -> BandResult {
   }
 }
 
-test "a sample is extended just if the draws that its margins call for would make it sufficient" (
+fn unverified_totals(bands: [BandResult], draws: [Size]) -> List<Int> {
+  grown = after_draws(bands, draws)
+  [
+    grown.sum(one => one.overpaid.estimate().unverified_cents),
+    grown.sum(one => one.underpaid.estimate().unverified_cents),
+  ]
+}
+
+// README.md's rule for lost files, done by trying each band and working the totals out again.
+fn plus_lost_files(
+  bands: [BandResult],
+  for_margins: [Size],
+  target: Int,
+  room: Size,
+) -> List<Size> {
+  var draws = copy for_margins
+  while draws.sum() < min(for_margins.sum() + 100, room) {
+    over = [0, 1].filter(total => unverified_totals(bands, draws)[total] > target)
+    if over.is_empty() { break }
+    var tries = List<(Int, Int)>()
+    for at, one in bands {
+      var tried = copy draws
+      tried[at] += 1
+      if tried[at] > one.undrawn { continue }
+      tries.push((over.sum(total => unverified_totals(bands, tried)[total]), at))
+    }
+
+    (_, best) = tries.min() else break
+    draws[best] += 1
+  }
+
+  draws
+}
+
+test "a sample is extended just if its margins' draws and 100 more would make it sufficient" (
   clean: CleanBands,
   dollars: Dollars,
+  little_room: u8,
 ) {
+  room = each(10_000, Size(little_room))
   (has_denials, target) = (each(true, false), dollars * 100)
   bands = List.filled_by(clean.size, at => clean[at].result(has_denials and at == 0))
   by_margins = bands.map(with_nothing_at_stake)
-  draws = match judge(by_margins, target) {
+  for_margins = match judge(by_margins, target) {
     :sufficient => List.filled(bands.size, Size(0))
     :extend(asked) => asked.draws
     :inconclusive => {
@@ -216,9 +254,10 @@ test "a sample is extended just if the draws that its margins call for would mak
     }
   }
 
-  match judge(bands, target) {
+  draws = plus_lost_files(bands, for_margins, target, room)
+  match judge(bands, target, room) {
     :sufficient => expect draws.sum() == 0
     :extend(asked) => expect asked.draws == draws and suffices_after(bands, draws, target)
-    :inconclusive => expect not suffices_after(bands, draws, target)
+    :inconclusive => expect draws.sum() > room or not suffices_after(bands, draws, target)
   }
 }
