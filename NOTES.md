@@ -62,6 +62,8 @@ README.md gives the limits of the first four.
 - An extension is exactly what the last report asked for. It first brings each band up to two
   completed reviews, and then adds one claim at a time where that narrows the margins most. If the
   limit of 10,000 cases would stop it short of the target, the verdict is `inconclusive`.
+- What a claim takes off an unverified total goes by the rounded amounts. If none would take off a cent,
+  that's a tie too, so it comes from the lowest band that has a claim left.
 - A report is worked out each time it's read, so an audit from an earlier release follows today's
   rules, and may say `inconclusive` of a round that was extended. It keeps its typical error, which is
   $100 if none was given, and a round that's open can still be finished.

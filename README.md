@@ -184,11 +184,13 @@ in lower case. A reassigned review belongs only to whoever has it now. A draft h
 - **It's `recheck` in place of `sufficient`** while a case that has an amount is unsettled. There's then
   no extension, and extending gets 409. Missing cases don't cause this, and it never replaces `extend`
   or `inconclusive`.
-- **Otherwise an extension is chosen,** from the margins alone, and just large enough for them. The
-  verdict is `extend`, with how many to draw from which bands, if the audit would then be
-  `sufficient`, supposing that every new case is completed and that errors vary as before. If not, it's
-  `inconclusive`, even where a larger extension would have brought the unverified totals within the
-  target. That ends the audit, unless a recheck changes the verdict.
+- **Otherwise an extension is chosen,** first from the margins, and just large enough for them, even if
+  that's no claims. While an unverified total would still be over the target, up to 100 more are added,
+  one at a time. Each comes from the band where it takes most off the totals that are still over, added
+  together, and the lower band wins a tie. It never takes the audit past 10,000 cases.
+- **The verdict is then `extend`,** with how many to draw from which bands, if both margins and both
+  unverified totals would meet the target, supposing that every new case is completed and that errors
+  vary as before. If not, it's `inconclusive`. That ends the audit, unless a recheck changes the verdict.
 
 ## Choosing bands
 
@@ -234,13 +236,13 @@ lost file turns up.
 | one week of $80 to $600 | 40 | $227, the least allowed | none | 100% | 96%, 96% | 96%, 96% | 414 |
 | | 40 | $340, the mean | none | 100% | 97%, 99% | 97%, 99% | 457 |
 | | 40 | $600, the largest | none | 100% | 99%, 100% | 99%, 100% | 588 |
-| | 40 | $600, the largest | half | 0% | 96%, 100% | 100%, 100% | 184 |
+| | 40 | $600, the largest | half | 0% | **86%**, 99% | 100%, 100% | 241 |
 | 1 to 26 such weeks | 15 | $2,636, the least allowed | none | 100% | **93%**, **93%** | **93%**, **93%** | 467 |
 | | 200 | $2,636, the least allowed | none | 100% | **94%**, 96% | **94%**, 96% | 800 |
 | | 15 | $4,600, the mean | none | 100% | 95%, 97% | 95%, 97% | 543 |
 | | 15 | $15,600, the largest | none | 100% | 99%, 100% | 99%, 100% | 1,001 |
-| | 15 | $4,600, the mean | a tenth | 86% | **90%**, 97% | 98%, 100% | 519 |
-| | 15 | $4,600, the mean | half | 0% | **50%**, **88%** | 100%, 100% | 344 |
+| | 15 | $4,600, the mean | a tenth | 98% | **90%**, 96% | 98%, 100% | 529 |
+| | 15 | $4,600, the mean | half | 0% | **45%**, **87%** | 100%, 100% | 371 |
 
 So the 95% held where the typical error was at least the mean payment and no case was missing. It could
 fall short at the least that freezing allows, to the dollar. Where cases went missing because they were

@@ -2,6 +2,9 @@
 import ./estimate { Estimate, Stratum }
 import ./findings { Direction }
 
+// The most that an extension draws for the unverified totals, beyond what the margins call for.
+const max_for_unverified = 100
+
 // `undrawn` is how many of the band's claims aren't in the sample yet.
 pub data BandResult { overpaid: Stratum, underpaid: Stratum, undrawn: Size }
 
@@ -39,11 +42,17 @@ fn meets(margin: Int?, unverified: Int, target: Int) -> Bool {
   margin is some(cents) and max(cents, unverified) <= target
 }
 
-// Adds one claim at a time, wherever it helps most, until both margins should meet the target.
+// Adds one claim at a time, wherever it helps most, until both margins should meet the target, and
+// then both unverified totals.
 fn propose(forecasts: [Forecast], target: Int, room: Size) -> List<Size> {
   var draws = List.filled(forecasts.size, Size(0))
   for _ in 0..room {
-    band = most_useful(forecasts, draws, target) else break
+    band = best_for_margins(forecasts, draws, target) else break
+    draws[band] += 1
+  }
+
+  for _ in 0..min(max_for_unverified, room - draws.sum()) {
+    band = best_for_unverified(forecasts, draws, target) else break
     draws[band] += 1
   }
 
@@ -52,7 +61,7 @@ fn propose(forecasts: [Forecast], target: Int, room: Size) -> List<Size> {
 
 // Returns the band to draw from next, or none if no draw is needed or none would help. One whose
 // margin is unknown comes first.
-fn most_useful(forecasts: [Forecast], draws: [Size], target: Int) -> Size? {
+fn best_for_margins(forecasts: [Forecast], draws: [Size], target: Int) -> Size? {
   directions = too_wide(forecasts, draws, target)
   var best: Size? = none, best_gain = 0.0
   for band, forecast in forecasts {
@@ -63,6 +72,29 @@ fn most_useful(forecasts: [Forecast], draws: [Size], target: Int) -> Size? {
 
     gain = directions.sum(direction => forecast.gain(direction, draws[band]))
     if gain > best_gain {
+      best = band
+      best_gain = gain
+    }
+  }
+
+  best
+}
+
+// Returns the band that takes most off the totals that are over the target, and the lowest of any
+// that tie. Returns none if neither is over, or no claim is left.
+fn best_for_unverified(forecasts: [Forecast], draws: [Size], target: Int) -> Size? {
+  directions =
+    Direction.all.filter(direction => total_unverified(forecasts, draws, direction) > target)
+  if directions.is_empty() { return none }
+  var best: Size? = none, best_gain = 0
+  for band, forecast in forecasts {
+    if draws[band] >= forecast.band.undrawn { continue }
+    gain = directions.sum(direction => {
+      forecast.unverified(direction, draws[band]) - forecast.unverified(direction, draws[band] + 1)
+    })
+
+    // The amounts are rounded up, so a draw that takes nothing off may lead to one that does.
+    if best is none or gain > best_gain {
       best = band
       best_gain = gain
     }

@@ -67,11 +67,18 @@ test "an extension that needs more room than is left isn't begun" {
 
 test "an extension has to bring both unverified totals within the target" {
   // Two more reviews give a margin of 8,037, and leave 10 * stake / 3 unverified.
-  (stake, expected) = each((3_900, drawing([2])), (3_901, :inconclusive))
+  (stake, expected) = each((3_900, drawing([2])), (3_901, drawing([3])))
   var one = band(10, [], missing: 1)
   edit side = if each(true, false) { one.overpaid } else { one.underpaid }
   side.stakes[0] = stake
   expect judge([one], 13_000) == expected
+  expect judge([one], 13_000, room: 2) == if stake == 3_900 { expected } else { :inconclusive }
+}
+
+test "of two bands that would take as much off an unverified total, the lower is drawn from" {
+  // Each has 30,000 unverified, and a margin of under 3,000.
+  one = band(1_000, List.filled(70, 0), missing: 30)
+  expect judge([one, one], 59_999) == drawing([1, 0])
 }
 
 test "with nothing left to draw, a sample that misses the target is inconclusive" {
@@ -140,7 +147,8 @@ test "a band goes past two reviews only for a total that misses the target, and 
   :extend(Extension { draws }) = judge(bands, target, room) else return
   helps_a_total = Direction.all.any(direction => {
     now = margin_with(bands, List.filled(bands.size, 0), direction)
-    not (now is some(cents) and cents <= target)
+    unverified = unverified_totals(bands, List.filled(bands.size, 0))[Int(direction)]
+    not (now is some(cents) and max(cents, unverified) <= target)
       and margin_with(bands, draws, direction) is not none
   })
 

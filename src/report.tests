@@ -152,9 +152,9 @@ test "the margins can fall short of 95% with the lowest typical error that's all
 test "if wrong decisions go missing, it takes the unverified amount to cover the truth" {
   set_time_limit(2m)
   expect Office { max_weeks: 1, sample: 40, typical_error_dollars: 600, lost: 0.5 }.coverage()
-    == Coverage { sufficient: 0, overpaid: (96, 100), underpaid: (100, 100), cases: 184 }
+    == Coverage { sufficient: 0, overpaid: (86, 100), underpaid: (99, 100), cases: 241 }
   expect Office { max_weeks: 26, sample: 15, typical_error_dollars: 4_600, lost: 0.5 }.coverage()
-    == Coverage { sufficient: 0, overpaid: (50, 100), underpaid: (88, 100), cases: 344 }
+    == Coverage { sufficient: 0, overpaid: (45, 100), underpaid: (87, 100), cases: 371 }
   expect Office { max_weeks: 26, sample: 15, typical_error_dollars: 4_600, lost: 0.1 }.coverage()
-    == Coverage { sufficient: 86, overpaid: (90, 98), underpaid: (97, 100), cases: 519 }
+    == Coverage { sufficient: 98, overpaid: (90, 98), underpaid: (96, 100), cases: 529 }
 }
