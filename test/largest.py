@@ -32,7 +32,8 @@ def start():
     return started
 
 
-def call(token, method, path, body=None, status=None):
+def send(token, method, path, body=None):
+    """Returns the reply's status and bytes."""
     headers = {"content-type": "application/json"}
     if token:
         headers["authorization"] = f"Bearer {token}"
@@ -46,7 +47,12 @@ def call(token, method, path, body=None, status=None):
     if path.startswith("/audits/"):
         route = path.split("?")[0].split("/")[-1]
         slowest[route] = max(slowest.get(route, 0), round(time.monotonic() - began, 2))
-    assert response.status == status if status else response.status < 300, (path, response.status, reply)
+    return response.status, reply
+
+
+def call(token, method, path, body=None, status=None):
+    got, reply = send(token, method, path, body)
+    assert got == status if status else got < 300, (path, got, reply)
     return json.loads(reply) if reply else None
 
 
