@@ -10,6 +10,11 @@ import ./sealed { Sealed }
 
 pub const supervisor_role = 1
 
+// How many reviews an audit's rechecks may add in all, which is four for each of the most cases. A
+// report lists every review, so this limits its size, and test/largest_report.py closes the
+// largest.
+pub const max_recheck_reviews = 40_000
+
 // The first round is drawn when the list is frozen, and each extension or recheck is another.
 pub data Audit {
   plan: Plan,
@@ -140,6 +145,11 @@ pub fn State.is_open(self, audit_id: Str, round: Size) -> Bool {
 // How many claims each band has on the audit's list.
 pub fn State.band_sizes(self, audit_id: Str, plan: Plan) -> List<Size> {
   List.filled_by(plan.bands.size, band => Size(@claims.count_under((audit_id, band))))
+}
+
+// How many reviews the audit's rechecks have added.
+pub fn State.recheck_reviews(self, audit_id: Str) -> Int {
+  @cases.all().under(audit_id).values().sum(case => case.earlier.size)
 }
 
 pub const database = saved_state.Database<State>.new()
@@ -313,6 +323,7 @@ fn State.has_rechecked_what_was_due(self, before: State, audit_id: Str) -> Bool 
   due = findings.unsettled_cases(before, audit_id)
   before.audits.get(audit_id)?.stage() == some(:closed)
     and not due.is_empty()
+    and before.recheck_reviews(audit_id) + due.size <= max_recheck_reviews
     and due.all(key => @cases.get(key)?.round == some(@rounds_drawn(audit_id)))
     and @cases.all_changes(
       before.cases,

@@ -73,8 +73,9 @@ fn office() -> State {
 
 // Returns the first rule that the edit breaks. Tests name it, so that one rule can't cover for
 // another that has been weakened.
-fn broken_by(name: Str, make_edit: fn(edit State)) -> Text? {
-  before = office()
+fn broken_by(name: Str, make_edit: fn(edit State)) -> Text? { broken_in(office(), name, make_edit) }
+
+fn broken_in(before: State, name: Str, make_edit: fn(edit State)) -> Text? {
   var after = copy before, tx = tx_with_accounts(if name == "sue" { supervisor_role } else { 0 })
   saved_state.act_as(edit tx, id_of(name))
   make_edit(edit after)
@@ -196,6 +197,22 @@ test "a recheck takes every unsettled case, and no other" {
     reopen(edit state, "closed", ["a"])
     for id in ["c", "d"] { state.cases.put(("closed", id), for_ann(round: 2)) }
   }) == fair_round
+}
+
+// The disputed audit's missing case has been rechecked this many times.
+fn office_after(rechecks: Size) -> State {
+  var state = office()
+  state.audits.put("disputed", audit_at(rechecks + 1, rechecks + 1))
+  earlier =
+    List.filled_by(rechecks, i => Review { round: i + 1, reviewer: none, outcome: :pending })
+  state.cases.put(("disputed", "c"), Case { ..for_ann(round: rechecks + 1), earlier })
+  state
+}
+
+test "an audit's rechecks may add 40,000 reviews, and no more" {
+  (rechecks, rule) = each((39_998, none), (39_999, some(fair_round)))
+  before = office_after(rechecks)
+  expect broken_in(before, "sue", state => reopen(edit state, "disputed", ["b", "c"])) == rule
 }
 
 test "nobody reviews their own decision" {

@@ -44,7 +44,7 @@ def send(token, method, path, body=None):
     response = connection.getresponse()
     reply = response.read()
     connection.close()
-    if path.startswith("/audits/"):
+    if path.startswith("/audits/") and path.count("/") > 2:
         route = path.split("?")[0].split("/")[-1]
         slowest[route] = max(slowest.get(route, 0), round(time.monotonic() - began, 2))
     return response.status, reply
