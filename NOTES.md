@@ -1,6 +1,9 @@
 # Notes
 
 ## Open questions
+- Is 40,000 the right limit on the reviews that rechecks add? It's the four rechecks of 10,000 cases that
+  were asked for. An audit that reaches it with an amount unsettled can never be `sufficient`, and its
+  report may go on saying `recheck` though none is allowed.
 - Is it enough that a reviewer's `overpaid_cents`, `underpaid_cents` and `overruled` cover only closed
   rounds? They were asked for at any stage, but a total that moved with an open round's answer would
   give that answer's difference away, against rule 2. So they wait for closing, and the counts don't.
@@ -33,6 +36,7 @@
 18. No claim joins a list if it was paid more than three times its band's X.
 19. No list is frozen with a typical error below its mean payment, with each payment counted as its
     band's `from_cents`.
+20. A round that opens can be closed, and its report read.
 
 ## Other rules
 README.md gives the limits of the first four.

@@ -101,10 +101,10 @@ up to 5,000 claims and 8 MiB. There are 2 to 20 bands, and up to 10,000 cases in
 A recheck doesn't count toward those. The data is held in memory: a million claims with short facts
 took about 500 MB.
 
-A recheck saves its cases in one change, with their facts and reviews. If those pass the store's 64 MiB,
-it gets 413 and changes nothing. With 10,000 cases that all had the longest facts, and all went missing
-with the longest reason in every round, that was the fifth recheck. With no reasons, it was the 63rd.
-With one byte of facts, the 89th got 413 for the memory that it needed.
+**An audit's rechecks may add 40,000 reviews in all,** answered or not. A recheck that would go past that
+gets 409, and changes nothing. So 10,000 cases can all be rechecked four times, and 100 cases 400 times.
+This keeps every round small enough to close. The largest report is about 190 MB, and takes about
+500 MB of free memory to make.
 
 ## Rechecks
 
@@ -306,13 +306,15 @@ typical error, and that no id is listed twice, which the store checks at run tim
   changes or removes a review once its round is closed.
 - A round that isn't a draw adds one pending review to every unsettled case of its audit, and changes
   or adds no other. Nothing else gives a case another review, so a settled amount never changes.
+- No route opens a recheck that would take its audit's rechecks past 40,000 reviews.
 - A close that names a round closes that one or none, and one that sets `count_pending_as_missing` is
   refused unless it names a round. This is proved only of today's route for closing.
 - Only a supervisor starts an audit, adds to its list, opens or closes a round, or reassigns a case.
 
 Only tested: how names are matched to accounts, that the settings can't make a reviewer a supervisor,
-that the amount saved is the one that the reviewer sent, how cases are shared out, and that a round
-with unanswered cases stays open unless `count_pending_as_missing` is set.
+that the amount saved is the one that the reviewer sent, how cases are shared out, that a round
+with unanswered cases stays open unless `count_pending_as_missing` is set, and that the largest round
+can be closed and its report read.
 
 **Blindness.** Proved:
 - A stored payment is only read once the round that drew it is closed. Only the routes under `/audits`

@@ -116,6 +116,8 @@ pub fn unsettled_cases(state: State, audit_id: Str) -> List<CaseKey> {
     result.has(key) == (key.0 == audit_id and is_unsettled(state, key))
   }
 
+  claim result.size == state.cases.keys_in(:under(audit_id)).count(key => is_unsettled(state, key))
+
   state.cases.keys_in(:under(audit_id)).filter(key => is_unsettled(state, key))
 }
 

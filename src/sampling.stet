@@ -3,7 +3,7 @@ import error
 import ./findings
 import ./plan { max_sample }
 import ./report
-import ./state { Case, CaseKey, Claim, ClaimKey, Review, State }
+import ./state { Case, CaseKey, Claim, ClaimKey, max_recheck_reviews, Review, State }
 
 // Freezes the list and draws the first round. The supervisor says how many claims they sent, so
 // that a lost batch can't shrink the period unnoticed.
@@ -50,6 +50,13 @@ pub fn recheck(edit state: State, audit_id: Str, reviewers: [Text]) {
   due = findings.unsettled_cases(state, audit_id)
   if due.is_empty() {
     fail error.conflict("every case is settled", code: "all_settled")
+  }
+
+  if state.recheck_reviews(audit_id) + due.size > max_recheck_reviews {
+    fail error.conflict(
+      "an audit's rechecks may add at most {max_recheck_reviews} reviews",
+      code: "too_many_rechecks",
+    )
   }
 
   round = open_round(edit state, audit_id)

@@ -149,7 +149,9 @@ pub fn State.band_sizes(self, audit_id: Str, plan: Plan) -> List<Size> {
 
 // How many reviews the audit's rechecks have added.
 pub fn State.recheck_reviews(self, audit_id: Str) -> Int {
-  @cases.all().under(audit_id).values().sum(case => case.earlier.size)
+  claim result == @cases.keys_in(:under(audit_id)).sum(key => @cases.row(key)?.earlier.size else 0)
+
+  @cases.keys_in(:under(audit_id)).filter_map(key => @cases.get(key)?.earlier.size).sum()
 }
 
 pub const database = saved_state.Database<State>.new()

@@ -1,6 +1,7 @@
 // These tests break each rule that `State.rules` runs, on purpose. The routes never do, so nothing
 // else would notice if a rule were weakened or removed.
 import clock { FakeRandom }
+import error
 import server/members
 import ./people
 import ./plan { Band }
@@ -213,6 +214,15 @@ test "an audit's rechecks may add 40,000 reviews, and no more" {
   (rechecks, rule) = each((39_998, none), (39_999, some(fair_round)))
   before = office_after(rechecks)
   expect broken_in(before, "sue", state => reopen(edit state, "disputed", ["b", "c"])) == rule
+
+  var after = copy before
+  if rule is none {
+    sampling.recheck(edit after, "disputed", [])
+  } else {
+    expect sampling.recheck(edit after, "disputed", []) fails error.Error { status: 409, .. }
+  }
+
+  expect after.recheck_reviews("disputed") == if rule is none { 40_000 } else { rechecks }
 }
 
 test "nobody reviews their own decision" {

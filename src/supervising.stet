@@ -29,6 +29,11 @@ pub fn add_routes(edit router: http.Router<Text>) {
   router.with(http.Options { max_body: 8 << 20, cpu: 2s }, group => {
     group.write("POST /audits/:id/claims", add_claims)
     group.write("POST /audits/:id/freeze", freeze)
+  })
+
+  // These go through all of an audit's reviews. The largest report is about 190 MB of JSON, and one
+  // from before rechecks had a limit can be larger.
+  router.with(http.Options { max_body: 8 << 20, cpu: 10s, memory: 1 << 30 }, group => {
     group.write("POST /audits/:id/close", close)
     group.read("GET /audits/:id/report", show_report)
     group.write("POST /audits/:id/extend", extend)
