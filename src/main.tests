@@ -1853,6 +1853,56 @@ test "an older audit lists its reviewers" with scenarios {
   })
 }
 
+// The last release that took any payment and any typical error saved these files. They hold three
+// audits, newest first:
+// - a draft with a typical error of 30,000, whose band from 1 has payments of 1,000,000 and 30,000
+// - an open one with a typical error of 1 and a target of 0, whose band from 20,000 has one payment
+//   of 1,000,000 and four of 30,000
+// - a closed one that it called sufficient, in which Ann gave 300,000 for one of five payments of
+//   30,000
+const files_before_refusals = embed "../test/before_refusals/"
+
+fn with_unchecked_audit(at: Int, scene: fn(TestClient, Str)) {
+  settings = ["SUPERVISOR_NAME=sam", "SUPERVISOR_PASSWORD=sam password"]
+  scenarios.run(main, settings: settings, files: files_before_refusals, () => {
+    sam = log_in("sam")
+    scene(sam, "/audits/{sam.get("/audits").text_at("audits.{at}.id")}")
+  })
+}
+
+test "an older draft keeps a payment that's too large, but takes no other" with scenarios {
+  with_unchecked_audit(0, (sam, audit) => {
+    another = batch_json([decided("C2", "bo", 1_000_000)])
+    expect sam.post("{audit}/claims", another).text_at("error") == "too_large_for_band"
+    expect freeze(sam, audit, 2, ["ann"]).status() == 200
+    expect column(close(sam, audit), "cases", "paid_cents") == ["1000000", "30000"]
+  })
+}
+
+test "an older audit can be finished though its list and its typical error would be refused"
+    with scenarios {
+  with_unchecked_audit(1, (sam, audit) => {
+    claims = from_zero("C", [1_000_000, 30_000, 30_000, 30_000, 30_000])
+    trial = Trial { sue: sam, ann: hire(sam, "cy"), audit, claims }
+    for claim_id in trial.cases("claim_id") {
+      expect reassign(sam, audit, claim_id, "cy").status() == 200
+    }
+
+    expect trial.finish_round().text_at("verdict") == "extend"
+    expect sam.post("{audit}/extend", `{"reviewers":["cy"]}`).int_at("sampled") == 5
+    expect trial.finish_round().text_at("verdict") == "sufficient"
+  })
+}
+
+test "an older report that called a slip sufficient now says recheck" with scenarios {
+  with_unchecked_audit(2, (sam, audit) => {
+    report = sam.get("{audit}/report")
+    expect report.text_at("verdict") == "recheck"
+    expect totals(report, "estimate_cents") == (0, 270_000)
+    expect totals(report, "margin_cents") == (0, 0) and totals(report, "unverified_cents") == (0, 0)
+  })
+}
+
 // ## Races and failures
 
 test "an answer that races the closing is either in the report or refused" with scenarios {

@@ -1,0 +1,2 @@
+
+2476528941 11286 25 2 4122
