@@ -4,9 +4,6 @@
 - Is 40,000 the right limit on the reviews that rechecks add? It's the four rechecks of 10,000 cases that
   were asked for. An audit that reaches it with an amount unsettled can never be `sufficient`, and its
   report may go on saying `recheck` though none is allowed.
-- Is it enough that a reviewer's `overpaid_cents`, `underpaid_cents` and `overruled` cover only closed
-  rounds? They were asked for at any stage, but a total that moved with an open round's answer would
-  give that answer's difference away, against rule 2. So they wait for closing, and the counts don't.
 
 ## What must always hold
 1. Nobody reviews their own decision, or gives one case an amount in two rounds.
@@ -32,7 +29,7 @@
 16. In the list of an audit's reviewers, every review that has a reviewer is counted once, in that
     person's row and under one status.
 17. A reviewer's overpayments and underpayments are totaled separately, to the cent, and never cancel
-    out.
+    out. They and `overruled` cover closed rounds only.
 18. No claim joins a list if it was paid more than three times its band's X.
 19. No list is frozen with a typical error below its mean payment, with each payment counted as its
     band's `from_cents`.
@@ -71,3 +68,4 @@ README.md gives the limits of the first four.
 - A report is worked out each time it's read, so an audit from an earlier release follows today's
   rules, and may say `inconclusive` of a round that was extended. It keeps its typical error, which is
   $100 if none was given, and a round that's open can still be finished.
+- A draft from an earlier release keeps any payment that's too large for its band, and may be frozen with it.
