@@ -1,7 +1,7 @@
 #!/usr/bin/env python3
 """Closes and reads the largest report that the limits allow, so that any other fits too.
 
-It has the most cases and reviews, and the longest ids, names, facts and reasons. Each byte of a
+It has the most cases and reviews, and the longest ids, reviewer's name, facts and reasons. Each byte of a
 reason but one takes six in JSON, and none can take more.
 """
 import json
