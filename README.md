@@ -104,7 +104,8 @@ took about 500 MB.
 **An audit's rechecks may add 40,000 reviews in all,** answered or not. A recheck that would go past that
 gets 409, and changes nothing. So 10,000 cases can all be rechecked four times, and 100 cases 400 times.
 This keeps every round small enough to close. The largest report is about 190 MB, and takes about
-500 MB of free memory to make.
+500 MB of free memory to make. An audit that reaches the limit with an amount unsettled can never be
+`sufficient`, and may go on saying `recheck` though none is allowed.
 
 ## Rechecks
 
