@@ -10,7 +10,7 @@ import server/scenarios { Reply, TestClient, anonymous, as_user, day, kill, star
 import server/two_worlds
 import ./listing { NewClaim }
 
-fn with_server(scene: fn()) {
+pub fn with_server(scene: fn()) {
   scenarios.run(main, settings: ["SUPERVISOR_NAME=sue", "SUPERVISOR_PASSWORD=sue password"], scene)
 }
 
@@ -40,122 +40,6 @@ fn restart_with_supervisor(name: Str) {
   start(["SUPERVISOR_NAME={name}", "SUPERVISOR_PASSWORD={name} password"])
 }
 
-test "an invitation works once, and makes a reviewer" with scenarios {
-  with_server(() => {
-    sue = log_in("sue")
-    invitation = invite(sue, "ann")
-    expect sue.get("/people").contains(`{"name":"ann","role":"reviewer","status":"invited"}`)
-    expect accept(invitation, "ann").status() == 204
-    expect accept(invitation, "thief").status() == 403
-    expect invite(log_in("ann"), "bo").status() == 403
-
-    // Nobody gets a second account by spelling their name another way.
-    expect invite(sue, "ANN").status() == 409 and invite(sue, "ann ").status() == 400
-    expect invite(sue, "sue").status() == 409
-  })
-}
-
-test "an invitation lasts a week, and can be made again" with scenarios {
-  with_server(() => {
-    sue = log_in("sue")
-    expired = invite(sue, "ann")
-    wait(day * 8)
-    expect accept(expired, "ann").status() == 403
-    expect accept(invite(sue, "ann"), "ann").status() == 204
-  })
-}
-
-test "someone who is disabled is shut out at once" with scenarios {
-  with_server(() => {
-    sue = log_in("sue")
-    (ann, invitation) = (hire(sue, "ann"), invite(sue, "bo"))
-    expect sue.delete("/people/ann").status() == 204 and sue.delete("/people/bo").status() == 204
-    expect ann.post("/logout", "").status() == 401
-    expect accept(invitation, "bo").status() == 403
-    expect sue.delete("/people/sue").status() == 409 and sue.delete("/people/cy").status() == 404
-  })
-}
-
-test "a disabled supervisor can't come back by an invitation that they kept" with scenarios {
-  with_server(() => {
-    sue = log_in("sue")
-    restart_with_supervisor("sam")
-    kept = invite(log_in("sam"), "ann")
-    expect sue.delete("/people/sam").status() == 204
-    expect accept(kept, "ann").status() == 403
-    expect anonymous().post("/login", "name=ann&password=ann+password", :form).status() == 401
-
-    // The real Ann can still be invited by someone else.
-    expect hire(sue, "ann").get("/reviews").status() == 200
-  })
-}
-
-type Inviter = sam | tom
-type Newcomer = ann | bo
-type Staffing = invite(Inviter, Newcomer) | disable_inviter(Inviter) | disable(Newcomer) | restart
-type StaffingSteps = List<Staffing> where it.size <= 10
-data Invitation { by: Inviter, to: Newcomer, reply: Reply }
-
-test "an invitation works just if it's the latest, and neither side has been disabled" (
-  steps: StaffingSteps,
-) with scenarios {
-  set_time_limit(2m)
-  with_server(() => {
-    sue = log_in("sue")
-    for inviter in Inviter.all { restart_with_supervisor(inviter.name) }
-    inviters = Inviter.all.map(inviter => log_in(inviter.name))
-
-    var made = List<Invitation>(), disabled = Set<Text>()
-    opening: List<Staffing> = [:invite(:sam, :ann), :invite(:tom, :bo)]
-    for step in opening + steps {
-      match step {
-        :invite(by, to) => {
-          reply = invite(inviters[Int(by)], to.name)
-          expect (reply.status() == 201) == not (disabled.has(by.name) or disabled.has(to.name))
-          if reply.status() == 201 { made.push(Invitation { by, to, reply }) }
-        }
-        :disable_inviter(who) => {
-          expect sue.delete("/people/{who.name}").status() == 204
-          disabled.add(who.name)
-        }
-        :disable(who) => if sue.delete("/people/{who.name}").status() == 204 {
-          disabled.add(who.name)
-        }
-        :restart => restart_with_supervisor("sue")
-      }
-    }
-
-    for at, one in made {
-      is_latest = made[at + 1..].all(later => later.to != one.to)
-      works = is_latest and not disabled.has(one.by.name) and not disabled.has(one.to.name)
-      expect accept(one.reply, one.to.name).status() == if works { 204 } else { 403 }
-    }
-  })
-}
-
-test "no reviewer is made a supervisor by the server's settings" with scenarios {
-  with_server(() => {
-    sue = log_in("sue")
-    (ann, invitation) = (hire(sue, "ann"), invite(sue, "bo"))
-    for name in ["ann", "BO", "sam"] { restart_with_supervisor(name) }
-
-    expect accept(invitation, "bo").status() == 204
-    for reviewer in [ann, log_in("bo")] { expect reviewer.get("/audits").status() == 403 }
-    expect log_in("sam").get("/audits").status() == 200
-  })
-}
-
-test "changing a password takes the current one" with scenarios {
-  with_server(() => {
-    sue = log_in("sue")
-    expect sue.post("/password", "password=a+guess&new_password=something+new", :form).status()
-      == 403
-    expect sue.post("/password", "password=sue+password&new_password=something+new", :form).status()
-      == 200
-    expect anonymous().post("/login", "name=sue&password=something+new", :form).status() == 200
-  })
-}
-
 // ## Plans
 
 // Each band is its lowest payment and its sample size.
@@ -163,65 +47,6 @@ fn plan_json(bands: [(Int, Int)], target: Int = 0, typical_error: Int = 10_000) 
   items = bands.map(((from, sample)) => "\{\"from_cents\":{from},\"sample\":{sample}}").join(",")
   "\{\"period\":\"2026-Q4\",\"bands\":[{items}],\"target_margin_cents\":{target},"
     + "\"typical_error_cents\":{typical_error},\"seed\":\"demo\"}"
-}
-
-test "a supervisor starts an audit" with scenarios {
-  with_server(() => {
-    plan = plan_json([(0, 2), (1, 2)])
-    expect anonymous().post("/audits", plan).status() == 401
-    created = log_in("sue").post("/audits", plan)
-    expect created.status() == 201 and created.int_at("plan.bands.size") == 2
-  })
-}
-
-test "an audit isn't started without a typical error" with scenarios {
-  with_server(() => {
-    sue = log_in("sue")
-    bands = `[{"from_cents":0,"sample":2},{"from_cents":1,"sample":40}]`
-    plan = `{"period":"2026-Q4","seed":"demo","target_margin_cents":2000000,"bands":` + bands + `}`
-    refusal = sue.post("/audits", plan)
-    expect refusal.status() == 400 and refusal.text_at("field") == "typical_error_cents"
-    expect sue.get("/audits").int_at("audits.size") == 0
-  })
-}
-
-// The fields are read from a reply, so this covers any that a plan gains later.
-test "the service fills in no field of a plan that's left out or null" with scenarios {
-  with_server(() => {
-    sue = log_in("sue")
-    created = sue.post("/audits", plan_json([(0, 2), (1, 2)]))
-    whole = json.decode<json.Tree>(created.json_at("plan"))
-    is_null = each(false, true)
-    for field, _ in json.decode<Map<Text, json.Tree>>(whole.json()) {
-      var partial = copy whole
-      expect partial.remove(field) is not none
-      if is_null { expect partial.put(field, :null) }
-      refusal = sue.post("/audits", partial.json())
-      expect refusal.status() == 400 and refusal.text_at("field") == field
-    }
-
-    expect sue.post("/audits", whole.json()).status() == 201
-    expect sue.get("/audits").int_at("audits.size") == 2
-  })
-}
-
-test "a plan's bands have to rise from the denials, and each has to be sampled" with scenarios {
-  with_server(() => {
-    sue = log_in("sue")
-    bad_bands: List<List<(Int, Int)>> = [
-      [],
-      [(0, 2)],
-      [(1, 2), (500, 2)],
-      [(0, 2), (500, 2)],
-      [(0, 2), (1, 2), (500, 2), (500, 2)],
-      [(0, 2), (1, 2), (500, 2), (400, 2)],
-      [(0, 1), (1, 2)],
-      [(0, 5_000), (1, 5_001)],
-      List.filled_by(21, i => (i, 2)),
-    ]
-
-    for bands in bad_bands { expect sue.post("/audits", plan_json(bands)).status() == 400 }
-  })
 }
 
 // ## Lists
@@ -262,18 +87,6 @@ test "a list comes in batches, and one bad claim refuses its whole batch" with s
     expect sue.get(audit).int_at("claims") == 1
     expect sue.post("{audit}/claims", batch_json([good])).int_at("claims") == 2
     expect sue.post("/audits/unknown/claims", batch_json([good])).status() == 404
-  })
-}
-
-test "audits are listed newest first, with who chose the seed but not the seed" with scenarios {
-  with_server(() => {
-    (sue, plan) = (log_in("sue"), plan_json([(0, 2), (1, 2)]))
-    _ = draft(sue, plan, [])
-    _ = draft(sue, plan.replace(`,"seed":"demo"`, ""), [])
-    first = sue.get("/audits?limit=1")
-    second = sue.get("/audits?limit=1&from={first.text_at("next")}")
-    expect first.text_at("audits.0.seed_chosen_by") == "service"
-    expect second.text_at("audits.0.seed_chosen_by") == "supervisor" and not second.contains("demo")
   })
 }
 
