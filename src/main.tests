@@ -64,32 +64,6 @@ fn draft(supervisor: TestClient, plan: Str, claims: [NewClaim]) -> Text {
   audit
 }
 
-test "a list comes in batches, and one bad claim refuses its whole batch" with scenarios {
-  with_server(() => {
-    sue = log_in("sue")
-    _ = invite(sue, "ann")
-    audit = draft(sue, plan_json([(0, 2), (1, 2)]), [decided("a", "ann", 0)])
-    good = decided("b", "ANN", 500)
-
-    misspelled = sue.post("{audit}/claims", batch_json([good, decided("c", "anne", 500)]))
-    expect misspelled.status() == 400 and misspelled.text_at("field") == "claims[1].decided_by"
-
-    // A duplicate is found in any band, and in the same batch or an earlier one.
-    for again in [decided("a", "ann", 0), decided("a", "ann", 500), good] {
-      duplicate = sue.post("{audit}/claims", batch_json([good, again]))
-      expect duplicate.status() == 409 and duplicate.text_at("field") == "claims[1].id"
-    }
-
-    for amount in ["-1", "100000001", "5.5", "null"] {
-      expect sue.post("{audit}/claims", batch_json([good]).replace("500", amount)).status() == 400
-    }
-
-    expect sue.get(audit).int_at("claims") == 1
-    expect sue.post("{audit}/claims", batch_json([good])).int_at("claims") == 2
-    expect sue.post("/audits/unknown/claims", batch_json([good])).status() == 404
-  })
-}
-
 // ## The draw
 
 fn freeze(supervisor: TestClient, audit: Str, claims: Int, reviewers: [Text]) -> Reply {
@@ -113,67 +87,6 @@ fn quarter_plan(target: Int = 0) -> Text { plan_json([(0, 2), (1, 3), (50_000, 5
 
 // By sha256sum, these have the lowest tickets of their bands.
 const first_sample: List<Text> = ["d0", "d3", "s5", "s8", "s9", "x0", "x1"]
-
-test "the seed decides the sample, whatever order the list came in" with scenarios {
-  with_server(() => {
-    sue = log_in("sue")
-    for name in ["ann", "bo"] { _ = invite(sue, name) }
-    for claims in [quarter(), quarter().reversed()] {
-      audit = draft(sue, quarter_plan(), claims)
-      expect freeze(sue, audit, 18, ["ann", "bo"]).int_at("sampled") == 7
-      cases = sue.get("{audit}/cases")
-      expect column(cases, "cases", "claim_id") == first_sample
-      expect column(cases, "cases", "reviewer") == ["bo", "bo", "ann", "ann", "ann", "bo", "ann"]
-    }
-  })
-}
-
-test "each audit that's given no seed gets its own" with scenarios {
-  with_server(() => {
-    sue = log_in("sue")
-    for name in ["ann", "bo"] { _ = invite(sue, name) }
-    seeds = List.filled_by(2, _ => {
-      audit = draft(sue, quarter_plan().replace(`,"seed":"demo"`, ""), quarter())
-      expect freeze(sue, audit, 18, ["ann"]).status() == 200
-      close(sue, audit).text_at("seed.text")
-    })
-
-    expect seeds[0] != seeds[1] and seeds.all(seed => seed.size == 32)
-  })
-}
-
-test "a list is frozen once, and only when it's whole" with scenarios {
-  with_server(() => {
-    sue = log_in("sue")
-    for name in ["ann", "bo", "gone"] { _ = invite(sue, name) }
-    _ = sue.delete("/people/gone")
-    expect freeze(sue, draft(sue, quarter_plan(), []), 0, ["ann"]).text_at("error") == "empty_list"
-
-    audit = draft(sue, quarter_plan(), quarter())
-    expect freeze(sue, audit, 19, ["ann"]).text_at("error") == "wrong_count"
-    for name in ["sue", "gone", "nobody"] {
-      expect freeze(sue, audit, 18, ["ann", name]).text_at("field") == "reviewers[1]"
-    }
-
-    expect freeze(sue, audit, 18, ["ann"]).text_at("status") == "open"
-    expect freeze(sue, audit, 18, ["bo"]).text_at("error") == "frozen"
-    late = batch_json([decided("late", "bo", 5)])
-    expect sue.post("{audit}/claims", late).text_at("error") == "frozen"
-  })
-}
-
-test "a claim stays in the sample though the only reviewer decided it" with scenarios {
-  with_server(() => {
-    sue = log_in("sue")
-    for name in ["ann", "bo"] { _ = invite(sue, name) }
-    audit = draft(sue, quarter_plan(), quarter())
-    _ = freeze(sue, audit, 18, ["ann", "ANN"])
-    cases = sue.get("{audit}/cases")
-    expect column(cases, "cases", "claim_id") == first_sample
-    expect cases.json_at("cases.0.reviewer") == "null"
-      and cases.text_at("cases.2.reviewer") == "ann"
-  })
-}
 
 // ## Reviews
 
@@ -1112,101 +1025,10 @@ fn a_few_large() -> List<NewClaim> {
   from_zero("C", List.filled(20, 1_000_000) + List.filled(1_980, 30_000))
 }
 
-test "large payments can't hide in a band of small ones" with scenarios {
-  with_server(() => {
-    sue = log_in("sue")
-    _ = invite(sue, "bo")
-    audit = draft(sue, plan_json([(0, 2), (1, 100)], 2_400_000, typical_error: 40_000), [])
-    refusal = sue.post("{audit}/claims", batch_json(a_few_large()))
-    expect refusal.status() == 400 and refusal.text_at("field") == "claims[0].paid_cents"
-    expect refusal.contains("plan a band for larger payments, or a higher typical error")
-    expect sue.get(audit).int_at("claims") == 0
-  })
-}
-
-test "a claim may be paid three times its band's X, and not a cent more" with scenarios {
-  with_server(() => {
-    sue = log_in("sue")
-    _ = invite(sue, "bo")
-    plan = plan_json([(0, 2), (1, 100), (200_000, 2)], 1_400_000, typical_error: 30_000)
-    audit = draft(sue, plan, from_zero("A", [0, 90_000, 200_000, 600_000]))
-    batches: List<(List<Int>, Int)> = [
-      ([90_001], 0),
-      ([199_999], 0),
-      ([600_001], 0),
-      ([30_000, 90_001, 600_001], 1),
-    ]
-    for (amounts, at) in batches {
-      refusal = sue.post("{audit}/claims", batch_json(from_zero("C", amounts)))
-      expect refusal.status() == 400 and refusal.text_at("field") == "claims[{at}].paid_cents"
-    }
-
-    expect sue.get(audit).int_at("claims") == 4
-  })
-}
-
 // ## Typical errors that are too low
 
 fn payments(count: Size = 2_000) -> List<NewClaim> { from_zero("C", List.filled(count, 30_000)) }
 fn denials() -> List<NewClaim> { from_zero("D", List.filled(2_000, 0)) }
-
-const three_bands = [(0, 10), (1, 2), (20_000, 10)]
-
-test "a list isn't frozen with a typical error that would hide its lost denials" with scenarios {
-  with_server(() => {
-    sue = log_in("sue")
-    for name in ["ann", "bo"] { _ = invite(sue, name) }
-    for typical_error in [1, 19_999] {
-      audit = draft(sue, plan_json(three_bands, 20_000_000, typical_error), payments() + denials())
-      before = sue.get(audit)
-      refusal = freeze(sue, audit, 4_000, ["ann"])
-      expect refusal.status() == 409
-      expect refusal.contains("start an audit with a higher typical error")
-      expect not refusal.text_at("message").bytes.any(byte => byte.is_digit())
-      expect sue.get(audit).body == before.body and before.text_at("status") == "draft"
-    }
-
-    only_denials = draft(sue, plan_json(three_bands, 20_000_000, typical_error: 1), denials())
-    expect freeze(sue, only_denials, 2_000, ["ann"]).status() == 200
-  })
-}
-
-test "lost denials count at the lowest typical error that's allowed" with scenarios {
-  with_server(() => {
-    trial = open_trial(payments() + denials(), three_bands, 20_000_000, typical_error: 20_000)
-    report = trial.finish_round(lost: trial.open_cases().filter(id => id.starts_with("D"))[..5])
-    expect report.json_at("underpaid")
-      == `{"estimate_cents":0,"margin_cents":33865005,"unverified_cents":20000000}`
-    expect report.text_at("verdict") == "extend"
-    expect report.json_at("extension.bands") == `[{"from_cents":0,"draw":4}]`
-  })
-}
-
-test "a list freezes just if the typical error reaches the mean of its payments' floors" (seed: u64)
-    with scenarios {
-  set_time_limit(2m)
-  var rng = random.new(seed), floors: List<Int> = [0, 1]
-  for _ in 0..rng.between(1, 6) {
-    floors.push(floors[floors.size - 1] + rng.between(3, 50_000))
-  }
-
-  counted_as = List.filled_by(rng.between(1, 12), _ => floors[rng.below(floors.size)])
-  claims = from_zero("C", counted_as.map(floor => floor + min(floor, rng.below(3))))
-  paid = counted_as.filter(floor => floor > 0)
-  least = if paid.is_empty() { 1 } else { paid.sum().ceil_div(paid.size) }
-  choices = [1, rng.between(1, 2 * least), max(least - 1, 1), least]
-
-  with_server(() => {
-    sue = log_in("sue")
-    for name in ["ann", "bo"] { _ = invite(sue, name) }
-    for typical_error in choices {
-      audit = draft(sue, plan_json(floors.map(floor => (floor, 2)), 0, typical_error), claims)
-      status = freeze(sue, audit, claims.size, ["ann"]).status()
-      expect (status, sue.get(audit).int_at("round"))
-        == if typical_error < least { (409, 0) } else { (200, 1) }
-    }
-  })
-}
 
 // ## Amounts that aren't settled
 
@@ -1785,21 +1607,6 @@ test "a list of reviewers that races a reassignment and a closing shows one mome
     reassigned = reviewers_json([("ann", 0, 1, 0, 0, 0, 0), ("cy", 1, 0, 0, 0, 0, 0)])
     expect trial.reviewers() == closed
     expect replies[2..].all(reply => [opened, reassigned, closed].has(reply.body))
-  })
-}
-
-test "whatever fails, the sample is drawn whole and only once" with scenarios {
-  with_server(() => {
-    sue = log_in("sue")
-    for name in ["ann", "bo"] { _ = invite(sue, name) }
-    audit = draft(sue, quarter_plan(), quarter())
-    replies = simulate(() => tasks.map_index(2, _ => freeze(sue, audit, 18, ["ann", "bo"])))
-
-    acknowledged = replies.count(reply => reply.end is :status(200))
-    retry = freeze(sue, audit, 18, ["ann", "bo"])
-    expect (acknowledged, retry.status()) is (0, 200) | (0, 409) | (1, 409)
-    expect sue.get(audit).int_at("round") == 1
-    expect column(sue.get("{audit}/cases"), "cases", "claim_id") == first_sample
   })
 }
 

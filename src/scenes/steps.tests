@@ -31,6 +31,14 @@ pub fn hire(supervisor: TestClient, name: Str) -> TestClient {
   log_in(name)
 }
 
+// Gives the scene Sue, who is the supervisor, and then Ann and Bo, who are reviewers.
+pub fn with_staff(scene: fn(TestClient, TestClient, TestClient)) {
+  with_server(() => {
+    sue = log_in("sue")
+    scene(sue, hire(sue, "ann"), hire(sue, "bo"))
+  })
+}
+
 // Kills the server, and starts it with this supervisor in its settings.
 pub fn restart(supervisor: Str = "sue") {
   kill()
@@ -58,6 +66,17 @@ pub fn plan_json(
 // Unlike a plan's Band, this can hold numbers that have to be refused.
 data AnyBand is Json { from_cents: Int, sample: Int }
 
+pub fn decided(id: Str, decided_by: Str, paid_cents: Int) -> NewClaim {
+  NewClaim { id, decided_by, paid_cents, facts: "The file of {id}" }
+}
+
+// One claim for each amount. Their ids count up from `first_id`, which ends in one digit.
+pub fn numbered(first_id: Str, amounts: [Int], decided_by: Str = "bo") -> List<NewClaim> {
+  prefix = first_id[..first_id.size - 1]
+  first = first_id.last_bytes(1).to_int() else panic("the first id ends in a digit")
+  List.filled_by(amounts.size, i => decided("{prefix}{first + i}", decided_by, amounts[i]))
+}
+
 // An audit on the server, and the client who takes each step in it. That's the supervisor who
 // started it, unless `by` says otherwise. `claims` are those that it was started with.
 pub data TestAudit { id: Text, caller: TestClient, claims: List<NewClaim> = [] }
@@ -80,4 +99,85 @@ pub fn TestAudit.get(self, route: Str = "") -> Reply { @caller.get("/audits/{@id
 // A test only needs this for a body that no step can send.
 pub fn TestAudit.post(self, route: Str, body: Str) -> Reply {
   @caller.post("/audits/{@id}{route}", body)
+}
+
+// ## Opening and closing rounds
+
+// Returns an audit whose first round is open.
+pub fn frozen(
+  supervisor: TestClient,
+  plan: Str,
+  take claims: List<NewClaim>,
+  reviewers: [Text] = ["ann"],
+) -> TestAudit {
+  audit = draft(supervisor, plan, claims)
+  expect audit.freeze(audit.claims.size, reviewers).status() == 200
+  audit
+}
+
+pub fn TestAudit.freeze(self, claims: Int, reviewers: [Text]) -> Reply {
+  @post("/freeze", json.object().put("claims", claims).put("reviewers", copy reviewers).finish())
+}
+
+// Sends just the fields that it's given. `is_forced` is the body's `count_pending_as_missing`.
+pub fn TestAudit.close(self, round: Int? = none, is_forced: Bool? = none) -> Reply {
+  var body = json.object()
+  if round is some(number) { body = body.put("round", number) }
+  if is_forced is some(choice) { body = body.put("count_pending_as_missing", choice) }
+  @post("/close", body.finish())
+}
+
+// ## Working on cases
+
+pub fn TestAudit.answer(self, reviewer: TestClient, claim_id: Str, body: Str) -> Reply {
+  reviewer.put("/reviews/{@id}/{claim_id}", body)
+}
+
+pub fn TestAudit.rework(self, reviewer: TestClient, claim_id: Str, cents: Int) -> Reply {
+  @answer(reviewer, claim_id, json.object().put("amount_cents", cents).finish())
+}
+
+pub fn TestAudit.give_up(self, reviewer: TestClient, claim_id: Str) -> Reply {
+  @answer(reviewer, claim_id, `{"missing_reason":"The file is lost"}`)
+}
+
+// The reviewer agrees with the payment of each of their open cases whose file isn't lost.
+pub fn TestAudit.review_all(self, reviewer: TestClient, lost: [Text] = []) {
+  for claim_id in @open_cases(reviewer) {
+    reply = if lost.has(claim_id) {
+      @give_up(reviewer, claim_id)
+    } else {
+      listed = @claims.first_where(one => one.id == claim_id) else panic("it's on the list")
+      @rework(reviewer, claim_id, listed.paid_cents)
+    }
+
+    expect reply.status() == 200
+  }
+}
+
+pub fn TestAudit.finish_round(self, reviewer: TestClient, lost: [Text] = []) -> Reply {
+  @review_all(reviewer, lost)
+  @close()
+}
+
+// ## Reading
+
+// Returns the ids of the reviewer's open cases in this audit.
+pub fn TestAudit.open_cases(self, reviewer: TestClient) -> List<Text> {
+  listed = reviewer.get("/reviews?limit=1000")
+  claim_ids = column(listed, "reviews", "claim_id")
+  var found = List<Text>()
+  for at, audit_id in column(listed, "reviews", "audit_id") {
+    if audit_id == @id { found.push(claim_ids[at]) }
+  }
+
+  found
+}
+
+// Returns one field of each case in the supervisor's list.
+pub fn TestAudit.cases(self, field: Str) -> List<Text> { column(@get("/cases"), "cases", field) }
+
+// Returns one field of each item in a reply's list.
+pub fn column(reply: Reply, list: Str, field: Str) -> List<Text> {
+  List.filled_by(reply.int_at("{list}.size"), at => reply.text_at("{list}.{at}.{field}"))
 }
