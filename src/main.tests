@@ -117,79 +117,6 @@ fn reassign(supervisor: TestClient, audit: Str, claim_id: Str, name: Str) -> Rep
   supervisor.put("{audit}/cases/{claim_id}/reviewer", json.object().put("name", name).finish())
 }
 
-test "a reviewer is shown the facts of their own cases, and nothing more" with scenarios {
-  with_server(() => {
-    Office { sue, ann, bo, audit } = open_office()
-    expect column(ann.get("/reviews"), "reviews", "claim_id") == ["s5", "s8", "s9", "x1"]
-    expect bo.get("/reviews").json_at("reviews.2")
-      == json.object()
-        .put("audit_id", audit.trim_prefix("/audits/"))
-        .put("claim_id", "x0")
-        .put("facts", "The file of x0")
-        .put("status", "pending")
-        .finish()
-    expect sue.get("/reviews").int_at("reviews.size") == 0
-    for path in ["/audits", audit, "{audit}/cases"] { expect ann.get(path).status() == 403 }
-  })
-}
-
-test "only a case's reviewer answers it, and they may correct an amount but not drop it"
-    with scenarios {
-  with_server(() => {
-    Office { sue, ann, bo, audit } = open_office()
-    for other in [sue, bo] { expect rework(other, audit, "s5", 1).status() == 404 }
-    expect rework(ann, audit, "s0", 1).status() == 404  // It wasn't drawn.
-    bad_answers = [
-      `{}`,
-      `{"amount_cents":1,"missing_reason":"a"}`,
-      `{"amount_cents":-1}`,
-      `{"missing_reason":" "}`,
-    ]
-    for bad in bad_answers {
-      expect ann.put(review_path(audit, "s5"), bad).status() == 400
-    }
-
-    expect give_up(ann, audit, "s5").text_at("status") == "missing"
-    expect rework(ann, audit, "s5", 100).text_at("status") == "completed"
-    expect rework(ann, audit, "s5", 0).status() == 200
-    expect give_up(ann, audit, "s5").status() == 409
-    expect ann.get("/reviews").int_at("reviews.0.amount_cents") == 0
-    expect sue.get("{audit}/cases").json_at("cases.2")
-      == `{"claim_id":"s5","round":1,"reviewer":"ann","status":"completed"}`
-  })
-}
-
-test "an unfinished case can go to any reviewer but the one who decided it" with scenarios {
-  with_server(() => {
-    Office { sue, ann, bo, audit } = open_office()
-    expect reassign(sue, audit, "s5", "Bo").text_at("error") == "own_decision"
-    expect reassign(sue, audit, "s5", "sue").text_at("error") == "not_a_reviewer"
-    expect reassign(ann, audit, "x1", "bo").status() == 403
-
-    _ = give_up(ann, audit, "x1")
-    expect reassign(sue, audit, "x1", "ann").text_at("status") == "missing"
-    expect reassign(sue, audit, "x1", "bo").text_at("status") == "pending"
-    expect rework(ann, audit, "x1", 1).status() == 404
-      and rework(bo, audit, "x1", 1).status() == 200
-    expect reassign(sue, audit, "x1", "ann").text_at("error") == "completed"
-  })
-}
-
-test "a disabled reviewer can't reach their cases, and the unfinished ones can go to another"
-    with scenarios {
-  with_server(() => {
-    Office { sue, ann, audit, .. } = open_office()
-    expect rework(ann, audit, "s5", 1).status() == 200
-    expect sue.delete("/people/ann").status() == 204
-    expect ann.get("/reviews").status() == 401
-    for claim_id in ["s5", "x1"] { expect rework(ann, audit, claim_id, 2).status() == 401 }
-
-    expect reassign(sue, audit, "x1", "bo").status() == 200
-    expect reassign(sue, audit, "x1", "ann").text_at("error") == "not_a_reviewer"
-    expect close(sue, audit).int_at("cases.2.reworked_cents") == 1
-  })
-}
-
 // ## Closing
 
 fn closing_json(round: Int?, is_forced: Bool) -> Text {
@@ -211,54 +138,6 @@ fn Office.rework_first_round(self) {
   for (claim_id, cents) in [("d0", 20_000), ("d3", 0), ("x0", 67_890)] {
     expect rework(@bo, @audit, claim_id, cents).status() == 200
   }
-}
-
-test "closing reveals each difference, and totals the two directions apart" with scenarios {
-  with_server(() => {
-    office = open_office()
-    Office { sue, ann, audit, .. } = office
-    office.rework_first_round()
-    for query in ["", "?round=0", "?round=1"] {
-      expect sue.get("{audit}/report{query}").text_at("error") == "not_closed"
-    }
-
-    expect close(ann, audit).status() == 403
-    closed = sue.post("{audit}/close", `{}`)
-    expect closed.json_at("seed") == `{"text":"demo","chosen_by":"supervisor"}`
-    expect closed.json_at("sample")
-      == `{"drawn":7,"completed":7,"missing":0,"missing_paid_cents":0,"overpaid_cents":1,"underpaid_cents":20001}`
-    expect column(closed, "bands", "claims") == ["6", "10", "2"]
-    expect column(closed, "bands", "sample.underpaid_cents") == ["20000", "1", "0"]
-    expect closed.json_at("cases.2")
-      == `{"claim_id":"s5","round":1,"decided_by":"bo","reviewer":"ann","status":"completed",`
-        + `"paid_cents":12345,"reworked_cents":12344,"overpaid_cents":1,"underpaid_cents":0,`
-        + `"settled":false,"reviews":[{"round":1,"reviewer":"ann","amount_cents":12344}]}`
-    expect sue.get("{audit}/report").body == closed.body
-    expect ann.get("{audit}/report").status() == 403
-  })
-}
-
-test "a claim that isn't completed is reported as missing, for good" with scenarios {
-  with_server(() => {
-    Office { sue, ann, bo, audit } = open_office()
-    _ = rework(bo, audit, "d0", 0)
-    _ = give_up(ann, audit, "s5")
-    expect sue.post("{audit}/close", `{}`).text_at("error") == "cases_pending"
-
-    closed = close(sue, audit)
-    expect column(closed, "cases", "claim_id") == first_sample
-    expect column(closed, "cases", "status") == ["completed"] + List.filled<Text>(6, "missing")
-    expect closed.text_at("cases.1.missing_reason") == "Not reviewed before closing"
-    expect closed.text_at("cases.2.missing_reason") == "The file is lost"
-    expect closed.int_at("sample.missing_paid_cents") == 3 * 12_345 + 2 * 67_890
-
-    expect rework(bo, audit, "d0", 5).text_at("error") == "closed"
-    expect rework(ann, audit, "s8", 5).text_at("error") == "closed"
-    expect reassign(sue, audit, "x1", "bo").text_at("error") == "closed"
-    expect close(sue, audit).text_at("error") == "not_open"
-    expect ann.get("/reviews").int_at("reviews.size") == 0
-    expect column(sue.get("{audit}/cases"), "cases", "status") == column(closed, "cases", "status")
-  })
 }
 
 test "the report scales each band up by its own size" with scenarios {
@@ -546,79 +425,6 @@ fn Trial.close(self, body: Str) -> Reply { @sue.post("{@audit}/close", body) }
 
 fn Trial.pending(self) -> Int {
   column(@sue.get("{@audit}/cases"), "cases", "status").count(status => status == "pending")
-}
-
-test "a late close that names no round can't make an extension missing" with scenarios {
-  with_server(() => {
-    trial = open_trial()
-    expect trial.finish_round().text_at("verdict") == "extend" and trial.extend().status() == 200
-    late = trial.close(`{"count_pending_as_missing":true}`)
-    expect trial.pending() == 43
-    expect late.status() == 400 and late.text_at("field") == "round"
-  })
-}
-
-test "a close that names a round closes that one or none" with scenarios {
-  with_server(() => {
-    trial = open_trial()
-    trial.review()
-    expect trial.close(`{"count_pending_as_missing":true}`).status() == 400
-    early = trial.close(`{"round":2}`)
-    expect early.status() == 409 and early.text_at("error") == "wrong_round"
-
-    close_first = `{"round":1,"count_pending_as_missing":true}`
-    first = trial.close(close_first)
-    expect first.text_at("verdict") == "extend"
-    expect first.json_at("extension") == `{"bands":[{"from_cents":1,"draw":43}]}`
-    expect trial.extend().status() == 200
-    expect trial.close(close_first).status() == 409 and trial.pending() == 43
-
-    last = trial.finish_round()
-    expect last.text_at("verdict") == "sufficient"
-    expect totals(last, "margin_cents") == (1_991_108, 1_991_108)
-    expect totals(last, "unverified_cents") == (0, 0)
-  })
-}
-
-type NamedRound = Int where -1 <= it <= 4
-type RoundStep = close(round: NamedRound?, is_forced: Bool) | close_open_round | answer | extend
-type RoundSteps = List<RoundStep> where it.size <= 16
-
-// Every file is lost and any margin will do, so each report asks for two more cases.
-test "a close ends only the round that it names, and has to name one to give up on cases" (
-  steps: RoundSteps,
-) with scenarios {
-  set_time_limit(2m)
-  with_server(() => {
-    trial = open_trial(numbered("C", 40, 500), [(0, 2), (1, 2)], target: 1_000_000_000)
-    var round = 1, is_open = true, pending = 2
-    for step in steps {
-      match step {
-        :close(named, is_forced) => {
-          is_allowed = is_open and (named else round) == round and (is_forced or pending == 0)
-          status = if is_forced and named is none { 400 } else if is_allowed { 200 } else { 409 }
-          expect trial.close(closing_json(named, is_forced)).status() == status
-          if status == 200 { is_open = false }
-        }
-        :close_open_round => {
-          expect (trial.close(closing_json(round, is_forced: true)).status() == 200) == is_open
-          is_open = false
-        }
-        :answer => {
-          trial.review(lost: trial.open_cases())
-          pending = 0
-        }
-        :extend => {
-          expect (trial.extend().status() == 200) == not is_open
-          if not is_open { (round, is_open, pending) = (round + 1, true, 2) }
-        }
-      }
-
-      shown = trial.sue.get(trial.audit)
-      expect (shown.int_at("round"), shown.text_at("status") == "open") == (round, is_open)
-      expect trial.pending() == if is_open { pending } else { 0 }
-    }
-  })
 }
 
 // ## Rechecks
@@ -1540,49 +1346,6 @@ test "an older report that called a slip sufficient now says recheck" with scena
 
 // ## Races and failures
 
-test "an answer that races the closing is either in the report or refused" with scenarios {
-  with_server(() => {
-    Office { sue, ann, audit, .. } = open_office()
-    replies = simulate(only: [], () => tasks.map_index(3, i => {
-      if i == 0 { rework(ann, audit, "s5", 0) } else { close(sue, audit) }
-    }))
-
-    expect [replies[1].status(), replies[2].status()].sorted() == [200, 409]
-    report = sue.get("{audit}/report")
-    expect replies[1..].any(reply => reply.body == report.body)
-    expect (replies[0].status(), report.int_at("sample.completed")) is (200, 1) | (409, 0)
-  })
-}
-
-test "closes of the first round that race its extension leave the new cases pending"
-    with scenarios {
-  with_server(() => {
-    trial = open_trial(numbered("C", 9, 500), [(0, 2), (1, 2)], target: 1_000_000_000)
-    closes = simulate(only: [], () => tasks.map_index(3, i => {
-      status = trial.close(closing_json(1, is_forced: true)).status()
-      if i == 0 { expect trial.extend().status() == 200 }
-      status
-    }))
-
-    expect closes.sorted() == [200, 409, 409] and trial.pending() == 2
-  })
-}
-
-test "of an answer and a reassignment that race, just one is saved" with scenarios {
-  with_server(() => {
-    Office { sue, ann, audit, .. } = open_office()
-    statuses = simulate(only: [], () => tasks.map_index(2, i => {
-      if i == 0 {
-        rework(ann, audit, "x1", 0).status()
-      } else {
-        reassign(sue, audit, "x1", "bo").status()
-      }
-    }))
-
-    expect statuses == [200, 409] or statuses == [404, 200]
-  })
-}
-
 test "a list of reviewers that races a reassignment and a closing shows one moment" with scenarios {
   with_server(() => {
     trial = open_trial(numbered("C", 2, 30_000))
@@ -1633,25 +1396,6 @@ test "whatever fails, a recheck is opened whole and only once" with scenarios {
     expect (acknowledged, trial.recheck(["ann"]).status()) is (0, 200) | (0, 409) | (1, 409)
     expect trial.cases("round") == ["1", "2", "2", "2", "2"]
     expect trial.report(round: 1).body == first.body
-  })
-}
-
-test "whatever fails, an acknowledged answer is in the report" with scenarios {
-  with_server(() => {
-    Office { sue, ann, audit, .. } = open_office()
-    claim_ids = ["s5", "s8"]
-    replies = simulate(() => tasks.map_index(2, i => rework(ann, audit, claim_ids[i], 100 + i)))
-
-    closed = close(sue, audit)
-    for i, reply in replies {
-      if reply.end is :status(200) {
-        expect closed.int_at("cases.{2 + i}.reworked_cents") == 100 + i
-      }
-    }
-
-    kill()
-    start([])
-    expect sue.get("{audit}/report").body == closed.body
   })
 }
 

@@ -18,7 +18,22 @@ pub fn quarter_plan(target: Int = 0, seed: Str? = "demo") -> Text {
 // By sha256sum, these have the lowest tickets of their bands.
 pub const first_sample: List<Text> = ["d0", "d3", "s5", "s8", "s9", "x0", "x1"]
 
+// Ann has s5, s8, s9 and x1 to review, and Bo has d0, d3 and x0.
+pub fn frozen_quarter(sue: TestClient, target: Int = 0) -> TestAudit {
+  frozen(sue, quarter_plan(target), quarter(), ["ann", "bo"])
+}
+
+// One denial was wrong, and the small payments' errors would cancel out. The rest are right.
+pub fn rework_quarter(audit: TestAudit, ann: TestClient, bo: TestClient) {
+  audit.rework_each(ann, [("s5", 12_344), ("s8", 12_346), ("s9", 12_345), ("x1", 67_890)])
+  audit.rework_each(bo, [("d0", 20_000), ("d3", 0), ("x0", 67_890)])
+}
+
 // ## Payments of $300, which Bo decided and Ann reviews
+
+pub fn flat_plan(bands: [(Int, Int)] = [(0, 2), (1, 40)], target: Int = 2_000_000) -> Text {
+  plan_json(bands, target, typical_error: 30_000)
+}
 
 pub fn half_denied() -> List<NewClaim> {
   numbered("C0", [30_000; 2_000]) + numbered("D0", [0; 2_000])

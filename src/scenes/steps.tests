@@ -81,6 +81,8 @@ pub fn numbered(first_id: Str, amounts: [Int], decided_by: Str = "bo") -> List<N
 // started it, unless `by` says otherwise. `claims` are those that it was started with.
 pub data TestAudit { id: Text, caller: TestClient, claims: List<NewClaim> = [] }
 
+pub fn TestAudit.by(self, caller: TestClient) -> TestAudit { TestAudit { ..self, caller } }
+
 pub fn draft(supervisor: TestClient, plan: Str, take claims: List<NewClaim> = []) -> TestAudit {
   id = supervisor.post("/audits", plan).text_at("id")
   audit = TestAudit { id, caller: supervisor, claims }
@@ -119,6 +121,10 @@ pub fn TestAudit.freeze(self, claims: Int, reviewers: [Text]) -> Reply {
   @post("/freeze", json.object().put("claims", claims).put("reviewers", copy reviewers).finish())
 }
 
+pub fn TestAudit.extend(self, reviewers: [Text]) -> Reply {
+  @post("/extend", json.object().put("reviewers", copy reviewers).finish())
+}
+
 // Sends just the fields that it's given. `is_forced` is the body's `count_pending_as_missing`.
 pub fn TestAudit.close(self, round: Int? = none, is_forced: Bool? = none) -> Reply {
   var body = json.object()
@@ -128,6 +134,10 @@ pub fn TestAudit.close(self, round: Int? = none, is_forced: Bool? = none) -> Rep
 }
 
 // ## Working on cases
+
+pub fn TestAudit.reassign(self, claim_id: Str, name: Str) -> Reply {
+  @caller.put("/audits/{@id}/cases/{claim_id}/reviewer", json.object().put("name", name).finish())
+}
 
 pub fn TestAudit.answer(self, reviewer: TestClient, claim_id: Str, body: Str) -> Reply {
   reviewer.put("/reviews/{@id}/{claim_id}", body)
@@ -139,6 +149,10 @@ pub fn TestAudit.rework(self, reviewer: TestClient, claim_id: Str, cents: Int) -
 
 pub fn TestAudit.give_up(self, reviewer: TestClient, claim_id: Str) -> Reply {
   @answer(reviewer, claim_id, `{"missing_reason":"The file is lost"}`)
+}
+
+pub fn TestAudit.rework_each(self, reviewer: TestClient, amounts: [(Str, Int)]) {
+  for (claim_id, cents) in amounts { expect @rework(reviewer, claim_id, cents).status() == 200 }
 }
 
 // The reviewer agrees with the payment of each of their open cases whose file isn't lost.
@@ -177,7 +191,18 @@ pub fn TestAudit.open_cases(self, reviewer: TestClient) -> List<Text> {
 // Returns one field of each case in the supervisor's list.
 pub fn TestAudit.cases(self, field: Str) -> List<Text> { column(@get("/cases"), "cases", field) }
 
+pub fn TestAudit.pending(self) -> Int { @cases("status").count(status => status == "pending") }
+
+pub fn TestAudit.report(self, round: Int? = none) -> Reply {
+  if round is some(number) { @get("/report?round={number}") } else { @get("/report") }
+}
+
 // Returns one field of each item in a reply's list.
 pub fn column(reply: Reply, list: Str, field: Str) -> List<Text> {
   List.filled_by(reply.int_at("{list}.size"), at => reply.text_at("{list}.{at}.{field}"))
+}
+
+// Returns one figure of the overpaid total, and the same of the underpaid one.
+pub fn totals(report: Reply, field: Str) -> (Int, Int) {
+  (report.int_at("overpaid.{field}"), report.int_at("underpaid.{field}"))
 }
