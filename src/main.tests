@@ -85,21 +85,7 @@ fn quarter() -> List<NewClaim> {
 
 fn quarter_plan(target: Int = 0) -> Text { plan_json([(0, 2), (1, 3), (50_000, 5)], target) }
 
-// By sha256sum, these have the lowest tickets of their bands.
-const first_sample: List<Text> = ["d0", "d3", "s5", "s8", "s9", "x0", "x1"]
-
 // ## Reviews
-
-data Office { sue: TestClient, ann: TestClient, bo: TestClient, audit: Text }
-
-// Ann has s5, s8, s9 and x1 to review, and Bo has d0, d3 and x0.
-fn open_office(target: Int = 0) -> Office {
-  sue = log_in("sue")
-  (ann, bo) = (hire(sue, "ann"), hire(sue, "bo"))
-  audit = draft(sue, quarter_plan(target), quarter())
-  expect freeze(sue, audit, 18, ["ann", "bo"]).status() == 200
-  Office { sue, ann, bo, audit }
-}
 
 fn review_path(audit: Str, claim_id: Str) -> Text {
   "{audit.replace("/audits/", "/reviews/")}/{claim_id}"
@@ -129,170 +115,10 @@ fn close(supervisor: TestClient, audit: Str, round: Int = 1) -> Reply {
   supervisor.post("{audit}/close", closing_json(round, is_forced: true))
 }
 
-// One denial was wrong, and the small payments' errors would cancel out. The rest are right.
-fn Office.rework_first_round(self) {
-  for (claim_id, cents) in [("s5", 12_344), ("s8", 12_346), ("s9", 12_345), ("x1", 67_890)] {
-    expect rework(@ann, @audit, claim_id, cents).status() == 200
-  }
-
-  for (claim_id, cents) in [("d0", 20_000), ("d3", 0), ("x0", 67_890)] {
-    expect rework(@bo, @audit, claim_id, cents).status() == 200
-  }
-}
-
-test "the report scales each band up by its own size" with scenarios {
-  with_server(() => {
-    office = open_office()
-    office.rework_first_round()
-    closed = close(office.sue, office.audit)
-    expect column(closed, "bands", "overpaid.estimate_cents") == ["0", "3", "0"]
-    expect column(closed, "bands", "underpaid.estimate_cents") == ["60000", "3", "0"]
-    expect column(closed, "bands", "underpaid.margin_cents") == ["762360", "169713", "0"]
-    expect closed.json_at("overpaid")
-      == `{"estimate_cents":3,"margin_cents":169713,"unverified_cents":0}`
-    expect closed.json_at("underpaid")
-      == `{"estimate_cents":60003,"margin_cents":781022,"unverified_cents":0}`
-  })
-}
-
-test "a clean band's margin allows for a typical error, or its lowest payment if that's more"
-    with scenarios {
-  with_server(() => {
-    sue = log_in("sue")
-    ann = hire(sue, "ann")
-    plan = plan_json([(0, 2), (1, 2), (4_000, 2)], typical_error: 3_000)
-    audit = draft(sue, plan, List.filled_by(9, i => decided("c{i}", "sue", i % 3 * 2_000)))
-    _ = freeze(sue, audit, 9, ["ann"])
-    for i in 0..9 { _ = rework(ann, audit, "c{i}", i % 3 * 2_000) }  // Six of these were drawn.
-
-    // 12.706 * sqrt(3 * 1 * 3,000^2 / 2) is 46,684.8.
-    closed = sue.post("{audit}/close", `{}`)
-    expect column(closed, "bands", "underpaid.margin_cents") == ["46685", "46685", "62247"]
-    expect column(closed, "bands", "overpaid.margin_cents") == ["0", "46685", "62247"]
-  })
-}
-
-test "a missing claim isn't counted as a right one" with scenarios {
-  with_server(() => {
-    Office { sue, ann, audit, .. } = open_office()
-    for claim_id in ["s5", "x1"] { _ = rework(ann, audit, claim_id, 0) }
-    closed = close(sue, audit)
-    expect closed.int_at("overpaid.estimate_cents") == 10 * 12_345 + 2 * 67_890
-
-    // Unanswered cases are missing too, so all six denials, 6 2/3 of the ten small payments and one
-    // large one are unverified.
-    expect closed.int_at("overpaid.unverified_cents") == 82_300 + 67_890
-    expect closed.json_at("underpaid")
-      == `{"estimate_cents":null,"margin_cents":null,"unverified_cents":136667}`
-  })
-}
-
 // ## Extending
-
-test "the report says whether to extend the sample, and in which bands" with scenarios {
-  with_server(() => {
-    office = open_office(target: each(781_022, 781_021))
-    office.rework_first_round()
-    closed = close(office.sue, office.audit)
-    if closed.int_at("underpaid.margin_cents") == closed.int_at("target_margin_cents") {
-      // The sample is large enough, though three of its amounts aren't settled yet.
-      expect closed.text_at("verdict") == "recheck" and not closed.contains("extension")
-    } else {
-      expect closed.text_at("verdict") == "extend"
-      expect closed.json_at("extension") == `{"bands":[{"from_cents":0,"draw":1}]}`
-    }
-  })
-}
 
 fn extend(supervisor: TestClient, audit: Str) -> Reply {
   supervisor.post("{audit}/extend", `{"reviewers":["ann","bo"]}`)
-}
-
-test "an extension draws the next ticket, and stays blind until it's closed too" with scenarios {
-  with_server(() => {
-    office = open_office(target: 781_021)
-    Office { sue, ann, bo, audit } = office
-    office.rework_first_round()
-    expect extend(sue, audit).text_at("error") == "not_closed"
-    first = close(sue, audit)
-    expect extend(sue, audit).int_at("round") == 2
-    expect extend(sue, audit).text_at("error") == "not_closed"
-
-    expect column(bo.get("/reviews"), "reviews", "claim_id") == ["d4"]
-    expect ann.get("/reviews").int_at("reviews.size") == 0
-    expect rework(bo, audit, "d0", 0).text_at("error") == "closed"
-    expect rework(bo, audit, "d4", 0).status() == 200
-    expect sue.get("{audit}/report").body == first.body
-    expect sue.get("{audit}/report?round=2").text_at("error") == "not_closed"
-
-    second = close(sue, audit, round: 2)
-    expect second.int_at("sample.drawn") == 8
-      and second.int_at("underpaid.estimate_cents") == 40_003
-    expect second.text_at("verdict") == "recheck"
-    rounds: List<Text> = ["1", "1", "2", "1", "1", "1", "1", "1"]  // d4 is the third.
-    for reply in [second, sue.get("{audit}/cases")] {
-      expect column(reply, "cases", "round") == rounds
-    }
-
-    expect sue.get("{audit}/report?round=1").body == first.body
-    expect extend(sue, audit).text_at("error") == "no_extension"
-  })
-}
-
-test "no extension takes the place of a missing claim" with scenarios {
-  with_server(() => {
-    Office { sue, ann, bo, audit } = open_office(target: 100_000)
-    expect rework(bo, audit, "x0", 0).status() == 200
-      and rework(ann, audit, "x1", 0).status() == 200
-
-    // The other five go missing, and it takes four more from each of their bands to meet the
-    // target.
-    expect close(sue, audit).text_at("verdict") == "extend"
-    expect extend(sue, audit).int_at("sampled") == 15
-    for reviewer in [ann, bo] {
-      for claim_id in column(reviewer.get("/reviews"), "reviews", "claim_id") {
-        expect not first_sample.has(claim_id)
-          and rework(reviewer, audit, claim_id, 0).status() == 200
-      }
-    }
-
-    last = sue.post("{audit}/close", `{}`)
-    expect (last.int_at("sample.completed"), last.int_at("sample.missing")) == (10, 5)
-    expect totals(last, "unverified_cents") == (52_908, 20_000 + 42_858)
-    expect last.text_at("verdict") == "recheck"
-    expect extend(sue, audit).text_at("error") == "no_extension"
-  })
-}
-
-test "no extension is asked for when missing claims rule out a target of 0" with scenarios {
-  with_server(() => {
-    Office { sue, ann, bo, audit } = open_office(target: 0)
-    if each(true, false) {
-      expect rework(bo, audit, "x0", 0).status() == 200
-        and rework(ann, audit, "x1", 0).status() == 200
-    }
-
-    expect close(sue, audit).text_at("verdict") == "inconclusive"
-    expect extend(sue, audit).text_at("error") == "no_extension"
-  })
-}
-
-test "no extension is asked for when neither total could ever have a margin" with scenarios {
-  with_server(() => {
-    Office { sue, ann, bo, audit } = open_office(target: 0)
-    for claim_id in ["s5", "s8", "s9"] { _ = rework(ann, audit, claim_id, 12_345) }
-    for claim_id in ["d0", "d3"] { _ = rework(bo, audit, claim_id, 0) }
-
-    // Both of the large payments go missing, and their band has no others.
-    closed = close(sue, audit)
-    expect closed.json_at("overpaid")
-      == `{"estimate_cents":null,"margin_cents":null,"unverified_cents":135780}`
-    expect closed.json_at("underpaid")
-      == `{"estimate_cents":null,"margin_cents":null,"unverified_cents":20000}`
-
-    expect closed.text_at("verdict") == "inconclusive"
-    expect extend(sue, audit).text_at("error") == "no_extension"
-  })
 }
 
 // ## Missing claims
@@ -348,75 +174,6 @@ fn Trial.extend(self) -> Reply { @sue.post("{@audit}/extend", `{"reviewers":["an
 // Returns one figure of the overpaid total, and the same of the underpaid one.
 fn totals(report: Reply, field: Str) -> (Int, Int) {
   (report.int_at("overpaid.{field}"), report.int_at("underpaid.{field}"))
-}
-
-test "a sample that loses half of its files is inconclusive at once" with scenarios {
-  with_server(() => {
-    trial = open_trial()
-    report = trial.finish_round(lost: List.filled_by(1_000, i => "C-{2 * i + 1}"))
-    expect report.int_at("sample.missing") == 17
-    for total in ["overpaid", "underpaid"] {
-      expect report.json_at(total)
-        == `{"estimate_cents":0,"margin_cents":7606107,"unverified_cents":25500000}`
-    }
-
-    expect report.text_at("verdict") == "inconclusive" and not report.contains("extension")
-    expect trial.extend().status() == 409
-  })
-}
-
-test "one lost file that puts the target out of reach asks for no more reviews" with scenarios {
-  with_server(() => {
-    claims = numbered("C", 2_000, 30_000) + numbered("L", 3, 2_000_000)
-    trial = open_trial(claims, [(0, 2), (1, 20), (1_000_000, 3)], target: 1_000_000)
-    report = trial.finish_round(lost: ["L-1"])
-    expect totals(report, "margin_cents") == (17_894_884, 17_894_884)
-    expect totals(report, "unverified_cents") == (2_000_000, 30_000)
-    expect report.text_at("verdict") == "inconclusive" and not report.contains("extension")
-    expect trial.extend().status() == 409
-  })
-}
-
-test "a missing claim counts in its own round's report, and in the next" with scenarios {
-  with_server(() => {
-    trial = open_trial()
-    first = trial.finish_round(lost: ["C-1036", "C-1047"])
-    expect totals(first, "margin_cents") == (4_481_188, 4_481_188)
-    expect totals(first, "unverified_cents") == (3_000_000, 3_000_000)
-    expect first.text_at("verdict") == "extend"
-    expect first.json_at("extension.bands") == `[{"from_cents":1,"draw":45}]`
-
-    expect trial.extend().status() == 200
-    second = trial.finish_round()
-    expect totals(second, "margin_cents") == (1_991_108, 1_991_108)
-    expect totals(second, "unverified_cents") == (1_411_765, 1_411_765)
-    expect second.text_at("verdict") == "sufficient"
-    expect trial.sue.get("{trial.audit}/report?round=1").body == first.body
-  })
-}
-
-test "an unverified total that equals the target is allowed, and a cent more isn't" with scenarios {
-  with_server(() => {
-    (target, verdict) = each((600_000, "sufficient"), (599_999, "extend"))
-    trial = open_trial(bands: [(0, 2), (1, 400)], target: target)
-    report = trial.finish_round(lost: trial.open_cases()[..4])
-    expect report.text_at("verdict") == verdict
-    if verdict == "extend" { expect column(report, "extension.bands", "draw") == ["1"] }
-    expect totals(report, "margin_cents") == (377_266, 377_266)
-    expect totals(report, "unverified_cents") == (600_000, 600_000)
-  })
-}
-
-test "each band's unverified amounts are rounded up, and then added" with scenarios {
-  with_server(() => {
-    claims = numbered("D", 10, 0) + numbered("C", 10, 10_000)
-    trial = open_trial(claims, [(0, 3), (1, 3)], target: 100_000_000, typical_error: 25_000)
-    report = trial.finish_round(lost: ["D-6", "C-10"])
-    expect column(report, "bands", "overpaid.unverified_cents") == ["0", "33334"]
-    expect column(report, "bands", "underpaid.unverified_cents") == ["83334", "83334"]
-    expect totals(report, "unverified_cents") == (33_334, 166_668)
-    expect report.text_at("verdict") == "sufficient"
-  })
 }
 
 // ## Late closes
@@ -824,113 +581,6 @@ test "each audit has its own reviewers, in the order of their names in lower cas
 // These are named from 0, as in C0, and Bo decided them all.
 fn from_zero(prefix: Str, amounts: [Int]) -> List<NewClaim> {
   List.filled_by(amounts.size, i => decided("{prefix}{i}", "bo", amounts[i]))
-}
-
-// C0 to C19 were paid $10,000, and the rest $300.
-fn a_few_large() -> List<NewClaim> {
-  from_zero("C", List.filled(20, 1_000_000) + List.filled(1_980, 30_000))
-}
-
-// ## Typical errors that are too low
-
-fn payments(count: Size = 2_000) -> List<NewClaim> { from_zero("C", List.filled(count, 30_000)) }
-fn denials() -> List<NewClaim> { from_zero("D", List.filled(2_000, 0)) }
-
-// ## Amounts that aren't settled
-
-test "a sample isn't sufficient until one reviewer's slip is settled" with scenarios {
-  with_server(() => {
-    trial = open_trial(payments(5), [(0, 2), (1, 100)], target: 1_400_000)
-    trial.review()
-    trial.give(trial.ann, [("C1", 300_000)])
-    for name in ["cy", "di"] {
-      report = trial.close(`{}`)
-      expect report.text_at("verdict") == "recheck" and not report.contains("extension")
-      expect totals(report, "estimate_cents") == (0, 270_000)
-      expect totals(report, "margin_cents") == (0, 0) and trial.extend().status() == 409
-
-      reviewer = hire(trial.sue, name)
-      expect trial.recheck([name]).status() == 200
-      trial.give(reviewer, [("C1", 30_000)])
-    }
-
-    last = trial.close(`{}`)
-    expect last.text_at("verdict") == "sufficient" and totals(last, "estimate_cents") == (0, 0)
-    for round in [1, 2] { expect trial.report(round).text_at("verdict") == "recheck" }
-  })
-}
-
-test "a missing case doesn't call for a recheck" with scenarios {
-  with_server(() => {
-    report = open_trial(payments(5), [(0, 2), (1, 100)], 1_400_000).finish_round(lost: ["C1"])
-    expect report.text_at("verdict") == "sufficient" and report.int_at("unsettled") == 1
-  })
-}
-
-test "large payments' errors are found in a band of their own, and then confirmed" with scenarios {
-  with_server(() => {
-    bands = [(0, 2), (1, 100), (500_000, 20)]
-    trial = open_trial(a_few_large(), bands, 2_400_000, typical_error: 40_000, seed: "a")
-    trial.review()
-    for (reviewer, verdict) in [(trial.ann, "recheck"), (hire(trial.sue, "cy"), "sufficient")] {
-      for i in 0..10 {
-        expect rework(reviewer, trial.audit, "C{i}", 0).status() == 200
-      }
-
-      report = trial.close(`{}`)
-      expect report.text_at("verdict") == verdict
-      expect report.json_at("overpaid")
-        == `{"estimate_cents":10000000,"margin_cents":2165621,"unverified_cents":0}`
-      expect trial.recheck(["cy"]).status() == if verdict == "recheck" { 200 } else { 409 }
-    }
-  })
-}
-
-// ## Extending for lost files
-
-const three_lost: List<Text> = ["C413", "C725", "C902"]
-
-test "three lost files don't end an audit that a few more reviews would finish" with scenarios {
-  with_server(() => {
-    trial = open_trial(payments(), [(0, 2), (1, 100)], target: 1_400_000)
-    first = trial.finish_round(lost: three_lost)
-    expect totals(first, "margin_cents") == (1_693_802, 1_693_802)
-    expect totals(first, "unverified_cents") == (1_800_000, 1_800_000)
-    expect first.text_at("verdict") == "extend"
-    expect first.json_at("extension.bands") == `[{"from_cents":1,"draw":29}]`
-
-    expect trial.extend().int_at("sampled") == 129
-    last = trial.finish_round()
-    expect totals(last, "margin_cents") == (1_290_167, 1_290_167)
-    expect totals(last, "unverified_cents") == (1_395_349, 1_395_349)
-    expect last.text_at("verdict") == "sufficient"
-  })
-}
-
-test "files that are lost from two bands are made up for in both" with scenarios {
-  with_server(() => {
-    trial = open_trial(payments() + denials(), [(0, 100), (1, 100)], target: 2_400_000)
-    first = trial.finish_round(lost: three_lost + ["D1003", "D1009"])
-    expect first.text_at("verdict") == "extend"
-    expect first.json_at("extension.bands")
-      == `[{"from_cents":0,"draw":11},{"from_cents":1,"draw":37}]`
-
-    expect trial.extend().status() == 200
-    last = trial.finish_round()
-    expect totals(last, "unverified_cents") == (1_313_869, 2_394_951)
-    expect last.text_at("verdict") == "sufficient"
-  })
-}
-
-test "lost files are made up for by 100 more reviews, and not by 101" with scenarios {
-  with_server(() => {
-    (target, verdict) = each((2_400_000, "extend"), (2_399_999, "inconclusive"))
-    trial = open_trial(payments(), [(0, 2), (1, 400)], target)
-    report = trial.finish_round(lost: trial.open_cases()[..20])
-    expect totals(report, "unverified_cents") == (3_000_000, 3_000_000)
-    expect report.text_at("verdict") == verdict
-    if verdict == "extend" { expect column(report, "extension.bands", "draw") == ["100"] }
-  })
 }
 
 // ## Whole audits, against a plain list

@@ -125,6 +125,10 @@ pub fn TestAudit.extend(self, reviewers: [Text]) -> Reply {
   @post("/extend", json.object().put("reviewers", copy reviewers).finish())
 }
 
+pub fn TestAudit.recheck(self, reviewers: [Text]) -> Reply {
+  @post("/recheck", json.object().put("reviewers", copy reviewers).finish())
+}
+
 // Sends just the fields that it's given. `is_forced` is the body's `count_pending_as_missing`.
 pub fn TestAudit.close(self, round: Int? = none, is_forced: Bool? = none) -> Reply {
   var body = json.object()
