@@ -76,15 +76,6 @@ fn column(reply: Reply, list: Str, field: Str) -> List<Text> {
   List.filled_by(reply.int_at("{list}.size"), at => reply.text_at("{list}.{at}.{field}"))
 }
 
-// Six denials by Ann, ten small payments by Bo and two large ones by Sue.
-fn quarter() -> List<NewClaim> {
-  List.filled_by(6, i => decided("d{i}", "ann", 0))
-    + List.filled_by(10, i => decided("s{i}", "bo", 12_345))
-    + List.filled_by(2, i => decided("x{i}", "sue", 67_890))
-}
-
-fn quarter_plan(target: Int = 0) -> Text { plan_json([(0, 2), (1, 3), (50_000, 5)], target) }
-
 // ## Reviews
 
 fn review_path(audit: Str, claim_id: Str) -> Text {
@@ -169,8 +160,6 @@ fn Trial.finish_round(self, lost: [Text] = []) -> Reply {
   @sue.post("{@audit}/close", `{}`)
 }
 
-fn Trial.extend(self) -> Reply { @sue.post("{@audit}/extend", `{"reviewers":["ann"]}`) }
-
 // Returns one figure of the overpaid total, and the same of the underpaid one.
 fn totals(report: Reply, field: Str) -> (Int, Int) {
   (report.int_at("overpaid.{field}"), report.int_at("underpaid.{field}"))
@@ -179,10 +168,6 @@ fn totals(report: Reply, field: Str) -> (Int, Int) {
 // ## Late closes
 
 fn Trial.close(self, body: Str) -> Reply { @sue.post("{@audit}/close", body) }
-
-fn Trial.pending(self) -> Int {
-  column(@sue.get("{@audit}/cases"), "cases", "status").count(status => status == "pending")
-}
 
 // ## Rechecks
 
@@ -202,8 +187,6 @@ fn Trial.give(self, reviewer: TestClient, amounts: [(Str, Int)]) {
   }
 }
 
-fn Trial.report(self, round: Int) -> Reply { @sue.get("{@audit}/report?round={round}") }
-
 fn recheck(supervisor: TestClient, audit: Str, reviewers: [Text]) -> Reply {
   supervisor.post("{audit}/recheck", json.object().put("reviewers", copy reviewers).finish())
 }
@@ -212,223 +195,6 @@ fn Trial.recheck(self, reviewers: [Text]) -> Reply { recheck(@sue, @audit, revie
 
 fn Trial.cases(self, field: Str) -> List<Text> {
   column(@sue.get("{@audit}/cases"), "cases", field)
-}
-
-test "a report counts the cases that differ or are missing as unsettled" with scenarios {
-  with_server(() => {
-    report = disputed_trial().report(round: 1)
-    expect report.int_at("unsettled") == 4
-    expect column(report, "cases", "settled") == ["true", "false", "false", "false", "false"]
-    expect report.json_at("cases.2.reviews") == `[{"round":1,"reviewer":"ann","amount_cents":0}]`
-    expect report.json_at("cases.4.reviews")
-      == `[{"round":1,"reviewer":"ann","missing_reason":"The file is lost"}]`
-  })
-}
-
-test "a second amount settles a case if it agrees, and a third always does" with scenarios {
-  with_server(() => {
-    trial = disputed_trial()
-    (cy, di) = (hire(trial.sue, "cy"), hire(trial.sue, "di"))
-    first = trial.report(round: 1)
-    opened = trial.recheck(["ann", "bo", "cy", "di"])
-    expect opened.status() == 200 and opened.body == trial.sue.get(trial.audit).body
-    expect (opened.int_at("round"), opened.int_at("sampled")) == (2, 5)
-    expect trial.cases("reviewer") == ["ann", "cy", "di", "cy", "ann"]
-    trial.give(cy, [("C-2", 30_000), ("C-4", 33_000)])
-    trial.give(di, [("C-3", 0)])
-    trial.give(trial.ann, [("C-5", 30_000)])
-
-    second = trial.close(`{}`)
-    expect second.int_at("unsettled") == 2
-    expect column(second, "cases", "reworked_cents") == ["30000", "3000", "0", "36000", "30000"]
-    expect totals(second, "estimate_cents") == (57_000, 6_000)
-    expect totals(second, "margin_cents") == (0, 0) and totals(second, "unverified_cents") == (0, 0)
-    expect second.json_at("cases.4")
-      == `{"claim_id":"C-5","round":1,"decided_by":"bo","reviewer":"ann","status":"completed",`
-        + `"paid_cents":30000,"reworked_cents":30000,"overpaid_cents":0,"underpaid_cents":0,`
-        + `"settled":true,"reviews":[`
-        + `{"round":1,"reviewer":"ann","missing_reason":"The file is lost"},`
-        + `{"round":2,"reviewer":"ann","amount_cents":30000}]}`
-
-    expect trial.recheck(["ann", "cy", "di"]).status() == 200
-    expect cases_of(di, trial.audit) == ["C-2", "C-4"]
-    trial.give(di, [("C-2", 30_000), ("C-4", 30_000)])
-
-    third = trial.close(`{}`)
-    expect column(third, "cases", "reworked_cents") == ["30000", "30000", "0", "33000", "30000"]
-    expect column(third, "cases", "reviewer") == ["ann", "cy", "ann", "cy", "ann"]
-    expect column(third, "cases", "reviews.size") == ["1", "3", "2", "3", "2"]
-    expect totals(third, "estimate_cents") == (30_000, 3_000) and third.int_at("unsettled") == 0
-    refusal = trial.recheck(["ann", "cy", "di"])
-    expect refusal.status() == 409 and refusal.text_at("error") == "all_settled"
-
-    if each(false, true) { restart_with_supervisor("sue") }
-    for at, report in [first, second, third] { expect trial.report(at + 1).body == report.body }
-  })
-}
-
-test "a recheck takes a supervisor, reviewers and a closed round" with scenarios {
-  with_server(() => {
-    trial = disputed_trial()
-    Trial { sue, audit, .. } = trial
-    expect recheck(hire(sue, "cy"), audit, ["cy"]).status() == 403
-    expect trial.recheck([]).status() == 400
-    expect trial.recheck(["cy", "sue"]).text_at("field") == "reviewers[1]"
-    expect recheck(sue, "/audits/unknown", ["cy"]).status() == 404
-    expect recheck(sue, draft(sue, quarter_plan(), quarter()), ["cy"]).status() == 409
-
-    expect trial.recheck(["cy"]).status() == 200
-    for refusal in [trial.recheck(["cy"]), trial.extend()] {
-      expect refusal.status() == 409 and refusal.text_at("error") == "not_closed"
-    }
-  })
-}
-
-test "a rechecked case can't go to its decider, or to anyone who gave it an amount" with scenarios {
-  with_server(() => {
-    trial = disputed_trial()
-    Trial { sue, audit, .. } = trial
-    for name in ["cy", "di"] { _ = invite(sue, name) }
-    expect trial.recheck(["ann", "bo", "cy", "di"]).status() == 200
-    for (claim_id, name, code) in [
-      ("C-2", "ann", "already_reviewed"),
-      ("C-2", "bo", "own_decision"),
-      ("C-1", "di", "closed"),
-    ] {
-      refusal = reassign(sue, audit, claim_id, name)
-      expect refusal.status() == 409 and refusal.text_at("error") == code
-    }
-
-    expect reassign(sue, audit, "C-2", "di").status() == 200
-    for name in ["cy", "ann"] { expect reassign(sue, audit, "C-5", name).status() == 200 }
-    expect trial.cases("reviewer") == ["ann", "di", "di", "cy", "ann"]
-    expect trial.cases("round") == ["1", "2", "2", "2", "2"]
-    expect trial.cases("status") == ["completed", "pending", "pending", "pending", "pending"]
-  })
-}
-
-test "a recheck looks like a new case to its reviewer, and like a closed one to the last"
-    with scenarios {
-  with_server(() => {
-    trial = disputed_trial()
-    Trial { sue, ann, audit, .. } = trial
-    (cy, di) = (hire(sue, "cy"), hire(sue, "di"))
-    closed = rework(ann, audit, "C-2", 1)
-    expect trial.recheck(["ann", "bo", "cy", "di"]).status() == 200
-    for (reviewer, at, claim_id) in [(cy, 1, "C-4"), (ann, 0, "C-5")] {
-      expect reviewer.get("/reviews").json_at("reviews.{at}")
-        == json.object()
-          .put("audit_id", audit.trim_prefix("/audits/"))
-          .put("claim_id", claim_id)
-          .put("facts", "The file of {claim_id}")
-          .put("status", "pending")
-          .finish()
-    }
-
-    // Cy may call the file missing, though Ann found it, and may then correct that.
-    expect give_up(cy, audit, "C-2").text_at("status") == "missing"
-    trial.give(cy, [("C-2", 1), ("C-2", 2)])
-    expect give_up(cy, audit, "C-2").text_at("error") == "completed"
-    expect rework(di, audit, "C-2", 1).status() == 404
-
-    expect reassign(sue, audit, "C-5", "di").status() == 200
-    for claim_id in ["C-1", "C-2", "C-5"] {
-      for refusal in [rework(ann, audit, claim_id, 1), give_up(ann, audit, claim_id)] {
-        expect refusal.status() == 409 and refusal.body == closed.body
-      }
-    }
-
-    expect close(sue, audit, round: 2).int_at("cases.1.reviews.1.amount_cents") == 2
-    for reviewer in [ann, cy] { expect rework(reviewer, audit, "C-2", 1).body == closed.body }
-  })
-}
-
-test "a recheck that's missing or unanswered takes no amount away" with scenarios {
-  with_server(() => {
-    trial = disputed_trial()
-    expect trial.recheck(["ann"]).status() == 200
-    expect cases_of(trial.ann, trial.audit) == ["C-5"]
-    listed = trial.sue.get("{trial.audit}/cases")
-    for at in 1..4 { expect listed.json_at("cases.{at}.reviewer") == "null" }
-    expect trial.close(`{}`).status() == 409
-
-    (first, second) = (trial.report(round: 1), close(trial.sue, trial.audit, round: 2))
-    expect (second.int_at("sample.completed"), second.int_at("sample.missing")) == (4, 1)
-    expect totals(second, "estimate_cents") == (71_250, 7_500)
-    expect totals(second, "unverified_cents") == (30_000, 30_000)
-    expect second.int_at("unsettled") == 4
-    expect second.json_at("cases.2")
-      == `{"claim_id":"C-3","round":1,"decided_by":"bo","reviewer":"ann","status":"completed",`
-        + `"paid_cents":30000,"reworked_cents":0,"overpaid_cents":30000,"underpaid_cents":0,`
-        + `"settled":false,"reviews":[{"round":1,"reviewer":"ann","amount_cents":0},`
-        + `{"round":2,"missing_reason":"Not reviewed before closing"}]}`
-    expect second.text_at("cases.4.missing_reason") == "Not reviewed before closing"
-
-    cy = hire(trial.sue, "cy")
-    expect trial.recheck(["cy"]).status() == 200
-    for claim_id in cases_of(cy, trial.audit) {
-      expect give_up(cy, trial.audit, claim_id).status() == 200
-    }
-
-    third = trial.close(`{}`)
-    expect column(third, "cases", "reviewer") == ["ann", "ann", "ann", "ann", "cy"]
-    expect third.text_at("cases.4.missing_reason") == "The file is lost"
-    expect trial.cases("status") == ["completed", "missing", "missing", "missing", "missing"]
-    for later in [second, third] {
-      for field in ["sample", "unsettled", "overpaid", "underpaid", "verdict", "bands"] {
-        expect later.json_at(field) == first.json_at(field)
-      }
-    }
-  })
-}
-
-test "an inconclusive audit goes on once its files turn up" with scenarios {
-  with_server(() => {
-    trial = open_trial()
-    first = trial.finish_round(lost: List.filled_by(1_000, i => "C-{2 * i + 1}"))
-    expect first.text_at("verdict") == "inconclusive"
-    expect trial.recheck(["ann"]).status() == 200 and trial.open_cases().size == 17
-    second = trial.finish_round()
-    expect (second.int_at("sample.drawn"), second.int_at("sample.missing")) == (40, 0)
-    expect totals(second, "unverified_cents") == (0, 0)
-    expect totals(second, "margin_cents") == (4_247_621, 4_247_621)
-    expect second.text_at("verdict") == "extend"
-    expect second.json_at("extension.bands") == `[{"from_cents":1,"draw":43}]`
-
-    expect trial.extend().int_at("sampled") == 83
-    third = trial.finish_round()
-    expect third.int_at("round") == 3 and third.text_at("verdict") == "sufficient"
-    expect totals(third, "margin_cents") == (1_991_108, 1_991_108)
-    expect trial.report(round: 1).body == first.body
-  })
-}
-
-// Returns the underpaid estimate and its margin, the draw, and how many cases are unsettled.
-fn slip_figures(report: Reply) -> (Int, Int, Int, Int) {
-  (
-    report.int_at("underpaid.estimate_cents"),
-    report.int_at("underpaid.margin_cents"),
-    report.int_at("extension.bands.0.draw"),
-    report.int_at("unsettled"),
-  )
-}
-
-test "it takes two other reviewers to undo an extra zero" with scenarios {
-  with_server(() => {
-    trial = open_trial()
-    trial.review()
-    trial.give(trial.ann, [("C-1036", 300_000)])
-    slipped = (13_500_000, 27_363_383, 1_517, 1)
-    expect slip_figures(trial.close(`{}`)) == slipped
-    for (name, figures) in [("cy", slipped), ("di", (0, 4_247_621, 43, 0))] {
-      reviewer = hire(trial.sue, name)
-      expect trial.recheck([name]).status() == 200
-      trial.give(reviewer, [("C-1036", 30_000)])
-      expect slip_figures(trial.close(`{}`)) == figures
-    }
-
-    expect trial.extend().int_at("sampled") == 40 + 43
-  })
 }
 
 // ## How reviewers are getting on
@@ -1020,32 +786,6 @@ test "a list of reviewers that races a reassignment and a closing shows one mome
     reassigned = reviewers_json([("ann", 0, 1, 0, 0, 0, 0), ("cy", 1, 0, 0, 0, 0, 0)])
     expect trial.reviewers() == closed
     expect replies[2..].all(reply => [opened, reassigned, closed].has(reply.body))
-  })
-}
-
-test "of a recheck and an extension that race, just one opens a round" with scenarios {
-  with_server(() => {
-    trial = open_trial(numbered("C", 9, 500), [(0, 2), (1, 2)], target: 1_000_000_000)
-    expect close(trial.sue, trial.audit).text_at("verdict") == "extend"
-    statuses = simulate(only: [], () => tasks.map_index(3, i => {
-      if i == 0 { trial.extend().status() } else { trial.recheck(["ann"]).status() }
-    }))
-
-    expect statuses.sorted() == [200, 409, 409] and trial.pending() == 2
-    expect trial.sue.get(trial.audit).int_at("sampled") == if statuses[0] == 200 { 4 } else { 2 }
-  })
-}
-
-test "whatever fails, a recheck is opened whole and only once" with scenarios {
-  with_server(() => {
-    trial = disputed_trial()
-    first = trial.report(round: 1)
-    replies = simulate(() => tasks.map_index(2, _ => trial.recheck(["ann"])))
-
-    acknowledged = replies.count(reply => reply.end is :status(200))
-    expect (acknowledged, trial.recheck(["ann"]).status()) is (0, 200) | (0, 409) | (1, 409)
-    expect trial.cases("round") == ["1", "2", "2", "2", "2"]
-    expect trial.report(round: 1).body == first.body
   })
 }
 

@@ -35,6 +35,15 @@ pub fn flat_plan(bands: [(Int, Int)] = [(0, 2), (1, 40)], target: Int = 2_000_00
   plan_json(bands, target, typical_error: 30_000)
 }
 
+// Of C-1 to C-5, Ann agrees with C-1 alone, and can't find C-5. Returns with that round closed.
+pub fn disputed_audit(sue: TestClient, ann: TestClient) -> TestAudit {
+  audit = frozen(sue, flat_plan(), numbered("C-1", [30_000; 5]))
+  audit.rework_each(ann, [("C-1", 30_000), ("C-2", 3_000), ("C-3", 0), ("C-4", 36_000)])
+  expect audit.give_up(ann, "C-5").status() == 200
+  expect audit.close().status() == 200
+  audit
+}
+
 pub fn half_denied() -> List<NewClaim> {
   numbered("C0", [30_000; 2_000]) + numbered("D0", [0; 2_000])
 }
