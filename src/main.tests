@@ -114,28 +114,8 @@ fn extend(supervisor: TestClient, audit: Str) -> Reply {
 
 // ## Missing claims
 
-// These are named from 1, as in C-1, and Bo decided them all.
-fn numbered(prefix: Str, count: Size, paid_cents: Int) -> List<NewClaim> {
-  List.filled_by(count, i => decided("{prefix}-{i + 1}", "bo", paid_cents))
-}
-
 // An audit in which Ann is the only reviewer.
 data Trial { sue: TestClient, ann: TestClient, audit: Text, claims: List<NewClaim> }
-
-fn open_trial(
-  take claims: List<NewClaim> = numbered("C", 2_000, 30_000),
-  bands: [(Int, Int)] = [(0, 2), (1, 40)],
-  target: Int = 2_000_000,
-  typical_error: Int = 30_000,
-  seed: Str = "demo",
-) -> Trial {
-  sue = log_in("sue")
-  ann = hire(sue, "ann")
-  _ = invite(sue, "bo")
-  audit = draft(sue, plan_json(bands, target, typical_error).replace("demo", seed), claims)
-  expect freeze(sue, audit, claims.size, ["ann"]).status() == 200
-  Trial { sue, ann, audit, claims }
-}
 
 fn Trial.open_cases(self) -> List<Text> {
   column(@ann.get("/reviews?limit=1000"), "reviews", "claim_id")
@@ -165,33 +145,11 @@ fn totals(report: Reply, field: Str) -> (Int, Int) {
   (report.int_at("overpaid.{field}"), report.int_at("underpaid.{field}"))
 }
 
-// ## Late closes
-
-fn Trial.close(self, body: Str) -> Reply { @sue.post("{@audit}/close", body) }
-
 // ## Rechecks
-
-// Bo decided C-1 to C-5, and paid 30,000 for each. Ann agrees with C-1 alone, and can't find C-5.
-// Returns with that round closed.
-fn disputed_trial() -> Trial {
-  trial = open_trial(numbered("C", 5, 30_000))
-  trial.give(trial.ann, [("C-1", 30_000), ("C-2", 3_000), ("C-3", 0), ("C-4", 36_000)])
-  expect give_up(trial.ann, trial.audit, "C-5").status() == 200
-  expect trial.close(`{}`).status() == 200
-  trial
-}
-
-fn Trial.give(self, reviewer: TestClient, amounts: [(Str, Int)]) {
-  for (claim_id, cents) in amounts {
-    expect rework(reviewer, @audit, claim_id, cents).status() == 200
-  }
-}
 
 fn recheck(supervisor: TestClient, audit: Str, reviewers: [Text]) -> Reply {
   supervisor.post("{audit}/recheck", json.object().put("reviewers", copy reviewers).finish())
 }
-
-fn Trial.recheck(self, reviewers: [Text]) -> Reply { recheck(@sue, @audit, reviewers) }
 
 fn Trial.cases(self, field: Str) -> List<Text> {
   column(@sue.get("{@audit}/cases"), "cases", field)
@@ -216,130 +174,6 @@ fn reviewers_json(rows: [ReviewerRow], unassigned: Int = 0) -> Text {
   })
 
   "\{\"reviewers\":[{items.join(",")}],\"unassigned\":{unassigned}}"
-}
-
-fn Trial.reviewers(self) -> Text { @sue.get("{@audit}/reviewers").body }
-
-test "a draft has no reviewers, and a frozen list has those who were given a case" with scenarios {
-  with_server(() => {
-    sue = log_in("sue")
-    ann = hire(sue, "ann")
-    _ = invite(sue, "bo")
-    audit = draft(sue, plan_json([(0, 2), (1, 40)], 2_000_000, 30_000), numbered("C", 5, 30_000))
-    path = "{audit}/reviewers"
-    expect sue.get(path).body == `{"reviewers":[],"unassigned":0}`
-
-    expect freeze(sue, audit, 5, ["ann", "bo"]).status() == 200
-    expect sue.get(path).body
-      == `{"reviewers":[{"name":"ann","pending":5,"completed":0,"missing":0,`
-        + `"overpaid_cents":0,"underpaid_cents":0,"overruled":0}],"unassigned":0}`
-    expect give_up(ann, audit, "C-5").status() == 200
-    expect sue.get(path).body == reviewers_json([("ann", 4, 0, 1, 0, 0, 0)])
-
-    expect ann.get(path).status() == 403 and anonymous().get(path).status() == 401
-    expect sue.get("/audits/unknown/reviewers").status() == 404
-  })
-}
-
-test "a reviewer's row covers every round, and a reassigned review moves with its case"
-    with scenarios {
-  with_server(() => {
-    trial = disputed_trial()
-    expect trial.reviewers() == reviewers_json([("ann", 0, 4, 1, 57_000, 6_000, 0)])
-
-    for name in ["cy", "di"] { _ = invite(trial.sue, name) }
-    expect trial.recheck(["ann", "bo", "cy", "di"]).status() == 200
-    ann: ReviewerRow = ("ann", 1, 4, 1, 57_000, 6_000, 0)
-    opened = reviewers_json([ann, ("cy", 2, 0, 0, 0, 0, 0), ("di", 1, 0, 0, 0, 0, 0)])
-    expect trial.reviewers() == opened
-    expect reassign(trial.sue, trial.audit, "C-3", "cy").status() == 200
-    expect trial.reviewers() == reviewers_json([ann, ("cy", 3, 0, 0, 0, 0, 0)])
-    expect reassign(trial.sue, trial.audit, "C-3", "di").status() == 200
-    expect trial.reviewers() == opened
-  })
-}
-
-test "totals go by a reviewer's own amounts, which are overruled only in a settled case"
-    with scenarios {
-  with_server(() => {
-    trial = disputed_trial()
-    (cy, di) = (hire(trial.sue, "cy"), hire(trial.sue, "di"))
-    expect trial.recheck(["ann", "bo", "cy", "di"]).status() == 200
-    trial.give(cy, [("C-2", 30_000), ("C-4", 33_000)])
-    trial.give(di, [("C-3", 0)])
-    trial.give(trial.ann, [("C-5", 30_000)])
-    expect trial.close(`{}`).status() == 200
-    expect trial.reviewers() == reviewers_json([
-      ("ann", 0, 5, 1, 57_000, 6_000, 0),
-      ("cy", 0, 2, 0, 0, 3_000, 0),
-      ("di", 0, 1, 0, 30_000, 0, 0),
-    ])
-
-    // Di's amounts will settle both cases, but nothing shows that until her round is closed.
-    expect trial.recheck(["di"]).status() == 200
-    trial.give(di, [("C-2", 30_000), ("C-4", 30_000)])
-    expect trial.reviewers() == reviewers_json([
-      ("ann", 0, 5, 1, 57_000, 6_000, 0),
-      ("cy", 0, 2, 0, 0, 3_000, 0),
-      ("di", 0, 3, 0, 30_000, 0, 0),
-    ])
-
-    expect trial.close(`{}`).status() == 200
-    settled = reviewers_json([
-      ("ann", 0, 5, 1, 57_000, 6_000, 2),
-      ("cy", 0, 2, 0, 0, 3_000, 0),
-      ("di", 0, 3, 0, 30_000, 0, 1),
-    ])
-
-    expect trial.reviewers() == settled
-    expect trial.sue.delete("/people/di").status() == 204 and trial.reviewers() == settled
-    restart_with_supervisor("sue")
-    expect trial.reviewers() == settled
-  })
-}
-
-test "an amount counts as completed at once, but joins the totals when its round closes"
-    with scenarios {
-  with_server(() => {
-    trial = open_trial(numbered("C", 5, 30_000))
-    trial.give(trial.ann, [("C-1", 29_999), ("C-2", 30_001)])
-    expect trial.reviewers() == reviewers_json([("ann", 3, 2, 0, 0, 0, 0)])
-    expect close(trial.sue, trial.audit).status() == 200
-    expect trial.reviewers() == reviewers_json([("ann", 0, 2, 3, 1, 1, 0)])
-
-    // C-1's payment is known by now, but a total that included Cy's answer would give that away.
-    cy = hire(trial.sue, "cy")
-    expect trial.recheck(["cy"]).status() == 200
-    trial.give(cy, [("C-1", 0)])
-    ann: ReviewerRow = ("ann", 0, 2, 3, 1, 1, 0)
-    expect trial.reviewers() == reviewers_json([ann, ("cy", 4, 1, 0, 0, 0, 0)])
-    expect close(trial.sue, trial.audit, round: 2).status() == 200
-    expect trial.reviewers() == reviewers_json([ann, ("cy", 0, 1, 4, 30_000, 0, 0)])
-  })
-}
-
-test "reviews are unassigned only while their round is open, and unanswered ones go missing"
-    with scenarios {
-  with_server(() => {
-    trial = disputed_trial()
-    expect trial.recheck(["ann"]).status() == 200
-    expect trial.reviewers() == reviewers_json([("ann", 1, 4, 1, 57_000, 6_000, 0)], unassigned: 3)
-    expect trial.close(`{"round":2,"count_pending_as_missing":true}`).status() == 200
-    expect trial.reviewers() == reviewers_json([("ann", 0, 4, 2, 57_000, 6_000, 0)])
-  })
-}
-
-test "each audit has its own reviewers, in the order of their names in lower case" with scenarios {
-  with_server(() => {
-    trial = disputed_trial()
-    (sue, before) = (trial.sue, trial.reviewers())
-    for name in ["Zed", "cy"] { _ = invite(sue, name) }
-    second = draft(sue, plan_json([(0, 2), (1, 40)], 2_000_000, 30_000), trial.claims)
-    expect freeze(sue, second, 5, ["Zed", "cy"]).status() == 200
-    expect sue.get("{second}/reviewers").body
-      == reviewers_json([("cy", 2, 0, 0, 0, 0, 0), ("Zed", 3, 0, 0, 0, 0, 0)])
-    expect trial.reviewers() == before
-  })
 }
 
 // ## Payments that are too large for their band
@@ -757,35 +591,6 @@ test "an older report that called a slip sufficient now says recheck" with scena
     expect report.text_at("verdict") == "recheck"
     expect totals(report, "estimate_cents") == (0, 270_000)
     expect totals(report, "margin_cents") == (0, 0) and totals(report, "unverified_cents") == (0, 0)
-  })
-}
-
-// ## Races and failures
-
-test "a list of reviewers that races a reassignment and a closing shows one moment" with scenarios {
-  with_server(() => {
-    trial = open_trial(numbered("C", 2, 30_000))
-    Trial { sue, ann, audit, .. } = trial
-    trial.give(ann, [("C-1", 0)])
-    replies = simulate(only: [], () => tasks.map_index(4, i => match i {
-      0 => {
-        _ = invite(sue, "cy")
-        reassign(sue, audit, "C-2", "cy")
-      }
-      1 => close(sue, audit)
-      else => sue.get("{audit}/reviewers")
-    }))
-
-    closed = if replies[0].status() == 200 {
-      reviewers_json([("ann", 0, 1, 0, 30_000, 0, 0), ("cy", 0, 0, 1, 0, 0, 0)])
-    } else {
-      reviewers_json([("ann", 0, 1, 1, 30_000, 0, 0)])
-    }
-
-    opened = reviewers_json([("ann", 1, 1, 0, 0, 0, 0)])
-    reassigned = reviewers_json([("ann", 0, 1, 0, 0, 0, 0), ("cy", 1, 0, 0, 0, 0, 0)])
-    expect trial.reviewers() == closed
-    expect replies[2..].all(reply => [opened, reassigned, closed].has(reply.body))
   })
 }
 

@@ -201,6 +201,8 @@ pub fn TestAudit.report(self, round: Int? = none) -> Reply {
   if round is some(number) { @get("/report?round={number}") } else { @get("/report") }
 }
 
+pub fn TestAudit.reviewers(self) -> Reply { @get("/reviewers") }
+
 // Returns one field of each item in a reply's list.
 pub fn column(reply: Reply, list: Str, field: Str) -> List<Text> {
   List.filled_by(reply.int_at("{list}.size"), at => reply.text_at("{list}.{at}.{field}"))
