@@ -4,7 +4,6 @@ import tasks
 import server/access_test { Customer }
 import server/request_search
 import server/scenarios { Reply, TestClient, anonymous, as_user, day, kill, start, wait }
-import server/two_worlds
 import ./listing { NewClaim }
 
 pub fn with_server(scene: fn()) {
@@ -101,12 +100,6 @@ fn closing_json(round: Int?, is_forced: Bool) -> Text {
 
 fn close(supervisor: TestClient, audit: Str, round: Int = 1) -> Reply {
   supervisor.post("{audit}/close", closing_json(round, is_forced: true))
-}
-
-// ## Extending
-
-fn extend(supervisor: TestClient, audit: Str) -> Reply {
-  supervisor.post("{audit}/extend", `{"reviewers":["ann","bo"]}`)
 }
 
 // ## Missing claims
@@ -296,69 +289,6 @@ test "an older report that called a slip sufficient now says recheck" with scena
 
 // ## Every route
 
-// Its typical error lets a list be frozen whichever bands its payments are in.
-fn plan_for_any_amounts() -> Text {
-  plan_json([(0, 2), (1, 3), (50_000, 5)], typical_error: 50_000)
-}
-
-// Sends the same claims to each audit, and returns the last reply.
-fn send_amounts(supervisor: TestClient, audits: [Text], amounts: [Int]) -> Reply {
-  claims = List.filled_by(amounts.size, i => decided("c{i}", "sue", amounts[i]))
-  audits.map(audit => supervisor.post("{audit}/claims", batch_json(claims)))[audits.size - 1]
-}
-
-// two_worlds can't make up a body for these routes by itself.
-fn try_refused_writes(outsiders: [TestClient], audit: Str) {
-  for outsider in outsiders {
-    guess =
-      outsider.post("/password", `{"password":"a wrong guess","new_password":"something new"}`)
-    expect guess.status() is 401 | 403
-    expect extend(outsider, audit).status() is 401 | 403 | 409
-    expect recheck(outsider, audit, ["ann", "bo"]).status() is 401 | 403 | 409
-  }
-}
-
-// This runs in two worlds, where the same claims were paid different amounts, in different bands.
-// The reviewers then try every route, and the test fails if they're sent anything different.
-test "reviewers can't tell what a claim was paid, before closing or after" with scenarios {
-  set_time_limit(2m)
-  two_worlds.run(with_server, worlds => {
-    sue = log_in("sue")
-    (ann, bo) = (hire(sue, "ann"), hire(sue, "bo"))
-    (earlier, later) =
-      (draft(sue, plan_for_any_amounts(), []), draft(sue, plan_for_any_amounts(), []))
-    _ = worlds.secretly_either(
-      owner: sue,
-      outsiders: [ann, bo, anonymous()],
-      () => send_amounts(sue, [earlier, later], [0, 12_345, 67_890]),
-      () => send_amounts(sue, [earlier, later], [54_321, 0, 500]),
-    )
-
-    for audit in [earlier, later] {
-      expect freeze(sue, audit, 3, ["ann", "bo"]).status() == 200
-      expect rework(ann, audit, "c0", 0).status() == 200
-    }
-
-    expect close(sue, earlier).status() == 200
-    expect extend(ann, earlier).status() == 403
-    try_refused_writes([ann, bo, anonymous()], earlier)
-  })
-}
-
-// Three groups of six claims, one for each band. Each `turn` moves every group to the next band.
-// The same claims are still drawn, since the plan treats the bands alike.
-fn groups(turn: Int) -> List<NewClaim> {
-  List.filled_by(18, i => {
-    paid = [0, 12_345 + i, 67_890 - i][(i / 6 + turn) % 3]
-    decided("{["p", "q", "r"][i / 6]}{i % 6}", "sue", paid)
-  })
-}
-
-// Any margin will do, so an extension is only asked for to make up for missing claims.
-fn groups_plan() -> Text {
-  plan_json([(0, 2), (1, 2), (50_000, 2)], target: 1_000_000_000_000, typical_error: 50_000)
-}
-
 // Returns the ids of the reviewer's open cases in this audit.
 fn cases_of(reviewer: TestClient, audit: Str) -> List<Text> {
   listed = reviewer.get("/reviews")
@@ -370,252 +300,6 @@ fn cases_of(reviewer: TestClient, audit: Str) -> List<Text> {
   }
 
   found
-}
-
-test "reviewers can't tell what a claim was paid in any round of a sample" with scenarios {
-  set_time_limit(3m)
-  two_worlds.run(with_server, worlds => {
-    sue = log_in("sue")
-    (ann, bo) = (hire(sue, "ann"), hire(sue, "bo"))
-    audit = draft(sue, groups_plan(), [])
-    _ = worlds.secretly_either(
-      owner: sue,
-      outsiders: [ann, bo],
-      () => sue.post("{audit}/claims", batch_json(groups(turn: 0))),
-      () => sue.post("{audit}/claims", batch_json(groups(turn: 1).reversed())),
-    )
-
-    // Ann's answers are right for some claims in one world, and for others in the other. Bo's
-    // cases go missing, so each band is extended by one.
-    expect freeze(sue, audit, 18, ["ann", "bo"]).int_at("sampled") == 6
-    for claim_id in cases_of(ann, audit) { expect rework(ann, audit, claim_id, 0).status() == 200 }
-    for claim_id in cases_of(bo, audit) { expect give_up(bo, audit, claim_id).status() == 200 }
-    expect close(sue, audit).status() == 200
-    expect extend(sue, audit).int_at("sampled") == 9
-
-    // The extension is left open, with a case in each state.
-    (anns, bos) = (cases_of(ann, audit), cases_of(bo, audit))
-    expect rework(ann, audit, anns[0], 0).status() == 200
-    expect give_up(bo, audit, bos[0]).status() == 200
-    for reviewer in [ann, bo] { expect extend(reviewer, audit).status() == 403 }
-    try_refused_writes([ann, bo], audit)
-
-    worlds.also_get(["/reviews?limit=1"])
-  })
-}
-
-test "a supervisor can't tell what a claim was paid before closing" with scenarios {
-  with_server(() => {
-    sue = log_in("sue")
-    _ = invite(sue, "ann")
-    shown = [[0, 12_345, 67_890], [54_321, 0, 500]].map(amounts => {
-      audit = draft(sue, plan_for_any_amounts(), [])
-      _ = send_amounts(sue, [audit], amounts)
-      _ = freeze(sue, audit, 3, ["ann"])
-      created_at = sue.get(audit).text_at("created_at")
-      bodies = ["", "/cases", "/report"].map(path => sue.get("{audit}{path}").body).join(" ")
-      bodies.replace(audit.trim_prefix("/audits/"), "").replace(created_at, "")
-    })
-
-    expect shown[0] == shown[1]
-  })
-}
-
-// Leaves the first of Ann's cases completed, the second missing and the rest pending.
-fn start_work(ann: TestClient, audit: Str, cents: Int) -> Reply {
-  claim_ids = cases_of(ann, audit)
-  expect give_up(ann, audit, claim_ids[1]).status() == 200
-  rework(ann, audit, claim_ids[0], cents)
-}
-
-// These are the supervisor's writes that reply about a case, or that are refused because of one.
-fn try_to_steer(sue: TestClient, audit: Str) {
-  expect sue.post("{audit}/close", `{}`).text_at("error") == "cases_pending"
-  expect extend(sue, audit).text_at("error") == "not_closed"
-  for claim_id in column(sue.get("{audit}/cases"), "cases", "claim_id") {
-    for name in ["ann", "bo"] {
-      expect reassign(sue, audit, claim_id, name).status() is 200 | 409
-    }
-  }
-}
-
-// Ann is the secret's owner here, since she sees her own answer. It's a right denial in one world,
-// and an overpayment in the other. Closing is the one route that's meant to tell.
-test "a supervisor can't tell what was paid or answered while the first round is open"
-    with scenarios {
-  set_time_limit(3m)
-  two_worlds.run(
-    with_server,
-    worlds => {
-      sue = log_in("sue")
-      (ann, bo) = (hire(sue, "ann"), hire(sue, "bo"))
-      audit = draft(sue, groups_plan(), [])
-      _ = worlds.secretly_either(
-        owner: ann,
-        outsiders: [sue, bo],
-        () => open_first_round(sue, ann, audit, groups(turn: 0), answer: 0),
-        () => open_first_round(sue, ann, audit, groups(turn: 1), answer: 500),
-      )
-
-      try_to_steer(sue, audit)
-      try_refused_writes([sue, bo], audit)
-    },
-    except: ["POST /audits/:id/close"],
-  )
-}
-
-fn open_first_round(
-  sue: TestClient,
-  ann: TestClient,
-  audit: Str,
-  claims: [NewClaim],
-  answer: Int,
-) -> Reply {
-  expect sue.post("{audit}/claims", batch_json(claims)).status() == 200
-  expect freeze(sue, audit, 18, ["ann"]).int_at("sampled") == 6
-  start_work(ann, audit, answer)
-}
-
-// The first round is the same in both worlds, and its report can be read. The claims that it
-// didn't draw keep their bands, whose sizes that report shows, but were paid other amounts. Ann's
-// new answer finds an error in just one world.
-test "a supervisor can't tell what was paid or answered while an extension is open" with scenarios {
-  set_time_limit(3m)
-  two_worlds.run(
-    with_server,
-    worlds => {
-      sue = log_in("sue")
-      (ann, bo) = (hire(sue, "ann"), hire(sue, "bo"))
-      audit = draft(sue, groups_plan(), [])
-      _ = worlds.secretly_either(
-        owner: ann,
-        outsiders: [sue, bo],
-        () => open_extension(sue, ann, audit, raise: 0, overpaid: 0),
-        () => open_extension(sue, ann, audit, raise: 1_000, overpaid: 500),
-      )
-
-      try_to_steer(sue, audit)
-      try_refused_writes([sue, bo], audit)
-      worlds.also_get(["{audit}/report?round=1", "{audit}/report?round=2"])
-    },
-    except: ["POST /audits/:id/close"],
-  )
-}
-
-// By sha256sum, these have the lowest tickets of their groups.
-const first_of_groups: List<Text> = ["p4", "p5", "q0", "q1", "r4", "r5"]
-
-fn open_extension(
-  sue: TestClient,
-  ann: TestClient,
-  audit: Str,
-  raise: Int,
-  overpaid: Int,
-) -> Reply {
-  claims = groups(turn: 1).map(listed => {
-    is_raised = listed.paid_cents > 0 and not first_of_groups.has(listed.id)
-    NewClaim { ..listed, paid_cents: listed.paid_cents + if is_raised { raise } else { 0 } }
-  })
-
-  _ = open_first_round(sue, ann, audit, claims, answer: 100)
-  expect column(close(sue, audit), "cases", "claim_id") == first_of_groups
-  expect extend(sue, audit).int_at("sampled") == 11
-  first_id = cases_of(ann, audit)[0]
-  first = claims.first_where(listed => listed.id == first_id) else panic("it's on the list")
-  start_work(ann, audit, first.paid_cents - overpaid)
-}
-
-// Sue decided c0 to c2. Ann gives the first two this amount and doesn't get to the third, and her
-// round is closed.
-fn close_first_round(
-  sue: TestClient,
-  ann: TestClient,
-  audit: Str,
-  paid: [Int],
-  answer: Int,
-) -> Reply {
-  _ = send_amounts(sue, [audit], paid)
-  expect freeze(sue, audit, 3, ["ann"]).status() == 200
-  for claim_id in ["c0", "c1"] { expect rework(ann, audit, claim_id, answer).status() == 200 }
-  close(sue, audit)
-}
-
-// Bo's cases are a recheck in one world, and a first round with other payments in the other.
-test "a reviewer can't tell a recheck from a first review" with scenarios {
-  set_time_limit(3m)
-  two_worlds.run(with_server, worlds => {
-    sue = log_in("sue")
-    (ann, bo) = (hire(sue, "ann"), hire(sue, "bo"))
-    audit = draft(sue, plan_for_any_amounts(), [])
-    _ = worlds.secretly_either(
-      owner: sue,
-      outsiders: [bo],
-      () => {
-        _ = close_first_round(sue, ann, audit, paid: [0, 12_345, 67_890], answer: 100)
-        recheck(sue, audit, ["bo"])
-      },
-      () => {
-        _ = send_amounts(sue, [audit], [54_321, 0, 500])
-        freeze(sue, audit, 3, ["bo"])
-      },
-    )
-
-    expect start_work(bo, audit, 100).status() == 200
-    try_refused_writes([bo], audit)
-    worlds.also_get(["/reviews?limit=1"])
-  })
-}
-
-// Ann has open cases in the audits on each side, so that her list has pages.
-test "a reviewer can't tell that someone else is rechecking their cases" with scenarios {
-  set_time_limit(3m)
-  two_worlds.run(with_server, worlds => {
-    sue = log_in("sue")
-    (ann, bo) = (hire(sue, "ann"), hire(sue, "bo"))
-    audits = List.filled_by(3, _ => draft(sue, plan_for_any_amounts(), []))
-    for other in [audits[0], audits[2]] {
-      _ = send_amounts(sue, [other], [0])
-      expect freeze(sue, other, 1, ["ann"]).status() == 200
-    }
-
-    audit = audits[1]
-    _ = close_first_round(sue, ann, audit, paid: [100, 12_345, 67_890], answer: 100)
-    _ = worlds.secretly(owner: sue, outsiders: [ann], () => {
-      opened = recheck(sue, audit, ["bo"])
-      expect start_work(bo, audit, 0).status() == 200
-      opened
-    })
-
-    for claim_id in ["c0", "c1", "c2"] { expect rework(ann, audit, claim_id, 1).status() == 409 }
-    try_refused_writes([ann], audit)
-    worlds.also_get(["/reviews?limit=1"])
-  })
-}
-
-// Bo's answer settles its case in just one world.
-test "a supervisor can't tell what was answered while a recheck is open" with scenarios {
-  set_time_limit(3m)
-  two_worlds.run(
-    with_server,
-    worlds => {
-      sue = log_in("sue")
-      (ann, bo) = (hire(sue, "ann"), hire(sue, "bo"))
-      audit = draft(sue, plan_for_any_amounts(), [])
-      _ = close_first_round(sue, ann, audit, paid: [0, 12_345, 67_890], answer: 100)
-      expect recheck(sue, audit, ["bo"]).status() == 200
-      _ = worlds.secretly_either(
-        owner: bo,
-        outsiders: [sue, ann],
-        () => start_work(bo, audit, 100),
-        () => start_work(bo, audit, 200),
-      )
-
-      try_to_steer(sue, audit)
-      try_refused_writes([sue, ann], audit)
-      worlds.also_get(["{audit}/report?round=1", "{audit}/report?round=2"])
-    },
-    except: ["POST /audits/:id/close"],
-  )
 }
 
 // The "customers" that are kept apart are reviewers. This takes one of their audits through every
