@@ -6,8 +6,12 @@ import server/request_search
 import server/scenarios { Reply, TestClient, anonymous, as_user, day, kill, start, wait }
 import ./listing { NewClaim }
 
-pub fn with_server(scene: fn()) {
-  scenarios.run(main, settings: ["SUPERVISOR_NAME=sue", "SUPERVISOR_PASSWORD=sue password"], scene)
+pub fn with_server(scene: fn()) { with_server_on([], "sue", scene) }
+
+// Starts the server on a disk that has these files, with this supervisor in its settings.
+pub fn with_server_on(files: [(Str, [u8])], supervisor: Str, scene: fn()) {
+  (name, password) = ("SUPERVISOR_NAME={supervisor}", "SUPERVISOR_PASSWORD={supervisor} password")
+  scenarios.run(main, settings: [name, password], files: files, scene)
 }
 
 fn log_in(name: Str) -> TestClient {
@@ -29,11 +33,6 @@ fn accept(invitation: Reply, name: Str) -> Reply {
 fn hire(supervisor: TestClient, name: Str) -> TestClient {
   expect accept(invite(supervisor, name), name).status() == 204
   log_in(name)
-}
-
-fn restart_with_supervisor(name: Str) {
-  kill()
-  start(["SUPERVISOR_NAME={name}", "SUPERVISOR_PASSWORD={name} password"])
 }
 
 // ## Plans
@@ -102,205 +101,13 @@ fn close(supervisor: TestClient, audit: Str, round: Int = 1) -> Reply {
   supervisor.post("{audit}/close", closing_json(round, is_forced: true))
 }
 
-// ## Missing claims
-
-// An audit in which Ann is the only reviewer.
-data Trial { sue: TestClient, ann: TestClient, audit: Text, claims: List<NewClaim> }
-
-fn Trial.open_cases(self) -> List<Text> {
-  column(@ann.get("/reviews?limit=1000"), "reviews", "claim_id")
-}
-
-// Ann agrees with the payment of each open case whose file isn't lost.
-fn Trial.review(self, lost: [Text] = []) {
-  for claim_id in @open_cases() {
-    listed = @claims.first_where(one => one.id == claim_id) else panic("it's on the list")
-    reply = if lost.has(claim_id) {
-      give_up(@ann, @audit, claim_id)
-    } else {
-      rework(@ann, @audit, claim_id, listed.paid_cents)
-    }
-
-    expect reply.status() == 200
-  }
-}
-
-fn Trial.finish_round(self, lost: [Text] = []) -> Reply {
-  @review(lost)
-  @sue.post("{@audit}/close", `{}`)
-}
-
-// Returns one figure of the overpaid total, and the same of the underpaid one.
-fn totals(report: Reply, field: Str) -> (Int, Int) {
-  (report.int_at("overpaid.{field}"), report.int_at("underpaid.{field}"))
-}
-
 // ## Rechecks
 
 fn recheck(supervisor: TestClient, audit: Str, reviewers: [Text]) -> Reply {
   supervisor.post("{audit}/recheck", json.object().put("reviewers", copy reviewers).finish())
 }
 
-fn Trial.cases(self, field: Str) -> List<Text> {
-  column(@sue.get("{@audit}/cases"), "cases", field)
-}
-
-// ## How reviewers are getting on
-
-// A name, and then pending, completed, missing, overpaid, underpaid and overruled.
-type ReviewerRow = (Str, Int, Int, Int, Int, Int, Int)
-
-fn reviewers_json(rows: [ReviewerRow], unassigned: Int = 0) -> Text {
-  items = rows.map(((name, pending, completed, missing, overpaid, underpaid, overruled)) => {
-    json.object()
-      .put("name", name)
-      .put("pending", pending)
-      .put("completed", completed)
-      .put("missing", missing)
-      .put("overpaid_cents", overpaid)
-      .put("underpaid_cents", underpaid)
-      .put("overruled", overruled)
-      .finish()
-  })
-
-  "\{\"reviewers\":[{items.join(",")}],\"unassigned\":{unassigned}}"
-}
-
-// ## Payments that are too large for their band
-
-// These are named from 0, as in C0, and Bo decided them all.
-fn from_zero(prefix: Str, amounts: [Int]) -> List<NewClaim> {
-  List.filled_by(amounts.size, i => decided("{prefix}{i}", "bo", amounts[i]))
-}
-
-// ## Upgrading
-
-// The last release that had a default typical error saved these files. They hold one audit, which
-// was planned without one, and with a target of 0. It has C-1 to C-5, each paid 30,000. In round 1,
-// C-2 was right and C-5 went missing. That release asked for the other three, which are pending.
-const old_files = embed "../test/previous_release/"
-
-test "an older audit keeps its typical error, follows today's rules, and can be finished"
-    with scenarios {
-  settings = ["SUPERVISOR_NAME=sam", "SUPERVISOR_PASSWORD=sam password"]
-  scenarios.run(main, settings: settings, files: old_files, () => {
-    sam = log_in("sam")
-    audit = "/audits/{sam.get("/audits").text_at("audits.0.id")}"
-    expect sam.get(audit).int_at("plan.typical_error_cents") == 10_000
-    first = sam.get("{audit}/report")
-    expect totals(first, "unverified_cents") == (75_000, 25_000)
-    expect first.text_at("verdict") == "inconclusive"
-
-    cy = hire(sam, "cy")
-    for claim_id in ["C-1", "C-3", "C-4"] {
-      expect reassign(sam, audit, claim_id, "cy").status() == 200
-      expect rework(cy, audit, claim_id, 30_000).status() == 200
-    }
-
-    last = sam.post("{audit}/close", `{}`)
-    expect last.int_at("round") == 2 and totals(last, "unverified_cents") == (30_000, 10_000)
-  })
-}
-
-test "an older audit can be rechecked, and keeps its figures" with scenarios {
-  settings = ["SUPERVISOR_NAME=sam", "SUPERVISOR_PASSWORD=sam password"]
-  scenarios.run(main, settings: settings, files: old_files, () => {
-    sam = log_in("sam")
-    audit = "/audits/{sam.get("/audits").text_at("audits.0.id")}"
-    saved: List<Reply> = [sam.get("{audit}/report"), close(sam, audit, round: 2)]
-    expect saved.map(report => report.int_at("unsettled")) == [1, 4]
-
-    cy = hire(sam, "cy")
-    expect recheck(sam, audit, ["cy"]).status() == 200
-    expect cases_of(cy, audit) == ["C-1", "C-3", "C-4", "C-5"]
-    for claim_id in cases_of(cy, audit) {
-      expect rework(cy, audit, claim_id, 30_000).status() == 200
-    }
-
-    last = sam.post("{audit}/close", `{}`)
-    expect last.text_at("verdict") == "sufficient" and last.int_at("unsettled") == 0
-    expect column(last, "cases", "round") == ["2", "1", "2", "2", "1"]
-
-    restart_with_supervisor("sam")
-    for at, report in saved + [last] {
-      expect sam.get("{audit}/report?round={at + 1}").body == report.body
-    }
-  })
-}
-
-test "an older audit lists its reviewers" with scenarios {
-  settings = ["SUPERVISOR_NAME=sam", "SUPERVISOR_PASSWORD=sam password"]
-  scenarios.run(main, settings: settings, files: old_files, () => {
-    sam = log_in("sam")
-    audit = "/audits/{sam.get("/audits").text_at("audits.0.id")}"
-    expect sam.get("{audit}/reviewers").body == reviewers_json([("ann", 3, 1, 1, 0, 0, 0)])
-  })
-}
-
-// The last release that took any payment and any typical error saved these files. They hold three
-// audits, newest first:
-// - a draft with a typical error of 30,000, whose band from 1 has payments of 1,000,000 and 30,000
-// - an open one with a typical error of 1 and a target of 0, whose band from 20,000 has one payment
-//   of 1,000,000 and four of 30,000
-// - a closed one that it called sufficient, in which Ann gave 300,000 for one of five payments of
-//   30,000
-const files_before_refusals = embed "../test/before_refusals/"
-
-fn with_unchecked_audit(at: Int, scene: fn(TestClient, Str)) {
-  settings = ["SUPERVISOR_NAME=sam", "SUPERVISOR_PASSWORD=sam password"]
-  scenarios.run(main, settings: settings, files: files_before_refusals, () => {
-    sam = log_in("sam")
-    scene(sam, "/audits/{sam.get("/audits").text_at("audits.{at}.id")}")
-  })
-}
-
-test "an older draft keeps a payment that's too large, but takes no other" with scenarios {
-  with_unchecked_audit(0, (sam, audit) => {
-    another = batch_json([decided("C2", "bo", 1_000_000)])
-    expect sam.post("{audit}/claims", another).text_at("error") == "too_large_for_band"
-    expect freeze(sam, audit, 2, ["ann"]).status() == 200
-    expect column(close(sam, audit), "cases", "paid_cents") == ["1000000", "30000"]
-  })
-}
-
-test "an older audit can be finished though its list and its typical error would be refused"
-    with scenarios {
-  with_unchecked_audit(1, (sam, audit) => {
-    claims = from_zero("C", [1_000_000, 30_000, 30_000, 30_000, 30_000])
-    trial = Trial { sue: sam, ann: hire(sam, "cy"), audit, claims }
-    for claim_id in trial.cases("claim_id") {
-      expect reassign(sam, audit, claim_id, "cy").status() == 200
-    }
-
-    expect trial.finish_round().text_at("verdict") == "extend"
-    expect sam.post("{audit}/extend", `{"reviewers":["cy"]}`).int_at("sampled") == 5
-    expect trial.finish_round().text_at("verdict") == "sufficient"
-  })
-}
-
-test "an older report that called a slip sufficient now says recheck" with scenarios {
-  with_unchecked_audit(2, (sam, audit) => {
-    report = sam.get("{audit}/report")
-    expect report.text_at("verdict") == "recheck"
-    expect totals(report, "estimate_cents") == (0, 270_000)
-    expect totals(report, "margin_cents") == (0, 0) and totals(report, "unverified_cents") == (0, 0)
-  })
-}
-
 // ## Every route
-
-// Returns the ids of the reviewer's open cases in this audit.
-fn cases_of(reviewer: TestClient, audit: Str) -> List<Text> {
-  listed = reviewer.get("/reviews")
-  (audit_ids, claim_ids) =
-    (column(listed, "reviews", "audit_id"), column(listed, "reviews", "claim_id"))
-  var found = List<Text>()
-  for at, id in audit_ids {
-    if audit == "/audits/{id}" { found.push(claim_ids[at]) }
-  }
-
-  found
-}
 
 // The "customers" that are kept apart are reviewers. This takes one of their audits through every
 // stage, and leaves a case open.

@@ -3,10 +3,8 @@
 import clock { FakeRandom }
 import error
 import server/members
-import ./casework
 import ./people
 import ./plan { Band }
-import ./report
 
 // Sue is a supervisor, and the rest are reviewers. A new FakeRandom gives them the same ids each
 // time.
@@ -290,39 +288,4 @@ test "only a supervisor invites, runs an audit or reassigns a case" {
   expect broken_by(name, state => state.audits.put("frozen", audit_at(2, 2))) == rule
   expect broken_by(name, state => reopen(edit state, "disputed", ["b", "c"])) == rule
   expect broken_by_case(name, "pending", case => case.reviewer = id_of("bo")) == rule
-}
-
-// This is what an earlier release could save: 20 payments of $10,000 in a band with 1,980 of $300.
-fn frozen_with_large_payments() -> State {
-  bands: List<Band> = [Band { from_cents: 0, sample: 2 }, Band { from_cents: 1, sample: 100 }]
-  var audit = audit_at(0, 0), state = State {}
-  audit.plan = Plan {
-    ..audit.plan,
-    bands,
-    target_margin_cents: 2_400_000,
-    typical_error_cents: 40_000,
-  }
-
-  audit.seed.text = "a"
-  state.audits.put("old", audit)
-  (large, small) = (by_cy(1_000_000), by_cy(30_000))
-  for i in 0..2_000 {
-    listed = Claim { id: "C{i}", decision: if i < 20 { large } else { small } }
-    state.claims.put(("old", 1, audit.seed.ticket(listed.id)), listed)
-  }
-
-  sampling.freeze(edit state, "old", 2_000, [id_of("ann")])
-  state
-}
-
-test "a list that was frozen with large payments can be answered and closed, with its old margins" {
-  var state = frozen_with_large_payments()
-  ann = id_of("ann")
-  for key in state.cases.all().keys() {
-    _ = casework.record(edit state, ann, key, :completed(30_000))
-  }
-
-  casework.close_round(edit state, "old", 1, count_pending_as_missing: false)
-  shown = report.report(report.closed_round(state, "old"), tx_with_accounts().members)
-  expect shown.overpaid.margin_cents == some(2_188_078) and shown.underpaid == shown.overpaid
 }
