@@ -1,4 +1,4 @@
-// Invitations, passwords and disabling.
+// Invitations, sessions, passwords and disabling.
 import server/scenarios { Reply, day, wait }
 import ../main { with_server }
 import ./steps { accept, hire, invite, log_in, restart, try_log_in }
@@ -107,6 +107,14 @@ test "no reviewer is made a supervisor by the server's settings" {
     expect accept(invitation, "bo").status() == 204
     for reviewer in [ann, log_in("bo")] { expect reviewer.get("/audits").status() == 403 }
     expect log_in("sam").get("/audits").status() == 200
+  })
+}
+
+test "logging out ends just that session" {
+  with_server(() => {
+    (first, second) = (hire(log_in("sue"), "ann"), log_in("ann"))
+    expect first.post("/logout", "").status() == 204
+    expect first.get("/reviews").status() == 401 and second.get("/reviews").status() == 200
   })
 }
 

@@ -150,7 +150,7 @@ test "closes of the first round that race its extension leave the new cases pend
     plan = flat_plan([(0, 2), (1, 2)], target: 1_000_000_000)
     audit = frozen(sue, plan, numbered("C-1", [500; 9]))
     closes = simulate(only: [], () => tasks.map_index(3, i => {
-      status = audit.close(1, is_forced: true).status()
+      status = audit.close(round: 1, is_forced: true).status()
       if i == 0 { expect audit.extend(["ann"]).status() == 200 }
       status
     }))

@@ -2,7 +2,7 @@
 import tasks
 import server/scenarios
 import ../main { with_server }
-import ./samples { first_sample, quarter, quarter_plan }
+import ./samples { first_sample, frozen_five, quarter, quarter_plan }
 import ./steps { column, draft, invite, log_in, with_staff }
 
 with scenarios
@@ -42,6 +42,18 @@ test "a claim stays in the sample though the only reviewer decided it" {
     expect column(cases, "cases", "claim_id") == first_sample
     expect cases.json_at("cases.0.reviewer") == "null"
       and cases.text_at("cases.2.reviewer") == "ann"
+  })
+}
+
+test "the cases come in pages, and only the last has no next" {
+  with_staff((sue, _, _) => {
+    audit = frozen_five(sue)
+    first = audit.get("/cases?limit=2")
+    second = audit.get("/cases?limit=2&from={first.text_at("next")}")
+    last = audit.get("/cases?limit=2&from={second.text_at("next")}")
+    expect column(first, "cases", "claim_id") == ["C0", "C1"]
+    expect column(second, "cases", "claim_id") == ["C2", "C3"]
+    expect column(last, "cases", "claim_id") == ["C4"] and not last.body.contains("next")
   })
 }
 

@@ -1,6 +1,8 @@
 // What an extension draws, and when a report is `inconclusive` because none would do.
 import server/scenarios
-import ./samples { first_sample, flat_plan, frozen_quarter, half_denied, rework_quarter }
+import ./samples {
+  first_sample, flat_plan, frozen_quarter, half_denied, plan_for_100, rework_quarter,
+}
 import ./steps { column, frozen, numbered, totals, with_staff }
 
 with scenarios
@@ -63,8 +65,7 @@ const three_lost: List<Text> = ["C413", "C725", "C902"]
 
 test "three lost files don't end an audit that a few more reviews would finish" {
   with_staff((sue, ann, _) => {
-    plan = flat_plan([(0, 2), (1, 100)], target: 1_400_000)
-    audit = frozen(sue, plan, numbered("C0", [30_000; 2_000]))
+    audit = frozen(sue, plan_for_100(), numbered("C0", [30_000; 2_000]))
     first = audit.finish_round(ann, lost: three_lost)
     expect totals(first, "margin_cents") == (1_693_802, 1_693_802)
     expect totals(first, "unverified_cents") == (1_800_000, 1_800_000)

@@ -1,10 +1,12 @@
 // Sending an audit's claims, and freezing its list.
 import random
 import server/scenarios
+import ../listing { NewClaim }
 import ../main { with_server }
-import ./samples { a_few_large, half_denied, quarter, quarter_plan }
+import ./samples { a_few_large, half_denied, plan_for_100, quarter, quarter_plan }
 import ./steps {
-  TestAudit, batch_json, decided, draft, frozen, invite, log_in, numbered, plan_json, with_staff,
+  TestAudit, batch_json, decided, draft, frozen, invite, log_in, numbered, plan_json, restart,
+  with_staff,
 }
 
 with scenarios
@@ -32,6 +34,58 @@ test "a list comes in batches, and one bad claim refuses its whole batch" {
     expect audit.get().int_at("claims") == 1
     expect audit.add_claims([good]).int_at("claims") == 2
     expect TestAudit { id: "unknown", caller: sue }.add_claims([good]).status() == 404
+  })
+}
+
+test "a refusal names a value that no audit could take, or else the first bad claim" {
+  with_staff((sue, _, _) => {
+    audit = draft(sue, plan_for_100(), [decided("C0", "bo", 30_000)])
+    too_large = decided("C1", "bo", 90_001)
+    batches: List<(List<NewClaim>, Int, Str, Str)> = [
+      ([too_large, decided("C2", "nobody", 500)], 400, "too_large_for_band", "paid_cents"),
+      ([decided("C0", "bo", 90_001)], 409, "duplicate_claim", "id"),
+      ([decided("C0", "nobody", 90_001)], 400, "unknown_person", "decided_by"),
+    ]
+
+    for (claims, status, code, field) in batches {
+      refusal = audit.add_claims(claims)
+      expect refusal.status() == status and refusal.text_at("error") == code
+      expect refusal.text_at("field") == "claims[0].{field}"
+    }
+
+    two_negative = batch_json(numbered("C1", [90_001, 500, 500])).replace("500", "-1")
+    refusal = audit.post("/claims", two_negative)
+    expect refusal.status() == 400 and refusal.text_at("field") == "claims[1].paid_cents"
+  })
+}
+
+test "facts may have 4,000 bytes, however few letters that is" {
+  with_staff((sue, _, _) => {
+    longest = NewClaim { ..decided("C0", "bo", 30_000), facts: "é".repeat(2_000) }
+    audit = draft(sue, plan_for_100())
+    refusal = audit.post("/claims", batch_json([longest]).replace(`é"`, `éa"`))
+    expect refusal.status() == 400 and refusal.text_at("field") == "claims[0].facts"
+    expect audit.add_claims([longest]).status() == 200
+  })
+}
+
+test "a batch that's repeated under its key gets the same reply, even after a restart" {
+  with_staff((sue, _, _) => {
+    audit = draft(sue, plan_for_100())
+    keyed = audit.by(sue.with_header("Idempotency-Key", "first-batch"))
+    claims = numbered("C0", [30_000; 2])
+    first = keyed.add_claims(claims)
+    expect first.status() == 200 and first.int_at("claims") == 2
+
+    if each(false, true) { restart() }
+    again = keyed.add_claims(claims)
+    expect again.status() == 200 and again.body == first.body
+
+    unkeyed = audit.add_claims(claims)
+    expect unkeyed.status() == 409 and unkeyed.text_at("error") == "duplicate_claim"
+    expect unkeyed.text_at("field") == "claims[0].id"
+    other = keyed.add_claims(numbered("C2", [30_000]))
+    expect other.status() == 409 and other.text_at("error") == "key_reused"
   })
 }
 

@@ -1,8 +1,9 @@
 // Answering and reassigning cases while their round is open.
 import json
+import json
 import tasks
 import server/scenarios
-import ./samples { frozen_quarter }
+import ./samples { frozen_five, frozen_quarter }
 import ./steps { column, restart, with_staff }
 
 with scenarios
@@ -21,6 +22,13 @@ test "a reviewer is shown the facts of their own cases, and nothing more" {
     expect sue.get("/reviews").int_at("reviews.size") == 0
     expect ann.get("/audits").status() == 403
     for route in ["", "/cases"] { expect audit.by(ann).get(route).status() == 403 }
+  })
+}
+
+test "a page of reviews has to have a limit of 1 to 1,000" {
+  with_staff((_, ann, _) => {
+    refusal = ann.get("/reviews?limit={each(0, 1_001)}")
+    expect refusal.status() == 400 and refusal.text_at("field") == "limit"
   })
 }
 
@@ -44,6 +52,16 @@ test "only a case's reviewer answers it, and they may correct an amount but not 
     expect ann.get("/reviews").int_at("reviews.0.amount_cents") == 0
     expect audit.get("/cases").json_at("cases.2")
       == `{"claim_id":"s5","round":1,"reviewer":"ann","status":"completed"}`
+  })
+}
+
+test "a reason may have 500 bytes, however few letters that is" {
+  with_staff((sue, ann, _) => {
+    audit = frozen_five(sue)
+    longest = json.object().put("missing_reason", "é".repeat(250)).finish()
+    expect audit.answer(ann, "C0", longest).status() == 200
+    refusal = audit.answer(ann, "C0", longest.replace(`é"`, `éa"`))
+    expect refusal.status() == 400 and refusal.text_at("field") == "missing_reason"
   })
 }
 

@@ -35,6 +35,13 @@ pub fn flat_plan(bands: [(Int, Int)] = [(0, 2), (1, 40)], target: Int = 2_000_00
   plan_json(bands, target, typical_error: 30_000)
 }
 
+pub fn plan_for_100() -> Text { flat_plan([(0, 2), (1, 100)], target: 1_400_000) }
+
+// All of C0 to C4 are drawn.
+pub fn frozen_five(sue: TestClient) -> TestAudit {
+  frozen(sue, plan_for_100(), numbered("C0", [30_000; 5]))
+}
+
 // Of C-1 to C-5, Ann agrees with C-1 alone, and can't find C-5. Returns with that round closed.
 pub fn disputed_audit(sue: TestClient, ann: TestClient) -> TestAudit {
   audit = frozen(sue, flat_plan(), numbered("C-1", [30_000; 5]))

@@ -1,7 +1,7 @@
 // When a report is `sufficient`, and when it says `recheck` instead. extensions.tests has the
 // choice between `extend` and `inconclusive`.
 import server/scenarios
-import ./samples { a_few_large, flat_plan, frozen_quarter, rework_quarter }
+import ./samples { a_few_large, flat_plan, frozen_five, frozen_quarter, rework_quarter }
 import ./steps { column, frozen, hire, numbered, plan_json, totals, with_staff }
 
 with scenarios
@@ -37,8 +37,7 @@ test "an unverified total that equals the target is allowed, and a cent more isn
 
 test "a sample isn't sufficient until one reviewer's slip is settled" {
   with_staff((sue, ann, _) => {
-    plan = flat_plan([(0, 2), (1, 100)], target: 1_400_000)
-    audit = frozen(sue, plan, numbered("C0", [30_000; 5]))
+    audit = frozen_five(sue)
     audit.review_all(ann)
     audit.rework_each(ann, [("C1", 300_000)])
     for name in ["cy", "di"] {
@@ -60,9 +59,27 @@ test "a sample isn't sufficient until one reviewer's slip is settled" {
 
 test "a missing case doesn't call for a recheck" {
   with_staff((sue, ann, _) => {
-    plan = flat_plan([(0, 2), (1, 100)], target: 1_400_000)
-    report = frozen(sue, plan, numbered("C0", [30_000; 5])).finish_round(ann, lost: ["C1"])
+    report = frozen_five(sue).finish_round(ann, lost: ["C1"])
     expect report.text_at("verdict") == "sufficient" and report.int_at("unsettled") == 1
+  })
+}
+
+test "a sufficient audit needs a recheck again if a lost file turns up with a difference" {
+  with_staff((sue, ann, _) => {
+    audit = frozen_five(sue)
+    expect audit.finish_round(ann, lost: ["C1"]).text_at("verdict") == "sufficient"
+    cy = hire(sue, "cy")
+    for (reviewer, verdict) in [(ann, "recheck"), (cy, "sufficient")] {
+      expect audit.recheck([reviewer.name]).status() == 200
+      audit.rework_each(reviewer, [("C1", 20_000)])
+      report = audit.close()
+      expect report.text_at("verdict") == verdict
+      expect totals(report, "estimate_cents") == (10_000, 0)
+      expect totals(report, "margin_cents") == (0, 0)
+      expect totals(report, "unverified_cents") == (0, 0)
+    }
+
+    expect audit.report(round: 1).text_at("verdict") == "sufficient"
   })
 }
 
