@@ -10,7 +10,10 @@ import ./state { Case, CaseKey, database, Outcome, Progress, Reason, State }
 
 pub fn add_routes(edit router: http.Router<Text>) {
   router.read("GET /reviews", list)
-  router.write("PUT /reviews/:id/:claim_id", answer)
+
+  // A write may have to help compact the store's files. After the largest round opens, that can
+  // take more than the usual 250 ms.
+  router.with(http.Options { cpu: 2s }, group => group.write("PUT /reviews/:id/:claim_id", answer))
 }
 
 // All that a reviewer is told about a case. `amount_cents` is their own answer.
