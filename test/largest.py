@@ -7,84 +7,13 @@ import bisect
 import collections
 import functools
 import hashlib
-import http.client
-import json
 import math
-import os
 import random
 import statistics
-import subprocess
-import time
-from concurrent.futures import ThreadPoolExecutor
 from fractions import Fraction
 
-PASSWORD = "a long password"
-FLOORS = [0, 1] + [5_000_000 * n for n in range(1, 19)]
-TYPICAL_ERROR = 50_000_000
-slowest = {}
-
-
-def start():
-    settings = {**os.environ, "SUPERVISOR_NAME": "sue", "SUPERVISOR_PASSWORD": PASSWORD}
-    with open("server.log", "a") as log:
-        started = subprocess.Popen(os.environ["PROGRAM"], env=settings, stdout=subprocess.PIPE, stderr=log)
-    assert started.stdout.readline(), "the server didn't start"
-    return started
-
-
-def send(token, method, path, body=None):
-    """Returns the reply's status and bytes."""
-    headers = {"content-type": "application/json"}
-    if token:
-        headers["authorization"] = f"Bearer {token}"
-    sent = None if body is None else json.dumps(body)
-    began = time.monotonic()
-    connection = http.client.HTTPConnection("127.0.0.1", int(os.environ["PORT"]), timeout=60)
-    connection.request(method, path, sent, headers)
-    response = connection.getresponse()
-    reply = response.read()
-    connection.close()
-    if path.startswith("/audits/") and path.count("/") > 2:
-        route = path.split("?")[0].split("/")[-1]
-        slowest[route] = max(slowest.get(route, 0), round(time.monotonic() - began, 2))
-    return response.status, reply
-
-
-def call(token, method, path, body=None, status=None):
-    got, reply = send(token, method, path, body)
-    assert got == status if status else got < 300, (path, got, reply)
-    return json.loads(reply) if reply else None
-
-
-def log_in(name):
-    return call(None, "POST", "/login", {"name": name, "password": PASSWORD})["token"]
-
-
-def pages(token, path, field):
-    cursor = ""
-    while cursor is not None:
-        page = call(token, "GET", f"{path}?limit=1000&from={cursor}")
-        yield from page[field]
-        cursor = page.get("next")
-
-
-def draft(sue, paid, sample, facts, batch_size, **choices):
-    bands = [{"from_cents": floor, "sample": sample} for floor in FLOORS]
-    plan = {"period": "2026", "bands": bands, "typical_error_cents": TYPICAL_ERROR, **choices}
-    audit = "/audits/" + call(sue, "POST", "/audits", plan)["id"]
-    claims = [{"id": id, "decided_by": "r0", "paid_cents": cents, "facts": facts} for id, cents in paid.items()]
-    for at in range(0, len(claims), batch_size):
-        call(sue, "POST", f"{audit}/claims", {"claims": claims[at:at + batch_size]})
-    return audit
-
-
-def answer_all(reviewer, answer):
-    def send(review):
-        path = f"/reviews/{review['audit_id']}/{review['claim_id']}"
-        call(reviewer, "PUT", path, answer(review["claim_id"]))
-
-    with ThreadPoolExecutor(8) as pool:
-        list(pool.map(send, list(pages(reviewer, "/reviews", "reviews"))))
+from harness import (DECIDER, FLOORS, TYPICAL_ERROR, Server, answer_all, call, check_reviewers, draft,
+                     draft_of_longest_claims, hire, invite_staff, log_in, open_rounds, pages, plan_of_20_bands)
 
 
 @functools.cache
@@ -159,13 +88,13 @@ def longest_list(sue, ann, cy):
     right = {id: rng.randint(0, 100_000_000) if rng.random() < 0.2 else cents for id, cents in paid.items()}
     right.update({f"C-{n}": None for n in range(0, 1_000_000, 97)})
     # With this seed, the target takes an extension of all 9,800 cases that the audit has room for.
-    audit = draft(sue, paid, sample=10, facts="Wages and weeks", batch_size=5_000,
-                  seed="demo", target_margin_cents=186_490_000_000)
-    one_more = {"id": "extra", "decided_by": "r0", "paid_cents": 0, "facts": ""}
+    plan = plan_of_20_bands(sample=10, seed="demo", target_margin_cents=186_490_000_000)
+    audit = draft(sue, plan, paid, facts="Wages and weeks", batch_size=5_000)
+    one_more = {"id": "extra", "decided_by": DECIDER, "paid_cents": 0, "facts": ""}
     call(sue, "POST", f"{audit}/claims", {"claims": [one_more]}, status=409)
 
     for step, body in ("freeze", {"claims": len(paid)}), ("extend", {}):
-        call(sue, "POST", f"{audit}/{step}", {**body, "reviewers": ["ann", "r0"]})
+        call(sue, "POST", f"{audit}/{step}", {**body, "reviewers": ["ann", DECIDER]})
         answer_all(ann, lambda id: {"missing_reason": "Lost"} if right[id] is None else {"amount_cents": right[id]})
         report = call(sue, "POST", f"{audit}/close", {})
         check_report(report, paid, right)
@@ -188,13 +117,10 @@ def longest_list(sue, ann, cy):
 
 def largest_sample(sue, reviewers):
     """The most cases at once, with the longest ids and facts, among the most reviewers."""
-    paid = {f"{n:064}": FLOORS[n % 20] for n in range(10_000)}
-    audit = draft(sue, paid, sample=500, facts="x" * 4_000, batch_size=2_000, target_margin_cents=0)
-    steps = [("freeze", {"claims": len(paid)}), ("recheck", {}), ("recheck", {})]
-    for number, (step, body) in enumerate(steps, 1):
-        call(sue, "POST", f"{audit}/{step}", {**body, "reviewers": reviewers})
+    audit = draft_of_longest_claims(sue)
+    for number in open_rounds(sue, audit, 10_000, reviewers, rechecks=2):
         assigned = [case["reviewer"] for case in pages(sue, f"{audit}/cases", "cases")]
-        assert len(assigned) == 10_000 and set(assigned) == set(reviewers) - {"r0"}
+        assert len(assigned) == 10_000 and set(assigned) == set(reviewers) - {DECIDER}
         rows = call(sue, "GET", f"{audit}/reviewers")["reviewers"]
         assert {row["name"]: row["pending"] for row in rows} == collections.Counter(assigned)
         report = call(sue, "POST", f"{audit}/close", {"round": number, "count_pending_as_missing": True})
@@ -203,23 +129,13 @@ def largest_sample(sue, reviewers):
         check_reviewers(sue, audit, report)
 
 
-if __name__ == "__main__":
-    server = start()
-    try:
-        sue = log_in("sue")
-        reviewers = [f"r{n}" for n in range(998)] + ["ann", "cy"]
-        invitations = [call(sue, "POST", "/people", {"name": name})["invitation"] for name in reviewers]
-        for invitation in invitations[-2:]:
-            call(None, "POST", "/join", {"invitation": invitation, "password": PASSWORD})
-        audit, report = longest_list(sue, log_in("ann"), log_in("cy"))
-        largest_sample(sue, reviewers)
+with Server() as server:
+    sue = log_in("sue")
+    reviewers = invite_staff(sue, 998) + ["ann", "cy"]
+    audit, report = longest_list(sue, hire(sue, "ann"), hire(sue, "cy"))
+    largest_sample(sue, reviewers)
 
-        server.kill()
-        server.wait()
-        server = start()
-        assert call(sue, "GET", f"{audit}/report") == report
-        server.terminate()
-        assert server.wait(30) == 0
-        print("The slowest calls, in seconds:", slowest)
-    finally:
-        server.kill()
+    server.kill()
+    server.start()
+    assert call(sue, "GET", f"{audit}/report") == report
+    server.stop_cleanly()

@@ -6,36 +6,28 @@ reason but one takes six in JSON, and none can take more.
 """
 import json
 
-from largest import FLOORS, PASSWORD, answer_all, call, check_reviewers, draft, log_in, send, slowest, start
+from harness import (Server, answer_all, call, check_no_recheck_is_left, check_reviewers, close_and_read,
+                     draft_of_longest_claims, hire, invite_staff, log_in, open_rounds)
 
 REVIEWER = "a" * 64
 REASON = "\x01" * 499 + "a"
 
-server = start()
-try:
+with Server():
     sue = log_in("sue")
-    call(sue, "POST", "/people", {"name": "r0"})
-    invitation = call(sue, "POST", "/people", {"name": REVIEWER})["invitation"]
-    call(None, "POST", "/join", {"invitation": invitation, "password": PASSWORD})
-    reviewer, team = log_in(REVIEWER), {"reviewers": [REVIEWER]}
+    invite_staff(sue)
+    reviewer = hire(sue, REVIEWER)
 
-    paid = {f"{n:064}": FLOORS[n % 20] for n in range(10_000)}
-    audit = draft(sue, paid, sample=500, facts="x" * 4_000, batch_size=2_000, target_margin_cents=0)
-    for step, body in [("freeze", {"claims": len(paid)})] + [("recheck", {})] * 4:
-        call(sue, "POST", f"{audit}/{step}", {**body, **team})
+    audit = draft_of_longest_claims(sue)
+    for _ in open_rounds(sue, audit, 10_000, [REVIEWER], rechecks=4):
         answer_all(reviewer, lambda _: {"missing_reason": REASON})
-        status, closed = send(sue, "POST", f"{audit}/close", {})
-        assert status == 200, closed
-        assert send(sue, "GET", f"{audit}/report") == (200, closed)
+        closed = close_and_read(sue, audit)
 
     before = call(sue, "GET", audit)
-    assert call(sue, "POST", f"{audit}/recheck", team, status=409)["error"] == "too_many_rechecks"
-    assert call(sue, "POST", f"{audit}/extend", team, status=409)["error"] == "no_extension"
+    check_no_recheck_is_left(sue, audit, [REVIEWER])
+    assert call(sue, "POST", f"{audit}/extend", {"reviewers": [REVIEWER]}, status=409)["error"] == "no_extension"
     assert call(sue, "GET", audit) == before
 
     report = json.loads(closed)
     assert [review["missing_reason"] for case in report["cases"] for review in case["reviews"]] == [REASON] * 50_000
     check_reviewers(sue, audit, report)
-    print(f"The report has {len(closed):,} bytes. The slowest calls, in seconds:", slowest)
-finally:
-    server.kill()
+    print(f"The report has {len(closed):,} bytes.")
