@@ -1,4 +1,4 @@
-// Whether a sample is large enough, and if it isn't, how many more to draw from each band.
+// The verdict on a sample, and if it's too small, how many more to draw from each band.
 import ./estimate { Estimate, Stratum }
 import ./findings { Direction }
 
@@ -11,10 +11,18 @@ pub data BandResult { overpaid: Stratum, underpaid: Stratum, undrawn: Size }
 // `draws` has a number for each band.
 pub data Extension { draws: List<Size> }
 
-// A sample that misses the target is extended if that would be enough, supposing that every new
-// case is completed, and their errors vary as the earlier ones did. Otherwise it's inconclusive.
-// This is about its size alone, and a report asks too whether its amounts are settled.
-pub type Verdict = sufficient | extend(Extension) | inconclusive
+// A sample that meets the target is sufficient, unless an amount needs a recheck to settle it. One
+// that misses the target is extended if that would be enough, supposing that every new case is
+// completed, and their errors vary as the earlier ones did. Otherwise it's inconclusive.
+pub type Verdict = sufficient | recheck | extend(Extension) | inconclusive
+
+// The word that a report gives.
+pub table Verdict.word(self) -> Str {
+  :sufficient   => "sufficient"
+  :recheck      => "recheck"
+  :extend(_)    => "extend"
+  :inconclusive => "inconclusive"
+}
 
 // `room` is how many more cases the audit may have.
 pub fn verdict(
@@ -23,9 +31,10 @@ pub fn verdict(
   target: Int,
   bands: [BandResult],
   room: Size,
+  has_unsettled_amount: Bool,
 ) -> Verdict {
   if [overpaid, underpaid].all(total => meets(total.margin_cents, total.unverified_cents, target)) {
-    return :sufficient
+    return if has_unsettled_amount { :recheck } else { :sufficient }
   }
 
   forecasts = bands.map(band => Forecast(band))

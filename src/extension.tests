@@ -17,7 +17,7 @@ fn band(claims: Size, errors: [Cents], missing: Size = 0) -> BandResult {
 fn judge(bands: [BandResult], target: Int, room: Size = 10_000) -> Verdict {
   overpaid = estimate.combine(bands.map(one => one.overpaid.estimate()))
   underpaid = estimate.combine(bands.map(one => one.underpaid.estimate()))
-  verdict(overpaid, underpaid, target, bands, room)
+  verdict(overpaid, underpaid, target, bands, room, has_unsettled_amount: false)
 }
 
 fn drawing(draws: [Size]) -> Verdict { :extend(Extension { draws: copy draws }) }
@@ -107,6 +107,7 @@ test "an extension fits, and none is withheld while every claim could still be r
     :sufficient => expect bands.all(
       one => one.overpaid.estimate().margin_cents is some(cents) and cents <= target
     )
+    :recheck => panic("every amount is settled")
   }
 }
 
@@ -260,6 +261,7 @@ test "a sample is extended just if its margins' draws and 100 more would make it
       expect judge(bands, target) == :inconclusive
       return
     }
+    :recheck => panic("every amount is settled")
   }
 
   draws = plus_lost_files(bands, for_margins, target, room)
@@ -267,5 +269,6 @@ test "a sample is extended just if its margins' draws and 100 more would make it
     :sufficient => expect draws.sum() == 0
     :extend(asked) => expect asked.draws == draws and suffices_after(bands, draws, target)
     :inconclusive => expect draws.sum() > room or not suffices_after(bands, draws, target)
+    :recheck => panic("every amount is settled")
   }
 }

@@ -22,7 +22,6 @@ pub data BandReport is Json {
   underpaid: Estimate,
 }
 
-pub type Conclusion = sufficient | recheck | extend | inconclusive
 pub data BandToExtend is Json { from_cents: Int, draw: Int }
 pub data Advice is Json { bands: List<BandToExtend> }
 
@@ -36,7 +35,7 @@ pub data Report is Json {
   overpaid: Estimate,
   underpaid: Estimate,
   target_margin_cents: Int,
-  verdict: Conclusion,
+  verdict: Text,
   extension: Advice?,
   bands: List<BandReport>,
   cases: List<Line>,
@@ -164,12 +163,16 @@ fn ClosedRound.total(self, direction: Direction) -> Estimate {
 }
 
 pub fn ClosedRound.verdict(self) -> Verdict {
-  claim (result is :sufficient)
+  claim (result is :sufficient | :recheck)
     == (@total(:overpaid).margin_cents is some(over)
       and @total(:underpaid).margin_cents is some(under)
       and max(over, under) <= @audit.plan.target_margin_cents
       and @total(:overpaid).unverified_cents <= @audit.plan.target_margin_cents
       and @total(:underpaid).unverified_cents <= @audit.plan.target_margin_cents)
+
+  claim if result is :sufficient | :recheck {
+    (result is :recheck) == @found.any(one => one.has_unsettled_amount())
+  }
 
   bands = List.filled_by(@band_sizes.size, band => BandResult {
     overpaid: @stratum(band, :overpaid),
@@ -177,17 +180,14 @@ pub fn ClosedRound.verdict(self) -> Verdict {
     undrawn: @band_sizes[band] - @found_in(band).size,
   })
 
-  target = @audit.plan.target_margin_cents
-  extension.verdict(@total(:overpaid), @total(:underpaid), target, bands, max_sample - @found.size)
-}
-
-fn ClosedRound.conclusion(self, verdict: Verdict) -> Conclusion {
-  match verdict {
-    :sufficient if @found.any(one => one.has_unsettled_amount()) => :recheck
-    :sufficient => :sufficient
-    :extend(_) => :extend
-    :inconclusive => :inconclusive
-  }
+  extension.verdict(
+    @total(:overpaid),
+    @total(:underpaid),
+    @audit.plan.target_margin_cents,
+    bands,
+    room: max_sample - @found.size,
+    has_unsettled_amount: @found.any(one => one.has_unsettled_amount()),
+  )
 }
 
 // How many claims each band's sample has once these are drawn too.
@@ -220,7 +220,7 @@ pub fn report(closed: ClosedRound, accounts: Members) -> Report {
   claim result.sample.completed + result.sample.missing == closed.found.size
   claim result.sample.overpaid_cents == closed.found.sum(found => max(findings.excess(found), 0))
   claim result.sample.underpaid_cents == closed.found.sum(found => max(-findings.excess(found), 0))
-  claim (result.verdict is :sufficient | :recheck)
+  claim (result.verdict == "sufficient" or result.verdict == "recheck")
     == (result.overpaid.margin_cents is some(over)
       and result.underpaid.margin_cents is some(under)
       and max(over, under) <= closed.audit.plan.target_margin_cents
@@ -237,18 +237,18 @@ pub fn report(closed: ClosedRound, accounts: Members) -> Report {
         and result.underpaid.unverified_cents >= closed.audit.plan.typical_error_cents)
   }
 
-  claim if result.verdict is :sufficient {
+  claim if result.verdict == "sufficient" {
     every found in closed.found {
       found.counted.outcome is :completed(_) or found.paid <= result.target_margin_cents
     }
   }
 
   // A sufficient report never rests on one person's slip, since no settled amount is an outlier.
-  claim if result.verdict is :sufficient {
+  claim if result.verdict == "sufficient" {
     every shown in result.cases { shown.reworked_cents is none or shown.settled }
   }
 
-  claim if result.verdict is :recheck {
+  claim if result.verdict == "recheck" {
     any found in closed.found {
       found.counted.outcome is :completed(_) and not found.is_settled()
     }
@@ -261,12 +261,13 @@ pub fn report(closed: ClosedRound, accounts: Members) -> Report {
   claim is_total(result.underpaid, result.bands.map(band => band.underpaid))
 
   // The next round is drawn by `verdict` too, so it's just what the report asks for.
+  claim result.verdict == closed.verdict().word()
   claim if closed.verdict() is :extend(proposed) {
-    result.verdict is :extend
+    result.verdict == "extend"
       and result.extension is some(shown)
       and shows_draws(shown, closed.audit.plan, proposed.draws)
   } else {
-    result.verdict is not :extend and result.extension is none
+    result.verdict != "extend" and result.extension is none
   }
 
   plan = closed.audit.plan
@@ -284,7 +285,7 @@ pub fn report(closed: ClosedRound, accounts: Members) -> Report {
     overpaid: closed.total(:overpaid),
     underpaid: closed.total(:underpaid),
     target_margin_cents: plan.target_margin_cents,
-    verdict: closed.conclusion(verdict),
+    verdict: verdict.word(),
     extension: if verdict is :extend(proposed) { advice(plan, proposed) } else { none },
     bands,
     cases: closed.found.map(one => line(accounts, one)),

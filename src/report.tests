@@ -63,7 +63,7 @@ fn run_to_the_end(audit: Audit, bands: [List<Decided>]) -> ClosedRound {
     for band, claims in bands { found.append(claims.first_items(sizes[band]).map(reviewed)) }
     closed = ClosedRound { audit, round: 1, band_sizes, found }
     match closed.verdict() {
-      :sufficient | :inconclusive => return closed
+      :sufficient | :recheck | :inconclusive => return closed
       :extend(asked) => sizes = closed.sizes_after(asked)
     }
   }
@@ -107,7 +107,7 @@ fn Office.coverage(self) -> Coverage {
     for edit claims in bands { rng.shuffle(edit claims) }
     last = run_to_the_end(audit, bands)
     Ending {
-      is_sufficient: last.conclusion(last.verdict()) is :sufficient,
+      is_sufficient: last.verdict() is :sufficient,
       overpaid: covers(last.total(:overpaid), overpaid),
       underpaid: covers(last.total(:underpaid), underpaid),
       cases: last.found.size,
