@@ -49,8 +49,8 @@ pub fn listed_review_is_blind(
   claim result
 
   other = with_payment(case, paid)
-  reviewing.open_review(state, key, case)
-    == reviewing.open_review(with_case(with_list_of(state, elsewhere), key, other), key, other)
+  reviewing.view_if_open(state, key, case)
+    == reviewing.view_if_open(with_case(with_list_of(state, elsewhere), key, other), key, other)
 }
 
 pub fn answering_is_blind(
@@ -82,8 +82,8 @@ pub fn listed_review_hides_earlier_ones(
   claim result
 
   other = Case { ..case, earlier }
-  reviewing.open_review(state, key, case)
-    == reviewing.open_review(with_case(state, key, other), key, other)
+  reviewing.view_if_open(state, key, case)
+    == reviewing.view_if_open(with_case(state, key, other), key, other)
 }
 
 // The case's own reviewer gets the same reply as if it were a new case.

@@ -4,7 +4,7 @@ import ./plan { Cents }
 
 // One band's errors in one direction. `errors` has one for each completed review, and most are 0.
 // `stakes` has one for each missing case, which is the error that it could be hiding.
-pub data Stratum { claims: Size, errors: List<Cents>, stakes: List<Cents>, typical_error: Cents }
+pub data Stratum { claims: Size, errors: List<Cents>, stakes: List<Cents>, assumed_error: Cents }
   where errors.size + stakes.size <= claims
 
 // The estimate is none until a review is completed, and the margin until two are, unless that's
@@ -70,9 +70,9 @@ pub fn Stratum.margin_after(self, more: Size, variance: F64) -> F64? {
   if completed < 2 { return none }
 
   // Errors are rare, so a sample can find none by luck, and its own variance would then promise
-  // certainty. This adds what two more typical errors would, which for a clean sample comes close
-  // to the "rule of three".
-  cautious = variance + 2.0 * F64(@typical_error).powi(2) / F64(completed)
+  // certainty. This adds what two more errors of the assumed size would, which for a clean sample
+  // comes close to the "rule of three".
+  cautious = variance + 2.0 * F64(@assumed_error).powi(2) / F64(completed)
   unseen = F64(@claims - completed)
   student_t(completed - 1) * (F64(@claims) * unseen * cautious / F64(completed)).sqrt()
 }

@@ -1,7 +1,7 @@
 import random
 
 fn estimate_of(claims: Size, errors: [Cents], stakes: [Cents] = []) -> Estimate {
-  Stratum { claims, errors: copy errors, stakes: copy stakes, typical_error: 10_000 }.estimate()
+  Stratum { claims, errors: copy errors, stakes: copy stakes, assumed_error: 10_000 }.estimate()
 }
 
 fn known(estimate_cents: Int, margin_cents: Int) -> Estimate {
@@ -71,12 +71,12 @@ test "t agrees with the published tables" {
 test "the margin covers the true total in at least 95% of samples" {
   (error_rate, sample_size) = (each(0.01, 0.1, 0.4), each(10, 40))
   var rng = random.new(1)
-  bands = [(2_000, 10_000), (1_000, 30_000), (100, 200_000)].map(((claims, typical_error)) => {
+  bands = [(2_000, 10_000), (1_000, 30_000), (100, 200_000)].map(((claims, assumed_error)) => {
     errors = List.filled_by(claims, _ => {
-      Cents(if rng.chance(error_rate) { rng.between(1, 2 * typical_error) } else { 0 })
+      Cents(if rng.chance(error_rate) { rng.between(1, 2 * assumed_error) } else { 0 })
     })
 
-    Stratum { claims, errors, stakes: [], typical_error }
+    Stratum { claims, errors, stakes: [], assumed_error }
   })
 
   truth = bands.sum(band => band.errors.sum(cents => Int(cents)))

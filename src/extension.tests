@@ -2,7 +2,7 @@ import ./plan { Cents }
 
 // Each missing case has $1 at stake.
 fn stratum(claims: Size, errors: [Cents], missing: Size) -> Stratum {
-  Stratum { claims, errors: copy errors, stakes: List.filled(missing, 100), typical_error: 100 }
+  Stratum { claims, errors: copy errors, stakes: List.filled(missing, 100), assumed_error: 100 }
 }
 
 // A band in which `errors` were overpaid, `missing` more were drawn, and nothing was underpaid.

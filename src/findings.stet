@@ -143,7 +143,8 @@ pub fn Finding.error_by(self, review: Review, direction: Direction) -> Cents? {
 }
 
 // How much a missing claim could be hiding. Returns none if it's completed. No payment can be
-// overpaid by more than itself, but nothing limits an underpayment, so that takes a typical error.
+// overpaid by more than itself, but nothing limits an underpayment, so that takes the plan's
+// typical error.
 pub fn Finding.stake(self, direction: Direction, typical_error: Cents) -> Cents? {
   if @reworked() is not none { return none }
   match direction {

@@ -40,7 +40,7 @@ pub fn add_claims(edit state: State, accounts: Members, audit_id: Str, batch: [N
     }
 
     band = audit.plan.band_of(new.paid_cents)
-    if new.paid_cents > 3 * audit.plan.typical_error_in(band) {
+    if audit.plan.is_too_large_for(band, new.paid_cents) {
       fail error.with_field(too_large_for_band(), "claims[{at}].paid_cents")
     }
 

@@ -44,13 +44,21 @@ pub fn Plan.band_of(self, paid: Cents) -> Size {
   @bands.find_last_where(band => band.from_cents <= paid) else panic("the first band begins at 0")
 }
 
-// README.md calls this the band's X.
-pub fn Plan.typical_error_in(self, band: Int) -> Cents {
+// The size of the unseen errors that a band's margin allows for. README.md also calls it X.
+pub fn Plan.assumed_error_in(self, band: Int) -> Cents {
   max(@typical_error_cents, @bands[band].from_cents)
 }
 
-// Whether it's below the list's mean payment, even if each was the lowest of its band. This goes by
-// how many claims each band has, since their amounts are sealed.
+// A sample can easily miss a few payments that are far above their band's assumed error, and its
+// margin would then miss their errors too. So a payment may be at most this many times as large.
+const max_times_assumed_error = 3
+
+pub fn Plan.is_too_large_for(self, band: Int, paid: Cents) -> Bool {
+  paid > max_times_assumed_error * @assumed_error_in(band)
+}
+
+// Whether the typical error is below the list's mean payment, even if each was the lowest of its
+// band. This goes by how many claims each band has, since their amounts are sealed.
 pub fn Plan.typical_error_is_too_low(self, band_sizes: [Size]) -> Bool {
   var payments = 0, least_paid = 0
   for band in denials + 1..@bands.size {

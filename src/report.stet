@@ -92,11 +92,11 @@ fn ClosedRound.stratum(self, band: Int, direction: Direction) -> Stratum {
       and result.stakes.sum() == @stakes_of(@cases_in(band), direction)
   }
 
-  typical_error = @audit.plan.typical_error_in(band)
+  assumed_error = @audit.plan.assumed_error_in(band)
 
   // A denial can't have been overpaid, so there's nothing to estimate.
   if band == denials and direction is :overpaid {
-    return Stratum { claims: 0, errors: [], stakes: [], typical_error }
+    return Stratum { claims: 0, errors: [], stakes: [], assumed_error }
   }
 
   found = @found_in(band)
@@ -104,7 +104,7 @@ fn ClosedRound.stratum(self, band: Int, direction: Direction) -> Stratum {
     claims: @band_sizes[band],
     errors: errors_in(found, direction),
     stakes: @stakes_in(found, direction),
-    typical_error,
+    assumed_error,
   }
 }
 

@@ -100,7 +100,7 @@ fn Office.coverage(self) -> Coverage {
   // The table is only of plans that the service allows.
   expect not audit.plan.typical_error_is_too_low(bands.map(claims => Size(claims.size)))
   for band, claims in bands {
-    expect claims.all(one => one.paid <= 3 * audit.plan.typical_error_in(band))
+    expect claims.all(one => one.paid <= 3 * audit.plan.assumed_error_in(band))
   }
 
   endings = List.filled_by(1_000, _ => {

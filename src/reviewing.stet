@@ -26,7 +26,7 @@ pub data ReviewView is Json {
   missing_reason: Text?,
 }
 
-fn review(key: CaseKey, case: Case) -> ReviewView {
+fn view(key: CaseKey, case: Case) -> ReviewView {
   ReviewView {
     audit_id: key.0,
     claim_id: key.1,
@@ -37,8 +37,8 @@ fn review(key: CaseKey, case: Case) -> ReviewView {
   }
 }
 
-pub fn open_review(state: State, key: CaseKey, case: Case) -> ReviewView? {
-  if state.is_open(key.0, case.round) { review(key, case) } else { none }
+pub fn view_if_open(state: State, key: CaseKey, case: Case) -> ReviewView? {
+  if state.is_open(key.0, case.round) { view(key, case) } else { none }
 }
 
 data ReviewPage is Json { reviews: List<ReviewView>, next: Text? }
@@ -46,7 +46,7 @@ data ReviewPage is Json { reviews: List<ReviewView>, next: Text? }
 fn list(caller: SignedIn<Text>, request: Request, paging: Paging) -> ReviewPage {
   database.read(request, state => {
     mine = state.cases.all_with_key(it => it.reviewer, caller.id)
-    page = mine.page(paging.from, paging.limit, (key, case) => open_review(state, key, case))
+    page = mine.page(paging.from, paging.limit, (key, case) => view_if_open(state, key, case))
 
     ReviewPage { reviews: page.items, next: page.next }
   })
@@ -76,5 +76,5 @@ fn answer(
 }
 
 pub fn answered(edit state: State, reviewer: Text, key: CaseKey, outcome: Outcome) -> ReviewView {
-  review(key, casework.record(edit state, reviewer, key, outcome))
+  view(key, casework.record(edit state, reviewer, key, outcome))
 }

@@ -299,7 +299,7 @@ spec fn State.files_new_claims_fairly(self, before: State) -> Bool {
   }
 }
 
-// A band's margin allows for unseen errors of about its X, so it would miss a far larger payment's.
+// A band's margin allows for errors of about its assumed error, and would miss far larger ones.
 spec fn State.lists_no_outsized_payment(self, before: State) -> Bool {
   every key: ClaimKey {
     if before.claims.row(key) is none and @claims.row(key) is some(listed) {
