@@ -5,14 +5,13 @@ part report_spec
 import error
 import json { Json }
 import server/members { Members }
+import ./case_lines { Line }
 import ./estimate { Estimate, Stratum }
 import ./extension { BandResult, Extension, Verdict }
 import ./findings { Direction, Finding, Tally }
 import ./lottery { Seed }
-import ./people
 import ./plan { Band, Cents, denials, max_sample, Plan }
-import ./settling
-import ./state { Audit, Review, State }
+import ./state { Audit, State }
 
 pub data BandReport is Json {
   from_cents: Int,
@@ -213,7 +212,7 @@ pub fn report(closed: ClosedRound, accounts: Members) -> Report {
   claim result.seed == closed.audit.seed
   claim result.target_margin_cents == closed.audit.plan.target_margin_cents
   claim result.cases.size == closed.found.size
-  claim every at, found in closed.found { is_line_for(found, result.cases[at]) }
+  claim every at, found in closed.found { case_lines.is_line_for(found, result.cases[at]) }
   claim result.unsettled == closed.found.count(found => not found.is_settled())
   claim result.sample.drawn == closed.found.size
   claim result.sample.completed == completed_of(closed.found)
@@ -288,66 +287,6 @@ pub fn report(closed: ClosedRound, accounts: Members) -> Report {
     verdict: verdict.word(),
     extension: if verdict is :extend(proposed) { advice(plan, proposed) } else { none },
     bands,
-    cases: closed.found.map(one => line(accounts, one)),
-  }
-}
-
-pub type Status = completed | missing
-
-// A missing claim has a reason, and no amount but what it was paid.
-pub data Line is Json {
-  claim_id: Text,
-  round: Int,
-  decided_by: Text,
-  reviewer: Text?,
-  status: Status,
-  missing_reason: Text?,
-  paid_cents: Cents,
-  reworked_cents: Cents?,
-  overpaid_cents: Cents?,
-  underpaid_cents: Cents?,
-  settled: Bool,
-  reviews: List<ReviewEntry>,
-}
-
-pub data ReviewEntry is Json {
-  round: Int,
-  reviewer: Text?,
-  amount_cents: Cents?,
-  missing_reason: Text?,
-}
-
-fn line(accounts: Members, found: Finding) -> Line {
-  claim is_line_for(found, result)
-
-  counted = review_entry(accounts, found.counted)
-  Line {
-    claim_id: found.claim_id,
-    round: found.drawn_in,
-    decided_by: people.name_of(accounts, found.decided_by),
-    reviewer: counted.reviewer,
-    status: if found.reworked() is none { :missing } else { :completed },
-    missing_reason: counted.missing_reason,
-    paid_cents: found.paid,
-    reworked_cents: found.reworked(),
-    overpaid_cents: found.error(:overpaid),
-    underpaid_cents: found.error(:underpaid),
-    settled: found.is_settled(),
-    reviews: found.reviews.map(review => review_entry(accounts, review)),
-  }
-}
-
-fn review_entry(accounts: Members, review: Review) -> ReviewEntry {
-  claim is_entry_for(review, result)
-
-  ReviewEntry {
-    round: review.round,
-    reviewer: review.reviewer.map(id => people.name_of(accounts, id)),
-    amount_cents: review.outcome.amount(),
-    missing_reason: match review.outcome {
-      :pending => "Not reviewed before closing"
-      :missing(reason) => copy reason
-      :completed(_) => none
-    },
+    cases: closed.found.map(one => case_lines.line(accounts, one)),
   }
 }

@@ -1,7 +1,7 @@
 // These tests run whole audits, extending each as its reports ask, and count how often the last
 // report is sufficient, and covers the true totals. README.md has a table of the results.
 import random { Rng }
-import ./state { Outcome }
+import ./state { Outcome, Review }
 
 // `sample` is each band's in the first round, and `lost` is the share of wrong decisions whose
 // files can't be found.
