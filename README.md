@@ -224,7 +224,7 @@ first round that misses the large errors by luck gets a narrow margin, so its ba
 and the audit stops too soon. That's worst for underpayments, since a wrong denial costs a whole
 payment.
 
-src/report.tests runs 1,000 whole audits for each row, extending each as its reports ask. It counts
+src/closed_round.tests runs 1,000 whole audits for each row, extending each as its reports ask. It counts
 how often the last report is `sufficient`, how often its margin covers the true total, and how often
 its margin plus its unverified amount does. Chance can move a figure by about 2 points. Each list has
 20,000 claims in four bands, and the target is 3% of all payments. A fifth are denials, 8% of them

@@ -11,7 +11,7 @@ limits src/main.stet
   // Code that could seal a guess could compare it with a stored amount.
   only src/listing may use src/sealed.Sealed.new
   // So an opened amount reaches no route but the supervisors'.
-  only src/report may use src/findings.finding, src/findings.through_round
-  only src/supervising, src/sampling may use src/report.closed_round
+  only src/closed_round may use src/findings.finding, src/findings.through_round
+  only src/supervising, src/sampling may use src/closed_round.find
   // Whether a case is settled can tell what it was paid.
   only src/sampling, src/state may use src/findings.is_unsettled, src/findings.unsettled_cases

@@ -2,9 +2,9 @@
 // README.md's method, and calls none of the code that it judges.
 part of report
 
-spec fn ClosedRound.is_band_report(self, band: Int, shown: BandReport) -> Bool {
-  cases = @cases_in(band)
-  (claims, completed) = (@band_sizes.get(band) else 0, completed_of(cases))
+spec fn is_band_report(closed: ClosedRound, band: Int, shown: BandReport) -> Bool {
+  cases = closed.cases_in(band)
+  (claims, completed) = (closed.band_sizes.get(band) else 0, completed_of(cases))
   (overpaid, underpaid) = (errors_of(cases, :overpaid), errors_of(cases, :underpaid))
 
   // No denial was overpaid, whether it was sampled or not.
@@ -14,7 +14,7 @@ spec fn ClosedRound.is_band_report(self, band: Int, shown: BandReport) -> Bool {
     is_scaled_up(shown.overpaid, claims, completed, overpaid)
   }
 
-  @audit.plan.bands.get(band) is some(planned)
+  closed.audit.plan.bands.get(band) is some(planned)
     and shown.from_cents == planned.from_cents
     and shown.claims == claims
     and shown.sample.drawn == cases.size
@@ -24,8 +24,8 @@ spec fn ClosedRound.is_band_report(self, band: Int, shown: BandReport) -> Bool {
     and shown.sample.underpaid_cents == underpaid
     and overpaid_is_right
     and is_scaled_up(shown.underpaid, claims, completed, underpaid)
-    and shown.overpaid.unverified_cents == @unverified_in(band, :overpaid)
-    and shown.underpaid.unverified_cents == @unverified_in(band, :underpaid)
+    and shown.overpaid.unverified_cents == closed.unverified_in(band, :overpaid)
+    and shown.underpaid.unverified_cents == closed.unverified_in(band, :underpaid)
 }
 
 // The estimate is `claims` times the mean error of the completed reviews, to the nearest cent. It
@@ -52,34 +52,6 @@ spec fn is_total(total: Estimate, bands: [Estimate]) -> Bool {
     and total.unverified_cents == bands.sum(band => band.unverified_cents)
 }
 
-// How much the missing cases of all bands could be hiding.
-spec fn ClosedRound.unverified(self, direction: Direction) -> Int {
-  range_list(0, @band_sizes.size).sum(band => @unverified_in(band, direction))
-}
-
-// The band's claims times its stakes, over its number drawn, rounded up.
-spec fn ClosedRound.unverified_in(self, band: Int, direction: Direction) -> Int {
-  cases = @cases_in(band)
-  stakes = @stakes_of(cases, direction)
-  if stakes == 0 {
-    0
-  } else {
-    ((@band_sizes.get(band) else 0) * stakes).ceil_div(cases.size)
-  }
-}
-
-spec fn ClosedRound.stakes_of(self, cases: [Finding], direction: Direction) -> Int {
-  cases.sum(found => @stake_of(found, direction))
-}
-
-spec fn ClosedRound.stake_of(self, found: Finding, direction: Direction) -> Int {
-  match (found.counted.outcome, direction) {
-    (:completed(_), _) => 0
-    (_, :overpaid) => found.paid
-    (_, :underpaid) => @audit.plan.typical_error_cents
-  }
-}
-
 // The advice lists just the bands that are to be drawn from, each with its own number.
 spec fn shows_draws(shown: Advice, plan: Plan, draws: [Size]) -> Bool {
   lists_each = every at, band in plan.bands {
@@ -98,19 +70,4 @@ spec fn is_draw(listed: BandToExtend, band: Band, draw: Size?) -> Bool {
     and draw is some(count)
     and count > 0
     and listed.draw == count
-}
-
-spec fn ClosedRound.cases_in(self, band: Int) -> [Finding] {
-  @found.filter(found => @audit.plan.band_holds(band, found.paid))
-}
-
-spec fn completed_of(cases: [Finding]) -> Int {
-  cases.count(found => found.counted.outcome is :completed(_))
-}
-
-spec fn errors_of(cases: [Finding], direction: Direction) -> Int {
-  match direction {
-    :overpaid => cases.sum(found => max(findings.excess(found), 0))
-    :underpaid => cases.sum(found => max(-findings.excess(found), 0))
-  }
 }

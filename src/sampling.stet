@@ -1,8 +1,8 @@
 // Opening a round, by a draw or a recheck, and sharing its cases among the reviewers.
 import error
+import ./closed_round
 import ./findings
 import ./plan { max_sample }
-import ./report
 import ./state { Case, CaseKey, Claim, ClaimKey, max_recheck_reviews, Review, State }
 
 // Freezes the list and draws the first round. The supervisor says how many claims they sent, so
@@ -179,7 +179,7 @@ fn sizes_due(state: State, audit_id: Str) -> List<Int>? {
     some(audit) if audit.rounds_drawn == 0 =>
       result is some(sizes) and sizes == audit.plan.bands.map(band => Int(band.sample))
     some(audit) if audit.rounds_drawn == audit.rounds_closed => {
-      closed = report.closed_round(state, audit_id)
+      closed = closed_round.find(state, audit_id)
       if closed.verdict() is :extend(asked) {
         result == some(closed.sizes_after(asked))
       } else {
@@ -194,7 +194,7 @@ fn sizes_due(state: State, audit_id: Str) -> List<Int>? {
     :draft => audit.plan.bands.map(band => Int(band.sample))
     :open => none
     :closed => {
-      closed = report.closed_round(state, audit_id) catch _ { panic("its last round is closed") }
+      closed = closed_round.find(state, audit_id) catch _ { panic("its last round is closed") }
       if closed.verdict() is :extend(asked) { closed.sizes_after(asked) } else { none }
     }
   }

@@ -6,6 +6,7 @@ import server/http { Request, Response, Staff }
 import server/members { Members }
 import server/verbs { Verbs }
 import ./casework
+import ./closed_round
 import ./findings
 import ./identifier { Identifier }
 import ./listing { NewClaim }
@@ -173,14 +174,14 @@ fn close(caller: Staff<Text>, request: Request, id: Str, closing: Closing) -> Re
 
   database.write(request, caller, (state, tx) => {
     casework.close_round(edit state, id, closing.round, closing.count_pending_as_missing)
-    http.json_of(200, report.report(report.closed_round(state, id), tx.members))
+    http.json_of(200, report.report(closed_round.find(state, id), tx.members))
   })
 }
 
 data WhichRound is http.Query { round: Int? }
 
 fn show_report(_: Staff<Text>, request: Request, id: Str, which: WhichRound) -> Report {
-  closed = database.read(request, state => report.closed_round(state, id, which.round))
+  closed = database.read(request, state => closed_round.find(state, id, which.round))
 
   // The accounts are read last, so that they include everyone who is named.
   report.report(closed, database.members())
@@ -220,6 +221,6 @@ fn reviewers_scores(state: State, id: Str) -> Scores {
   }
 
   audit = error.found(state.audits.get(id))
-  closed = if audit.rounds_closed == 0 { [] } else { report.closed_round(state, id).found }
+  closed = if audit.rounds_closed == 0 { [] } else { closed_round.find(state, id).found }
   scorecard.scores(closed, scorecard.open_reviews(state, id))
 }

@@ -4,6 +4,7 @@ import server/members
 import server/saved_state
 import server/scenarios { Reply, TestClient }
 import ../casework
+import ../closed_round
 import ../lottery { Seed }
 import ../main { with_server_on }
 import ../plan { Band, Plan }
@@ -149,6 +150,6 @@ test "a list that was frozen with large payments can be answered and closed, wit
   }
 
   casework.close_round(edit state, "old", 1, count_pending_as_missing: false)
-  shown = report.report(report.closed_round(state, "old"), tx.members)
+  shown = report.report(closed_round.find(state, "old"), tx.members)
   expect shown.overpaid.margin_cents == some(2_188_078) and shown.underpaid == shown.overpaid
 }

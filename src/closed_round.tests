@@ -1,6 +1,8 @@
 // These tests run whole audits, extending each as its reports ask, and count how often the last
 // report is sufficient, and covers the true totals. README.md has a table of the results.
 import random { Rng }
+import ./lottery { Seed }
+import ./plan { Band, Plan }
 import ./state { Outcome, Review }
 
 // `sample` is each band's in the first round, and `lost` is the share of wrong decisions whose
