@@ -62,9 +62,12 @@ fn advice(plan: Plan, proposed: Extension) -> Advice {
 }
 
 pub fn report(closed: ClosedRound, accounts: Members) -> Report {
+  // It's about this audit and round.
   claim result.period == closed.audit.plan.period and result.round == closed.round
   claim result.seed == closed.audit.seed
   claim result.target_margin_cents == closed.audit.plan.target_margin_cents
+
+  // Each case has one line, and is counted once in the sample's sums.
   claim result.cases.size == closed.found.size
   claim every at, found in closed.found { case_lines.is_line_for(found, result.cases[at]) }
   claim result.unsettled == closed.found.count(found => not found.is_settled())
@@ -73,28 +76,29 @@ pub fn report(closed: ClosedRound, accounts: Members) -> Report {
   claim result.sample.completed + result.sample.missing == closed.found.size
   claim result.sample.overpaid_cents == closed.found.sum(found => max(findings.excess(found), 0))
   claim result.sample.underpaid_cents == closed.found.sum(found => max(-findings.excess(found), 0))
-  claim (result.verdict == "sufficient" or result.verdict == "recheck")
-    == (result.overpaid.margin_cents is some(over)
-      and result.underpaid.margin_cents is some(under)
-      and max(over, under) <= closed.audit.plan.target_margin_cents
-      and closed.unverified(:overpaid) <= closed.audit.plan.target_margin_cents
-      and closed.unverified(:underpaid) <= closed.audit.plan.target_margin_cents)
 
-  claim result.overpaid.unverified_cents == closed.unverified(:overpaid)
-  claim result.underpaid.unverified_cents == closed.unverified(:underpaid)
+  // Each band's estimates come from its own size and cases, and the totals from those.
+  claim result.bands.size == closed.band_sizes.size and result.claims == closed.band_sizes.sum()
+  claim every band, shown in result.bands { is_band_report(closed, band, shown) }
+  claim is_total(result.overpaid, result.bands.map(band => band.overpaid))
+  claim is_total(result.underpaid, result.bands.map(band => band.underpaid))
 
   // However many other claims are reworked, they never make up for one that's missing.
+  claim result.overpaid.unverified_cents == closed.unverified(:overpaid)
+  claim result.underpaid.unverified_cents == closed.unverified(:underpaid)
   claim every found in closed.found {
     found.counted.outcome is :completed(_)
       or (result.overpaid.unverified_cents >= found.paid
         and result.underpaid.unverified_cents >= closed.audit.plan.typical_error_cents)
   }
 
-  claim if result.verdict == "sufficient" {
-    every found in closed.found {
-      found.counted.outcome is :completed(_) or found.paid <= result.target_margin_cents
-    }
-  }
+  // The verdict is one of these two just when the sample meets the target.
+  claim (result.verdict == "sufficient" or result.verdict == "recheck")
+    == (result.overpaid.margin_cents is some(over)
+      and result.underpaid.margin_cents is some(under)
+      and max(over, under) <= closed.audit.plan.target_margin_cents
+      and closed.unverified(:overpaid) <= closed.audit.plan.target_margin_cents
+      and closed.unverified(:underpaid) <= closed.audit.plan.target_margin_cents)
 
   // A sufficient report never rests on one person's slip, since no settled amount is an outlier.
   claim if result.verdict == "sufficient" {
@@ -106,12 +110,6 @@ pub fn report(closed: ClosedRound, accounts: Members) -> Report {
       found.counted.outcome is :completed(_) and not found.is_settled()
     }
   }
-
-  // Each band's estimates come from its own size and cases, and the totals from those.
-  claim result.bands.size == closed.band_sizes.size and result.claims == closed.band_sizes.sum()
-  claim every band, shown in result.bands { is_band_report(closed, band, shown) }
-  claim is_total(result.overpaid, result.bands.map(band => band.overpaid))
-  claim is_total(result.underpaid, result.bands.map(band => band.underpaid))
 
   // The next round is drawn by `verdict` too, so it's just what the report asks for.
   claim result.verdict == closed.verdict().word()
