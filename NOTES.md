@@ -1,31 +1,33 @@
 # Notes
 
 ## What must always hold
-1. Nobody reviews their own decision, or gives one case an amount in two rounds.
-2. Only a supervisor invites people, runs an audit or reassigns a case. Supervisors never review, and
-   nobody's role changes.
-3. Nobody is shown a decision's amount before the round that drew it is closed, or someone else's
-   answer before its own round is. Reviewers are never shown either.
-4. No reply tells a reviewer that their case is a recheck, or that someone else is rechecking it.
-5. No claim joins a list if it was paid more than three times its band's X.
-6. No list is frozen with a typical error below its mean payment, with each payment counted as its
-   band's `from_cents`.
-7. A frozen list never changes, and no sampled claim is dropped or swapped for another. A draw takes
-   each band's lowest tickets, as many as the plan or the last report asked for.
-8. A recheck takes every unsettled case and no other, and draws no claim.
-9. Only a review's own reviewer gives its amount.
-10. A round that opens can be closed, and its report read.
-11. A close that names one round never closes another.
-12. Closed work never changes, whatever is rechecked later. That covers a closed round's reviews, its
-    report and any settled amount.
-13. Every sampled claim is reported once, as completed or missing. In the list of an audit's reviewers,
+1. An audit's plan and seed never change, and nor does a frozen list.
+2. No claim joins a list if it was paid more than three times its band's assumed error.
+3. No sampled claim is dropped or swapped for another. A draw takes each band's lowest tickets, as many
+   as the plan or the last report asked for.
+4. A recheck takes every unsettled case and no other, and draws no claim.
+5. A round that opens can be closed, and its report read. So an audit's rechecks add at most 40,000
+   reviews.
+6. Nobody reviews their own decision, or gives one case an amount in two rounds.
+7. Supervisors never review, and nobody's role changes.
+8. Only a review's own reviewer gives its amount.
+9. Closed work never changes, whatever is rechecked later. That covers a closed round's reviews, its
+   report and any settled amount.
+10. Only a supervisor invites people, runs an audit or reassigns a case.
+11. No list is frozen with a typical error below its mean payment, with each payment counted as its
+    band's `from_cents`.
+12. A close that names one round never closes another.
+13. Nobody is shown a decision's amount before the round that drew it is closed, or someone else's
+    answer before its own round is. Reviewers are never shown either.
+14. No reply tells a reviewer that their case is a recheck, or that someone else is rechecking it.
+15. Every sampled claim is reported once, as completed or missing. In the list of an audit's reviewers,
     every review that has a reviewer is counted once, in that person's row and under one status.
-14. Overpayments and underpayments are totaled separately, to the cent, and never cancel out, in a
+16. Overpayments and underpayments are totaled separately, to the cent, and never cancel out, in a
     report or in a reviewer's row. A row's totals and its `overruled` cover closed rounds only.
-15. A band's estimates come from its own size and its own completed cases.
-16. A missing case counts in the unverified amounts of its own round's report and of every later one,
+17. A band's estimates come from its own size and its own completed cases.
+18. A missing case counts in the unverified amounts of its own round's report and of every later one,
     until a recheck gives it an amount.
-17. A sample is never called sufficient while either margin is unknown, or a margin or an unverified
+19. A sample is never called sufficient while either margin is unknown, or a margin or an unverified
     total is over the target, or a case that has an amount is unsettled.
 
 ## Other rules

@@ -1,4 +1,5 @@
 // The stored data, and the rules that every change to it has to follow.
+import server/members { Members }
 import server/saved_state { Tx }
 import server/store
 import ./findings
@@ -159,126 +160,88 @@ pub const database = saved_state.Database<State>.new()
 pub State is saved_state.Stored {
   keeps_members = true
 
+  // These are NOTES.md's rules 1 to 10, in its order. Each is enforced in two ways, which is why it
+  // takes two statements. `keeps_rule` runs at every change, and refuses one that breaks the rule.
+  // `proved require` never runs, so that call can't go inside it. It takes the call's answer, and
+  // has `stet prove` show that no route could be refused.
   fn rules(before: State, after: State, edit tx: Tx) {
     // A new table won't compile until it's listed here.
-    State { audits, claims, cases, inviters } = after
+    State { audits: _, claims: _, cases: _, inviters: _ } = after
 
-    plan_is_fixed = audits.all_changes(before.audits, (_, was, is_now) => match (was, is_now) {
-      (some(old_audit), some(audit)) => old_audit.leads_to(audit)
-      (none, some(audit)) => audit.stage() is :draft
-      (_, none) => false
-    })
+    plan_is_fixed = tx.keeps_rule(
+      "an audit only moves forward, with the same plan and seed",
+      after.moves_audits_forward(before),
+    )
+    proved require plan_is_fixed
 
-    kept_plan_is_fixed =
-      tx.keeps_rule("an audit only moves forward, with the same plan and seed", plan_is_fixed)
-    proved require kept_plan_is_fixed
-
-    list_is_fixed = claims.all_changes(before.claims, (key, was, _) => {
-      was is none and after.audits.get(key.0) is some(audit) and audit.stage() is :draft
-    })
-
-    kept_list_is_fixed =
-      tx.keeps_rule("a list only grows, and only until it's frozen", list_is_fixed)
-    proved require kept_list_is_fixed
+    list_is_fixed = tx.keeps_rule(
+      "a list only grows, and only until it's frozen",
+      after.only_adds_to_drafts(before),
+    )
+    proved require list_is_fixed
 
     // These are proved but never run, since running them would have to open each amount.
     if not tx.skips_proof {
-      proved require after.files_new_claims_fairly(before)
       proved require after.lists_no_outsized_payment(before)
+      proved require after.files_new_claims_fairly(before)
     }
 
-    sample_is_fixed = cases.all_changes(before.cases, (key, was, is_now) => match (was, is_now) {
-      (some(old_case), some(case)) =>
-        case.drawn_in() == old_case.drawn_in() and case.decision == old_case.decision
-      (none, some(case)) => case.earlier.is_empty() and after.has_opened(before, key.0, case.round)
-      (_, none) => false
-    })
-
-    kept_sample_is_fixed =
-      tx.keeps_rule("a case comes from its round's draw, and is never swapped", sample_is_fixed)
-    proved require kept_sample_is_fixed
-
-    round_is_fair = audits.all_changes(before.audits, (id, _, _) => {
-      after.rounds_drawn(id) == before.rounds_drawn(id)
-        or after.has_drawn_what_was_due(before, id)
-        or after.has_rechecked_what_was_due(before, id)
-    })
-
-    kept_round_is_fair = tx.keeps_rule(
-      "a round takes the claims that are due or the unsettled cases, and no others",
-      round_is_fair,
+    sample_is_fixed = tx.keeps_rule(
+      "a case comes from its round's draw, and is never swapped",
+      after.keeps_each_case(before),
     )
-    proved require kept_round_is_fair
+    proved require sample_is_fixed
 
-    is_independent = cases.all_changes(before.cases, (_, _, is_now) => {
-      if is_now is some(case) { case.reviewer != some(case.decision.decided_by) } else { true }
-    })
-
-    kept_is_independent = tx.keeps_rule("nobody reviews their own decision", is_independent)
-    proved require kept_is_independent
-
-    amounts_are_independent = cases.all_changes(before.cases, (_, _, is_now) => {
-      case = is_now else return true
-      case.reviewer is none
-        or case.earlier.all(
-          review => review.reviewer != case.reviewer or review.outcome is not :completed(_)
-        )
-    })
-
-    kept_amounts_are_independent =
-      tx.keeps_rule("nobody gives one case an amount in two rounds", amounts_are_independent)
-    proved require kept_amounts_are_independent
-
-    // Supervisors send the lists and read the reports, so their reviews wouldn't be blind.
-    // package.stet keeps any route from changing a role afterward.
-    reviewers_are_blind = cases.all_new_values(
-      before.cases,
-      case => copy case.reviewer,
-      reviewer => {
-        id = reviewer else return true
-        tx.members.get(id) is some(member) and member.role < supervisor_role
-      },
+    round_is_fair = tx.keeps_rule(
+      "a round takes just the claims that are due, or the unsettled cases within 40,000 reviews",
+      after.opens_fair_rounds_within_limit(before),
     )
+    proved require round_is_fair
 
-    kept_reviewers_are_blind = tx.keeps_rule("supervisors never review", reviewers_are_blind)
-    proved require kept_reviewers_are_blind
+    decider_is_excluded =
+      tx.keeps_rule("nobody reviews their own decision", after.excludes_deciders(before))
+    proved require decider_is_excluded
 
-    answers_are_own = cases.all_changes(before.cases, (_, was, is_now) => match (was, is_now) {
-      (some(old_case), some(case)) if old_case.round != case.round => case.outcome is :pending
-      (some(old_case), some(case)) if old_case.reviewer == case.reviewer => case.reviewer
-          == some(tx.user_id)
-        and (old_case.outcome is not :completed(_) or case.outcome is :completed(_))
-      (some(old_case), some(case)) =>
-        old_case.outcome is not :completed(_) and case.outcome is :pending
-      (none, some(case)) => case.outcome is :pending
-      (_, none) => true
-    })
+    amounts_are_independent = tx.keeps_rule(
+      "nobody gives one case an amount in two rounds",
+      after.excludes_earlier_reviewers(before),
+    )
+    proved require amounts_are_independent
 
-    kept_answers_are_own = tx.keeps_rule(
+    reviewers_are_blind =
+      tx.keeps_rule("supervisors never review", after.excludes_supervisors(before, tx.members))
+    proved require reviewers_are_blind
+
+    answers_are_own = tx.keeps_rule(
       "only a case's reviewer answers it, and an amount stays theirs",
-      answers_are_own,
+      after.takes_only_own_answers(before, tx.user_id),
     )
-    proved require kept_answers_are_own
+    proved require answers_are_own
 
-    closed_is_final = cases.all_changes(before.cases, (key, was, is_now) => {
-      old_case = was else return true
-      is_now is some(case) and after.keeps_closed_reviews(before, key.0, old_case, case)
-    })
+    closed_is_final = tx.keeps_rule(
+      "a review never changes once its round is closed",
+      after.keeps_closed_work(before),
+    )
+    proved require closed_is_final
 
-    kept_closed_is_final =
-      tx.keeps_rule("a review never changes once its round is closed", closed_is_final)
-    proved require kept_closed_is_final
-
-    is_within_role = tx.role >= supervisor_role
-      or (audits.all_changes(before.audits, (_, _, _) => false)
-        and claims.all_changes(before.claims, (_, _, _) => false)
-        and inviters.all_changes(before.inviters, (_, _, _) => false)
-        and cases.all_changes(before.cases, (_, was, is_now) => was?.reviewer == is_now?.reviewer))
-
-    kept_is_within_role =
-      tx.keeps_rule("only a supervisor invites, runs an audit or reassigns a case", is_within_role)
-    proved require kept_is_within_role
+    is_within_role = tx.keeps_rule(
+      "only a supervisor invites, runs an audit or reassigns a case",
+      tx.role >= supervisor_role or after.changes_only_answers(before),
+    )
+    proved require is_within_role
   }
+}
+
+// In the functions below, `self` is the state after a change, and `before` is the one before it.
+
+// ## Plans and lists
+
+fn State.moves_audits_forward(self, before: State) -> Bool {
+  @audits.all_changes(before.audits, (_, was, is_now) => match (was, is_now) {
+    (some(old_audit), some(audit)) => old_audit.leads_to(audit)
+    (none, some(audit)) => audit.stage() is :draft
+    (_, none) => false
+  })
 }
 
 fn Audit.leads_to(self, next: Audit) -> Bool {
@@ -287,16 +250,10 @@ fn Audit.leads_to(self, next: Audit) -> Bool {
     and @rounds_closed <= next.rounds_closed <= @rounds_drawn
 }
 
-// The draw and the bands' sizes go by the keys alone, so each has to have its claim's own band and
-// ticket.
-spec fn State.files_new_claims_fairly(self, before: State) -> Bool {
-  every key: ClaimKey {
-    if before.claims.row(key) is none and @claims.row(key) is some(listed) {
-      @audits.row(key.0) is some(audit)
-        and audit.plan.band_holds(key.1, listed.decision.paid.amount())
-        and key.2 == audit.seed.ticket(listed.id)
-    }
-  }
+fn State.only_adds_to_drafts(self, before: State) -> Bool {
+  @claims.all_changes(before.claims, (key, was, _) => {
+    was is none and @audits.get(key.0) is some(audit) and audit.stage() is :draft
+  })
 }
 
 // A band's margin allows for errors of about its assumed error, and would miss far larger ones.
@@ -311,6 +268,40 @@ spec fn State.lists_no_outsized_payment(self, before: State) -> Bool {
   }
 }
 
+// The draw and the bands' sizes go by the keys alone, so each has to have its claim's own band and
+// ticket.
+spec fn State.files_new_claims_fairly(self, before: State) -> Bool {
+  every key: ClaimKey {
+    if before.claims.row(key) is none and @claims.row(key) is some(listed) {
+      @audits.row(key.0) is some(audit)
+        and audit.plan.band_holds(key.1, listed.decision.paid.amount())
+        and key.2 == audit.seed.ticket(listed.id)
+    }
+  }
+}
+
+// ## Draws and rechecks
+
+fn State.keeps_each_case(self, before: State) -> Bool {
+  @cases.all_changes(before.cases, (key, was, is_now) => match (was, is_now) {
+    (some(old_case), some(case)) =>
+      case.drawn_in() == old_case.drawn_in() and case.decision == old_case.decision
+    (none, some(case)) => case.earlier.is_empty() and @has_opened(before, key.0, case.round)
+    (_, none) => false
+  })
+}
+
+// The limit shares this rule so that the unsettled cases are only found once.
+fn State.opens_fair_rounds_within_limit(self, before: State) -> Bool {
+  @audits.all_changes(before.audits, (id, _, _) => {
+    if @rounds_drawn(id) == before.rounds_drawn(id) { return true }
+    if @has_drawn_what_was_due(before, id) { return true }
+    unsettled = findings.unsettled_cases(before, id)
+    @has_rechecked_just(unsettled, before, id)
+      and before.recheck_reviews(id) + unsettled.size <= max_recheck_reviews
+  })
+}
+
 // `claims_due` has claims of its own, which say that these are the frozen list's lowest tickets.
 fn State.has_drawn_what_was_due(self, before: State, audit_id: Str) -> Bool {
   due = sampling.claims_due(before, audit_id) else return false
@@ -321,16 +312,75 @@ fn State.has_drawn_what_was_due(self, before: State, audit_id: Str) -> Bool {
     and @cases.all_changes(before.cases, (key, was, _) => key.0 != audit_id or was is none)
 }
 
-fn State.has_rechecked_what_was_due(self, before: State, audit_id: Str) -> Bool {
-  due = findings.unsettled_cases(before, audit_id)
+fn State.has_rechecked_just(self, unsettled: [CaseKey], before: State, audit_id: Str) -> Bool {
   before.audits.get(audit_id)?.stage() == some(:closed)
-    and not due.is_empty()
-    and before.recheck_reviews(audit_id) + due.size <= max_recheck_reviews
-    and due.all(key => @cases.get(key)?.round == some(@rounds_drawn(audit_id)))
+    and not unsettled.is_empty()
+    and unsettled.all(key => @cases.get(key)?.round == some(@rounds_drawn(audit_id)))
     and @cases.all_changes(
       before.cases,
       (key, _, _) => key.0 != audit_id or findings.is_unsettled(before, key),
     )
+}
+
+fn State.has_opened(self, before: State, audit_id: Str, round: Size) -> Bool {
+  before.rounds_drawn(audit_id) < round <= @rounds_drawn(audit_id)
+}
+
+fn State.rounds_drawn(self, audit_id: Str) -> Size { @audits.get(audit_id)?.rounds_drawn else 0 }
+
+// ## Who may be given a case
+
+fn State.excludes_deciders(self, before: State) -> Bool {
+  @cases.all_changes(before.cases, (_, _, is_now) => {
+    if is_now is some(case) { case.reviewer != some(case.decision.decided_by) } else { true }
+  })
+}
+
+// Someone who only called the case missing may have it again.
+fn State.excludes_earlier_reviewers(self, before: State) -> Bool {
+  @cases.all_changes(before.cases, (_, _, is_now) => {
+    case = is_now else return true
+    case.reviewer is none
+      or case.earlier.all(
+        review => review.reviewer != case.reviewer or review.outcome is not :completed(_)
+      )
+  })
+}
+
+// Supervisors send the lists and read the reports, so their reviews wouldn't be blind.
+// package.stet keeps any route from changing a role afterward.
+fn State.excludes_supervisors(self, before: State, accounts: Members) -> Bool {
+  @cases.all_new_values(
+    before.cases,
+    case => copy case.reviewer,
+    reviewer => {
+      id = reviewer else return true
+      accounts.get(id) is some(member) and member.role < supervisor_role
+    },
+  )
+}
+
+// ## Who may change what
+
+fn State.takes_only_own_answers(self, before: State, caller_id: Str) -> Bool {
+  @cases.all_changes(before.cases, (_, was, is_now) => match (was, is_now) {
+    (some(old_case), some(case)) if old_case.round != case.round => case.outcome is :pending
+    (some(old_case), some(case)) if old_case.reviewer == case.reviewer => {
+      drops_amount = old_case.outcome is :completed(_) and case.outcome is not :completed(_)
+      case.reviewer == some(caller_id) and not drops_amount
+    }
+    (some(old_case), some(case)) =>
+      old_case.outcome is not :completed(_) and case.outcome is :pending
+    (none, some(case)) => case.outcome is :pending
+    (_, none) => true
+  })
+}
+
+fn State.keeps_closed_work(self, before: State) -> Bool {
+  @cases.all_changes(before.cases, (key, was, is_now) => {
+    old_case = was else return true
+    is_now is some(case) and @keeps_closed_reviews(before, key.0, old_case, case)
+  })
 }
 
 // Either the open round's review is edited, or a new round adds one after all the others.
@@ -356,8 +406,9 @@ pub proof fn closed_rounds_read_the_same(
   claim case.reviews_through(round) == was.reviews_through(round)
 }
 
-fn State.has_opened(self, before: State, audit_id: Str, round: Size) -> Bool {
-  before.rounds_drawn(audit_id) < round <= @rounds_drawn(audit_id)
+fn State.changes_only_answers(self, before: State) -> Bool {
+  @audits.all_changes(before.audits, (_, _, _) => false)
+    and @claims.all_changes(before.claims, (_, _, _) => false)
+    and @inviters.all_changes(before.inviters, (_, _, _) => false)
+    and @cases.all_changes(before.cases, (_, was, is_now) => was?.reviewer == is_now?.reviewer)
 }
-
-fn State.rounds_drawn(self, audit_id: Str) -> Size { @audits.get(audit_id)?.rounds_drawn else 0 }

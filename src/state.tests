@@ -157,7 +157,8 @@ test "a case comes from its round's draw, and is never swapped" {
   }) == rule
 }
 
-const fair_round = "a round takes the claims that are due or the unsettled cases, and no others"
+const fair_round =
+  "a round takes just the claims that are due, or the unsettled cases within 40,000 reviews"
 
 test "a round draws the claims that are due, and no others" {
   rule = fair_round
