@@ -142,7 +142,7 @@ pub fn ClosedRound.verdict(self) -> Verdict {
     @audit.plan.target_margin_cents,
     bands,
     room: max_sample - @found.size,
-    has_unsettled_amount: @found.any(one => one.has_unsettled_amount()),
+    has_unsettled_amount: () => @found.any(one => one.has_unsettled_amount()),
   )
 }
 

@@ -24,17 +24,18 @@ pub table Verdict.word(self) -> Str {
   :inconclusive => "inconclusive"
 }
 
-// `room` is how many more cases the audit may have.
+// `room` is how many more cases the audit may have. `has_unsettled_amount` reads every review, so
+// it's only called if it matters.
 pub fn verdict(
   overpaid: Estimate,
   underpaid: Estimate,
   target: Int,
   bands: [BandResult],
   room: Size,
-  has_unsettled_amount: Bool,
+  has_unsettled_amount: fn() -> Bool,
 ) -> Verdict {
   if [overpaid, underpaid].all(total => meets(total.margin_cents, total.unverified_cents, target)) {
-    return if has_unsettled_amount { :recheck } else { :sufficient }
+    return if has_unsettled_amount() { :recheck } else { :sufficient }
   }
 
   forecasts = bands.map(band => Forecast(band))

@@ -17,7 +17,7 @@ fn band(claims: Size, errors: [Cents], missing: Size = 0) -> BandResult {
 fn judge(bands: [BandResult], target: Int, room: Size = 10_000) -> Verdict {
   overpaid = estimate.combine(bands.map(one => one.overpaid.estimate()))
   underpaid = estimate.combine(bands.map(one => one.underpaid.estimate()))
-  verdict(overpaid, underpaid, target, bands, room, has_unsettled_amount: false)
+  verdict(overpaid, underpaid, target, bands, room, has_unsettled_amount: () => false)
 }
 
 fn drawing(draws: [Size]) -> Verdict { :extend(Extension { draws: copy draws }) }
